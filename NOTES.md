@@ -1,0 +1,46 @@
+# Notes
+
+## Open questions about the spec
+
+1. **Who counts as a voter when an employer's two votes are split?** Today it's those who vote yes or no. If five people work for one employer and three of them vote, each carries 2/3. Someone who abstains or stays away takes no share. The other reading would give each of the five 2/5, and let the unused shares lapse.
+2. **Can a member have two employers?** Today each declares one, or that they have none. The spec doesn't say how overlapping groups would split their votes.
+3. **Is there a quorum, or a shortest voting period?** The spec gives neither, so there's none. The administrator is told who hasn't voted before they close a vote.
+4. **Can the council approve more than the nonprofit holds?** Today it can, since the capped count alone decides. Everyone is warned when a proposal asks for more than is left.
+5. **Are ballots public?** Today they are, by name, and while the vote is open too. Otherwise a visitor couldn't check the capped count.
+
+## Rules that must always hold
+
+Who may see and do what:
+
+- A **visitor** sees every opened proposal, ballot and count, the council's declarations and the funds. They change nothing.
+- A **steering member** also declares their own employer, writes drafts, opens them for a vote, votes, and withdraws their own proposals.
+- An **administrator** closes votes, records income and looks after accounts. They don't declare, propose or vote.
+- Only its author can read or change a draft. Only administrators see email addresses.
+
+The count:
+
+- People who share an employer never carry more than two votes between them.
+- When more than two voters share an employer, they split two votes equally. Every other voter has one.
+- A proposal passes only if its capped yes is more than its capped no. Fractions are compared exactly, and a tie fails.
+
+The record:
+
+- Only a member can declare their own employer, and every declaration stays on the record.
+- A proposal opens with the council's declarations as they are at that moment. Its voters, their employers, its words and its amount never change afterward.
+- Only someone on a proposal's roll can vote on it. They have one ballot, and nobody else can cast or change it.
+- Only an administrator closes a vote, and the result that's saved is the capped count's.
+- Only its proposer can withdraw a proposal.
+- A vote that has ended never changes, and no proposal is ever removed.
+- Only an administrator records income. A mistaken entry is struck out, and never erased.
+
+## Other rules
+
+- Nobody joins by themselves. An administrator invites each person.
+- Members who have no employer are never grouped with one another.
+- Two spellings are one employer if they differ only in case, accents, spacing, punctuation, a leading "The" or a company ending such as "Inc." An abbreviation or a subsidiary isn't recognized, so the form suggests the names in use.
+- A member who hasn't declared when a proposal opens isn't on its roll, and nor is one who joins later.
+- A member who is disabled or made an administrator leaves the council and can't vote any more. The ballots that they've cast still count.
+- A voter can change their ballot until the vote ends. To take one back, they abstain.
+- A proposal's "vote by" date is a request: voting goes on until the administrator closes it. The date has passed once it's over everywhere on Earth, and a draft can't be opened after that.
+- A withdrawn proposal keeps its ballots, has no result and spends nothing.
+- Amounts are in US dollars, from $0.01 to $1,000,000,000.
