@@ -11,6 +11,8 @@
   .with-aside:has(> aside) { grid-template-columns: minmax(0, 1fr) 20rem }
 }
 
+.sections { display: grid; gap: 2.25rem; grid-template-columns: minmax(0, 1fr) }
+.sections > section { display: grid; gap: .75rem; grid-template-columns: minmax(0, 1fr) }
 .short-form { max-width: 28rem }
 
 /* Signing in */

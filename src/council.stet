@@ -1,9 +1,84 @@
-// Who sits on the steering council. Anyone may see this.
+// Who sits on the steering council, and who employs them. Anyone may see this.
+import calls { Seen }
+import server/backend { Tx, User }
+import ./access
+import ./account
+import ./employers { Declaration, EmployerName }
 import ./state { State }
 
-pub data Member { name: Text }
+// The members who share an employer.
+pub data Group { employer: Text, members: List<Text> = [] }
 
-export query members(db: State) -> List<Member> by anyone {
-  seated = db.people.all().values().filter(person => person.is_seated)
-  seated.map(person => Member { name: person.name })
+// A declaration as the page gets it. `employer` is none for someone who has none.
+pub data Declared { employer: Text?, at: Moment }
+
+fn shown(saved: Declaration) -> Declared {
+  Declared { employer: saved.employer?.name, at: saved.at }
+}
+
+// `previous` is none for a member's first declaration.
+pub data Change { member: Text, declared: Declared, previous: Declared? }
+
+// `groups` has the largest first.
+pub data Council {
+  groups: List<Group> = [],
+  independent: List<Text> = [],
+  undeclared: List<Text> = [],
+}
+
+export query members(db: State) -> Council by anyone {
+  var council = Council {}, groups = Map<Text, Group>()
+  for (id, person) in db.people.all().to_list() {
+    if not person.is_seated { continue }
+    match db.declaration_of(id) {
+      none => council.undeclared.push(person.name)
+      some(Declaration { employer: none, .. }) => council.independent.push(person.name)
+      some(Declaration { employer: some(employer), .. }) => groups.get_or_insert(
+        employer.key,
+        Group { employer: employer.name },
+      ).members.push(person.name)
+    }
+  }
+
+  council.groups = groups.values().sorted_by(group => -group.members.size)
+  council
+}
+
+// Gives every declaration that has been made, newest first.
+export query history(db: State) -> List<Change> by anyone {
+  var changes = List<Change>()
+  for (id, declarations) in db.declarations.all().to_list() {
+    member = account.name_of(db, id)
+    for i, declared in declarations {
+      previous = declarations.get(i - 1).map(shown)
+      changes.push(Change { member, declared: shown(declared), previous })
+    }
+  }
+
+  changes.sorted_by(change => change.declared.at).reversed()
+}
+
+export query my_declaration(user: User?, db: State) -> Declared? by anyone {
+  db.declaration_of((try user).id).map(shown)
+}
+
+// `name` is none for someone who has no employer. `seen` is the declaration that they're replacing,
+// so that a request which arrives late can't undo a newer one.
+export mutation declare(edit db: State, edit tx: Tx, seen: Seen<Declared?>, name: EmployerName?) {
+  access.check_seated(db, tx.user_id)
+  current = db.declaration_of(tx.user_id)
+  seen.check_unchanged(current.map(shown))
+
+  employer = if name is some(typed) {
+    some(
+      employers.named(typed) else fail calls.invalid("Enter your employer's name.", field: "name")
+    )
+  } else {
+    none
+  }
+
+  if current is some(declared) and declared.employer == employer { return }
+  var declarations = db.declarations.get(tx.user_id) else []
+  declarations.push(Declaration { employer, at: tx.now })
+  db.declarations.put(tx.user_id, declarations)
 }

@@ -1,6 +1,6 @@
 import test_tabs { css, open_tab }
-import server/scenarios
-import ./account { signed_in }
+import server/scenarios { TestClient, wait }
+import ./account { joined, signed_in }
 import ./main { play }
 import ./people { invited }
 
@@ -17,5 +17,78 @@ test "the council is the members, without administrators or those who have left"
     admin.send(Server.people.set_disabled(bo_id, false))
     admin.send(Server.people.set_role(cy_id, :member))
     expect open_tab("/council").texts(css(".member")) == ["ann", "bo", "cy"]
+  })
+}
+
+// Declares an employer for a member, or none.
+pub fn declare_for(member: TestClient, name: EmployerName?) {
+  member.send(Server.council.declare(Seen.of(member.send(Server.council.my_declaration())), name))
+}
+
+// Returns a new member who has made their declaration.
+pub fn seated(name: Str, employer: EmployerName?) -> TestClient {
+  member = joined(name)
+  declare_for(member, employer)
+  member
+}
+
+test "members are grouped by employer, however they spell it, with the largest group first"
+    with test_tabs {
+  play(() => {
+    expect open_tab("/council").has_text(css(".empty"), "Nobody has a seat yet.")
+    _ = (seated("ann", "Birch"), seated("bo", "Acme, Inc."), seated("cy", "ACME"))
+    _ = (seated("di", none), joined("ed"))
+    tab = open_tab("/council")
+    expect tab.texts(css(".group h2")) == ["Acme, Inc.", "Birch", "No employer", "Yet to declare"]
+    expect tab.texts(css(".member")) == ["bo", "cy", "ann", "di", "ed"]
+    expect not tab.is_visible("Declare")
+  })
+}
+
+test "a member picks a colleague's employer and later leaves it, and both are on the record"
+    with test_tabs {
+  play(() => {
+    _ = seated("ann", "Acme Labs")
+    tab = joined("bo").open_tab("/council")
+    tab.type("Who employs you?", "acm")
+    tab.click(css("[role=option]", text: "Acme Labs"))
+    tab.click("Declare")
+    expect tab.texts(css(".declared")) == ["You've declared Acme Labs"]
+
+    wait(1h)
+    tab.click("I have no employer")
+    tab.click("I have no employer")
+    expect tab.texts(css(".history div")) == [
+      "bo changed from Acme Labs to no employer",
+      "bo declared Acme Labs",
+      "ann declared Acme Labs",
+    ]
+  })
+}
+
+test "a name that's blank or has no letters is refused" with test_tabs {
+  play(() => {
+    ann = joined("ann")
+    tab = ann.open_tab("/council")
+    tab.type("Who employs you?", each("", "???"))
+    tab.click("Declare")
+    expect tab.has_text(css(".field-error"), "Enter")
+    expect ann.send(Server.council.my_declaration()) is none
+  })
+}
+
+test "a declaration that arrives late doesn't undo a newer one" {
+  play(() => {
+    ann = seated("ann", "Birch")
+    expect ann.send(Server.council.declare(Seen.of(none), "Acme")) fails e
+      and e.code == "changed_elsewhere"
+  })
+}
+
+test "an administrator can't declare an employer" with test_tabs {
+  play(() => {
+    admin = signed_in("admin")
+    expect not admin.open_tab("/council").is_visible("Declare")
+    expect declare_for(admin, "Acme") fails e and e.message == "Only steering members can do that."
   })
 }

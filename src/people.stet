@@ -22,6 +22,7 @@ pub fn add_first_admin() {
     database,
     Role.admin.rank(),
     (draft, admin) => {
+      if draft.tx.role < Role.admin.rank() { panic("this change is made as the new administrator") }
       draft.state.people.put(admin.id, state.Person { name: "Administrator", is_seated: false })
     },
   )

@@ -3,6 +3,7 @@
 import server/members
 import server/saved_state
 import server/store
+import ./employers { Declaration }
 import ./roles { Role }
 
 // A form shows the message that follows each `where`.
@@ -14,9 +15,16 @@ pub data Person { name: UserName, is_seated: Bool }
 
 pub type State {
   pub people: store.Table<Text, Person> = store.Table(),  // by account id
+
+  // Each member's declarations, oldest first.
+  pub declarations: store.Table<Text, List<Declaration>> = store.Table(),
 }
 
 pub State is store.Tables
+
+pub fn State.is_seated(self, id: Str) -> Bool { @people.get(id)?.is_seated == true }
+
+pub fn State.declaration_of(self, id: Str) -> Declaration? { (try @declarations.get(id)).last() }
 
 pub const database = saved_state.Database<State>.new()
 
@@ -39,11 +47,28 @@ pub State is saved_state.Stored {
   // This runs after every change, whichever mutation made it. If a rule is broken, nothing is
   // saved, and each `proved require` has the prover show that no mutation can break it.
   fn rules(before: State, after: State, edit tx: saved_state.Tx) {
-    State { people } = after
+    State { people, declarations } = after
     is_admin = tx.role >= Role.admin.rank()
 
     same_people = people.all_changes(before.people, (_, _, _) => false)
     kept_seats = tx.keeps_rule("only an administrator gives out seats", is_admin or same_people)
     proved require kept_seats
+
+    own_declarations = declarations.all_changes(before.declarations, (id, _, _) => {
+      id == tx.user_id and before.is_seated(id)
+    })
+
+    kept_declarers = tx.keeps_rule("only a member declares their own employer", own_declarations)
+    proved require kept_declarers
+
+    only_added = declarations.all_changes(before.declarations, (_, was, now) => extends(was, now))
+    kept_declarations = tx.keeps_rule("every declaration stays on the record", only_added)
+    proved require kept_declarations
   }
+}
+
+fn extends(was: List<Declaration>?, now: List<Declaration>?) -> Bool {
+  earlier = was else return true
+  later = now else return false
+  earlier.size <= later.size and later[..earlier.size] == earlier
 }

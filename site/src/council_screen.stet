@@ -1,13 +1,82 @@
-// Who sits on the steering council.
-import ../../src/council
+// Who sits on the steering council, grouped by employer, and what they've declared before.
+import avatar { Avatar }
+import locale
+import ../../src/account
+import ../../src/council { Change, Council }
+import ./declaration_form { DeclarationForm }
 import ./layout { Shell }
 
 view CouncilScreen() at "/council" in Shell {
+  live me = await Server.account.me()
   live members = await Server.council.members()
+  live history = await Server.council.history()
+  live mine = await Server.council.my_declaration()
 
   <title>"The steering council"</title>
-  <h1>"The steering council"</h1>
-  <ul class="list">
-    for i, member in @members key i { <li class="member">{member.name}</li> }
-  </ul>
+  <header>
+    <hgroup>
+      <h1>"The steering council"</h1>
+      <p>"Each member declares who employs them. The next proposal will open with these groups."</p>
+    </hgroup>
+  </header>
+  <div class="with-aside">
+    <div class="sections">
+      <Groups members={@members}/>
+      if not @history.is_empty() { <History changes={@history}/> }
+    </div>
+    if @me?.role == :member {
+      <aside>
+        <DeclarationForm current={@mine} known={@members.groups.map(group => group.employer)}/>
+      </aside>
+    }
+  </div>
+}
+
+view Groups(members: Council) {
+  <div class="groups">
+    for group in members.groups key group.employer {
+      <GroupCard title={group.employer} names={group.members}/>
+    }
+    <GroupCard title="No employer" names={members.independent}/>
+    <GroupCard title="Yet to declare" names={members.undeclared}/>
+  </div>
+  if members == Council {} {
+    <p class="empty">"Nobody has a seat yet. The nonprofit's administrator invites the members."</p>
+  }
+}
+
+view GroupCard(title: Str, names: [Text]) {
+  if names.is_empty() { return }
+
+  <article class="card stack group">
+    <hgroup>
+      <h2>{title}</h2>
+      <p>{names.size.with_noun("member", "members")}</p>
+    </hgroup>
+    <ul class="people">
+      for i, name in names key i {
+        <li><Avatar name={name}/><span class="member">{name}</span></li>
+      }
+    </ul>
+  </article>
+}
+
+view History(changes: [Change]) {
+  <section>
+    <h2>"Declarations on the record"</h2>
+    <ul class="list history">
+      for i, change in changes key i {
+        <li>
+          <div>{describe(change)}</div>
+          <time class="muted">{locale.moment_date(change.declared.at)}</time>
+        </li>
+      }
+    </ul>
+  </section>
+}
+
+fn describe(change: Change) -> Text {
+  employer = change.declared.employer else "no employer"
+  previous = change.previous else return "{change.member} declared {employer}"
+  "{change.member} changed from {previous.employer else "no employer"} to {employer}"
 }

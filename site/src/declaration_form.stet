@@ -1,0 +1,57 @@
+// Where a member says who employs them.
+import calls
+import text_search
+import widgets/combobox
+import widgets/toasts
+import ../../src/council { Declared }
+import ../../src/employers { EmployerName }
+
+// `known` has the employers that are in use, which are suggested so that colleagues agree on a
+// name.
+pub view DeclarationForm(current: Declared?, known: [Text]) {
+  var typed = ""
+  live decision = calls.deciding_on(current)
+
+  fn declare(name: EmployerName?) {
+    await Server.council.declare(@decision.seen, name)
+    @typed = ""
+    toasts.show("Declared. It applies to proposals that open from now on.", kind: :success)
+  }
+
+  // A blank field is a mistake, and doesn't mean that they have no employer.
+  fn declare_employer(name: EmployerName) { await declare(name) }
+
+  // allow(unchecked-edit): the field starts blank, and the call says which declaration it replaces.
+  <form class="card" on.submit={await declare_employer(form)}>
+    <h2>"Your employer"</h2>
+    if current is some(declared) {
+      <p class="declared">
+        "You've declared " <strong>{declared.employer else "no employer"}</strong>
+      </p>
+    } else {
+      <p class="alert warning">"You can only vote on proposals that open after you've declared."</p>
+    }
+    <div>
+      <label>
+        if current is none { "Who employs you?" } else { "Who employs you now?" }
+        <combobox.Combobox
+          name="name"
+          text={@typed}
+          options={known.filter(name => text_search.contains(name, @typed))}
+          no_options=""
+          on.input={@typed = value}
+          on.pick={@typed = value}
+        >
+          view row(name) { {name} }
+        </combobox.Combobox>
+      </label>
+    </div>
+    <footer>
+      <button class="primary">"Declare"</button>
+      <button type="button" on.click={await declare(none)}>"I have no employer"</button>
+    </footer>
+    <small class="muted">
+      "Declarations are public. A change never alters a vote that's underway or finished."
+    </small>
+  </form>
+}
