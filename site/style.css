@@ -14,6 +14,14 @@
 .sections { display: grid; gap: 2.25rem; grid-template-columns: minmax(0, 1fr) }
 .sections > section { display: grid; gap: .75rem; grid-template-columns: minmax(0, 1fr) }
 .short-form { max-width: 28rem }
+.long-form { max-width: 44rem }
+.field-pair { display: grid; gap: 1rem; grid-template-columns: repeat(auto-fit, minmax(12rem, 1fr)) }
+textarea.tall { min-height: 10rem }
+
+h1, h2, h3 { overflow-wrap: anywhere }
+.prose { max-width: 68ch; white-space: pre-wrap; overflow-wrap: anywhere; line-height: 1.6 }
+.amount { font-weight: 600; font-variant-numeric: tabular-nums; white-space: nowrap }
+.amount.large { font-size: 1.75rem }
 
 /* Signing in */
 .sign-in { width: 100%; max-width: 24rem; margin-inline: auto }

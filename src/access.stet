@@ -1,7 +1,21 @@
 // Who may do what. Queries and mutations ask these functions, and don't test the user themselves.
 import calls
+import server/backend { User }
+import server/private_rows
+import ../share/terms { Terms }
 import ./state { State }
 
 pub fn check_seated(db: State, user_id: Str) {
   if not db.is_seated(user_id) { fail calls.forbidden("Only steering members can do that.") }
+}
+
+pub fn own_draft(db: State, user: User, id: Str) -> Terms {
+  claim if succeeds { db.drafts.row((user.id, id))?.owner == user.id }
+
+  if db.drafts.get((user.id, id)) is some(row)
+      and row.read(private_rows.read_as(user.id)) is some(terms) {
+    return terms
+  }
+
+  fail calls.not_found("You have no such draft. It may have been opened or deleted.")
 }

@@ -1,8 +1,10 @@
 import server/access_test { Customer }
 import server/scenarios { anonymous }
 import server/two_worlds
+import ../share/terms { Terms }
 import ./account { joined, signed_in }
 import ./council { declare_for, seated }
+import ./drafts { drafted }
 import ./main { play }
 import ./people { invited }
 
@@ -34,13 +36,32 @@ test "only an administrator can tell what a member's email address is" with scen
   })
 }
 
+test "nobody else can tell what a draft says" with scenarios {
+  set_time_limit(5m)
+  two_worlds.run(play, worlds => {
+    (ann, bo) = (joined("ann"), joined("bo"))
+    _ = worlds.secretly_either(
+      owner: ann,
+      outsiders: [bo, signed_in("admin"), anonymous()],
+      () => ann.post_call(Server.drafts.add(Terms { title: "Sprint", amount: 500 })),
+      () => ann.post_call(Server.drafts.add(Terms { title: "Summit", amount: 900 })),
+    )
+
+    declare_for(bo, "Acme")
+  })
+}
+
 // This is called for each of two users, on one server. If the test can't make an export work, it
 // prints a line to add here, and a release waits for that.
 fn set_up_users(name: Str) -> Customer {
   (user, signed_out, admin) =
     (seated(name, "{name} labs"), joined("old-{name}"), signed_in("admin"))
   expect signed_out.post("/_calls/sign_out", "").status() == 204
-  (leaver, leaver_id) = invited("left-{name}", :admin)
+  (leaver, leaver_id) = invited("left-{name}")
+  for author in [copy user, copy leaver] {
+    _ = drafted(author, Terms { title: "{name} sprint", amount: 500 })
+  }
+
   Customer {
     people: [user],
     staff: [copy admin],

@@ -1,8 +1,10 @@
 // What the server saves, and the rules that it follows. Rows are held in memory, and each change is
 // synced to a log on disk before the reply is sent.
 import server/members
+import server/private_rows { Private }
 import server/saved_state
 import server/store
+import ../share/terms { Terms }
 import ./employers { Declaration }
 import ./roles { Role }
 
@@ -18,6 +20,9 @@ pub type State {
 
   // Each member's declarations, oldest first.
   pub declarations: store.Table<Text, List<Declaration>> = store.Table(),
+
+  // The key is the author and the draft's id.
+  pub drafts: store.Table<(Text, Text), Private<Terms>> = store.Table(),
 }
 
 pub State is store.Tables
@@ -47,7 +52,7 @@ pub State is saved_state.Stored {
   // This runs after every change, whichever mutation made it. If a rule is broken, nothing is
   // saved, and each `proved require` has the prover show that no mutation can break it.
   fn rules(before: State, after: State, edit tx: saved_state.Tx) {
-    State { people, declarations } = after
+    State { people, declarations, drafts } = after
     is_admin = tx.role >= Role.admin.rank()
 
     same_people = people.all_changes(before.people, (_, _, _) => false)
@@ -64,6 +69,10 @@ pub State is saved_state.Stored {
     only_added = declarations.all_changes(before.declarations, (_, was, now) => extends(was, now))
     kept_declarations = tx.keeps_rule("every declaration stays on the record", only_added)
     proved require kept_declarations
+
+    own_drafts = drafts.all_changes(before.drafts, (key, _, _) => key.0 == tx.user_id)
+    kept_drafts = tx.keeps_rule("only its author changes a draft", own_drafts)
+    proved require kept_drafts
   }
 }
 

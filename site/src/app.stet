@@ -4,6 +4,8 @@ import site
 import ./layout { Plain }
 import ./account_screen
 import ./council_screen
+import ./draft_forms
+import ./draft_screens
 import ./people_screen
 import ./reset_screens
 import ./sign_in { SignInForm }

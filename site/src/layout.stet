@@ -31,7 +31,6 @@ pub view Plain(children: view()) in Layout {
 
 pub view Shell(children: view()) in Layout {
   live me = await Server.account.me()
-  live section = router.segments().first() else ""
 
   task live { await Server.follow_changes() }
 
@@ -39,13 +38,18 @@ pub view Shell(children: view()) in Layout {
     <header>
       <Brand/>
       <nav>
-        <a href="/council" aria-current={if @section == "council" { "page" }}>
+        <NavLink href="/council" sections={["council"]}>
           <Icon name={icons.users}/>"Council"
-        </a>
+        </NavLink>
+        if @me?.role == :member {
+          <NavLink href="/drafts" sections={["drafts", "propose"]}>
+            <Icon name={icons.pencil_line}/>"Drafts"
+          </NavLink>
+        }
         if @me?.role == :admin {
-          <a href="/people" aria-current={if @section == "people" { "page" }}>
+          <NavLink href="/people" sections={["people"]}>
             <Icon name={icons.user_cog}/>"People"
-          </a>
+          </NavLink>
         }
       </nav>
       <div class="row">
@@ -58,6 +62,15 @@ pub view Shell(children: view()) in Layout {
     </header>
     <main class="flow">children()</main>
   </div>
+}
+
+// The link is marked as current while the path begins with one of `sections`.
+view NavLink(sections: [Str], children: view(), ...a) {
+  live section = router.segments().first() else ""
+
+  <a aria-current={if sections.has(@section) { "page" }} ...>
+    children()
+  </a>
 }
 
 view Brand() {

@@ -1,0 +1,63 @@
+// A member's own drafts, and the screen where they review one.
+import calls
+import router
+import widgets/dialog
+import ../../src/drafts
+import ./layout { Shell }
+import ./wording { dollars }
+
+view DraftList() at "/drafts" in Shell {
+  live mine = await Server.drafts.mine()
+
+  <title>"Your drafts"</title>
+  <header>
+    <hgroup><h1>"Your drafts"</h1><p>"Nobody else can see these."</p></hgroup>
+    <a class="button primary" href="/propose">"Propose spending"</a>
+  </header>
+  if @mine.is_empty() {
+    <p class="empty">"You have no drafts. What should the project pay for next?"</p>
+  }
+  <ul class="list">
+    for draft in @mine {
+      <li>
+        <div><a href="/drafts/{draft.id}">{draft.terms.title}</a></div>
+        <span class="amount">{dollars(draft.terms.amount)}</span>
+      </li>
+    }
+  </ul>
+}
+
+view DraftReview(id: Text) at "/drafts/{id}" in Shell {
+  live draft = await Server.drafts.one(id)
+  live decision = calls.deciding_on(@draft)
+
+  fn delete() {
+    if await dialog.confirm(
+      "Delete this draft?",
+      accept: "Delete the draft",
+      is_destructive: true,
+    ) {
+      await Server.drafts.delete(@decision.seen)
+      router.replace("/drafts")
+    }
+  }
+
+  <title>{@draft.terms.title}</title>
+  <header>
+    <hgroup>
+      <h1>{@draft.terms.title}</h1>
+      <p>
+        "Your private draft"
+        if @draft.terms.vote_by is some(day) { " · {wording.vote_by(day)}" }
+      </p>
+    </hgroup>
+    <a class="button" href="/drafts/{id}/edit">"Edit"</a>
+    <button class="ghost" on.click={await delete()}>"Delete"</button>
+  </header>
+  <div class="with-aside">
+    <div class="stack">
+      <p class="amount large">{dollars(@draft.terms.amount)}</p>
+      <p class="prose">{@draft.terms.details}</p>
+    </div>
+  </div>
+}

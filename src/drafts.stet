@@ -1,0 +1,48 @@
+// Proposals that haven't opened yet. Only its author can see or change one.
+import calls { Edit, Seen }
+import server/backend { Tx, User }
+import server/private_rows { Private }
+import ../share/terms { Terms }
+import ./access
+import ./state { State }
+
+pub data OwnDraft { key id: Text, terms: Terms }
+
+// Gives the newest first.
+export query mine(user: User, db: State) -> List<OwnDraft> {
+  access.check_seated(db, user.id)
+  keys = db.drafts.all().under(user.id).reversed().keys()
+  keys.map(((_, id)) => OwnDraft { id, terms: access.own_draft(db, user, id) })
+}
+
+export query one(user: User, db: State, id: Text) -> OwnDraft {
+  OwnDraft { id, terms: access.own_draft(db, user, id) }
+}
+
+// allow(mass-assignment): the author chooses all of the terms.
+export mutation add(edit db: State, edit tx: Tx, terms: Terms) -> Text {
+  access.check_seated(db, tx.user_id)
+  id = tx.new_id()
+  db.drafts.insert((tx.user_id, id), Private(tx.user_id, terms))
+  id
+}
+
+// allow(mass-assignment): the author chooses all of the terms.
+export mutation change(
+  user: User,
+  edit db: State,
+  edit tx: Tx,
+  id: Text,
+  terms: Edit<Terms>,
+) -> Terms {
+  edited = terms.over(access.own_draft(db, user, id))
+  db.drafts.put((tx.user_id, id), Private(tx.user_id, edited))
+  edited
+}
+
+// allow(mass-assignment): the terms are only compared.
+export mutation delete(user: User, edit db: State, edit tx: Tx, seen: Seen<OwnDraft>) {
+  id = seen.value.id
+  seen.check_unchanged(OwnDraft { id, terms: access.own_draft(db, user, id) })
+  db.drafts.remove((tx.user_id, id))
+}

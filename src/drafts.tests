@@ -1,0 +1,73 @@
+import test_tabs { css }
+import server/scenarios { TestClient, anonymous }
+import ./account { joined, signed_in }
+import ./main { play }
+
+with scenarios
+
+pub fn drafted(author: TestClient, terms: Terms) -> OwnDraft {
+  OwnDraft { id: author.send(Server.drafts.add(terms)), terms }
+}
+
+test "a member writes a draft, edits it and deletes it" with test_tabs {
+  play(() => {
+    tab = joined("ann").open_tab("/drafts")
+    tab.click("Propose spending")
+    tab.type("Title", "GPU runners")
+    tab.type("Amount in US dollars", "0")
+    tab.click("Save and review")
+    expect tab.is_visible("Enter an amount from $0.01 to $1,000,000,000.")
+    tab.type("Amount in US dollars", "1200.5")
+    tab.click("Save and review")
+    expect tab.texts(css(".amount")) == ["$1,200.50"]
+
+    tab.click("Edit")
+    tab.type("Amount in US dollars", "900")
+    tab.click("Save and review")
+    tab.click("Drafts")
+    expect tab.texts(css(".amount")) == ["$900"]
+
+    tab.click("GPU runners")
+    tab.click("Delete")
+    tab.click("Delete the draft")
+    expect tab.has_text(css(".empty"), "You have no drafts.")
+  })
+}
+
+test "nobody else can read, change or delete a draft, even an administrator" {
+  play(() => {
+    (ann, bo) = (joined("ann"), joined("bo"))
+    draft = drafted(ann, Terms { title: "Sprint", amount: 500 })
+    raised = Edit.of(draft.terms, Terms { title: "Sprint", amount: 5_000 })
+    expect bo.send(Server.drafts.mine()).is_empty()
+    expect anonymous().send(Server.drafts.one(draft.id)) fails e and e.kind is :signed_out
+    for other in [bo, signed_in("admin")] {
+      expect other.send(Server.drafts.one(draft.id)) fails e and e.kind is :not_found
+      expect other.send(Server.drafts.change(draft.id, raised)) fails e and e.kind is :not_found
+      expect other.send(Server.drafts.delete(Seen.of(draft))) fails e and e.kind is :not_found
+    }
+  })
+}
+
+test "a page that's behind can't overwrite or delete a draft" {
+  play(() => {
+    ann = joined("ann")
+    draft = drafted(ann, Terms { title: "Sprint", amount: 500 })
+    _ = ann.send(Server.drafts.change(draft.id, Edit.of(draft.terms, Terms {
+      ..draft.terms,
+      amount: 600,
+    })))
+
+    renamed = Edit.of(draft.terms, Terms { ..draft.terms, title: "Summit" })
+    expect ann.send(Server.drafts.change(draft.id, renamed)) fails e
+      and e.code == "changed_elsewhere"
+    expect ann.send(Server.drafts.delete(Seen.of(draft))) fails e and e.code == "changed_elsewhere"
+  })
+}
+
+test "an administrator can't write a draft" {
+  play(() => {
+    expect drafted(signed_in("admin"), Terms { title: "Fees", amount: 5 }) fails e
+      and e.kind is :forbidden
+  })
+}
