@@ -3,6 +3,7 @@ import calls
 import server/backend { User }
 import server/private_rows
 import ../share/terms { Terms }
+import ./proposal { Proposal }
 import ./state { State }
 
 pub fn check_seated(db: State, user_id: Str) {
@@ -18,4 +19,16 @@ pub fn own_draft(db: State, user: User, id: Str) -> Terms {
   }
 
   fail calls.not_found("You have no such draft. It may have been opened or deleted.")
+}
+
+pub fn check_may_propose(db: State, user_id: Str) {
+  check_seated(db, user_id)
+  if db.declaration_of(user_id) is none {
+    fail calls.invalid("Declare your employer on the Council page before you open a vote.")
+  }
+}
+
+// Anyone may read a proposal that has opened.
+pub fn any_proposal(db: State, number: Int) -> Proposal {
+  db.proposals.get(number) else fail calls.not_found("There's no proposal with that number.")
 }

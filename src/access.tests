@@ -16,6 +16,7 @@ test "each route keeps users apart" with scenarios {
     :shared("/_calls/reset/*"),
     :shared_reply("/_calls/council/members"),
     :shared_reply("/_calls/council/history"),
+    :shared("/_calls/proposals/*"),
   ])
 }
 

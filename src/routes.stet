@@ -6,8 +6,10 @@ import ./account_mail
 import ./council
 import ./drafts
 import ./people
+import ./proposals
 import ./reset
 import ./state { database }
+import ./voting
 
 pub fn config() -> http.Config {
   http.Config {
@@ -21,7 +23,9 @@ pub fn add(edit router: backend.Router) {
   council.add_routes(edit router)
   drafts.add_routes(edit router)
   people.add_routes(edit router)
+  proposals.add_routes(edit router)
   reset.add_routes(edit router)
+  voting.add_routes(edit router)
   backend.add_sign_out(edit router, database)
   router.background(() => account_mail.send_links(database))
 }

@@ -6,6 +6,7 @@ import server/saved_state
 import server/store
 import ../share/terms { Terms }
 import ./employers { Declaration }
+import ./proposal { Proposal, Voter }
 import ./roles { Role }
 
 // A form shows the message that follows each `where`.
@@ -23,6 +24,7 @@ pub type State {
 
   // The key is the author and the draft's id.
   pub drafts: store.Table<(Text, Text), Private<Terms>> = store.Table(),
+  pub proposals: store.Table<Int, Proposal> = store.Table(),  // by number, from 1
 }
 
 pub State is store.Tables
@@ -30,6 +32,33 @@ pub State is store.Tables
 pub fn State.is_seated(self, id: Str) -> Bool { @people.get(id)?.is_seated == true }
 
 pub fn State.declaration_of(self, id: Str) -> Declaration? { (try @declarations.get(id)).last() }
+
+// Returns the roll for a proposal that opens now: each member who has declared, with the employer
+// that they declared last.
+pub fn State.current_roll(self) -> Map<Text, Voter> {
+  claim every id: Text {
+    if @people.row(id) is some(person)
+        and person.is_seated
+        and @declarations.row(id)?.last() is some(latest) {
+      result.get(id) == Voter { name: person.name, employer: latest.employer }
+    } else {
+      not result.has(id)
+    }
+  }
+
+  var roll = Map<Text, Voter>()
+  for id in @people.all().keys() {
+    if @voter(id) is some(voter) { roll[id] = voter }
+  }
+
+  roll
+}
+
+fn State.voter(self, id: Str) -> Voter? {
+  person = try @people.get(id)
+  if not person.is_seated { return none }
+  Voter { name: person.name, employer: (try @declaration_of(id)).employer }
+}
 
 pub const database = saved_state.Database<State>.new()
 
@@ -52,7 +81,7 @@ pub State is saved_state.Stored {
   // This runs after every change, whichever mutation made it. If a rule is broken, nothing is
   // saved, and each `proved require` has the prover show that no mutation can break it.
   fn rules(before: State, after: State, edit tx: saved_state.Tx) {
-    State { people, declarations, drafts } = after
+    State { people, declarations, drafts, proposals } = after
     is_admin = tx.role >= Role.admin.rank()
 
     same_people = people.all_changes(before.people, (_, _, _) => false)
@@ -73,6 +102,26 @@ pub State is saved_state.Stored {
     own_drafts = drafts.all_changes(before.drafts, (key, _, _) => key.0 == tx.user_id)
     kept_drafts = tx.keeps_rule("only its author changes a draft", own_drafts)
     proved require kept_drafts
+
+    opened_fairly = proposals.all_changes(before.proposals, (_, was, now) => {
+      if was is not none { return true }
+      opening = now?.opening else return true
+      opening.proposer_id == tx.user_id
+        and before.is_seated(tx.user_id)
+        and opening.roll == before.current_roll()
+    })
+
+    kept_rolls =
+      tx.keeps_rule("a member opens a proposal, with the current declarations", opened_fairly)
+    proved require kept_rolls
+
+    still_as_opened = proposals.all_changes(before.proposals, (_, was, now) => {
+      was is none or now?.opening == was?.opening
+    })
+
+    kept_openings =
+      tx.keeps_rule("a proposal keeps its terms, voters and employers", still_as_opened)
+    proved require kept_openings
   }
 }
 

@@ -1,10 +1,30 @@
 // These tests break each rule in `State.rules` on purpose. The mutations never do, so nothing else
 // would notice if a rule were weakened or removed.
 
+// Ann and Bo both work for Acme. Ann has a draft, and has opened proposal 1.
 fn sample_state() -> State {
   var sample = State {}
   for id in ["ann", "bo"] { sample.people.put(id, Person { name: id, is_seated: true }) }
+  sample.declarations.put("ann", [declared("Acme")])
+  sample.declarations.put("bo", [declared("Birch"), declared("Acme")])
+  sample.drafts.put(("ann", "1"), Private("ann", sprint()))
+  sample.proposals.put(1, proposed_by("ann"))
   sample
+}
+
+fn declared(name: Str) -> Declaration {
+  Declaration { employer: employers.named(name), at: Moment.epoch() }
+}
+
+fn sprint() -> Terms { Terms { title: "Sprint", amount: 500 } }
+
+fn proposed_by(proposer_id: Str) -> Proposal {
+  var roll = Map<Text, Voter>()
+  for id in ["ann", "bo"] {
+    roll[id] = Voter { name: id, employer: employers.named("Acme") }
+  }
+
+  Proposal { opening: proposal.Opening { terms: sprint(), proposer_id, at: Moment.epoch(), roll } }
 }
 
 // Returns whether the rules let `user_id` make this edit. The administrator's id is "admin".
@@ -17,9 +37,50 @@ fn is_allowed(user_id: Str, make_edit: fn(edit State)) -> Bool {
   tx.broken_rule is none
 }
 
+fn may_edit_proposal(user_id: Str, make_edit: fn(edit Proposal)) -> Bool {
+  is_allowed(user_id, db => { _ = db.proposals.update(1, make_edit) })
+}
+
 test "only an administrator gives out seats" {
   newcomer = Person { name: "Zed", is_seated: true }
   expect is_allowed("admin", db => db.people.put("zed", newcomer))
   expect not is_allowed(each("ann", "zed"), db => db.people.put("zed", newcomer))
   expect not is_allowed("ann", db => db.people.remove("bo"))
+}
+
+test "only a member declares their own employer" {
+  moved: List<Declaration> = [declared("Acme"), declared("Birch")]
+  expect is_allowed("ann", db => db.declarations.put("ann", moved))
+  expect not is_allowed(each("bo", "admin"), db => db.declarations.put("ann", moved))
+  expect not is_allowed("admin", db => db.declarations.put("admin", moved))
+}
+
+test "every declaration stays on the record" {
+  expect not is_allowed("ann", db => db.declarations.put("ann", [declared("Birch")]))
+  expect not is_allowed("ann", db => db.declarations.remove("ann"))
+}
+
+test "only its author changes a draft" {
+  expect is_allowed("ann", db => db.drafts.remove(("ann", "1")))
+  expect not is_allowed(each("bo", "admin"), db => db.drafts.remove(("ann", "1")))
+}
+
+test "a member opens a proposal, with the current declarations" {
+  expect is_allowed("bo", db => db.proposals.put(2, proposed_by("bo")))
+  expect not is_allowed("bo", db => db.proposals.put(2, proposed_by("ann")))
+  expect not is_allowed("admin", db => db.proposals.put(2, proposed_by("admin")))
+
+  var outdated = proposed_by("bo")
+  outdated.opening.roll["bo"] = Voter { name: "bo", employer: employers.named("Birch") }
+  expect not is_allowed("bo", db => db.proposals.put(2, outdated))
+}
+
+test "a proposal keeps its terms, voters and employers" {
+  user_id = each("ann", "admin")
+  expect not may_edit_proposal(user_id, saved => { saved.opening.terms.amount = 5_000 })
+  expect not may_edit_proposal(user_id, saved => {
+    saved.opening.roll["ann"] = Voter { name: "ann", employer: none }
+  })
+
+  expect not is_allowed(user_id, db => db.proposals.remove(1))
 }

@@ -7,6 +7,7 @@ import ./council_screen
 import ./draft_forms
 import ./draft_screens
 import ./people_screen
+import ./proposal_screen
 import ./reset_screens
 import ./sign_in { SignInForm }
 

@@ -1,8 +1,11 @@
 // A member's own drafts, and the screen where they review one.
 import calls
+import locale
 import router
 import widgets/dialog
+import ../../src/council
 import ../../src/drafts
+import ../../src/voting
 import ./layout { Shell }
 import ./wording { dollars }
 
@@ -29,7 +32,13 @@ view DraftList() at "/drafts" in Shell {
 
 view DraftReview(id: Text) at "/drafts/{id}" in Shell {
   live draft = await Server.drafts.one(id)
+  live members = await Server.council.members()
   live decision = calls.deciding_on(@draft)
+
+  fn open() {
+    number = await Server.voting.open(@decision.seen)
+    router.replace("/proposals/{number}")
+  }
 
   fn delete() {
     if await dialog.confirm(
@@ -59,5 +68,20 @@ view DraftReview(id: Text) at "/drafts/{id}" in Shell {
       <p class="amount large">{dollars(@draft.terms.amount)}</p>
       <p class="prose">{@draft.terms.details}</p>
     </div>
+    <aside>
+      <form class="card" on.submit={await open()}>
+        <h2>"Ready for a vote?"</h2>
+        <p>
+          "Opening makes this public. Its words, its amount, its voters and their employers are then fixed for good."
+        </p>
+        if not @members.undeclared.is_empty() {
+          <p class="alert warning">
+            "Yet to declare, and so unable to vote on this: {locale.list(@members.undeclared)}."
+          </p>
+        }
+        <a href="/council">"Check the declarations first"</a>
+        <button class="primary">"Open the vote"</button>
+      </form>
+    </aside>
   </div>
 }

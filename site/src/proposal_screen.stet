@@ -1,0 +1,25 @@
+// One proposal, with all that's on the record about it.
+import locale
+import ../../src/proposals
+import ./layout { Shell }
+import ./roll_call { RollCall }
+import ./wording { dollars }
+
+view ProposalScreen(number: Int) at "/proposals/{number}" in Shell {
+  live detail = await Server.proposals.one(number)
+
+  <title>{@detail.terms.title}</title>
+  <header>
+    <hgroup>
+      <h1>{@detail.terms.title}</h1>
+      <p>
+        "Proposal {number} · Opened by {@detail.proposer} on {locale.moment_date(@detail.opened_at)}"
+      </p>
+    </hgroup>
+    <p class="amount large">{dollars(@detail.terms.amount)}</p>
+  </header>
+  <div class="sections">
+    if not @detail.terms.details.is_blank() { <p class="prose">{@detail.terms.details}</p> }
+    <RollCall delegations={@detail.delegations} opened_at={@detail.opened_at}/>
+  </div>
+}

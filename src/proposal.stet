@@ -1,0 +1,32 @@
+// A proposal as it's saved. Nothing here can reach the members' current declarations.
+import ../share/terms { Terms }
+import ./employers { Employer }
+
+pub data Voter { name: Text, employer: Employer? }
+
+// All that's fixed when a proposal opens. `roll` has those who may vote on it, by account id.
+pub data Opening { terms: Terms, proposer_id: Text, at: Moment, roll: Map<Text, Voter> }
+
+pub data Proposal { opening: Opening }
+
+// Who a voter is grouped under. Someone who has no employer stands alone.
+pub data Allegiance = employer(key: Text) | own(id: Text)
+
+fn Opening.allegiance(self, id: Str) -> Allegiance {
+  if @roll.get(id)?.employer is some(employer) { :employer(employer.key) } else { :own(id) }
+}
+
+pub proof fn only_colleagues_are_grouped(opening: Opening, one: Text, other: Text) {
+  spec are_colleagues = opening.roll.get(one)?.employer is some(first)
+    and opening.roll.get(other)?.employer is some(second)
+    and first.key == second.key
+  claim (opening.allegiance(one) == opening.allegiance(other)) == (one == other or are_colleagues)
+}
+
+// Returns the ids of the voters in each group. Everyone on the roll is in exactly one.
+pub fn Opening.groups(self) -> Map<Allegiance, List<Text>> {
+  claim every id, _ in @roll { result.has(@allegiance(id)) }
+  claim every name, ids in result { ids == @roll.keys().filter(id => @allegiance(id) == name) }
+
+  @roll.keys().group_by(id => @allegiance(id))
+}
