@@ -32,3 +32,15 @@ pub fn check_may_propose(db: State, user_id: Str) {
 pub fn any_proposal(db: State, number: Int) -> Proposal {
   db.proposals.get(number) else fail calls.not_found("There's no proposal with that number.")
 }
+
+// Returns why they may not vote, or none if they may. The page is given this answer too, so it
+// offers only what the server would allow.
+pub fn vote_refusal(db: State, user_id: Str, saved: Proposal) -> Str? {
+  voting_rules(db.is_seated(user_id), is_on_roll: saved.opening.roll.has(user_id))
+}
+
+table voting_rules(is_seated: Bool, is_on_roll: Bool) -> Str? {
+  false | _     => "Only steering members can vote."
+  true  | false => "You can't vote on this proposal, since you weren't a member with a declaration when it opened."
+  true  | true  => none
+}

@@ -17,6 +17,8 @@ test "each route keeps users apart" with scenarios {
     :shared_reply("/_calls/council/members"),
     :shared_reply("/_calls/council/history"),
     :shared("/_calls/proposals/*"),
+    // Members vote on each other's proposals. `State.rules` keeps their ballots apart.
+    :shared("/_calls/voting/vote"),
   ])
 }
 

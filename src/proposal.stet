@@ -1,4 +1,5 @@
 // A proposal as it's saved. Nothing here can reach the members' current declarations.
+import ../share/ballot { Ballot }
 import ../share/terms { Terms }
 import ./employers { Employer }
 
@@ -7,7 +8,8 @@ pub data Voter { name: Text, employer: Employer? }
 // All that's fixed when a proposal opens. `roll` has those who may vote on it, by account id.
 pub data Opening { terms: Terms, proposer_id: Text, at: Moment, roll: Map<Text, Voter> }
 
-pub data Proposal { opening: Opening }
+// `ballots` is by account id.
+pub data Proposal { opening: Opening, ballots: Map<Text, Ballot> = Map() }
 
 // Who a voter is grouped under. Someone who has no employer stands alone.
 pub data Allegiance = employer(key: Text) | own(id: Text)

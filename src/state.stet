@@ -122,6 +122,20 @@ pub State is saved_state.Stored {
     kept_openings =
       tx.keeps_rule("a proposal keeps its terms, voters and employers", still_as_opened)
     proved require kept_openings
+
+    own_ballots = proposals.all_changes(before.proposals, (_, was, now) => {
+      later = now else return true
+      earlier = was else return later.ballots.is_empty()
+      may_vote = before.is_seated(tx.user_id) and earlier.opening.roll.has(tx.user_id)
+      earlier.ballots.all((id, _) => later.ballots.has(id))
+        and later.ballots.all(
+          (id, cast) => earlier.ballots.get(id) == cast or (id == tx.user_id and may_vote)
+        )
+    })
+
+    kept_ballots =
+      tx.keeps_rule("only a voter on the roll casts or changes their ballot", own_ballots)
+    proved require kept_ballots
   }
 }
 

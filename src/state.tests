@@ -1,14 +1,18 @@
 // These tests break each rule in `State.rules` on purpose. The mutations never do, so nothing else
 // would notice if a rule were weakened or removed.
+import ../share/ballot { Ballot }
 
-// Ann and Bo both work for Acme. Ann has a draft, and has opened proposal 1.
+// Ann and Bo both work for Acme. Ann has a draft, and has opened proposal 1, which she has voted
+// for. Cy has a seat, but hasn't declared.
 fn sample_state() -> State {
   var sample = State {}
-  for id in ["ann", "bo"] { sample.people.put(id, Person { name: id, is_seated: true }) }
+  for id in ["ann", "bo", "cy"] { sample.people.put(id, Person { name: id, is_seated: true }) }
   sample.declarations.put("ann", [declared("Acme")])
   sample.declarations.put("bo", [declared("Birch"), declared("Acme")])
   sample.drafts.put(("ann", "1"), Private("ann", sprint()))
-  sample.proposals.put(1, proposed_by("ann"))
+  var first = proposed_by("ann")
+  first.ballots["ann"] = Ballot { choice: :yes }
+  sample.proposals.put(1, first)
   sample
 }
 
@@ -83,4 +87,20 @@ test "a proposal keeps its terms, voters and employers" {
   })
 
   expect not is_allowed(user_id, db => db.proposals.remove(1))
+}
+
+test "only a voter on the roll casts or changes their ballot" {
+  no = Ballot { choice: :no }
+  for id in ["ann", "bo"] {
+    expect may_edit_proposal(id, saved => { saved.ballots[id] = no })
+  }
+
+  expect not may_edit_proposal("cy", saved => { saved.ballots["cy"] = no })
+  expect not may_edit_proposal("admin", saved => { saved.ballots["bo"] = no })
+  expect not may_edit_proposal("bo", saved => { saved.ballots["ann"] = no })
+  expect not may_edit_proposal("bo", saved => { _ = saved.ballots.swap_remove("ann") })
+
+  var stuffed = proposed_by("bo")
+  stuffed.ballots["ann"] = no
+  expect not is_allowed("bo", db => db.proposals.put(2, stuffed))
 }

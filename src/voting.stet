@@ -1,6 +1,7 @@
 // The life of a vote, from its opening on.
-import calls { Seen }
+import calls { Edit, Seen }
 import server/backend { Tx, User }
+import ../share/ballot { Ballot }
 import ./access
 import ./drafts { OwnDraft }
 import ./proposal { Opening, Proposal }
@@ -22,4 +23,17 @@ export mutation open(user: User, edit db: State, edit tx: Tx, seen: Seen<OwnDraf
   db.proposals.insert(number, Proposal { opening })
   db.drafts.remove((tx.user_id, id))
   number
+}
+
+// The Edit begins from none for a first ballot. It keeps a late request from undoing a newer one.
+// allow(mass-assignment): the voter chooses all of a ballot.
+export mutation vote(edit db: State, edit tx: Tx, number: Int, change: Edit<Ballot?>) -> Ballot? {
+  var saved = access.any_proposal(db, number)
+  if access.vote_refusal(db, tx.user_id, saved) is some(reason) { fail calls.forbidden(reason) }
+  cast =
+    change.over(saved.ballots.get(tx.user_id)) else fail calls.invalid("Choose Yes, No or Abstain.")
+
+  saved.ballots[tx.user_id] = cast
+  db.proposals.put(number, saved)
+  cast
 }

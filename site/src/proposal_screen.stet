@@ -1,12 +1,14 @@
 // One proposal, with all that's on the record about it.
 import locale
 import ../../src/proposals
+import ./ballot_form { BallotForm }
 import ./layout { Shell }
 import ./roll_call { RollCall }
 import ./wording { dollars }
 
 view ProposalScreen(number: Int) at "/proposals/{number}" in Shell {
   live detail = await Server.proposals.one(number)
+  live part = await Server.proposals.my_part(number)
 
   <title>{@detail.terms.title}</title>
   <header>
@@ -18,8 +20,19 @@ view ProposalScreen(number: Int) at "/proposals/{number}" in Shell {
     </hgroup>
     <p class="amount large">{dollars(@detail.terms.amount)}</p>
   </header>
-  <div class="sections">
-    if not @detail.terms.details.is_blank() { <p class="prose">{@detail.terms.details}</p> }
-    <RollCall delegations={@detail.delegations} opened_at={@detail.opened_at}/>
+  <div class="with-aside">
+    <div class="sections">
+      if not @detail.terms.details.is_blank() { <p class="prose">{@detail.terms.details}</p> }
+      <RollCall delegations={@detail.delegations} opened_at={@detail.opened_at}/>
+    </div>
+    if @part is some(part) {
+      <aside>
+        if part.vote_refusal is some(reason) {
+          <p class="alert">{reason}</p>
+        } else {
+          <BallotForm number={number} cast={part.ballot}/>
+        }
+      </aside>
+    }
   </div>
 }
