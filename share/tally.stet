@@ -9,6 +9,7 @@ pub const cap = 2
 pub data Bloc { yes: Size = 0, no: Size = 0 }
 
 pub fn Bloc.voters(self) -> Int { @yes + @no }
+pub fn Bloc.is_capped(self) -> Bool { @voters() > cap }
 
 // `yes` and `no` are numbers of parts, of which one vote has `per_vote`.
 pub data Tally { per_vote: Integer, yes: Integer, no: Integer }
@@ -56,7 +57,7 @@ pub fn share(bloc: Bloc, per_vote: Integer) -> Integer {
       and result.value() <= per_vote.value()
   }
 
-  if bloc.voters() <= cap { return per_vote }
+  if not bloc.is_capped() { return per_vote }
   split = per_vote.div_rem_truncated(Integer.from_int(bloc.voters())) else panic("it has voters")
   split.quotient.mul_int(cap)
 }
@@ -67,7 +68,7 @@ fn parts_per_vote(blocs: [Bloc]) -> Integer {
 
   var parts = Integer.from_int(1)
   for bloc in blocs {
-    if bloc.voters() > cap { parts = parts.mul_int(bloc.voters()) }
+    if bloc.is_capped() { parts = parts.mul_int(bloc.voters()) }
   }
 
   parts

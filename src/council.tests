@@ -3,6 +3,7 @@ import server/scenarios { TestClient, wait }
 import ./account { joined, signed_in }
 import ./main { play }
 import ./people { invited }
+import ./proposals { council_of_seven }
 
 with scenarios
 
@@ -42,6 +43,14 @@ test "members are grouped by employer, however they spell it, with the largest g
     expect tab.texts(css(".group h2")) == ["Acme, Inc.", "Birch", "No employer", "Yet to declare"]
     expect tab.texts(css(".member")) == ["bo", "cy", "ann", "di", "ed"]
     expect not tab.is_visible("Declare")
+  })
+}
+
+test "each group shows the voice that it would have" with test_tabs {
+  play(() => {
+    _ = council_of_seven()
+    expect open_tab("/council").texts(css(".group hgroup p"))
+      == ["Capped at 2 votes: 1/2 each if all 4 vote", "1 vote", "1 vote each, never capped"]
   })
 }
 

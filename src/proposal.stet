@@ -1,5 +1,6 @@
 // A proposal as it's saved. Nothing here can reach the members' current declarations.
 import ../share/ballot { Ballot }
+import ../share/tally { Bloc }
 import ../share/terms { Terms }
 import ./employers { Employer }
 
@@ -31,4 +32,23 @@ pub fn Opening.groups(self) -> Map<Allegiance, List<Text>> {
   claim every name, ids in result { ids == @roll.keys().filter(id => @allegiance(id) == name) }
 
   @roll.keys().group_by(id => @allegiance(id))
+}
+
+// Returns the yes and no ballots of each group, which are all that the count needs.
+pub fn Proposal.blocs(self) -> List<Bloc> { @opening.groups().values().map(ids => @bloc_of(ids)) }
+
+pub fn Proposal.bloc_of(self, ids: [Text]) -> Bloc {
+  claim result.yes == ids.count(id => @ballots.get(id)?.choice == :yes)
+  claim result.no == ids.count(id => @ballots.get(id)?.choice == :no)
+
+  var bloc = Bloc {}
+  for id in ids {
+    match @ballots.get(id)?.choice {
+      some(:yes) => bloc.yes += 1
+      some(:no) => bloc.no += 1
+      some(:abstain) | none => {}
+    }
+  }
+
+  bloc
 }

@@ -1,7 +1,9 @@
 // What anyone may see of the proposals that have opened.
+import time
 import server/backend { User }
 import ../share/ballot { Ballot }
-import ../share/terms { Terms }
+import ../share/tally { Bloc }
+import ../share/terms { Amount }
 import ./access
 import ./account
 import ./proposal { Proposal }
@@ -10,18 +12,30 @@ import ./state { State }
 pub data Seat { name: Text, ballot: Ballot? }
 
 // The voters who shared an employer when the proposal opened, or one voter who had none.
-pub data Delegation { employer: Text?, seats: List<Seat> }
+pub data Delegation { employer: Text?, bloc: Bloc, seats: List<Seat> }
+
+// `seats` is the size of its roll, and `ballots` includes abstentions.
+pub data Summary {
+  key number: Int,
+  title: Text,
+  amount: Amount,
+  proposer: Text,
+  opened_at: Moment,
+  vote_by: time.Date?,
+  blocs: List<Bloc>,
+  seats: Int,
+  ballots: Int,
+}
 
 // `delegations` has the largest first.
-pub data Detail { terms: Terms, proposer: Text, opened_at: Moment, delegations: List<Delegation> }
+pub data Detail { summary: Summary, details: Text, delegations: List<Delegation> }
 
 export query one(db: State, number: Int) -> Detail by anyone {
   saved = access.any_proposal(db, number)
   delegations = saved.opening.groups().values().map(ids => delegation(saved, ids))
   Detail {
-    terms: saved.opening.terms,
-    proposer: account.name_of(db, saved.opening.proposer_id),
-    opened_at: saved.opening.at,
+    summary: summarize(db, number, saved),
+    details: saved.opening.terms.details,
     delegations: delegations.sorted_by(group => (-group.seats.size, group.employer is none)),
   }
 }
@@ -39,12 +53,29 @@ export query my_part(user: User?, db: State, number: Int) -> Part? by anyone {
   }
 }
 
-fn delegation(saved: Proposal, ids: [Text]) -> Delegation {
-  var shown = Delegation { employer: saved.opening.roll.get(ids[0])?.employer?.name, seats: [] }
-  for id in ids {
-    voter = saved.opening.roll.get(id) else panic("the groups are made from the roll")
-    shown.seats.push(Seat { name: voter.name, ballot: saved.ballots.get(id) })
+fn summarize(db: State, number: Int, saved: Proposal) -> Summary {
+  opening = saved.opening
+  Summary {
+    number,
+    title: opening.terms.title,
+    amount: opening.terms.amount,
+    proposer: account.name_of(db, opening.proposer_id),
+    opened_at: opening.at,
+    vote_by: opening.terms.vote_by,
+    blocs: saved.blocs().sorted_by(bloc => -bloc.voters()),
+    seats: opening.roll.size,
+    ballots: saved.ballots.size,
   }
+}
 
-  shown
+fn delegation(saved: Proposal, ids: [Text]) -> Delegation {
+  roll = saved.opening.roll
+  Delegation {
+    employer: roll.get(ids[0])?.employer?.name,
+    bloc: saved.bloc_of(ids),
+    seats: ids.map(id => Seat {
+      name: roll.get(id)?.name else panic("the groups are made from the roll"),
+      ballot: saved.ballots.get(id),
+    }),
+  }
 }

@@ -1,6 +1,8 @@
 // Who sits on the steering council, grouped by employer, and what they've declared before.
 import avatar { Avatar }
 import locale
+import ../../share/figures
+import ../../share/tally { Bloc, cap }
 import ../../src/account
 import ../../src/council { Change, Council }
 import ./declaration_form { DeclarationForm }
@@ -35,23 +37,29 @@ view CouncilScreen() at "/council" in Shell {
 view Groups(members: Council) {
   <div class="groups">
     for group in members.groups key group.employer {
-      <GroupCard title={group.employer} names={group.members}/>
+      <GroupCard title={group.employer} names={group.members} voice={voice_of(group.members.size)}/>
     }
-    <GroupCard title="No employer" names={members.independent}/>
-    <GroupCard title="Yet to declare" names={members.undeclared}/>
+    <GroupCard title="No employer" names={members.independent} voice="1 vote each, never capped"/>
+    <GroupCard title="Yet to declare" names={members.undeclared} voice="No vote until they do"/>
   </div>
   if members == Council {} {
     <p class="empty">"Nobody has a seat yet. The nonprofit's administrator invites the members."</p>
   }
 }
 
-view GroupCard(title: Str, names: [Text]) {
+fn voice_of(members: Size) -> Text {
+  everyone = Bloc { yes: members }
+  if not everyone.is_capped() { return members.with_noun("vote", "votes") }
+  "Capped at {cap} votes: {figures.weights(everyone).each.text} each if all {members} vote"
+}
+
+view GroupCard(title: Str, names: [Text], voice: Str) {
   if names.is_empty() { return }
 
   <article class="card stack group">
     <hgroup>
       <h2>{title}</h2>
-      <p>{names.size.with_noun("member", "members")}</p>
+      <p>{voice}</p>
     </hgroup>
     <ul class="people">
       for i, name in names key i {

@@ -1,7 +1,7 @@
 // One proposal, with all that's on the record about it.
-import locale
-import ../../src/proposals
+import ../../src/proposals { Summary }
 import ./ballot_form { BallotForm }
+import ./counts { Legend, TwoCounts }
 import ./layout { Shell }
 import ./roll_call { RollCall }
 import ./wording { dollars }
@@ -9,21 +9,18 @@ import ./wording { dollars }
 view ProposalScreen(number: Int) at "/proposals/{number}" in Shell {
   live detail = await Server.proposals.one(number)
   live part = await Server.proposals.my_part(number)
+  live summary = @detail.summary
 
-  <title>{@detail.terms.title}</title>
+  <title>{@summary.title}</title>
   <header>
-    <hgroup>
-      <h1>{@detail.terms.title}</h1>
-      <p>
-        "Proposal {number} · Opened by {@detail.proposer} on {locale.moment_date(@detail.opened_at)}"
-      </p>
-    </hgroup>
-    <p class="amount large">{dollars(@detail.terms.amount)}</p>
+    <hgroup><h1>{@summary.title}</h1><p>{wording.byline(@summary)}</p></hgroup>
+    <p class="amount large">{dollars(@summary.amount)}</p>
   </header>
   <div class="with-aside">
     <div class="sections">
-      if not @detail.terms.details.is_blank() { <p class="prose">{@detail.terms.details}</p> }
-      <RollCall delegations={@detail.delegations} opened_at={@detail.opened_at}/>
+      if not @detail.details.is_blank() { <p class="prose">{@detail.details}</p> }
+      <Standing summary={@summary}/>
+      <RollCall delegations={@detail.delegations} opened_at={@summary.opened_at}/>
     </div>
     if @part is some(part) {
       <aside>
@@ -35,4 +32,12 @@ view ProposalScreen(number: Int) at "/proposals/{number}" in Shell {
       </aside>
     }
   </div>
+}
+
+view Standing(summary: Summary) {
+  <section>
+    <hgroup><h2>"The count"</h2><p class="turnout">{wording.turnout(summary)}</p></hgroup>
+    <TwoCounts blocs={summary.blocs} seats={summary.seats}/>
+    if summary.blocs.any(bloc => bloc.is_capped()) { <Legend/> }
+  </section>
 }

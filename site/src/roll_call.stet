@@ -1,6 +1,8 @@
 // A proposal's voters, by the employers that they had when it opened.
 import avatar { Avatar }
 import locale
+import ../../share/figures
+import ../../share/tally { cap }
 import ../../src/proposals { Delegation, Seat }
 
 pub view RollCall(delegations: [Delegation], opened_at: Moment) {
@@ -16,22 +18,30 @@ pub view RollCall(delegations: [Delegation], opened_at: Moment) {
 }
 
 view DelegationRow(delegation: Delegation) {
+  live weights = figures.weights(delegation.bloc)
+
   <div class="delegation">
     <div class="employer">
       <h3>{delegation.employer else "No employer"}</h3>
+      if delegation.bloc.is_capped() {
+        <small class="muted">
+          "{delegation.bloc.voters()} voters split {cap} votes: {@weights.yes.text} yes, {@weights.no.text} no"
+        </small>
+      }
     </div>
     <ul>
-      for i, seat in delegation.seats key i { <SeatRow seat={seat}/> }
+      for i, seat in delegation.seats key i { <SeatRow seat={seat} weight={@weights.each.text}/> }
     </ul>
   </div>
 }
 
-view SeatRow(seat: Seat) {
+view SeatRow(seat: Seat, weight: Str) {
   live choice = seat.ballot?.choice
 
   <li>
     <Avatar name={seat.name}/>
     <span class="voter">{seat.name}</span>
+    if @choice is some(:yes | :no) { <span class="weight muted">"{weight} vote"</span> }
     <span class="badge choice" class.success={@choice == :yes} class.danger={@choice == :no}>
       {@choice?.label else "Not voted"}
     </span>

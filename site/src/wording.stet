@@ -1,7 +1,8 @@
-// How amounts and dates are written.
+// How amounts, dates and votes are written.
 import locale
 import time
 import ../../share/terms { Usd }
+import ../../src/proposals { Summary }
 
 // Whole amounts leave out their cents.
 pub fn dollars(amount: Usd) -> Text {
@@ -9,3 +10,13 @@ pub fn dollars(amount: Usd) -> Text {
 }
 
 pub fn vote_by(last_day: time.Date) -> Text { "Vote by {locale.date(last_day)}" }
+
+pub fn byline(summary: Summary) -> Text {
+  "Proposal {summary.number} · Opened by {summary.proposer} on {locale.moment_date(summary.opened_at)}"
+}
+
+pub fn turnout(summary: Summary) -> Text {
+  voted = "{summary.ballots} of {summary.seats} voted"
+  abstained = summary.ballots - summary.blocs.sum(bloc => bloc.voters())
+  if abstained == 0 { voted } else { "{voted}, including {abstained} who abstained" }
+}

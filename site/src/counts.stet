@@ -1,0 +1,63 @@
+// The head count beside the capped count. Each ballot is a block as wide as its weight, and all
+// four bars share a scale, so a capped employer's blocks can be seen to shrink.
+import ../../share/figures { Count, Votes }
+import ../../share/tally { Bloc }
+
+data Block { weight: F64, is_capped: Bool }
+
+// `seats` is how many could vote, and sets the scale.
+pub view TwoCounts(blocs: [Bloc], seats: Int) {
+  live counts = figures.counts(blocs)
+  live scale =
+    max(F64(seats / 2 + 1), max(@counts.heads.yes.approximate, @counts.heads.no.approximate))
+
+  <div class="counts">
+    <CountPanel count={@counts.heads} blocs={blocs} scale={@scale} applies_cap={false}/>
+    <CountPanel count={@counts.capped} blocs={blocs} scale={@scale} applies_cap={true}/>
+  </div>
+}
+
+view CountPanel(count: Count, blocs: [Bloc], scale: F64, applies_cap: Bool) {
+  live yes_blocks = blocs.flat_map(bloc => List.filled(bloc.yes, block(bloc, applies_cap)))
+  live no_blocks = blocs.flat_map(bloc => List.filled(bloc.no, block(bloc, applies_cap)))
+
+  <div class="count" class.heads={not applies_cap} class.capped={applies_cap}>
+    <p class="caption">
+      <strong>
+        if applies_cap { "Capped count" } else { "Head count" }
+      </strong>
+      <small>
+        if applies_cap { "decides the vote" } else { "one vote each" }
+      </small>
+    </p>
+    <Bar label="Yes" class="yes" total={count.yes} blocks={@yes_blocks} scale={scale}/>
+    <Bar label="No" class="no" total={count.no} blocks={@no_blocks} scale={scale}/>
+  </div>
+}
+
+fn block(bloc: Bloc, applies_cap: Bool) -> Block {
+  weight = if applies_cap { figures.weights(bloc).each.approximate } else { 1.0 }
+  Block { weight, is_capped: bloc.is_capped() }
+}
+
+view Bar(label: Str, total: Votes, blocks: [Block], scale: F64, ...div) {
+  <div class="side-total" ...>
+    <span class="side-name">{label}</span>
+    <b>{total.text}</b>
+    <span class="bar" aria-hidden="true">
+      for i, one in blocks key i {
+        <i class.shared={one.is_capped} style.width="{100.0 * one.weight / scale}%"></i>
+      }
+    </span>
+  </div>
+}
+
+pub view Legend() {
+  <p class="legend muted">
+    <span><i></i>"One voter"</span>
+    <span>
+      <i class="shared"></i>
+      "One of three or more voters who share an employer, and so split two votes"
+    </span>
+  </p>
+}
