@@ -1,9 +1,10 @@
 // Who may do what. Queries and mutations ask these functions, and don't test the user themselves.
 import calls
-import server/backend { User }
+import server/backend { Tx, User }
 import server/private_rows
 import ../share/terms { Terms }
 import ./proposal { Proposal }
+import ./roles
 import ./state { State }
 
 pub fn check_seated(db: State, user_id: Str) {
@@ -33,14 +34,29 @@ pub fn any_proposal(db: State, number: Int) -> Proposal {
   db.proposals.get(number) else fail calls.not_found("There's no proposal with that number.")
 }
 
-// Returns why they may not vote, or none if they may. The page is given this answer too, so it
-// offers only what the server would allow.
-pub fn vote_refusal(db: State, user_id: Str, saved: Proposal) -> Str? {
-  voting_rules(db.is_seated(user_id), is_on_roll: saved.opening.roll.has(user_id))
+pub type Action = vote | close | withdraw
+
+// Returns the proposal if they may do that to it.
+pub fn proposal_for(db: State, tx: Tx, number: Int, action: Action) -> Proposal {
+  saved = any_proposal(db, number)
+  if refusal(db, tx.user_id, tx.role, saved, action) is some(reason) {
+    fail calls.forbidden(reason)
+  }
+
+  saved
 }
 
-table voting_rules(is_seated: Bool, is_on_roll: Bool) -> Str? {
-  false | _     => "Only steering members can vote."
-  true  | false => "You can't vote on this proposal, since you weren't a member with a declaration when it opened."
-  true  | true  => none
+// Returns why they may not do that, or none if they may. The page is given this answer too, so it
+// offers only what the server would allow.
+pub fn refusal(db: State, user_id: Str, rank: Int, saved: Proposal, action: Action) -> Str? {
+  if saved.ending is not none { return "This vote has already ended." }
+
+  match action {
+    :vote if not db.is_seated(user_id) => "Only steering members can vote."
+    :vote if not saved.opening.roll.has(user_id) =>
+      "You can't vote on this proposal, since it opened before you had a seat and a declaration."
+    :close if roles.with_rank(rank) is not :admin => "Only an administrator can close a vote."
+    :withdraw if saved.opening.proposer_id != user_id => "Only its proposer can withdraw it."
+    else => none
+  }
 }

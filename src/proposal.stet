@@ -1,5 +1,5 @@
 // A proposal as it's saved. Nothing here can reach the members' current declarations.
-import ../share/ballot { Ballot }
+import ../share/ballot { Ballot, Remark }
 import ../share/tally { Bloc }
 import ../share/terms { Terms }
 import ./employers { Employer }
@@ -9,8 +9,11 @@ pub data Voter { name: Text, employer: Employer? }
 // All that's fixed when a proposal opens. `roll` has those who may vote on it, by account id.
 pub data Opening { terms: Terms, proposer_id: Text, at: Moment, roll: Map<Text, Voter> }
 
-// `ballots` is by account id.
-pub data Proposal { opening: Opening, ballots: Map<Text, Ballot> = Map() }
+pub data Outcome = passed | failed | withdrawn
+pub data Ending { outcome: Outcome, by_id: Text, at: Moment, note: Remark }
+
+// `ballots` is by account id, and `ending` is none while the vote is open.
+pub data Proposal { opening: Opening, ballots: Map<Text, Ballot> = Map(), ending: Ending? = none }
 
 // Who a voter is grouped under. Someone who has no employer stands alone.
 pub data Allegiance = employer(key: Text) | own(id: Text)
@@ -32,6 +35,11 @@ pub fn Opening.groups(self) -> Map<Allegiance, List<Text>> {
   claim every name, ids in result { ids == @roll.keys().filter(id => @allegiance(id) == name) }
 
   @roll.keys().group_by(id => @allegiance(id))
+}
+
+// Returns what the capped count makes of the ballots so far.
+pub fn Proposal.decision(self) -> Outcome {
+  if tally.count(@blocs()).passes() { :passed } else { :failed }
 }
 
 // Returns the yes and no ballots of each group, which are all that the count needs.

@@ -1,14 +1,16 @@
 // What anyone may see of the proposals that have opened.
 import time
-import server/backend { User }
+import server/backend { Now, User }
 import ../share/ballot { Ballot }
 import ../share/tally { Bloc }
 import ../share/terms { Amount }
 import ./access
 import ./account
-import ./proposal { Proposal }
+import ./proposal { Outcome, Proposal }
 import ./state { State }
 
+pub type Status = open | passed | failed | withdrawn
+pub data Ended { by: Text, at: Moment, note: Text }
 pub data Seat { name: Text, ballot: Ballot? }
 
 // The voters who shared an employer when the proposal opened, or one voter who had none.
@@ -22,6 +24,9 @@ pub data Summary {
   proposer: Text,
   opened_at: Moment,
   vote_by: time.Date?,
+  is_overdue: Bool,
+  status: Status,
+  ended: Ended?,
   blocs: List<Bloc>,
   seats: Int,
   ballots: Int,
@@ -30,18 +35,18 @@ pub data Summary {
 // `delegations` has the largest first.
 pub data Detail { summary: Summary, details: Text, delegations: List<Delegation> }
 
-export query one(db: State, number: Int) -> Detail by anyone {
+export query one(db: State, now: Now, number: Int) -> Detail by anyone {
   saved = access.any_proposal(db, number)
   delegations = saved.opening.groups().values().map(ids => delegation(saved, ids))
   Detail {
-    summary: summarize(db, number, saved),
+    summary: summarize(db, now, number, saved),
     details: saved.opening.terms.details,
     delegations: delegations.sorted_by(group => (-group.seats.size, group.employer is none)),
   }
 }
 
 // The caller's own part in a proposal.
-pub data Part { ballot: Ballot?, vote_refusal: Text? }
+pub data Part { ballot: Ballot?, vote_refusal: Text?, may_close: Bool, may_withdraw: Bool }
 
 // Returns none for a visitor.
 export query my_part(user: User?, db: State, number: Int) -> Part? by anyone {
@@ -49,11 +54,13 @@ export query my_part(user: User?, db: State, number: Int) -> Part? by anyone {
   saved = access.any_proposal(db, number)
   Part {
     ballot: saved.ballots.get(caller.id),
-    vote_refusal: access.vote_refusal(db, caller.id, saved),
+    vote_refusal: access.refusal(db, caller.id, caller.role, saved, :vote),
+    may_close: access.refusal(db, caller.id, caller.role, saved, :close) is none,
+    may_withdraw: access.refusal(db, caller.id, caller.role, saved, :withdraw) is none,
   }
 }
 
-fn summarize(db: State, number: Int, saved: Proposal) -> Summary {
+fn summarize(db: State, now: Moment, number: Int, saved: Proposal) -> Summary {
   opening = saved.opening
   Summary {
     number,
@@ -62,10 +69,24 @@ fn summarize(db: State, number: Int, saved: Proposal) -> Summary {
     proposer: account.name_of(db, opening.proposer_id),
     opened_at: opening.at,
     vote_by: opening.terms.vote_by,
-    blocs: saved.blocs().sorted_by(bloc => -bloc.voters()),
+    is_overdue: saved.ending is none and opening.terms.is_overdue(now),
+    status: status_of(saved.ending?.outcome),
+    ended: saved.ending.map(ending => Ended {
+      by: account.name_of(db, ending.by_id),
+      at: ending.at,
+      note: ending.note,
+    }),
+    blocs: saved.blocs(),
     seats: opening.roll.size,
     ballots: saved.ballots.size,
   }
+}
+
+table status_of(outcome: Outcome?) -> Status {
+  none             => :open
+  some(:passed)    => :passed
+  some(:failed)    => :failed
+  some(:withdrawn) => :withdrawn
 }
 
 fn delegation(saved: Proposal, ids: [Text]) -> Delegation {

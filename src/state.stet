@@ -136,6 +136,23 @@ pub State is saved_state.Stored {
     kept_ballots =
       tx.keeps_rule("only a voter on the roll casts or changes their ballot", own_ballots)
     proved require kept_ballots
+
+    ended_fairly = proposals.all_changes(before.proposals, (_, was, now) => {
+      ending = now?.ending else return true
+      earlier = was else return false
+      if ending.outcome is :withdrawn { return earlier.opening.proposer_id == tx.user_id }
+      is_admin and now?.ballots == earlier.ballots and ending.outcome == earlier.decision()
+    })
+
+    kept_endings = tx.keeps_rule(
+      "an administrator closes a vote by its capped count, or its proposer withdraws it",
+      ended_fairly,
+    )
+    proved require kept_endings
+
+    were_open = proposals.all_old_rows(before.proposals, earlier => earlier.ending is none)
+    kept_final = tx.keeps_rule("a vote that has ended never changes", were_open)
+    proved require kept_final
   }
 }
 

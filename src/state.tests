@@ -3,7 +3,7 @@
 import ../share/ballot { Ballot }
 
 // Ann and Bo both work for Acme. Ann has a draft, and has opened proposal 1, which she has voted
-// for. Cy has a seat, but hasn't declared.
+// for. Bo's proposal 9 has failed. Cy has a seat, but hasn't declared.
 fn sample_state() -> State {
   var sample = State {}
   for id in ["ann", "bo", "cy"] { sample.people.put(id, Person { name: id, is_seated: true }) }
@@ -13,11 +13,16 @@ fn sample_state() -> State {
   var first = proposed_by("ann")
   first.ballots["ann"] = Ballot { choice: :yes }
   sample.proposals.put(1, first)
+  sample.proposals.put(9, Proposal { ..proposed_by("bo"), ending: ended(:failed) })
   sample
 }
 
 fn declared(name: Str) -> Declaration {
   Declaration { employer: employers.named(name), at: Moment.epoch() }
+}
+
+fn ended(outcome: proposal.Outcome) -> proposal.Ending {
+  proposal.Ending { outcome, by_id: "admin", at: Moment.epoch(), note: "" }
 }
 
 fn sprint() -> Terms { Terms { title: "Sprint", amount: 500 } }
@@ -103,4 +108,19 @@ test "only a voter on the roll casts or changes their ballot" {
   var stuffed = proposed_by("bo")
   stuffed.ballots["ann"] = no
   expect not is_allowed("bo", db => db.proposals.put(2, stuffed))
+}
+
+test "an administrator closes a vote by its capped count, or its proposer withdraws it" {
+  expect may_edit_proposal("admin", saved => { saved.ending = ended(:passed) })
+  expect may_edit_proposal("ann", saved => { saved.ending = ended(:withdrawn) })
+  expect not may_edit_proposal("admin", saved => { saved.ending = ended(:failed) })
+  expect not may_edit_proposal("ann", saved => { saved.ending = ended(:passed) })
+  expect not may_edit_proposal(each("bo", "admin"), saved => { saved.ending = ended(:withdrawn) })
+}
+
+test "a vote that has ended never changes" {
+  expect not is_allowed(each("bo", "admin"), db => db.proposals.put(9, proposed_by("bo")))
+  expect not is_allowed("bo", db => {
+    _ = db.proposals.update(9, saved => { saved.ballots["bo"] = Ballot { choice: :yes } })
+  })
 }

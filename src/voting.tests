@@ -8,7 +8,7 @@ import ./council { declare_for, seated }
 import ./drafts { drafted }
 import ./main { play }
 import ./people { invited }
-import ./proposals
+import ./proposals { all_voted, council_of_seven, totals }
 
 with scenarios
 
@@ -19,6 +19,11 @@ pub fn opened(proposer: TestClient, title: Title = "GPU runners", amount: Amount
 pub fn voted(voter: TestClient, number: Int, choice: Choice, reason: Remark = "") {
   earlier = voter.send(Server.proposals.my_part(number))?.ballot
   _ = voter.send(Server.voting.vote(number, Edit.of(earlier, some(Ballot { choice, reason }))))
+}
+
+pub fn closed(closer: TestClient, number: Int) {
+  seen = Seen.of(closer.send(Server.proposals.one(number)).summary.blocs)
+  closer.send(Server.voting.close(number, seen, ""))
 }
 
 // ## Opening
@@ -135,5 +140,99 @@ test "a ballot that arrives late doesn't undo a newer one" {
     voted(ann, opened(ann), :no)
     late = Server.voting.vote(1, Edit.of(none, some(Ballot { choice: :yes })))
     expect ann.send(late) fails e and e.code == "changed_elsewhere"
+  })
+}
+
+// ## Ending
+
+test "a majority from one employer only ties once it's capped, and so fails" with test_tabs {
+  play(() => {
+    members = council_of_seven()
+    all_voted(members, opened(members[0]), [:yes, :yes, :yes, :yes, :no, :no])
+    tab = signed_in("admin").open_tab("/proposals/1")
+    expect tab.is_visible("Yet to vote: gus.")
+    tab.type("Note for the record (optional)", "Closed at the March meeting.")
+    tab.click("Close the vote")
+    expect tab.is_visible("Close this vote as failed?")
+    tab.click("Close it for good")
+
+    for leaver in members[..3] { declare_for(leaver, none) }
+    visitor = open_tab("/proposals/1", browser: "visitor")
+    expect totals(visitor) == ["4", "2", "2", "2"]
+    expect visitor.texts(css(".verdict"))
+      == ["It tied, and so failed. The cap makes the difference: by head count it would pass."]
+    expect visitor.is_visible("Failed") and visitor.is_visible("Closed at the March meeting.")
+  })
+}
+
+test "three unrelated members pass a proposal over four colleagues" with test_tabs {
+  play(() => {
+    members = council_of_seven()
+    all_voted(members, opened(members[6]), [:no, :no, :no, :no, :yes, :yes, :yes])
+    closed(signed_in("admin"), 1)
+    expect open_tab("/proposals/1").texts(css(".verdict"))
+      == ["It passed. The cap makes the difference: by head count it would fail."]
+  })
+}
+
+test "a ballot that's cast while the administrator is confirming stops the close" with test_tabs {
+  play(() => {
+    (ann, bo) = (seated("ann", none), seated("bo", none))
+    voted(ann, opened(ann), :yes)
+    tab = signed_in("admin").open_tab("/proposals/1")
+    tab.click("Close the vote")
+    expect tab.is_visible("Close this vote as passed?")
+    voted(bo, 1, :no)
+    wait(each(0s, 5s))
+    tab.click("Close it for good")
+    expect tab.has_text(css("body"), "has changed since")
+    expect ann.send(Server.proposals.one(1)).summary.status is :open
+
+    tab.click("Close the vote")
+    tab.click("Close it for good")
+    expect tab.is_visible("Failed")
+  })
+}
+
+test "only an administrator closes a vote, and only its proposer withdraws it" with test_tabs {
+  play(() => {
+    (ann, bo) = (seated("ann", none), seated("bo", none))
+    tab = ann.open_tab("/proposals/{opened(ann)}")
+    expect not tab.is_visible("Close the vote")
+    expect closed(ann, 1) fails e and e.message == "Only an administrator can close a vote."
+    for other in [bo, signed_in("admin")] {
+      expect not other.open_tab("/proposals/1").is_visible("Withdraw your proposal")
+      expect other.send(Server.voting.withdraw(1, "")) fails e and e.kind is :forbidden
+    }
+
+    tab.click("Withdraw your proposal")
+    tab.type("Why (optional)", "A sponsor is paying.")
+    tab.click("Withdraw")
+    expect tab.has_text(css(".record"), "Withdrawn by ann")
+      and tab.is_visible("A sponsor is paying.")
+  })
+}
+
+test "nothing more can be done to a vote that has ended" {
+  play(() => {
+    (ann, admin) = (seated("ann", none), signed_in("admin"))
+    voted(ann, opened(ann), :yes)
+    if each(true, false) { closed(admin, 1) } else { ann.send(Server.voting.withdraw(1, "")) }
+    too_late = "This vote has already ended."
+    expect voted(ann, 1, :no) fails e and e.message == too_late
+    expect closed(admin, 1) fails e and e.message == too_late
+    expect ann.send(Server.voting.withdraw(1, "")) fails e and e.message == too_late
+  })
+}
+
+test "a vote stays open after its date, until it's closed" with test_tabs {
+  play(() => {
+    ann = seated("ann", none)
+    terms = Terms { title: "Sprint", amount: 500, vote_by: time.Date.parse("2027-03-01") }
+    _ = ann.send(Server.voting.open(Seen.of(drafted(ann, terms))))
+    expect not ann.send(Server.proposals.one(1)).summary.is_overdue
+    wait(28h)
+    voted(ann, 1, :yes)
+    expect open_tab("/proposals/1").is_visible("1 of 1 voted · Ballots were due Mar 1, 2027")
   })
 }

@@ -8,12 +8,13 @@ data Block { weight: F64, is_capped: Bool }
 // `seats` is how many could vote, and sets the scale.
 pub view TwoCounts(blocs: [Bloc], seats: Int) {
   live counts = figures.counts(blocs)
+  live largest_first = blocs.sorted_by(bloc => -bloc.voters())
   live scale =
     max(F64(seats / 2 + 1), max(@counts.heads.yes.approximate, @counts.heads.no.approximate))
 
   <div class="counts">
-    <CountPanel count={@counts.heads} blocs={blocs} scale={@scale} applies_cap={false}/>
-    <CountPanel count={@counts.capped} blocs={blocs} scale={@scale} applies_cap={true}/>
+    <CountPanel count={@counts.heads} blocs={@largest_first} scale={@scale} applies_cap={false}/>
+    <CountPanel count={@counts.capped} blocs={@largest_first} scale={@scale} applies_cap={true}/>
   </div>
 }
 

@@ -1,9 +1,12 @@
 // One proposal, with all that's on the record about it.
-import ../../src/proposals { Summary }
+import locale
+import ../../src/proposals { Detail, Ended, Part, Status, Summary }
 import ./ballot_form { BallotForm }
 import ./counts { Legend, TwoCounts }
+import ./ending_forms { CloseForm, WithdrawButton }
 import ./layout { Shell }
 import ./roll_call { RollCall }
+import ./verdict { StatusBadge, Verdict }
 import ./wording { dollars }
 
 view ProposalScreen(number: Int) at "/proposals/{number}" in Shell {
@@ -22,15 +25,21 @@ view ProposalScreen(number: Int) at "/proposals/{number}" in Shell {
       <Standing summary={@summary}/>
       <RollCall delegations={@detail.delegations} opened_at={@summary.opened_at}/>
     </div>
-    if @part is some(part) {
-      <aside>
-        if part.vote_refusal is some(reason) {
-          <p class="alert">{reason}</p>
-        } else {
-          <BallotForm number={number} cast={part.ballot}/>
-        }
-      </aside>
-    }
+    <aside>
+      if @summary.ended is some(ended) {
+        <Record status={@summary.status} ended={ended}/>
+      } else if @part is some(part) {
+        <Actions detail={@detail} part={part}/>
+      } else {
+        <div class="card stack">
+          <div class="row"><StatusBadge status={:open}/></div>
+          <p>
+            "Members can change their ballots until the nonprofit's administrator closes the vote."
+          </p>
+          <a href="/sign-in">"Sign in to vote"</a>
+        </div>
+      }
+    </aside>
   </div>
 }
 
@@ -39,5 +48,27 @@ view Standing(summary: Summary) {
     <hgroup><h2>"The count"</h2><p class="turnout">{wording.turnout(summary)}</p></hgroup>
     <TwoCounts blocs={summary.blocs} seats={summary.seats}/>
     if summary.blocs.any(bloc => bloc.is_capped()) { <Legend/> }
+    <Verdict status={summary.status} blocs={summary.blocs}/>
   </section>
+}
+
+view Actions(detail: Detail, part: Part) {
+  if part.may_close {
+    <CloseForm detail={detail}/>
+  } else if part.vote_refusal is some(reason) {
+    <p class="alert">{reason}</p>
+  } else {
+    <BallotForm number={detail.summary.number} cast={part.ballot}/>
+  }
+  if part.may_withdraw { <WithdrawButton number={detail.summary.number}/> }
+}
+
+view Record(status: Status, ended: Ended) {
+  live verb = if status is :withdrawn { "Withdrawn" } else { "Closed" }
+
+  <div class="card stack record">
+    <div class="row"><StatusBadge status={status}/></div>
+    <p>"{@verb} by {ended.by} on {locale.date_time(ended.at)}."</p>
+    if not ended.note.is_blank() { <p class="prose muted">{ended.note}</p> }
+  </div>
 }

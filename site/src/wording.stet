@@ -16,7 +16,16 @@ pub fn byline(summary: Summary) -> Text {
 }
 
 pub fn turnout(summary: Summary) -> Text {
-  voted = "{summary.ballots} of {summary.seats} voted"
+  var words = "{summary.ballots} of {summary.seats} voted"
   abstained = summary.ballots - summary.blocs.sum(bloc => bloc.voters())
-  if abstained == 0 { voted } else { "{voted}, including {abstained} who abstained" }
+  if abstained > 0 { words += ", including {abstained} who abstained" }
+  if summary.status is :open and summary.vote_by is some(day) {
+    words += if summary.is_overdue {
+      " · Ballots were due {locale.date(day)}"
+    } else {
+      " · {vote_by(day)}"
+    }
+  }
+
+  words
 }

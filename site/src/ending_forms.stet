@@ -1,0 +1,57 @@
+// The two ways that a vote ends: the administrator closes it, or its proposer withdraws it.
+import calls
+import locale
+import widgets/dialog
+import ../../share/ballot { Remark }
+import ../../share/tally
+import ../../src/proposals { Detail }
+import ../../src/voting
+
+// If a ballot changes the count while the administrator is deciding, they're told, and asked again.
+pub view CloseForm(detail: Detail) {
+  live decision = calls.deciding_on(detail.summary.blocs)
+  live absent =
+    detail.delegations.flat_map(group => group.seats).filter(seat => seat.ballot is none)
+  live attendance = if @absent.is_empty() {
+    Text("Everyone has voted.")
+  } else {
+    "Yet to vote: {locale.list(@absent.map(seat => seat.name))}."
+  }
+
+  fn close(note: Remark) {
+    outcome = if tally.count(detail.summary.blocs).passes() { "passed" } else { "failed" }
+    is_sure = await dialog.confirm(
+      "Close this vote as {outcome}?",
+      detail: "{@attendance} A closed vote can't be reopened.",
+      accept: "Close it for good",
+    )
+    if is_sure {
+      await Server.voting.close(detail.summary.number, @decision.seen, note)
+    }
+  }
+
+  <form class="card" on.submit={await close(form)}>
+    <hgroup><h2>"Closing"</h2><p>{@attendance}</p></hgroup>
+    <label>"Note for the record (optional)" <textarea name="note"></textarea></label>
+    <button class="primary">"Close the vote"</button>
+  </form>
+}
+
+pub view WithdrawButton(number: Int) {
+  var is_asking = false
+
+  <button class="ghost" on.click={@is_asking = true}>"Withdraw your proposal"</button>
+  if @is_asking {
+    <dialog.Dialog aria-label="Withdrawing" on.close={@is_asking = false}>
+      <form on.submit={await Server.voting.withdraw(number, form)}>
+        <h2>"Withdraw this proposal?"</h2>
+        <p>"Voting ends for good, with no result. The proposal and its ballots stay public."</p>
+        <label>"Why (optional)" <textarea name="note"></textarea></label>
+        <footer>
+          <button class="danger">"Withdraw"</button>
+          <button type="button" on.click={@is_asking = false}>"Keep it open"</button>
+        </footer>
+      </form>
+    </dialog.Dialog>
+  }
+}
