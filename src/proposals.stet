@@ -35,6 +35,25 @@ pub data Summary {
 // `delegations` has the largest first.
 pub data Detail { summary: Summary, details: Text, delegations: List<Delegation> }
 
+// Gives the newest first.
+export query list(db: State, now: Now) -> List<Summary> by anyone {
+  db.proposals.all().reversed().map(row => summarize(db, now, row.key(), row.value()))
+}
+
+// Gives the numbers of the proposals that need the caller's ballot, or are ready for them to close.
+export query waiting_for_me(user: User?, db: State, now: Now) -> List<Int> by anyone {
+  caller = user else return []
+  var numbers = List<Int>()
+  for (number, saved) in db.proposals.all().to_list() {
+    part = part_of(db, caller, saved)
+    needs_ballot = part.vote_refusal is none and part.ballot is none
+    is_ready = saved.ballots.size == saved.opening.roll.size or saved.opening.terms.is_overdue(now)
+    if needs_ballot or (part.may_close and is_ready) { numbers.push(number) }
+  }
+
+  numbers
+}
+
 export query one(db: State, now: Now, number: Int) -> Detail by anyone {
   saved = access.any_proposal(db, number)
   delegations = saved.opening.groups().values().map(ids => delegation(saved, ids))
@@ -50,8 +69,10 @@ pub data Part { ballot: Ballot?, vote_refusal: Text?, may_close: Bool, may_withd
 
 // Returns none for a visitor.
 export query my_part(user: User?, db: State, number: Int) -> Part? by anyone {
-  caller = try user
-  saved = access.any_proposal(db, number)
+  part_of(db, try user, access.any_proposal(db, number))
+}
+
+fn part_of(db: State, caller: User, saved: Proposal) -> Part {
   Part {
     ballot: saved.ballots.get(caller.id),
     vote_refusal: access.refusal(db, caller.id, caller.role, saved, :vote),

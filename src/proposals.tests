@@ -1,9 +1,10 @@
 import test_tabs { BrowserTab, css, open_tab }
-import server/scenarios { TestClient }
+import server/scenarios { TestClient, wait }
 import ../share/ballot { Choice }
+import ./account { joined, signed_in }
 import ./council { declare_for, seated }
 import ./main { play }
-import ./voting { opened, voted }
+import ./voting { closed, opened, voted }
 
 with scenarios, test_tabs
 
@@ -71,5 +72,53 @@ test "a changed declaration leaves an open vote alone, and applies to the next" 
 
     expect totals(open_tab("/proposals/1")) == ["4", "3", "2", "3"]
     expect totals(open_tab("/proposals/2")) == ["4", "3", "4", "3"]
+  })
+}
+
+test "a new server's first screen says that no vote is open" {
+  play(() => { expect open_tab("/").is_visible("No vote is open.") })
+}
+
+test "the first screen has the open votes, and then the others with the last to end first" {
+  play(() => {
+    (members, admin) = (council_of_seven(), signed_in("admin"))
+    ann = members[0]
+    all_voted(members, opened(ann, "Cloud", 9_000), [:yes, :yes, :yes, :yes, :no, :no, :no])
+    all_voted(members, opened(ann, "Docs", 2_500.25), [:yes, :yes, :no, :abstain, :yes])
+    all_voted(members, opened(ann, "Logo", 300), [:yes, :yes, :yes, :yes, :no, :no])
+    all_voted(members, opened(ann, "Sprint", 700), [:no, :no, :no, :yes, :yes, :yes])
+    closed(admin, 2)
+    wait(24h)
+    closed(admin, 1)
+    wait(24h)
+    ann.send(Server.voting.withdraw(3, ""))
+
+    tab = open_tab("/")
+    expect tab.texts(css("article h3")) == ["Sprint"]
+      and totals(tab) == ["3", "3", "2 1/2", "1 1/2"]
+    expect tab.texts(css(".verdict")) == [
+      "It would pass if it closed now. The cap makes the difference: by head count it would fail.",
+    ]
+    expect tab.texts(css("tbody td")).chunks(6).map(row => row.join(" | ")) == [
+      "Logo | Mar 3, 2027 | $300 | 4 yes, 2 no | 2 yes, 2 no | Withdrawn",
+      "Cloud | Mar 2, 2027 | $9,000 | 4 yes, 3 no | 2 yes, 3 no | Failed due to the cap",
+      "Docs | Mar 1, 2027 | $2,500.25 | 3 yes, 1 no | 2 1/3 yes, 2/3 no | Passed",
+    ]
+  })
+}
+
+fn prompts(person: TestClient) -> List<Text> { person.open_tab("/").texts(css(".prompt")) }
+
+test "each person is shown what's waiting for them" {
+  play(() => {
+    (ann, bo, cy, admin) =
+      (seated("ann", none), seated("bo", none), joined("cy"), signed_in("admin"))
+    voted(ann, opened(ann), :yes)
+    expect prompts(bo) == ["Needs your vote"]
+    for other in [copy ann, copy cy, copy admin] { expect prompts(other).is_empty() }
+    expect cy.open_tab("/").is_visible("Declare your employer")
+
+    voted(bo, 1, :abstain)
+    expect prompts(admin) == ["Ready to close"] and prompts(bo).is_empty()
   })
 }

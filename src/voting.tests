@@ -232,6 +232,7 @@ test "a vote stays open after its date, until it's closed" with test_tabs {
     _ = ann.send(Server.voting.open(Seen.of(drafted(ann, terms))))
     expect not ann.send(Server.proposals.one(1)).summary.is_overdue
     wait(28h)
+    expect signed_in("admin").send(Server.proposals.waiting_for_me()) == [1]
     voted(ann, 1, :yes)
     expect open_tab("/proposals/1").is_visible("1 of 1 voted · Ballots were due Mar 1, 2027")
   })

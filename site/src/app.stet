@@ -10,6 +10,7 @@ import ./people_screen
 import ./proposal_screen
 import ./reset_screens
 import ./sign_in { SignInForm }
+import ./votes_screen
 
 const config = site.Config {}
 

@@ -38,6 +38,7 @@ pub view Shell(children: view()) in Layout {
     <header>
       <Brand/>
       <nav>
+        <NavLink href="/" sections={["", "proposals"]}><Icon name={icons.vote}/>"Votes"</NavLink>
         <NavLink href="/council" sections={["council"]}>
           <Icon name={icons.users}/>"Council"
         </NavLink>

@@ -7,7 +7,7 @@ import ./layout { Field, Plain }
 view SignInScreen() at "/sign-in" in Plain {
   live name = await Server.account.my_name()
 
-  task leave { router.replace("/council") }
+  task leave { router.replace("/") }
 
   <p>"You're signed in as {@name}."</p>
 }

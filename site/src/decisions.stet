@@ -1,0 +1,86 @@
+// The table of votes that have ended.
+import fields
+import locale
+import extra/data_table
+import ../../share/figures { Count }
+import ../../share/terms { Usd }
+import ../../src/proposals { Status, Summary }
+import ./verdict { StatusBadge, status_label }
+import ./wording { dollars }
+
+data Decision {
+  number: Int,
+  title: Text,
+  proposer: Text,
+  ended_at: Moment,
+  amount: Usd,
+  heads: Text,
+  capped: Text,
+  status: Status,
+  is_by_cap: Bool,
+}
+
+Decision is fields.Fields
+
+fn decision(summary: Summary) -> Decision? {
+  ended = try summary.ended
+  counts = figures.counts(summary.blocs)
+  Decision {
+    number: summary.number,
+    title: summary.title,
+    proposer: summary.proposer,
+    ended_at: ended.at,
+    amount: summary.amount,
+    heads: in_words(counts.heads),
+    capped: in_words(counts.capped),
+    status: summary.status,
+    is_by_cap: summary.status is not :withdrawn and counts.cap_changes_result(),
+  }
+}
+
+fn in_words(count: Count) -> Text { "{count.yes.text} yes, {count.no.text} no" }
+
+fn columns() -> List<data_table.Column> {
+  results = Status.all.filter(status => status is not :open)
+  options = results.map(status => data_table.FilterOption {
+    value: status.name,
+    label: status_label(status),
+  })
+
+  [
+    data_table.column("title", "Proposal", cell_class: "wrap", also_shows: ["proposer"]),
+    data_table.column("ended_at", "Ended"),
+    data_table.column("amount", "Amount"),
+    data_table.column("heads", "Head count", sortable: false, searchable: false),
+    data_table.column("capped", "Capped count", sortable: false, searchable: false),
+    data_table.column("status", "Result", options: options),
+  ]
+}
+
+pub view Decisions(summaries: [Summary]) {
+  live rows = summaries.filter_map(decision)
+  live table = data_table.table(@rows, row => "{row.number}", columns(), default_sort: "-ended_at")
+
+  <section>
+    <h2>"Decided"</h2>
+    if @rows.is_empty() {
+      <p class="empty">"Each vote will be kept here once it has ended, with both of its counts."</p>
+    } else {
+      <data_table.DataTable table={@table} label="Decided">
+        view cell(row, field) {
+          match field {
+            "title" => <a class="row-link" href="/proposals/{row.number}">{row.title}</a>
+            "ended_at" => "{locale.moment_date(row.ended_at)}"
+            "amount" => "{dollars(row.amount)}"
+            "capped" => <strong>{row.capped}</strong>
+            "status" => {
+              <StatusBadge status={row.status}/>
+              if row.is_by_cap { <small class="muted">" due to the cap"</small> }
+            }
+            else => "{@table.cell_text(row, field)}"
+          }
+        }
+      </data_table.DataTable>
+    }
+  </section>
+}
