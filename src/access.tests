@@ -16,6 +16,8 @@ test "each route keeps users apart" with scenarios {
     :shared("/_calls/reset/*"),
     :shared_reply("/_calls/council/members"),
     :shared_reply("/_calls/council/history"),
+    :shared_reply("/_calls/funds/balance"),
+    :shared_reply("/_calls/funds/ledger"),
     :shared("/_calls/proposals/*"),
     // Members vote on each other's proposals. `State.rules` keeps their ballots apart.
     :shared("/_calls/voting/vote"),
@@ -68,7 +70,10 @@ fn set_up_users(name: Str) -> Customer {
   Customer {
     people: [user],
     staff: [copy admin],
-    staff_only: ["/_calls/people/*", "/_calls/voting/close"],
+    staff_only: [
+      "/_calls/people/*", "/_calls/voting/close", "/_calls/funds/record",
+      "/_calls/funds/strike_out",
+    ],
     refused: [(signed_out, "/_calls/account/my_name")],
     leavers: [(leaver, admin.new_call(Server.people.set_disabled(leaver_id, true)))],
   }

@@ -5,6 +5,7 @@ import ./account
 import ./account_mail
 import ./council
 import ./drafts
+import ./funds
 import ./people
 import ./proposals
 import ./reset
@@ -22,6 +23,7 @@ pub fn add(edit router: backend.Router) {
   account.add_routes(edit router)
   council.add_routes(edit router)
   drafts.add_routes(edit router)
+  funds.add_routes(edit router)
   people.add_routes(edit router)
   proposals.add_routes(edit router)
   reset.add_routes(edit router)

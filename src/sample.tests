@@ -6,6 +6,7 @@ import ../share/terms { Terms }
 import ./account { joined, signed_in }
 import ./council { declare_for, seated }
 import ./drafts { drafted }
+import ./funds
 import ./proposals { all_voted }
 import ./voting { closed, opened, voted }
 
@@ -26,6 +27,8 @@ pub fn sample_project() -> TestClient {
   members += [seated("Ines Carvalho", "Kestrel National Laboratory"), seated("Jonas Weber", none)]
   members.push(seated("Sofia Marchetti", "Helix Bio"))
   (admin, _) = (signed_in("admin"), joined("Tomas Novak"))
+  admin.send(Server.funds.record("Open Research Fund grant", 40_000))
+  admin.send(Server.funds.record("Individual donations", 3_215.40))
 
   _ = opened(members[8], "Travel grants for the spring contributor sprint", 8_500)
   all_voted(members, 1, [:yes, :yes, :no, :yes, :yes, :yes, :yes, :no, :yes, :yes, :yes])

@@ -4,7 +4,7 @@ import server/members
 import server/private_rows { Private }
 import server/saved_state
 import server/store
-import ../share/terms { Terms }
+import ../share/terms { Amount, Terms }
 import ./employers { Declaration }
 import ./proposal { Proposal, Voter }
 import ./roles { Role }
@@ -16,6 +16,11 @@ pub type UserName = Text
 // Someone has a seat on the council unless they're an administrator, or their account is disabled.
 pub data Person { name: UserName, is_seated: Bool }
 
+pub type Source = Text
+  where not it.is_blank() and it.char_count() <= 120, "Name the source in up to 120 characters."
+
+pub data Income { source: Source, amount: Amount, at: Moment, is_struck: Bool = false }
+
 pub type State {
   pub people: store.Table<Text, Person> = store.Table(),  // by account id
 
@@ -25,6 +30,7 @@ pub type State {
   // The key is the author and the draft's id.
   pub drafts: store.Table<(Text, Text), Private<Terms>> = store.Table(),
   pub proposals: store.Table<Int, Proposal> = store.Table(),  // by number, from 1
+  pub income: store.Table<Text, Income> = store.Table(),      // by id
 }
 
 pub State is store.Tables
@@ -81,7 +87,7 @@ pub State is saved_state.Stored {
   // This runs after every change, whichever mutation made it. If a rule is broken, nothing is
   // saved, and each `proved require` has the prover show that no mutation can break it.
   fn rules(before: State, after: State, edit tx: saved_state.Tx) {
-    State { people, declarations, drafts, proposals } = after
+    State { people, declarations, drafts, proposals, income } = after
     is_admin = tx.role >= Role.admin.rank()
 
     same_people = people.all_changes(before.people, (_, _, _) => false)
@@ -153,6 +159,15 @@ pub State is saved_state.Stored {
     were_open = proposals.all_old_rows(before.proposals, earlier => earlier.ending is none)
     kept_final = tx.keeps_rule("a vote that has ended never changes", were_open)
     proved require kept_final
+
+    added_or_struck = income.all_changes(before.income, (_, was, now) => {
+      earlier = was else return is_admin
+      is_admin and now == Income { ..earlier, is_struck: true }
+    })
+
+    kept_income =
+      tx.keeps_rule("only an administrator records income, and none is erased", added_or_struck)
+    proved require kept_income
   }
 }
 

@@ -14,6 +14,7 @@ fn sample_state() -> State {
   first.ballots["ann"] = Ballot { choice: :yes }
   sample.proposals.put(1, first)
   sample.proposals.put(9, Proposal { ..proposed_by("bo"), ending: ended(:failed) })
+  sample.income.put("1", grant(500))
   sample
 }
 
@@ -24,6 +25,8 @@ fn declared(name: Str) -> Declaration {
 fn ended(outcome: proposal.Outcome) -> proposal.Ending {
   proposal.Ending { outcome, by_id: "admin", at: Moment.epoch(), note: "" }
 }
+
+fn grant(amount: Amount) -> Income { Income { source: "Grant", amount, at: Moment.epoch() } }
 
 fn sprint() -> Terms { Terms { title: "Sprint", amount: 500 } }
 
@@ -123,4 +126,12 @@ test "a vote that has ended never changes" {
   expect not is_allowed("bo", db => {
     _ = db.proposals.update(9, saved => { saved.ballots["bo"] = Ballot { choice: :yes } })
   })
+}
+
+test "only an administrator records income, and none is erased" {
+  expect is_allowed("admin", db => db.income.put("2", grant(900)))
+  expect is_allowed("admin", db => db.income.put("1", Income { ..grant(500), is_struck: true }))
+  expect not is_allowed("ann", db => db.income.put("2", grant(900)))
+  expect not is_allowed("admin", db => db.income.put("1", grant(900)))
+  expect not is_allowed("admin", db => db.income.remove("1"))
 }

@@ -6,6 +6,7 @@ import ./account_screen
 import ./council_screen
 import ./draft_forms
 import ./draft_screens
+import ./funds_screen
 import ./people_screen
 import ./proposal_screen
 import ./reset_screens

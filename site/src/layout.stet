@@ -42,6 +42,7 @@ pub view Shell(children: view()) in Layout {
         <NavLink href="/council" sections={["council"]}>
           <Icon name={icons.users}/>"Council"
         </NavLink>
+        <NavLink href="/funds" sections={["funds"]}><Icon name={icons.landmark}/>"Funds"</NavLink>
         if @me?.role == :member {
           <NavLink href="/drafts" sections={["drafts", "propose"]}>
             <Icon name={icons.pencil_line}/>"Drafts"

@@ -1,5 +1,6 @@
 // One proposal, with all that's on the record about it.
 import locale
+import ../../src/funds
 import ../../src/proposals { Detail, Ended, Part, Status, Summary }
 import ./ballot_form { BallotForm }
 import ./counts { Legend, TwoCounts }
@@ -12,7 +13,9 @@ import ./wording { dollars }
 view ProposalScreen(number: Int) at "/proposals/{number}" in Shell {
   live detail = await Server.proposals.one(number)
   live part = await Server.proposals.my_part(number)
+  live balance = await Server.funds.balance()
   live summary = @detail.summary
+  live shortfall = @summary.amount - max(@balance.left, 0)
 
   <title>{@summary.title}</title>
   <header>
@@ -22,6 +25,11 @@ view ProposalScreen(number: Int) at "/proposals/{number}" in Shell {
   <div class="with-aside">
     <div class="sections">
       if not @detail.details.is_blank() { <p class="prose">{@detail.details}</p> }
+      if @summary.status is :open and @shortfall > 0 {
+        <p class="alert warning shortfall">
+          "This asks for {dollars(@shortfall)} more than the project has left."
+        </p>
+      }
       <Standing summary={@summary}/>
       <RollCall delegations={@detail.delegations} opened_at={@summary.opened_at}/>
     </div>
