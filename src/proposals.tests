@@ -122,3 +122,15 @@ test "each person is shown what's waiting for them" {
     expect prompts(admin) == ["Ready to close"] and prompts(bo).is_empty()
   })
 }
+
+test "a visitor tries the cap on an example" {
+  play(() => {
+    tab = open_tab("/rules")
+    expect totals(tab) == ["6", "4", "2 2/3", "3 1/3"]
+    tab.type("A company: yes", "8")
+    tab.type("A university: no", "1")
+    expect totals(tab) == ["9", "3", "3", "3"]
+    expect tab.texts(css(".sliders small")) == ["1/4 vote each", "1 vote each", "1 vote each"]
+    expect tab.is_visible("It's tied, so it would fail if it closed now.")
+  })
+}

@@ -10,6 +10,7 @@ import ./funds_screen
 import ./people_screen
 import ./proposal_screen
 import ./reset_screens
+import ./rules_screen
 import ./sign_in { SignInForm }
 import ./votes_screen
 

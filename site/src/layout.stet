@@ -43,6 +43,7 @@ pub view Shell(children: view()) in Layout {
           <Icon name={icons.users}/>"Council"
         </NavLink>
         <NavLink href="/funds" sections={["funds"]}><Icon name={icons.landmark}/>"Funds"</NavLink>
+        <NavLink href="/rules" sections={["rules"]}><Icon name={icons.book_open}/>"Rules"</NavLink>
         if @me?.role == :member {
           <NavLink href="/drafts" sections={["drafts", "propose"]}>
             <Icon name={icons.pencil_line}/>"Drafts"

@@ -20,7 +20,8 @@ view VotesScreen() at "/" in Shell {
     <hgroup>
       <h1>"Spending votes"</h1>
       <p>
-        "However many seats an employer holds, its people carry at most two votes between them."
+        "However many seats an employer holds, its people carry at most two votes between them. "
+        <a href="/rules">"See how it's counted."</a>
       </p>
     </hgroup>
     if @is_member {
