@@ -10,6 +10,7 @@ import ./people
 import ./proposals
 import ./reset
 import ./state { database }
+import ./vote_mail
 import ./voting
 
 pub fn config() -> http.Config {
@@ -30,6 +31,7 @@ pub fn add(edit router: backend.Router) {
   voting.add_routes(edit router)
   backend.add_sign_out(edit router, database)
   router.background(() => account_mail.send_links(database))
+  router.background(() => vote_mail.send_all())
 }
 
 // Says who sent each request.

@@ -7,6 +7,7 @@ import ./access
 import ./drafts { OwnDraft }
 import ./proposal { Ending, Opening, Proposal }
 import ./state { State }
+import ./vote_mail
 
 // Turns a draft into a proposal, and returns its number.
 // allow(mass-assignment): the terms are only compared.
@@ -23,6 +24,7 @@ export mutation open(user: User, edit db: State, edit tx: Tx, seen: Seen<OwnDraf
   opening = Opening { terms, proposer_id: tx.user_id, at: tx.now, roll: db.current_roll() }
   db.proposals.insert(number, Proposal { opening })
   db.drafts.remove((tx.user_id, id))
+  vote_mail.announce(edit tx, number, opening.roll.keys().filter(voter_id => voter_id != user.id))
   number
 }
 
