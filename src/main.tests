@@ -1,9 +1,18 @@
 // Scenes run the real main on a simulated network, disk and clock.
-import server/scenarios { anonymous, kill, start }
+import calls { Edit, Seen }
+import tasks
+import test_tabs
+import server/scenarios { anonymous, kill, start, wait }
+import ../share/ballot { Ballot }
+import ../share/tally { Bloc }
+import ../share/terms { Terms }
 import ./account { signed_in }
-import ./proposals
+import ./council { seated }
+import ./drafts { drafted }
+import ./funds
+import ./proposals { council_of_seven }
 import ./sample { sample_project }
-import ./voting { closed }
+import ./voting { closed, opened, voted }
 
 // Starts the server and runs a scene.
 pub fn play(scene: fn()) {
@@ -28,5 +37,72 @@ test "the whole record survives a crash, and an open vote can then be closed" wi
     expect record.size == 5 and anonymous().send(Server.proposals.list()) == record
     closed(signed_in("admin"), 4)
     expect anonymous().send(Server.proposals.one(4)).summary.status is :failed
+  })
+}
+
+test "ballots that are cast at the same moment all count" with scenarios {
+  set_time_limit(2m)
+  play(() => {
+    members = council_of_seven()
+    yes = Server.voting.vote(opened(members[0]), Edit.of(none, some(Ballot { choice: :yes })))
+    _ = simulate(only: [], () => tasks.map_index(5, i => members[i].post_call(yes)))
+    expect anonymous().send(Server.proposals.one(1)).summary.blocs
+      == [Bloc { yes: 4 }, Bloc { yes: 1 }, Bloc {}, Bloc {}]
+  })
+}
+
+test "when a deciding ballot races the close, one of them is refused" with scenarios {
+  set_time_limit(2m)
+  play(() => {
+    (ann, bo, admin) = (seated("ann", none), seated("bo", none), signed_in("admin"))
+    voted(ann, opened(ann), :yes)
+    closing = Server.voting.close(1, Seen.of(admin.send(Server.proposals.one(1)).summary.blocs), "")
+    objecting = Server.voting.vote(1, Edit.of(none, some(Ballot { choice: :no })))
+    replies = simulate(only: [], () => tasks.map_index(2, i => {
+      if i == 0 { admin.post_call(closing) } else { bo.post_call(objecting) }
+    }))
+
+    summary = ann.send(Server.proposals.one(1)).summary
+    if replies[0].status() == 200 {
+      expect replies[1].contains("already ended")
+        and summary.status is :passed
+        and summary.ballots == 1
+    } else {
+      expect replies[0].contains("changed_elsewhere")
+        and summary.status is :open
+        and summary.ballots == 2
+    }
+  })
+}
+
+test "a draft opens once, even if the server crashes or its disk fails" with scenarios {
+  set_time_limit(5m)
+  play(() => {
+    ann = seated("ann", none)
+    opening = Server.voting.open(Seen.of(drafted(ann, Terms { title: "Sprint", amount: 500 })))
+    same_call = ann.with_header("idempotency-key", "first-opening")
+    _ = simulate(() => same_call.post_call(opening))
+    expect same_call.send(opening) == 1
+    expect ann.send(Server.proposals.list()).size == 1 and ann.send(Server.drafts.mine()).is_empty()
+  })
+}
+
+test "a ballot and an income are each saved once, whatever the network does"
+    with scenarios, test_tabs {
+  set_time_limit(2m)
+  play(() => {
+    ann = seated("ann", none)
+    (voter, office) =
+      (ann.open_tab("/proposals/{opened(ann)}"), signed_in("admin").open_tab("/funds"))
+    voter.click("Yes")
+    office.type("Where it came from", "Grant")
+    office.type("Amount in US dollars", "500")
+    voter.set_network(each(:lost_request(1), :lost_reply(1), :repeat(5s)))
+    voter.click("Cast your ballot")
+    office.set_network(each(:lost_request(1), :lost_reply(1), :repeat(5s)))
+    office.click("Record it")
+    wait(45s)
+    expect voter.is_visible("1 of 1 voted") and voter.is_visible("Change your ballot")
+    expect ann.send(Server.funds.balance()).received == 500
   })
 }
