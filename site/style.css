@@ -4,15 +4,20 @@
 
 :root { --font-heading: Charter, "Bitstream Charter", "Sitka Text", Cambria, Georgia, serif }
 
-/* A main column, with forms beside it. On a phone they go below. */
+/* A main column, with forms beside it. On a phone they follow its first part. */
 .with-aside { display: grid; gap: 2rem 2.5rem; align-items: start; grid-template-columns: minmax(0, 1fr) }
 .with-aside > aside { display: grid; gap: 1rem }
 @media (width >= 56rem) {
-  .with-aside:has(> aside) { grid-template-columns: minmax(0, 1fr) 20rem }
+  .with-aside:has(> aside) { grid-template-columns: minmax(0, 1fr) 20rem; grid-template-rows: auto 1fr }
+  .with-aside > aside { grid-area: 1 / 2 / span 2 }
 }
 
 .sections { display: grid; gap: 2.25rem; grid-template-columns: minmax(0, 1fr) }
 .sections > section { display: grid; gap: .75rem; grid-template-columns: minmax(0, 1fr) }
+.sections > *, .sections > section > *, .card > p { margin-block: 0 }
+.stats + .with-aside { margin-top: 2.5rem }
+.list > li { column-gap: .75rem }
+hgroup p a { white-space: nowrap }
 .short-form { max-width: 28rem }
 .long-form { max-width: 44rem }
 .field-pair { display: grid; gap: 1rem; grid-template-columns: repeat(auto-fit, minmax(12rem, 1fr)) }
@@ -30,4 +35,3 @@ h1, h2, h3 { overflow-wrap: anywhere }
 .sign-in-again[open] { display: grid; gap: 1rem }
 .sign-in-again > .row { order: -1 }
 .sign-in-again::backdrop { background: var(--background) }
-fieldset[name=code] { display: contents }

@@ -58,7 +58,8 @@ test "a member picks a colleague's employer and later leaves it, and both are on
     with test_tabs {
   play(() => {
     _ = seated("ann", "Acme Labs")
-    tab = joined("bo").open_tab("/council")
+    bo = joined("bo")
+    tab = bo.open_tab("/council")
     tab.type("Who employs you?", "acm")
     tab.click(css("[role=option]", text: "Acme Labs"))
     tab.click("Declare")
@@ -66,7 +67,7 @@ test "a member picks a colleague's employer and later leaves it, and both are on
 
     wait(1h)
     tab.click("I have no employer")
-    tab.click("I have no employer")
+    declare_for(bo, none)  // This changes nothing, so it isn't recorded.
     expect tab.texts(css(".history div")) == [
       "bo changed from Acme Labs to no employer",
       "bo declared Acme Labs",

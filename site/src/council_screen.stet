@@ -24,13 +24,15 @@ view CouncilScreen() at "/council" in Shell {
   <div class="with-aside">
     <div class="sections">
       <Groups members={@members}/>
-      if not @history.is_empty() { <History changes={@history}/> }
     </div>
     if @me?.role == :member {
       <aside>
         <DeclarationForm current={@mine} known={@members.groups.map(group => group.employer)}/>
       </aside>
     }
+    <div class="sections">
+      if not @history.is_empty() { <History changes={@history}/> }
+    </div>
   </div>
 }
 

@@ -18,6 +18,13 @@ b { font-size: 1.375rem; line-height: 1.2; font-weight: 600; text-align: end; ov
 i { background: var(--mark); clip-path: inset(0 2px 0 0 round 3px); print-color-adjust: exact }
 .shared { background: repeating-linear-gradient(135deg, var(--mark) 0 3px, color-mix(in oklab, var(--mark) 45%, var(--card)) 3px 6px) }
 
+.exact { word-spacing: -.15em }
+.fraction { font-size: .9em }
+sup, sub { position: static; font-size: .85em; line-height: 0 }
+sup { vertical-align: .35em }
+sub { vertical-align: -.05em }
+.yes-and-no { display: inline-block }
+
 .legend { --mark: var(--input); display: flex; flex-wrap: wrap; gap: .25rem 1.25rem; font-size: .8125rem }
 .legend i { display: inline-block; width: 1.25rem; height: .75rem; margin-inline-end: .25rem; vertical-align: -.0625rem }
 

@@ -44,13 +44,31 @@ fn block(bloc: Bloc, applies_cap: Bool) -> Block {
 view Bar(label: Str, total: Votes, blocks: [Block], scale: F64, ...div) {
   <div class="side-total" ...>
     <span class="side-name">{label}</span>
-    <b>{total.text}</b>
+    <b><Exact votes={total}/></b>
     <span class="bar" aria-hidden="true">
       for i, one in blocks key i {
         <i class.shared={one.is_capped} style.width="{100.0 * one.weight / scale}%"></i>
       }
     </span>
   </div>
+}
+
+// The fraction is set in small figures, so that 2 2/3 can't be read as 22/3.
+view Exact(votes: Votes) {
+  <span class="exact">
+    (left, denominator) = votes.text.cut('/')
+    if denominator is some(below) {
+      (first, second) = left.cut(' ')
+      if second is not none { "{first} " }
+      <span class="fraction"><sup>{second else first}</sup>"/"<sub>{below}</sub></span>
+    } else {
+      "{left}"
+    }
+  </span>
+}
+
+pub view YesAndNo(yes: Votes, no: Votes) {
+  <span class="yes-and-no"><Exact votes={yes}/>" yes, "<Exact votes={no}/>" no"</span>
 }
 
 pub view Legend() {

@@ -5,6 +5,7 @@ import extra/data_table
 import ../../share/figures { Count }
 import ../../share/terms { Usd }
 import ../../src/proposals { Status, Summary }
+import ./counts { YesAndNo }
 import ./verdict { StatusBadge, status_label }
 import ./wording { dollars }
 
@@ -14,8 +15,8 @@ data Decision {
   proposer: Text,
   ended_at: Moment,
   amount: Usd,
-  heads: Text,
-  capped: Text,
+  heads: Count,
+  capped: Count,
   status: Status,
   is_by_cap: Bool,
 }
@@ -24,21 +25,19 @@ Decision is fields.Fields
 
 fn decision(summary: Summary) -> Decision? {
   ended = try summary.ended
-  counts = figures.counts(summary.blocs)
+  both = figures.counts(summary.blocs)
   Decision {
     number: summary.number,
     title: summary.title,
     proposer: summary.proposer,
     ended_at: ended.at,
     amount: summary.amount,
-    heads: in_words(counts.heads),
-    capped: in_words(counts.capped),
+    heads: both.heads,
+    capped: both.capped,
     status: summary.status,
-    is_by_cap: summary.status is not :withdrawn and counts.cap_changes_result(),
+    is_by_cap: summary.status is not :withdrawn and both.cap_changes_result(),
   }
 }
-
-fn in_words(count: Count) -> Text { "{count.yes.text} yes, {count.no.text} no" }
 
 fn columns() -> List<data_table.Column> {
   results = Status.all.filter(status => status is not :open)
@@ -51,8 +50,8 @@ fn columns() -> List<data_table.Column> {
     data_table.column("title", "Proposal", cell_class: "wrap", also_shows: ["proposer"]),
     data_table.column("ended_at", "Ended"),
     data_table.column("amount", "Amount"),
-    data_table.column("heads", "Head count", sortable: false, searchable: false),
-    data_table.column("capped", "Capped count", sortable: false, searchable: false),
+    data_table.column("heads", "Head count", has_data: false),
+    data_table.column("capped", "Capped count", has_data: false),
     data_table.column("status", "Result", options: options),
   ]
 }
@@ -72,7 +71,8 @@ pub view Decisions(summaries: [Summary]) {
             "title" => <a class="row-link" href="/proposals/{row.number}">{row.title}</a>
             "ended_at" => "{locale.moment_date(row.ended_at)}"
             "amount" => "{dollars(row.amount)}"
-            "capped" => <strong>{row.capped}</strong>
+            "heads" => <YesAndNo yes={row.heads.yes} no={row.heads.no}/>
+            "capped" => <strong><YesAndNo yes={row.capped.yes} no={row.capped.no}/></strong>
             "status" => {
               <StatusBadge status={row.status}/>
               if row.is_by_cap { <small class="muted">" due to the cap"</small> }

@@ -48,7 +48,9 @@ pub view DeclarationForm(current: Declared?, known: [Text]) {
     </div>
     <footer>
       <button class="primary">"Declare"</button>
-      <button type="button" on.click={await declare(none)}>"I have no employer"</button>
+      if current is none or current?.employer is not none {
+        <button type="button" on.click={await declare(none)}>"I have no employer"</button>
+      }
     </footer>
     <small class="muted">
       "Declarations are public. A change never alters a vote that's underway or finished."

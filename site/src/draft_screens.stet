@@ -66,7 +66,13 @@ view DraftReview(id: Text) at "/drafts/{id}" in Shell {
   <div class="with-aside">
     <div class="stack">
       <p class="amount large">{dollars(@draft.terms.amount)}</p>
-      <p class="prose">{@draft.terms.details}</p>
+      if @draft.terms.details.is_blank() {
+        <p class="empty">
+          "You haven't said what this pays for. Voters will see only the title and the amount."
+        </p>
+      } else {
+        <p class="prose">{@draft.terms.details}</p>
+      }
     </div>
     <aside>
       <form class="card" on.submit={await open()}>

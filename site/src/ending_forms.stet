@@ -40,7 +40,7 @@ pub view CloseForm(detail: Detail) {
 pub view WithdrawButton(number: Int) {
   var is_asking = false
 
-  <button class="ghost" on.click={@is_asking = true}>"Withdraw your proposal"</button>
+  <button on.click={@is_asking = true}>"Withdraw your proposal"</button>
   if @is_asking {
     <dialog.Dialog aria-label="Withdrawing" on.close={@is_asking = false}>
       <form on.submit={await Server.voting.withdraw(number, form)}>

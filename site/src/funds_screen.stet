@@ -54,7 +54,7 @@ view Ledger(entries: List<Entry>, may_strike: Bool) {
   live table =
     data_table.table(entries, entry => entry.id, columns(may_strike), default_sort: "-at")
 
-  <div>
+  <div class="stack">
     <data_table.Table
       table={@table}
       label="Ledger"

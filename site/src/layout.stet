@@ -24,7 +24,7 @@ pub view Layout(children: view()) {
 // For signing in and for errors, which have to show even if the server can't be reached.
 pub view Plain(children: view()) in Layout {
   <div class="shell">
-    <header><Brand/></header>
+    <header><Brand/><a href="/">"See the votes"</a></header>
     <main class="flow narrow">children()</main>
   </div>
 }

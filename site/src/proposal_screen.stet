@@ -31,7 +31,6 @@ view ProposalScreen(number: Int) at "/proposals/{number}" in Shell {
         </p>
       }
       <Standing summary={@summary}/>
-      <RollCall delegations={@detail.delegations} opened_at={@summary.opened_at}/>
     </div>
     <aside>
       if @summary.ended is some(ended) {
@@ -48,6 +47,9 @@ view ProposalScreen(number: Int) at "/proposals/{number}" in Shell {
         </div>
       }
     </aside>
+    <div class="sections">
+      <RollCall delegations={@detail.delegations} opened_at={@summary.opened_at}/>
+    </div>
   </div>
 }
 

@@ -4,6 +4,7 @@ import locale
 import ../../share/figures
 import ../../share/tally { cap }
 import ../../src/proposals { Delegation, Seat }
+import ./counts { YesAndNo }
 
 pub view RollCall(delegations: [Delegation], opened_at: Moment) {
   <section>
@@ -25,7 +26,8 @@ view DelegationRow(delegation: Delegation) {
       <h3>{delegation.employer else "No employer"}</h3>
       if delegation.bloc.is_capped() {
         <small class="muted">
-          "{delegation.bloc.voters()} voters split {cap} votes: {@weights.yes.text} yes, {@weights.no.text} no"
+          "{delegation.bloc.voters()} voters split {cap} votes: "
+          <YesAndNo yes={@weights.yes} no={@weights.no}/>
         </small>
       }
     </div>
