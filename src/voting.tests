@@ -3,7 +3,7 @@ import time
 import server/scenarios { TestClient, anonymous, wait }
 import ../share/ballot { Choice, Remark }
 import ../share/terms { Amount, Terms, Title }
-import ./account { joined, signed_in }
+import ./account { joined, sign_in_by_form, signed_in }
 import ./council { declare_for, seated }
 import ./drafts { drafted }
 import ./main { play }
@@ -107,6 +107,19 @@ test "a member casts a ballot and changes it, while a visitor watches" with test
     wait(5s)
     expect visitor.texts(css(".choice")) == ["Not voted", "No"]
     expect visitor.texts(css("q")) == ["Too costly."] and not visitor.is_visible("Your ballot")
+  })
+}
+
+test "signing in from a proposal leads back to its ballot" with test_tabs {
+  play(() => {
+    tab = open_tab("/proposals/{opened(seated("ann", none))}")
+    tab.click("Sign in to vote")
+    sign_in_by_form(tab, "ann", "a-password")
+    expect tab.address() == "/proposals/1" and tab.is_visible("Your ballot")
+
+    tab.click("Your account")
+    tab.click("Sign out")
+    expect tab.is_visible("Sign in") and not tab.is_visible("Needs your vote")
   })
 }
 

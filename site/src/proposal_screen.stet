@@ -43,7 +43,7 @@ view ProposalScreen(number: Int) at "/proposals/{number}" in Shell {
           <p>
             "Members can change their ballots until the nonprofit's administrator closes the vote."
           </p>
-          <a href="/sign-in">"Sign in to vote"</a>
+          <a href="/sign-in?proposal={number}">"Sign in to vote"</a>
         </div>
       }
     </aside>

@@ -3,11 +3,18 @@ import router
 import ../../src/account
 import ./layout { Field, Plain }
 
-// A visitor's query is refused, so they get the form in this screen's place.
-view SignInScreen() at "/sign-in" in Plain {
+// A visitor's query is refused, so they get the form in this screen's place. Once they're in, it
+// takes them to the `proposal` that they came from, if any.
+view SignInScreen(proposal: Int? = none) at "/sign-in" in Plain {
   live name = await Server.account.my_name()
 
-  task leave { router.replace("/") }
+  task leave {
+    if proposal is some(number) {
+      router.replace("/proposals/{number}")
+    } else {
+      router.replace("/")
+    }
+  }
 
   <p>"You're signed in as {@name}."</p>
 }
