@@ -49,6 +49,14 @@ pub fn proposal_for(db: State, tx: Tx, number: Int, action: Action) -> Proposal 
 // Returns why they may not do that, or none if they may. The page is given this answer too, so it
 // offers only what the server would allow.
 pub fn refusal(db: State, user_id: Str, rank: Int, saved: Proposal, action: Action) -> Str? {
+  // `State.rules` would hold even if everyone were refused, so this says who never is.
+  claim if action is :vote
+      and saved.ending is none
+      and db.is_seated(user_id)
+      and saved.opening.roll.has(user_id) {
+    result is none
+  }
+
   if saved.ending is not none { return "This vote has already ended." }
 
   match action {

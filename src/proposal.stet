@@ -39,11 +39,20 @@ pub fn Opening.groups(self) -> Map<Allegiance, List<Text>> {
 
 // Returns what the capped count makes of the ballots so far.
 pub fn Proposal.decision(self) -> Outcome {
+  spec capped = tally.count(@blocs())
+  claim if capped.yes.value() > capped.no.value() { result is :passed } else { result is :failed }
+
   if tally.count(@blocs()).passes() { :passed } else { :failed }
 }
 
 // Returns the yes and no ballots of each group, which are all that the count needs.
-pub fn Proposal.blocs(self) -> List<Bloc> { @opening.groups().values().map(ids => @bloc_of(ids)) }
+pub fn Proposal.blocs(self) -> List<Bloc> {
+  spec groups = @opening.groups().values()
+  claim result.size == groups.size
+  claim every i in 0..groups.size { result[i] == @bloc_of(groups[i]) }
+
+  @opening.groups().values().map(ids => @bloc_of(ids))
+}
 
 pub fn Proposal.bloc_of(self, ids: [Text]) -> Bloc {
   claim result.yes == ids.count(id => @ballots.get(id)?.choice == :yes)

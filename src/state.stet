@@ -35,7 +35,12 @@ pub type State {
 
 pub State is store.Tables
 
-pub fn State.is_seated(self, id: Str) -> Bool { @people.get(id)?.is_seated == true }
+pub fn State.is_seated(self, id: Str) -> Bool {
+  // The rules and the mutations both call this, so only this claim would notice a mistake in it.
+  claim result == (@people.row(id) is some(person) and person.is_seated)
+
+  @people.get(id)?.is_seated == true
+}
 
 pub fn State.declaration_of(self, id: Str) -> Declaration? { (try @declarations.get(id)).last() }
 
