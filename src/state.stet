@@ -5,6 +5,7 @@ import server/private_rows { Private }
 import server/saved_state
 import server/store
 import ../share/terms { Amount, Terms }
+import ./changes
 import ./employers { Declaration }
 import ./proposal { Proposal, Voter }
 import ./roles { Role }
@@ -106,7 +107,8 @@ pub State is saved_state.Stored {
     kept_declarers = tx.keeps_rule("only a member declares their own employer", own_declarations)
     proved require kept_declarers
 
-    only_added = declarations.all_changes(before.declarations, (_, was, now) => extends(was, now))
+    only_added =
+      declarations.all_changes(before.declarations, (_, was, now) => changes.only_appends(was, now))
     kept_declarations = tx.keeps_rule("every declaration stays on the record", only_added)
     proved require kept_declarations
 
@@ -114,47 +116,32 @@ pub State is saved_state.Stored {
     kept_drafts = tx.keeps_rule("only its author changes a draft", own_drafts)
     proved require kept_drafts
 
-    opened_fairly = proposals.all_changes(before.proposals, (_, was, now) => {
-      if was is not none { return true }
-      opening = now?.opening else return true
-      opening.proposer_id == tx.user_id
-        and before.is_seated(tx.user_id)
-        and opening.roll == before.current_roll()
-    })
-
+    opened_fairly = proposals.all_changes(
+      before.proposals,
+      (_, was, now) => changes.opens_fairly(before, tx.user_id, was, now),
+    )
     kept_rolls =
       tx.keeps_rule("a member opens a proposal, with the current declarations", opened_fairly)
     proved require kept_rolls
 
-    still_as_opened = proposals.all_changes(before.proposals, (_, was, now) => {
-      was is none or now?.opening == was?.opening
-    })
-
+    still_as_opened =
+      proposals.all_changes(before.proposals, (_, was, now) => changes.keeps_opening(was, now))
     kept_openings =
       tx.keeps_rule("a proposal keeps its terms, voters and employers", still_as_opened)
     proved require kept_openings
 
-    own_ballots = proposals.all_changes(before.proposals, (_, was, now) => {
-      later = now else return true
-      earlier = was else return later.ballots.is_empty()
-      may_vote = before.is_seated(tx.user_id) and earlier.opening.roll.has(tx.user_id)
-      earlier.ballots.all((id, _) => later.ballots.has(id))
-        and later.ballots.all(
-          (id, cast) => earlier.ballots.get(id) == cast or (id == tx.user_id and may_vote)
-        )
-    })
-
+    own_ballots = proposals.all_changes(
+      before.proposals,
+      (_, was, now) => changes.votes_fairly(before, tx.user_id, was, now),
+    )
     kept_ballots =
       tx.keeps_rule("only a voter on the roll casts or changes their ballot", own_ballots)
     proved require kept_ballots
 
-    ended_fairly = proposals.all_changes(before.proposals, (_, was, now) => {
-      ending = now?.ending else return true
-      earlier = was else return false
-      if ending.outcome is :withdrawn { return earlier.opening.proposer_id == tx.user_id }
-      is_admin and now?.ballots == earlier.ballots and ending.outcome == earlier.decision()
-    })
-
+    ended_fairly = proposals.all_changes(
+      before.proposals,
+      (_, was, now) => changes.ends_fairly(tx.user_id, is_admin, was, now),
+    )
     kept_endings = tx.keeps_rule(
       "an administrator closes a vote by its capped count, or its proposer withdraws it",
       ended_fairly,
@@ -165,19 +152,12 @@ pub State is saved_state.Stored {
     kept_final = tx.keeps_rule("a vote that has ended never changes", were_open)
     proved require kept_final
 
-    added_or_struck = income.all_changes(before.income, (_, was, now) => {
-      earlier = was else return is_admin
-      is_admin and now == Income { ..earlier, is_struck: true }
-    })
-
+    added_or_struck = income.all_changes(
+      before.income,
+      (_, was, now) => is_admin and changes.adds_or_strikes(was, now),
+    )
     kept_income =
       tx.keeps_rule("only an administrator records income, and none is erased", added_or_struck)
     proved require kept_income
   }
-}
-
-fn extends(was: List<Declaration>?, now: List<Declaration>?) -> Bool {
-  earlier = was else return true
-  later = now else return false
-  earlier.size <= later.size and later[..earlier.size] == earlier
 }

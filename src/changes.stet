@@ -1,0 +1,46 @@
+// The tests that `State.rules` makes of each row that has changed. `was` is none for a row that's
+// new, and `now` for one that's gone. The mutations don't call these, so they can't share a
+// mistake.
+import ./employers { Declaration }
+import ./proposal { Proposal }
+import ./state { Income, State }
+
+pub fn only_appends(was: List<Declaration>?, now: List<Declaration>?) -> Bool {
+  earlier = was else return true
+  later = now else return false
+  earlier.size <= later.size and later[..earlier.size] == earlier
+}
+
+pub fn opens_fairly(before: State, user_id: Str, was: Proposal?, now: Proposal?) -> Bool {
+  if was is not none { return true }
+  opening = now?.opening else return true
+  opening.proposer_id == user_id
+    and before.is_seated(user_id)
+    and opening.roll == before.current_roll()
+}
+
+pub fn keeps_opening(was: Proposal?, now: Proposal?) -> Bool {
+  was is none or now?.opening == was?.opening
+}
+
+pub fn votes_fairly(before: State, user_id: Str, was: Proposal?, now: Proposal?) -> Bool {
+  later = now else return true
+  earlier = was else return later.ballots.is_empty()
+  may_vote = before.is_seated(user_id) and earlier.opening.roll.has(user_id)
+  earlier.ballots.all((id, _) => later.ballots.has(id))
+    and later.ballots.all(
+      (id, cast) => earlier.ballots.get(id) == cast or (id == user_id and may_vote)
+    )
+}
+
+pub fn ends_fairly(user_id: Str, is_admin: Bool, was: Proposal?, now: Proposal?) -> Bool {
+  ending = now?.ending else return true
+  earlier = was else return false
+  if ending.outcome is :withdrawn { return earlier.opening.proposer_id == user_id }
+  is_admin and now?.ballots == earlier.ballots and ending.outcome == earlier.decision()
+}
+
+pub fn adds_or_strikes(was: Income?, now: Income?) -> Bool {
+  earlier = was else return true
+  now == Income { ..earlier, is_struck: true }
+}
