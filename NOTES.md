@@ -37,11 +37,12 @@ The record:
 
 - Nobody joins by themselves. An administrator invites each person.
 - Members who have no employer are never grouped with one another.
-- Two spellings are one employer if they differ only in case, accents, spacing, punctuation, a leading "The" or a company ending such as "Inc." An abbreviation or a subsidiary isn't recognized, so the form suggests the names in use.
+- Two spellings are one employer if they differ only in case, accents, spacing, punctuation, a leading "The" or a separate company ending such as "Inc." An abbreviation or a subsidiary isn't recognized, so the form suggests the names in use.
 - A member who hasn't declared when a proposal opens isn't on its roll, and nor is one who joins later.
 - A member who is disabled or made an administrator leaves the council and can't vote any more. The ballots that they've cast still count.
 - When a proposal opens, the others on its roll are mailed a link to it.
 - A voter can change their ballot until the vote ends. To take one back, they abstain.
 - A proposal's "vote by" date is a request: voting goes on until the administrator closes it. The date has passed once it's over everywhere on Earth, and a draft can't be opened after that.
+- A vote is marked "Ready to close" for administrators once everyone has voted, or its date has passed.
 - A withdrawn proposal keeps its ballots, has no result and spends nothing.
 - Amounts are in US dollars, from $0.01 to $1,000,000,000.
