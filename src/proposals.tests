@@ -80,6 +80,7 @@ test "a new server's first screen says that no vote is open" {
 }
 
 test "the first screen has the open votes, and then the others with the last to end first" {
+  set_time_limit(2m)
   play(() => {
     (members, admin) = (council_of_seven(), signed_in("admin"))
     ann = members[0]
@@ -99,11 +100,18 @@ test "the first screen has the open votes, and then the others with the last to 
     expect tab.texts(css(".verdict")) == [
       "It would pass if it closed now. The cap makes the difference: by head count it would fail.",
     ]
+    expect tab.texts(css("article .amount")) == ["$700"]
+    expect tab.is_visible("Proposal 4 · Opened by ann on Mar 1, 2027")
     expect tab.texts(css("tbody td")).chunks(6).map(row => row.join(" | ")) == [
       "Logo | Mar 3, 2027 | $300 | 4 yes, 2 no | 2 yes, 2 no | Withdrawn",
       "Cloud | Mar 2, 2027 | $9,000 | 4 yes, 3 no | 2 yes, 3 no | Failed due to the cap",
       "Docs | Mar 1, 2027 | $2,500.25 | 3 yes, 1 no | 2 1/3 yes, 2/3 no | Passed",
     ]
+
+    tab.click("Cloud")
+    expect tab.texts(css(".employer small")) == ["4 voters split 2 votes: 2 yes, 0 no"]
+    expect tab.has_text(css(".record"), "Closed by Administrator on Mar 2, 2027")
+    expect tab.has_text(css("main"), "as they were declared on Mar 1, 2027")
   })
 }
 
@@ -127,6 +135,7 @@ test "a visitor tries the cap on an example" {
   play(() => {
     tab = open_tab("/rules")
     expect totals(tab) == ["6", "4", "2 2/3", "3 1/3"]
+    expect tab.is_visible("It would fail if it closed now.")
     tab.type("A company: yes", "8")
     tab.type("A university: no", "1")
     expect totals(tab) == ["9", "3", "3", "3"]

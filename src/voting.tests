@@ -244,9 +244,20 @@ test "a vote stays open after its date, until it's closed" with test_tabs {
     terms = Terms { title: "Sprint", amount: 500, vote_by: time.Date.parse("2027-03-01") }
     _ = ann.send(Server.voting.open(Seen.of(drafted(ann, terms))))
     expect not ann.send(Server.proposals.one(1)).summary.is_overdue
+    early = open_tab("/proposals/1")
+    expect early.is_visible("0 of 1 voted · Vote by Mar 1, 2027")
+    early.close()
+
     wait(28h)
     expect signed_in("admin").send(Server.proposals.waiting_for_me()) == [1]
     voted(ann, 1, :yes)
     expect open_tab("/proposals/1").is_visible("1 of 1 voted · Ballots were due Mar 1, 2027")
+  })
+}
+
+test "a vote with no ballots fails" with test_tabs {
+  play(() => {
+    closed(signed_in("admin"), opened(seated("ann", none)))
+    expect open_tab("/proposals/1").is_visible("It failed, since nobody voted for it.")
   })
 }
