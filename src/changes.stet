@@ -19,6 +19,16 @@ pub fn opens_fairly(before: State, user_id: Str, was: Proposal?, now: Proposal?)
     and opening.roll == before.current_roll()
 }
 
+// Only a new proposal is tested, since an earlier one keeps the keys that it opened with.
+pub fn keys_fit_names(was: Proposal?, now: Proposal?) -> Bool {
+  if was is not none { return true }
+  opening = now?.opening else return true
+  opening.roll.all((_, voter) => {
+    employer = voter.employer else return true
+    employer.key == employers.key_of(employer.name)
+  })
+}
+
 pub fn keeps_opening(was: Proposal?, now: Proposal?) -> Bool {
   was is none or now?.opening == was?.opening
 }

@@ -9,13 +9,21 @@ pub type EmployerName = Text
 // made can't regroup the voters on an earlier proposal.
 pub data Employer { name: Text, key: Text }
 
+// A declaration may be older than the way that keys are made, here or in Stet's Unicode tables. Its
+// saved key would then part its member from a colleague who declares the very same name today.
+pub fn Employer.with_fresh_key(self) -> Employer { Employer { name: @name, key: key_of(@name) } }
+
 // `employer` is none for someone who has declared that they have none.
 pub data Declaration { employer: Employer?, at: Moment }
 
 // Returns none if the name has no letter or digit in it.
-pub fn named(name: Str) -> Employer? {
+pub fn named(typed: Str) -> Employer? {
+  claim (result is none) == key_of(unicode.trim(typed)).is_empty()
+  claim if result is some(made) { made.name == unicode.trim(typed) and made.key == key_of(made.name) }
+
+  name = unicode.trim(typed)
   key = key_of(name)
-  if key.is_empty() { none } else { Employer { name: unicode.trim(name), key } }
+  if key.is_empty() { none } else { Employer { name, key } }
 }
 
 const company_endings: List<Text> = [
@@ -24,7 +32,7 @@ const company_endings: List<Text> = [
 ]
 
 // Colleagues mustn't escape the cap because one wrote "Acme, Inc." and another "ACME".
-fn key_of(name: Str) -> Text {
+pub fn key_of(name: Str) -> Text {
   var words = words_of(name)
   if words.size > 1 and words[0] == "the" { _ = words.remove(0) }
   while words.size > 1 and company_endings.has(words[words.size - 1]) { _ = words.pop() }

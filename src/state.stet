@@ -43,7 +43,10 @@ pub fn State.is_seated(self, id: Str) -> Bool {
   @people.get(id)?.is_seated == true
 }
 
-pub fn State.declaration_of(self, id: Str) -> Declaration? { (try @declarations.get(id)).last() }
+pub fn State.declaration_of(self, id: Str) -> Declaration? {
+  latest = try (try @declarations.get(id)).last()
+  Declaration { ..latest, employer: latest.employer?.with_fresh_key() }
+}
 
 // Returns the roll for a proposal that opens now: each member who has declared, with the employer
 // that they declared last.
@@ -52,10 +55,16 @@ pub fn State.current_roll(self) -> Map<Text, Voter> {
     if @people.row(id) is some(person)
         and person.is_seated
         and @declarations.row(id)?.last() is some(latest) {
-      result.get(id) == Voter { name: person.name, employer: latest.employer }
+      result.get(id) is some(voter)
+        and voter.name == person.name
+        and voter.employer?.name == latest.employer?.name
     } else {
       not result.has(id)
     }
+  }
+
+  claim every _, voter in result {
+    if voter.employer is some(employer) { employer.key == employers.key_of(employer.name) }
   }
 
   var roll = Map<Text, Voter>()
@@ -123,6 +132,12 @@ pub State is saved_state.Stored {
     kept_rolls =
       tx.keeps_rule("a member opens a proposal, with the current declarations", opened_fairly)
     proved require kept_rolls
+
+    keyed_by_name =
+      proposals.all_changes(before.proposals, (_, was, now) => changes.keys_fit_names(was, now))
+    kept_keys =
+      tx.keeps_rule("a proposal groups its voters by the names that are shown", keyed_by_name)
+    proved require kept_keys
 
     still_as_opened =
       proposals.all_changes(before.proposals, (_, was, now) => changes.keeps_opening(was, now))

@@ -1,6 +1,7 @@
 // These tests break each rule in `State.rules` on purpose. The mutations never do, so nothing else
 // would notice if a rule were weakened or removed.
 import ../share/ballot { Ballot }
+import ./council
 
 // Ann and Bo both work for Acme. Ann has a draft, and has opened proposal 1, which she has voted
 // for. Bo's proposal 9 has failed. Cy has a seat, but hasn't declared.
@@ -85,6 +86,26 @@ test "a member opens a proposal, with the current declarations" {
   var outdated = proposed_by("bo")
   outdated.opening.roll["bo"] = Voter { name: "bo", employer: employers.named("Birch") }
   expect not is_allowed("bo", db => db.proposals.put(2, outdated))
+}
+
+test "a proposal groups its voters by the names that are shown" {
+  var parted = proposed_by("bo")
+  parted.opening.roll["bo"] = Voter { name: "bo", employer: stale_acme() }
+  expect changes.keys_fit_names(none, proposed_by("bo"))
+  expect not changes.keys_fit_names(none, parted)
+  expect not is_allowed("bo", db => db.proposals.put(2, parted))
+
+  // A proposal from a release that made other keys can still be voted on.
+  expect changes.keys_fit_names(parted, parted)
+}
+
+fn stale_acme() -> employers.Employer { employers.Employer { name: "Acme", key: "an older key" } }
+
+test "a declaration with an older release's key is grouped by its name" {
+  var db = sample_state()
+  db.declarations.put("bo", [Declaration { employer: stale_acme(), at: Moment.epoch() }])
+  expect db.current_roll() == proposed_by("bo").opening.roll
+  expect council.members(db).groups == [council.Group { employer: "Acme", members: ["ann", "bo"] }]
 }
 
 test "a proposal keeps its terms, voters and employers" {
