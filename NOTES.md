@@ -37,7 +37,10 @@ The record:
 
 - Nobody joins by themselves. An administrator invites each person.
 - Members who have no employer are never grouped with one another.
-- Two spellings are one employer if they differ only in case, accents, spacing, punctuation, a leading "The" or a separate company ending such as "Inc." An abbreviation or a subsidiary isn't recognized, so the form suggests the names in use.
+- Two names are one employer if they have the same letters and digits, ignoring case and accents, once a leading "The" and any company endings are dropped. src/employers.stet lists the endings.
+- "The" or an ending is only dropped if a space or punctuation sets it apart. So "Acme Co.Ltd." and "Acme S. A." are "Acme", but "AcmeInc" isn't, just as "Cisco" isn't "Cis". Single letters in a row are read as one word, so "U.S.A." has no ending, and nor does "AT&T S. A.", though "AT&T S.A." does.
+- An abbreviation, a subsidiary or a look-alike letter from another alphabet isn't recognized, so the form suggests the names in use.
+- Names are matched as a proposal opens. If the matching is improved later, earlier proposals keep their groups.
 - A member who hasn't declared when a proposal opens isn't on its roll, and nor is one who joins later.
 - A member who is disabled or made an administrator leaves the council and can't vote any more. The ballots that they've cast still count.
 - When a proposal opens, the others on its roll are mailed a link to it.

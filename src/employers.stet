@@ -19,7 +19,9 @@ pub data Declaration { employer: Employer?, at: Moment }
 // Returns none if the name has no letter or digit in it.
 pub fn named(typed: Str) -> Employer? {
   claim (result is none) == key_of(unicode.trim(typed)).is_empty()
-  claim if result is some(made) { made.name == unicode.trim(typed) and made.key == key_of(made.name) }
+  claim if result is some(made) {
+    made.name == unicode.trim(typed) and made.key == key_of(made.name)
+  }
 
   name = unicode.trim(typed)
   key = key_of(name)
@@ -39,17 +41,44 @@ pub fn key_of(name: Str) -> Text {
   words.join("")
 }
 
-// A period doesn't end a word, so "S.A." is one. Nor does a character that can't be seen.
+// Any space or punctuation ends a word, so "Co.Ltd." is two. Single letters in a row are initials,
+// and make one word, so "U.S.A." doesn't end in "S.A."
 fn words_of(name: Str) -> List<Text> {
-  var plain = ""
-  for letter in text_search.fold(unicode.nfkc(name)).chars {
-    if letter == '.' or unicode.is_default_ignorable(letter) { continue }
-    if letter != '_' and unicode.is_word_char(letter) {
-      plain.push_char(letter)
+  var words = List<Text>(), follows_initial = false
+  for part in parts_of(name) {
+    is_initial = part.size == 1 and part[0] is 'a'..='z'
+    if is_initial and follows_initial { words[words.size - 1] += part } else { words.push(part) }
+    follows_initial = is_initial
+  }
+
+  words
+}
+
+// An ending that's written with periods stays whole, or the one in "S.A.P. S.A." would run into the
+// initials before it.
+fn parts_of(name: Str) -> List<Text> {
+  var parts = List<Text>()
+  for dotted in plain(name).words() {
+    whole = dotted.replace(".", "")
+    spaced = if company_endings.has(whole) { whole } else { dotted.replace(".", " ") }
+    for part in spaced.words() { parts.push(part) }
+  }
+
+  parts
+}
+
+// Leaves only small letters without their accents, digits, periods and spaces.
+fn plain(name: Str) -> Text {
+  unmarked = name.replace("™", " ")  // NFKC would make letters of it.
+  var kept = ""
+  for letter in text_search.fold(unicode.nfkc(unmarked)).chars {
+    if unicode.is_default_ignorable(letter) { continue }
+    if letter == '.' or unicode.is_word_char(letter) {
+      kept.push_char(letter)
     } else {
-      plain.push(' ')
+      kept.push(' ')
     }
   }
 
-  plain.words().list().map(word => Text(word))
+  kept
 }

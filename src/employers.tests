@@ -25,3 +25,127 @@ test "different names are different employers" {
 
 expect named(each("", "---", "\u{200b}")) is none
 expect named(" Acme, Inc. ")?.name == "Acme, Inc."
+
+test "a period separates an ending or a leading The, as other punctuation does" {
+  spelling = each(
+    "Acme Co.,Ltd.",
+    "Acme Co.Ltd.",
+    "Acme.Inc",
+    "The.Acme",
+    "Acme…Inc",
+    "Acme.S.A.",
+    "Acme S. A.",
+    "Acme S/A",
+    "Acme Co.L.L.C.",
+    "Acme LL.C.",
+    "Acme™",
+  )
+  expect named(spelling)?.key == "acme"
+}
+
+test "initials aren't mistaken for an ending, or run into one" {
+  (spelling, key) = each(
+    ("Acme U.S.A.", "acmeusa"),
+    ("N. A. S. A.", "nasa"),
+    ("S.A.P. S.A.", "sap"),
+    ("AT&T S.A.", "att"),
+    ("Channel 4 S. A.", "channel4"),
+    ("Booking.com B.V.", "bookingcom"),
+    ("S.A.S.", "sas"),
+  )
+  expect named(spelling)?.key == key
+}
+
+// ## Generated spellings
+
+// Several of these begin with "the" or finish with an ending, which has to be kept.
+type Word = acme | labs | cisco | theory | visa | zinc | lab
+
+// This isn't made from `company_endings`, so that a test notices if one of those is lost.
+type Ending =
+  | ab
+  | ag
+  | bv
+  | co
+  | company
+  | corp
+  | corporation
+  | gmbh
+  | inc
+  | incorporated
+  | limited
+  | llc
+  | llp
+  | ltd
+  | pbc
+  | plc
+  | pty
+  | sa
+  | sas
+
+table Gap          | text: Str {
+  space            | " "
+  period           | "."
+  comma            | ","
+  period_and_comma | ".,"
+  period_and_space | ". "
+  hyphen           | "-"
+  underscore       | "_"
+  slash            | "/"
+  ampersand        | " & "
+  bracket          | " ("
+  tab              | "\t"
+  unbroken_space   | "\u{a0}"
+  wide_period      | "．"
+  dash             | "—"
+}
+
+type Style = lower | upper | accented | decomposed | wide | padded
+
+fn styled(word: Str, style: Style) -> Text {
+  match style {
+    :lower => word
+    :upper => word.upper_ascii()
+    :accented => word.replace("a", "Á").replace("o", "ø").replace("e", "è")
+    :decomposed => word.replace("a", "a\u{301}").replace("c", "c\u{327}")
+    :wide => word.replace("c", "ｃ").replace("t", "Ｔ")
+    :padded => word.replace("a", "a\u{200b}").replace("i", "\u{ad}i")
+  }
+}
+
+test "a name's key is its own words, however it's written" (
+  article: (Style, Gap)?,
+  first: (Word, Style),
+  others: List<(Gap?, Word, Style)>,
+  endings: List<(Gap, Ending, Style)>,
+  last_gap: Gap?,
+) {
+  var spelling = "", key = Text(first.0.name)
+  if article is some((style, gap)) { spelling += "{styled("the", style)}{gap.text}" }
+  spelling += styled(first.0.name, first.1)
+  for (gap, word, style) in others {
+    spelling += "{gap?.text else ""}{styled(word.name, style)}"
+    key += word.name
+  }
+
+  for (gap, ending, style) in endings { spelling += "{gap.text}{styled(ending.name, style)}" }
+  expect named("{spelling}{last_gap?.text else ""}")?.key == key
+}
+
+test "every ending is dropped after every gap, whether or not it's written as initials" {
+  for ending in Ending.all {
+    var initials = ""
+    for letter in ending.name.chars { initials += "{letter}." }
+    for gap in Gap.all {
+      expect named("Acme{gap.text}{ending.name}")?.key == "acme"
+      expect named("Acme Co{gap.text}{initials}")?.key == "acme"
+    }
+  }
+}
+
+test "whatever a member types, a colleague who picks the name that's shown joins them" (
+  typed: Text,
+) {
+  employer = named(typed)
+  expect named(employer?.name else "") == employer
+}
