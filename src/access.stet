@@ -4,11 +4,16 @@ import server/backend { Tx, User }
 import server/private_rows
 import ../share/terms { Terms }
 import ./proposal { Proposal }
-import ./roles
+import ./roles { Role }
 import ./state { State }
 
-pub fn check_seated(db: State, user_id: Str) {
-  if not db.is_seated(user_id) { fail calls.forbidden("Only steering members can do that.") }
+// An administrator has no seat. Their role is tested too, so that this doesn't rest on that.
+fn is_member(db: State, user_id: Str, rank: Int) -> Bool {
+  db.is_seated(user_id) and roles.with_rank(rank) is :member
+}
+
+pub fn check_member(db: State, user_id: Str, rank: Int) {
+  if not is_member(db, user_id, rank) { fail calls.forbidden("Only steering members can do that.") }
 }
 
 pub fn own_draft(db: State, user: User, id: Str) -> Terms {
@@ -22,9 +27,9 @@ pub fn own_draft(db: State, user: User, id: Str) -> Terms {
   fail calls.not_found("You have no such draft. It may have been opened or deleted.")
 }
 
-pub fn check_may_propose(db: State, user_id: Str) {
-  check_seated(db, user_id)
-  if db.declaration_of(user_id) is none {
+pub fn check_may_propose(db: State, tx: Tx) {
+  check_member(db, tx.user_id, tx.role)
+  if db.declaration_of(tx.user_id) is none {
     fail calls.invalid("Declare your employer on the Council page before you open a vote.")
   }
 }
@@ -53,6 +58,7 @@ pub fn refusal(db: State, user_id: Str, rank: Int, saved: Proposal, action: Acti
   claim if action is :vote
       and saved.ending is none
       and db.is_seated(user_id)
+      and rank < Role.admin.rank()
       and saved.opening.roll.has(user_id) {
     result is none
   }
@@ -60,7 +66,7 @@ pub fn refusal(db: State, user_id: Str, rank: Int, saved: Proposal, action: Acti
   if saved.ending is not none { return "This vote has already ended." }
 
   match action {
-    :vote if not db.is_seated(user_id) => "Only steering members can vote."
+    :vote if not is_member(db, user_id, rank) => "Only steering members can vote."
     :vote if not saved.opening.roll.has(user_id) =>
       "You can't vote on this proposal, since it opened before you had a seat and a declaration."
     :close if roles.with_rank(rank) is not :admin => "Only an administrator can close a vote."

@@ -1,9 +1,17 @@
 // The tests that `State.rules` makes of each row that has changed. `was` is none for a row that's
 // new, and `now` for one that's gone. The mutations don't call these, so they can't share a
 // mistake.
+import server/members
 import ./employers { Declaration }
 import ./proposal { Proposal }
+import ./roles { Role }
 import ./state { Income, State }
+
+pub fn seats_follow(after: State, accounts: [members.Member]) -> Bool {
+  accounts.all(account => {
+    after.is_seated(account.id) == (account.role < Role.admin.rank() and not account.disabled)
+  })
+}
 
 pub fn only_appends(was: List<Declaration>?, now: List<Declaration>?) -> Bool {
   earlier = was else return true

@@ -65,7 +65,7 @@ export query my_declaration(user: User?, db: State) -> Declared? by anyone {
 // `name` is none for someone who has no employer. `seen` is the declaration that they're replacing,
 // so that a request which arrives late can't undo a newer one.
 export mutation declare(edit db: State, edit tx: Tx, seen: Seen<Declared?>, name: EmployerName?) {
-  access.check_seated(db, tx.user_id)
+  access.check_member(db, tx.user_id, tx.role)
   current = db.declaration_of(tx.user_id)
   seen.check_unchanged(current.map(shown))
 

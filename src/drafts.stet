@@ -10,7 +10,7 @@ pub data OwnDraft { key id: Text, terms: Terms }
 
 // Gives the newest first.
 export query mine(user: User, db: State) -> List<OwnDraft> {
-  access.check_seated(db, user.id)
+  access.check_member(db, user.id, user.role)
   keys = db.drafts.all().under(user.id).reversed().keys()
   keys.map(((_, id)) => OwnDraft { id, terms: access.own_draft(db, user, id) })
 }
@@ -21,7 +21,7 @@ export query one(user: User, db: State, id: Text) -> OwnDraft {
 
 // allow(mass-assignment): the author chooses all of the terms.
 export mutation add(edit db: State, edit tx: Tx, terms: Terms) -> Text {
-  access.check_seated(db, tx.user_id)
+  access.check_member(db, tx.user_id, tx.role)
   id = tx.new_id()
   db.drafts.insert((tx.user_id, id), Private(tx.user_id, terms))
   id

@@ -1,6 +1,7 @@
 import test_tabs { open_tab }
 import server/scenarios { TestClient, anonymous, checkpoint }
 import ./account { email_of, mailed_code, signed_in }
+import ./council
 import ./main { play }
 import ./people
 import ./reset
@@ -56,5 +57,18 @@ test "an admin can disable another, even the first, but not themselves" with sce
     ann.send(Server.people.set_disabled(id_of(ann, "admin"), true))
     expect first.send(Server.people.list()) fails e and e.kind is :signed_out
     expect ann.send(Server.people.set_disabled(ann_id, true)) fails e and e.kind is :forbidden
+  })
+}
+
+test "a seat follows an invitation that's sent again or withdrawn" with scenarios {
+  play(() => {
+    admin = signed_in("admin")
+    for role in [Role.member, :admin, :member] {
+      admin.send(Server.people.invite("ann", email_of("ann"), role))
+      expect admin.send(Server.council.members()).undeclared.has("ann") == (role is :member)
+    }
+
+    admin.send(Server.people.withdraw(id_of(admin, "ann")))
+    expect admin.send(Server.council.members()).undeclared.is_empty()
   })
 }

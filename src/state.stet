@@ -109,6 +109,21 @@ pub State is saved_state.Stored {
     kept_seats = tx.keeps_rule("only an administrator gives out seats", is_admin or same_people)
     proved require kept_seats
 
+    // Accounts are Stet's, and a proof can't follow their edits, so this one is only checked.
+    tx.guard_rule(
+      "each seat follows its account",
+      changes.seats_follow(after, tx.members.list().items),
+    )
+
+    took_no_part = declarations.all_changes(before.declarations, (_, _, _) => false)
+      and drafts.all_changes(before.drafts, (_, was, _) => was is not none)
+      and proposals.all_changes(before.proposals, (_, was, now) => now?.ballots == was?.ballots)
+    kept_apart = tx.keeps_rule(
+      "an administrator doesn't declare, propose or vote",
+      not is_admin or took_no_part,
+    )
+    proved require kept_apart
+
     own_declarations = declarations.all_changes(before.declarations, (id, _, _) => {
       id == tx.user_id and before.is_seated(id)
     })

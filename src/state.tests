@@ -42,12 +42,15 @@ fn proposed_by(proposer_id: Str) -> Proposal {
 
 // Returns whether the rules let `user_id` make this edit. The administrator's id is "admin".
 fn is_allowed(user_id: Str, make_edit: fn(edit State)) -> Bool {
+  broken_rule(user_id, if user_id == "admin" { :admin } else { :member }, make_edit) is none
+}
+
+fn broken_rule(user_id: Str, role: Role, make_edit: fn(edit State)) -> Text? {
   before = sample_state()
-  role = if user_id == "admin" { Role.admin } else { Role.member }
   var after = copy before, tx = saved_state.fake_tx(user_id, Moment.epoch(), role.rank())
   make_edit(edit after)
   saved_state.run_rules(before, after, edit tx)
-  tx.broken_rule is none
+  "{(try tx.broken_rule).text()}"
 }
 
 fn may_edit_proposal(user_id: Str, make_edit: fn(edit Proposal)) -> Bool {
@@ -59,6 +62,31 @@ test "only an administrator gives out seats" {
   expect is_allowed("admin", db => db.people.put("zed", newcomer))
   expect not is_allowed(each("ann", "zed"), db => db.people.put("zed", newcomer))
   expect not is_allowed("ann", db => db.people.remove("bo"))
+}
+
+test "each seat follows its account" {
+  (role, is_disabled, is_seated) = (each(Role.member, :admin), each(true, false), each(true, false))
+  var tx = saved_state.fake_tx("admin", Moment.epoch(), Role.admin.rank()), after = State {}
+  id = copy members.add_account(edit tx, "zed", members.no_password(), database).id
+  members.set_role(edit tx, id, role.rank(), members.allowed_by_app(), database)
+  if is_disabled {
+    members.disable(edit tx, id, members.allowed_by_app(), database)
+  }
+
+  after.people.put(id, Person { name: "Zed", is_seated })
+  saved_state.run_rules(State {}, after, edit tx)
+  expect (tx.broken_rule is none) == (is_seated == (role is :member and not is_disabled))
+}
+
+test "an administrator doesn't declare, propose or vote, even one who was left with a seat" {
+  rule = "an administrator doesn't declare, propose or vote"
+  expect broken_rule("cy", :admin, db => db.declarations.put("cy", [declared("Birch")])) == rule
+  expect broken_rule("bo", :admin, db => db.drafts.put(("bo", "2"), Private("bo", sprint())))
+    == rule
+  expect broken_rule("bo", :admin, db => db.proposals.put(2, proposed_by("bo"))) == rule
+  expect broken_rule("bo", :admin, db => {
+    _ = db.proposals.update(1, saved => { saved.ballots["bo"] = Ballot { choice: :yes } })
+  }) == rule
 }
 
 test "only a member declares their own employer" {

@@ -15,7 +15,7 @@ export mutation open(user: User, edit db: State, edit tx: Tx, seen: Seen<OwnDraf
   id = seen.value.id
   terms = access.own_draft(db, user, id)
   seen.check_unchanged(OwnDraft { id, terms })
-  access.check_may_propose(db, tx.user_id)
+  access.check_may_propose(db, tx)
   if terms.is_overdue(tx.now) {
     fail calls.invalid("The date to vote by has already passed. Edit the draft to change it.")
   }
