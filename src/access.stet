@@ -1,11 +1,20 @@
 // Who may do what. Queries and mutations ask these functions, and don't test the user themselves.
 import calls
 import server/backend { Tx, User }
-import server/private_rows
+import server/private_rows { Private }
 import ../share/terms { Terms }
 import ./proposal { Proposal }
 import ./roles { Role }
 import ./state { State }
+
+// The mutations' claims use these two, which share no code with the tests below.
+pub spec fn acts_as_member(db: State, tx: Tx) -> Bool {
+  db.people.row(tx.user_id)?.is_seated == true and tx.role < Role.admin.rank()
+}
+
+pub spec fn has_draft(db: State, author_id: Text, id: Text, terms: Terms) -> Bool {
+  db.drafts.row((author_id, id)) == Private(author_id, terms)
+}
 
 // An administrator has no seat. Their role is tested too, so that this doesn't rest on that.
 fn is_member(db: State, user_id: Str, rank: Int) -> Bool {

@@ -1,4 +1,5 @@
-// The life of a vote, from its opening to its end.
+// The life of a vote, from its opening to its end. `State.rules` would hold on a server that saved
+// nothing, so each mutation claims just when it's accepted, and what it then saves.
 import calls { Edit, Seen }
 import server/backend { Tx, User }
 import ../share/ballot { Ballot, Remark }
@@ -6,12 +7,33 @@ import ../share/tally { Bloc }
 import ./access
 import ./drafts { OwnDraft }
 import ./proposal { Ending, Opening, Proposal }
+import ./roles { Role }
 import ./state { State }
 import ./vote_mail
 
 // Turns a draft into a proposal, and returns its number.
 // allow(mass-assignment): the terms are only compared.
 export mutation open(user: User, edit db: State, edit tx: Tx, seen: Seen<OwnDraft>) -> Int {
+  claim succeeds
+    == (access.has_draft(old db, user.id, seen.value.id, seen.value.terms)
+      and access.acts_as_member(old db, old tx)
+      and (old db).declarations.row(old tx.user_id)?.last() is not none
+      and not seen.value.terms.is_overdue(old tx.now))
+  claim if succeeds {
+    db.proposals.row(result) is some(made)
+      and made.opening.terms == seen.value.terms
+      and made.opening.at == old tx.now
+      and (old db).proposals.row(result) is none
+      and db.drafts.row((old tx.user_id, seen.value.id)) is none
+  }
+
+  claim if succeeds {
+    db.proposals.differs_only_at(old db.proposals, result)
+      and db.drafts.differs_only_at(old db.drafts, (old tx.user_id, seen.value.id))
+  }
+
+  claim identical(db, State { ..old db, proposals: db.proposals, drafts: db.drafts })
+
   id = seen.value.id
   terms = access.own_draft(db, user, id)
   seen.check_unchanged(OwnDraft { id, terms })
@@ -31,6 +53,20 @@ export mutation open(user: User, edit db: State, edit tx: Tx, seen: Seen<OwnDraf
 // The Edit begins from none for a first ballot. It keeps a late request from undoing a newer one.
 // allow(mass-assignment): the voter chooses all of a ballot.
 export mutation vote(edit db: State, edit tx: Tx, number: Int, change: Edit<Ballot?>) -> Ballot? {
+  spec sent = change.stand_in()
+  claim succeeds
+    == ((old db).proposals.row(number) is some(was)
+      and was.ending is none
+      and access.acts_as_member(old db, tx)
+      and was.opening.roll.has(tx.user_id)
+      and was.ballots.get(tx.user_id) == sent.was
+      and sent.now is not none)
+  claim if succeeds {
+    db.proposals.row(number)?.ballots.get(tx.user_id) == sent.now and result == sent.now
+  }
+
+  claim only_proposal_differs(old db, db, number)
+
   var saved = access.proposal_for(db, tx, number, :vote)
   cast =
     change.over(saved.ballots.get(tx.user_id)) else fail calls.invalid("Choose Yes, No or Abstain.")
@@ -49,6 +85,18 @@ export mutation close(
   seen: Seen<List<Bloc>>,
   note: Remark,
 ) {
+  claim succeeds
+    == ((old db).proposals.row(number) is some(was)
+      and was.ending is none
+      and tx.role >= Role.admin.rank()
+      and was.blocs() == seen.value)
+  claim if succeeds and (old db).proposals.row(number) is some(was) {
+    db.proposals.row(number)?.ending
+      == Ending { outcome: was.decision(), by_id: tx.user_id, at: tx.now, note }
+  }
+
+  claim only_proposal_differs(old db, db, number)
+
   var saved = access.proposal_for(db, tx, number, :close)
   seen.check_unchanged(saved.blocs())
   saved.ending = Ending { outcome: saved.decision(), by_id: tx.user_id, at: tx.now, note }
@@ -56,7 +104,23 @@ export mutation close(
 }
 
 export mutation withdraw(edit db: State, edit tx: Tx, number: Int, note: Remark) {
+  claim succeeds
+    == ((old db).proposals.row(number) is some(was)
+      and was.ending is none
+      and was.opening.proposer_id == tx.user_id)
+  claim if succeeds {
+    db.proposals.row(number)?.ending
+      == Ending { outcome: :withdrawn, by_id: tx.user_id, at: tx.now, note }
+  }
+
+  claim only_proposal_differs(old db, db, number)
+
   var saved = access.proposal_for(db, tx, number, :withdraw)
   saved.ending = Ending { outcome: :withdrawn, by_id: tx.user_id, at: tx.now, note }
   db.proposals.put(number, saved)
+}
+
+spec fn only_proposal_differs(was: State, now: State, number: Int) -> Bool {
+  now.proposals.differs_only_at(was.proposals, number)
+    and identical(now, State { ..was, proposals: now.proposals })
 }
