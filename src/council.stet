@@ -1,5 +1,6 @@
 // Who sits on the steering council, and who employs them. Anyone may see this.
 import calls { Seen }
+import unicode
 import server/backend { Tx, User }
 import ./access
 import ./account
@@ -13,6 +14,8 @@ pub data Group { employer: Text, members: List<Text> = [] }
 pub data Declared { employer: Text?, at: Moment }
 
 fn shown(saved: Declaration) -> Declared {
+  claim result.employer == saved.employer?.name and result.at == saved.at
+
   Declared { employer: saved.employer?.name, at: saved.at }
 }
 
@@ -59,12 +62,33 @@ export query history(db: State) -> List<Change> by anyone {
 }
 
 export query my_declaration(user: User?, db: State) -> Declared? by anyone {
+  claim if user is some(caller) {
+    succeeds and result == db.declarations.row(caller.id)?.last().map(shown)
+  }
+
   db.declaration_of((try user).id).map(shown)
 }
 
 // `name` is none for someone who has no employer. `seen` is the declaration that they're replacing,
 // so that a request which arrives late can't undo a newer one.
 export mutation declare(edit db: State, edit tx: Tx, seen: Seen<Declared?>, name: EmployerName?) {
+  spec previous = (old db).declarations.row(old tx.user_id)?.last()
+  claim succeeds
+    == (access.acts_as_member(old db, tx)
+      and seen.value == previous.map(shown)
+      and not (name is some(typed) and employers.named(typed) is none))
+  claim if succeeds {
+    db.declarations.row(tx.user_id)?.last() is some(latest)
+      and (latest == previous or latest.at == tx.now)
+      and if name is some(typed) {
+        latest.employer?.name == unicode.trim(typed)
+      } else {
+        latest.employer is none
+      }
+  }
+
+  claim identical(db, State { ..old db, declarations: db.declarations })
+
   access.check_member(db, tx.user_id, tx.role)
   current = db.declaration_of(tx.user_id)
   seen.check_unchanged(current.map(shown))

@@ -16,11 +16,22 @@ export query mine(user: User, db: State) -> List<OwnDraft> {
 }
 
 export query one(user: User, db: State, id: Text) -> OwnDraft {
+  claim every terms: Terms {
+    access.has_draft(db, user.id, id, terms) == (succeeds and result == OwnDraft { id, terms })
+  }
+
   OwnDraft { id, terms: access.own_draft(db, user, id) }
 }
 
 // allow(mass-assignment): the author chooses all of the terms.
 export mutation add(edit db: State, edit tx: Tx, terms: Terms) -> Text {
+  claim succeeds == access.acts_as_member(old db, old tx)
+  claim if succeeds {
+    access.has_draft(db, tx.user_id, result, terms)
+      and (old db).drafts.row((tx.user_id, result)) is none
+      and only_draft_differs(old db, db, (tx.user_id, result))
+  }
+
   access.check_member(db, tx.user_id, tx.role)
   id = tx.new_id()
   db.drafts.insert((tx.user_id, id), Private(tx.user_id, terms))
@@ -35,6 +46,14 @@ export mutation change(
   id: Text,
   terms: Edit<Terms>,
 ) -> Terms {
+  spec sent = terms.stand_in()
+  claim succeeds == access.has_draft(old db, user.id, id, sent.was)
+  claim if succeeds {
+    access.has_draft(db, tx.user_id, id, sent.now) and result == sent.now
+  }
+
+  claim only_draft_differs(old db, db, (tx.user_id, id))
+
   edited = terms.over(access.own_draft(db, user, id))
   db.drafts.put((tx.user_id, id), Private(tx.user_id, edited))
   edited
@@ -42,7 +61,16 @@ export mutation change(
 
 // allow(mass-assignment): the terms are only compared.
 export mutation delete(user: User, edit db: State, edit tx: Tx, seen: Seen<OwnDraft>) {
+  claim succeeds == access.has_draft(old db, user.id, seen.value.id, seen.value.terms)
+  claim if succeeds { db.drafts.row((tx.user_id, seen.value.id)) is none }
+  claim only_draft_differs(old db, db, (tx.user_id, seen.value.id))
+
   id = seen.value.id
   seen.check_unchanged(OwnDraft { id, terms: access.own_draft(db, user, id) })
   db.drafts.remove((tx.user_id, id))
+}
+
+spec fn only_draft_differs(was: State, now: State, key: (Text, Text)) -> Bool {
+  now.drafts.differs_only_at(was.drafts, key)
+    and identical(now, State { ..was, drafts: now.drafts })
 }
