@@ -6,6 +6,7 @@ import ../share/ballot { Ballot, Remark }
 import ../share/tally { Bloc }
 import ./access
 import ./drafts { OwnDraft }
+import ./funds { cents_left }
 import ./proposal { Ending, Opening, Proposal }
 import ./roles { Role }
 import ./state { State }
@@ -33,6 +34,7 @@ export mutation open(user: User, edit db: State, edit tx: Tx, seen: Seen<OwnDraf
   }
 
   claim identical(db, State { ..old db, proposals: db.proposals, drafts: db.drafts })
+  claim cents_left(db) == cents_left(old db)
 
   id = seen.value.id
   terms = access.own_draft(db, user, id)
@@ -66,6 +68,7 @@ export mutation vote(edit db: State, edit tx: Tx, number: Int, change: Edit<Ball
   }
 
   claim only_proposal_differs(old db, db, number)
+  claim cents_left(db) == cents_left(old db)
 
   var saved = access.proposal_for(db, tx, number, :vote)
   cast =
@@ -96,6 +99,10 @@ export mutation close(
   }
 
   claim only_proposal_differs(old db, db, number)
+  claim if succeeds and db.proposals.row(number) is some(closed) {
+    cents_left(old db) - cents_left(db)
+      == if closed.ending?.outcome == :passed { closed.opening.terms.amount.units } else { 0 }
+  }
 
   var saved = access.proposal_for(db, tx, number, :close)
   seen.check_unchanged(saved.blocs())
@@ -114,6 +121,7 @@ export mutation withdraw(edit db: State, edit tx: Tx, number: Int, note: Remark)
   }
 
   claim only_proposal_differs(old db, db, number)
+  claim cents_left(db) == cents_left(old db)
 
   var saved = access.proposal_for(db, tx, number, :withdraw)
   saved.ending = Ending { outcome: :withdrawn, by_id: tx.user_id, at: tx.now, note }
