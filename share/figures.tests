@@ -32,3 +32,15 @@ test "the cap changes the result only if one count passes and the other doesn't"
   expect not counts([Bloc { no: 3 }, Bloc { yes: 2 }]).cap_changes_result()
   expect not counts([Bloc { yes: 3 }, Bloc { no: 1 }]).cap_changes_result()
 }
+
+// The proofs cover what a fraction is worth, and not that it's in its lowest terms.
+test "fractions are written in their lowest terms" {
+  for below in 2..=60 {
+    for above in 1..below {
+      var common = above
+      while above % common != 0 or below % common != 0 { common -= 1 }
+      expect mixed_number(Integer.from_int(above), Integer.from_int(below))
+        == "{above / common}/{below / common}"
+    }
+  }
+}
