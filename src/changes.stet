@@ -58,7 +58,17 @@ pub fn ends_fairly(user_id: Str, is_admin: Bool, was: Proposal?, now: Proposal?)
   is_admin and now?.ballots == earlier.ballots and ending.outcome == earlier.decision()
 }
 
+// A proof starts from any rows at all. `State.invariants` rules out one that was wrong before.
+pub fn still_adds_up(was: Proposal?, now: Proposal?) -> Bool {
+  later = now else return true
+  later.adds_up() or (was is some(earlier) and not earlier.adds_up())
+}
+
 pub fn adds_or_strikes(was: Income?, now: Income?) -> Bool {
   earlier = was else return true
   now == Income { ..earlier, is_struck: true }
+}
+
+pub fn all_add_up(before: State, after: State) -> Bool {
+  after.proposals.all_changes(before.proposals, (_, _, now) => now?.adds_up() != false)
 }

@@ -45,6 +45,13 @@ pub fn Proposal.decision(self) -> Outcome {
   if tally.count(@blocs()).passes() { :passed } else { :failed }
 }
 
+// An ended vote's figures are worked out again from its ballots each time that they're shown. They
+// only tell the same story as its saved result if this is true.
+pub fn Proposal.adds_up(self) -> Bool {
+  @ballots.all((id, _) => @opening.roll.has(id))
+    and (@ending?.outcome is none | some(:withdrawn) or @ending?.outcome == @decision())
+}
+
 // Returns the yes and no ballots of each group, which are all that the count needs.
 pub fn Proposal.blocs(self) -> List<Bloc> {
   spec groups = @opening.groups().values()

@@ -178,6 +178,11 @@ pub State is saved_state.Stored {
     )
     proved require kept_endings
 
+    add_up =
+      proposals.all_changes(before.proposals, (_, was, now) => changes.still_adds_up(was, now))
+    kept_counts = tx.keeps_rule("a proposal's ballots and result go on adding up", add_up)
+    proved require kept_counts
+
     were_open = proposals.all_old_rows(before.proposals, earlier => earlier.ending is none)
     kept_final = tx.keeps_rule("a vote that has ended never changes", were_open)
     proved require kept_final
@@ -189,5 +194,14 @@ pub State is saved_state.Stored {
     kept_income =
       tx.keeps_rule("only an administrator records income, and none is erased", added_or_struck)
     proved require kept_income
+  }
+
+  // A new build also runs this on all the rows before it starts. So a change to the way of counting
+  // can't leave an old result beside figures that contradict it.
+  fn invariants(before: State, after: State, edit checks: saved_state.Checks) {
+    checks.guard_rule(
+      "each proposal's ballots and result add up",
+      changes.all_add_up(before, after),
+    )
   }
 }

@@ -1,6 +1,6 @@
 // These tests break each rule in `State.rules` on purpose. The mutations never do, so nothing else
 // would notice if a rule were weakened or removed.
-import ../share/ballot { Ballot }
+import ../share/ballot { Ballot, Choice }
 import ./council
 
 // Ann and Bo both work for Acme. Ann has a draft, and has opened proposal 1, which she has voted
@@ -168,6 +168,23 @@ test "an administrator closes a vote by its capped count, or its proposer withdr
   expect not may_edit_proposal("admin", saved => { saved.ending = ended(:failed) })
   expect not may_edit_proposal("ann", saved => { saved.ending = ended(:passed) })
   expect not may_edit_proposal(each("bo", "admin"), saved => { saved.ending = ended(:withdrawn) })
+}
+
+test "a build doesn't start on a proposal whose ballots and result don't add up" {
+  (voter_id, choice, outcome, adds_up) = each<(Text, Choice, proposal.Outcome, Bool)>(
+    ("ann", :yes, :passed, true),
+    ("ann", :no, :failed, true),
+    ("ann", :yes, :withdrawn, true),
+    ("ann", :yes, :failed, false),
+    ("ann", :abstain, :passed, false),
+    ("cy", :no, :failed, false),
+  )
+
+  var saved = Proposal { ..proposed_by("bo"), ending: ended(outcome) }, found = sample_state()
+  saved.ballots[voter_id] = Ballot { choice }
+  found.proposals.put(2, saved)
+  expect changes.all_add_up(State {}, found) == adds_up
+  expect changes.still_adds_up(proposed_by("bo"), saved) == adds_up
 }
 
 test "a vote that has ended never changes" {
