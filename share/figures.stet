@@ -39,10 +39,17 @@ spec fn shows(count: Count, yes: Int, no: Int, per_vote: Int) -> Bool {
     and (count.lead is :no) == (yes < no)
 }
 
+pub spec fn is_head_count(count: Count, blocs: [Bloc]) -> Bool {
+  shows(count, blocs.sum(bloc => bloc.yes), blocs.sum(bloc => bloc.no), 1)
+}
+
+pub spec fn is_capped_count(count: Count, capped: tally.Tally) -> Bool {
+  shows(count, capped.yes.value(), capped.no.value(), capped.per_vote.value())
+}
+
 pub fn counts(blocs: [Bloc]) -> Counts {
-  spec capped = tally.count(blocs)
-  claim shows(result.heads, blocs.sum(bloc => bloc.yes), blocs.sum(bloc => bloc.no), 1)
-  claim shows(result.capped, capped.yes.value(), capped.no.value(), capped.per_vote.value())
+  claim is_head_count(result.heads, blocs)
+  claim is_capped_count(result.capped, tally.count(blocs))
 
   heads = tally.Tally {
     per_vote: Integer.from_int(1),

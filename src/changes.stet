@@ -37,6 +37,15 @@ pub fn keys_fit_names(was: Proposal?, now: Proposal?) -> Bool {
   })
 }
 
+// Two voters who are shown under the same name never get a cap each.
+pub proof fn one_name_is_one_group(opened: Proposal, one: Text, other: Text) {
+  require keys_fit_names(none, opened)
+  require opened.opening.roll.get(one)?.employer is some(first)
+    and opened.opening.roll.get(other)?.employer?.name == first.name
+
+  claim opened.opening.allegiance(one) == opened.opening.allegiance(other)
+}
+
 pub fn keeps_opening(was: Proposal?, now: Proposal?) -> Bool {
   was is none or now?.opening == was?.opening
 }

@@ -18,7 +18,7 @@ pub data Proposal { opening: Opening, ballots: Map<Text, Ballot> = Map(), ending
 // Who a voter is grouped under. Someone who has no employer stands alone.
 pub data Allegiance = employer(key: Text) | own(id: Text)
 
-fn Opening.allegiance(self, id: Str) -> Allegiance {
+pub fn Opening.allegiance(self, id: Str) -> Allegiance {
   if @roll.get(id)?.employer is some(employer) { :employer(employer.key) } else { :own(id) }
 }
 
@@ -59,6 +59,29 @@ pub fn Proposal.blocs(self) -> List<Bloc> {
   claim every i in 0..groups.size { result[i] == @bloc_of(groups[i]) }
 
   @opening.groups().values().map(ids => @bloc_of(ids))
+}
+
+// No ballot is lost between the groups, or counted in two of them.
+pub proof fn each_ballot_counts_once(saved: Proposal) {
+  spec voters = saved.opening.roll.keys()
+  claim saved.blocs().sum(bloc => bloc.yes)
+    == voters.count(id => saved.ballots.get(id)?.choice == :yes)
+  claim saved.blocs().sum(bloc => bloc.no)
+    == voters.count(id => saved.ballots.get(id)?.choice == :no)
+
+  spec groups = saved.opening.groups()
+  sum_by_groups(
+    voters,
+    id => saved.opening.allegiance(id),
+    groups,
+    id => if saved.ballots.get(id)?.choice == :yes { 1 } else { 0 },
+  )
+  sum_by_groups(
+    voters,
+    id => saved.opening.allegiance(id),
+    groups,
+    id => if saved.ballots.get(id)?.choice == :no { 1 } else { 0 },
+  )
 }
 
 pub fn Proposal.bloc_of(self, ids: [Text]) -> Bloc {

@@ -35,9 +35,41 @@ pub data Summary {
 // `delegations` has the largest first.
 pub data Detail { summary: Summary, details: Text, delegations: List<Delegation> }
 
+// The page works out both counts from `blocs`, and share/figures.stet has the claims about that.
+spec fn is_summary_of(summary: Summary, number: Int, saved: Proposal) -> Bool {
+  summary.number == number
+    and summary.title == saved.opening.terms.title
+    and summary.amount == saved.opening.terms.amount
+    and summary.blocs == saved.blocs()
+    and summary.seats == saved.opening.roll.size
+    and summary.ballots == saved.ballots.size
+    and (summary.ended is none) == (saved.ending is none)
+    and match summary.status {
+      :open => saved.ending is none
+      :passed => saved.ending?.outcome == :passed
+      :failed => saved.ending?.outcome == :failed
+      :withdrawn => saved.ending?.outcome == :withdrawn
+    }
+}
+
+// A visitor is never told that a vote passed beside a capped count that lost, or the reverse.
+spec fn agrees_with_its_count(summary: Summary) -> Bool {
+  summary.status is :open | :withdrawn
+    or (summary.status is :passed) == tally.count(summary.blocs).passes()
+}
+
 // Gives the newest first.
 export query list(db: State, now: Now) -> List<Summary> by anyone {
-  db.proposals.all().reversed().map(row => summarize(db, now, row.key(), row.value()))
+  spec newest_first = db.proposals.entries().reversed()
+  claim succeeds and result.size == newest_first.size and every i, summary in result {
+    is_summary_of(summary, newest_first[i].0, newest_first[i].1)
+      and if newest_first[i].1.adds_up() { agrees_with_its_count(summary) }
+  }
+
+  db.proposals.all()
+    .keys()
+    .reversed()
+    .map(number => summarize(db, now, number, access.any_proposal(db, number)))
 }
 
 // Gives the numbers of the proposals that need the caller's ballot, or are ready for them to close.
@@ -55,6 +87,25 @@ export query waiting_for_me(user: User?, db: State, now: Now) -> List<Int> by an
 }
 
 export query one(db: State, now: Now, number: Int) -> Detail by anyone {
+  claim succeeds == (db.proposals.row(number) is not none)
+  claim if succeeds and db.proposals.row(number) is some(stored) {
+    is_summary_of(result.summary, number, stored)
+      and result.details == stored.opening.terms.details
+      and if stored.adds_up() { agrees_with_its_count(result.summary) }
+  }
+
+  // The roll call has each group once, and so adds up to the counts above it.
+  claim if succeeds and db.proposals.row(number) is some(stored) {
+    is_permutation(
+      result.delegations,
+      stored.opening.groups().values().map(ids => delegation(stored, ids)),
+    )
+  }
+
+  claim if succeeds {
+    is_permutation(result.delegations.map(group => group.bloc), result.summary.blocs)
+  }
+
   saved = access.any_proposal(db, number)
   delegations = saved.opening.groups().values().map(ids => delegation(saved, ids))
   Detail {
@@ -82,6 +133,9 @@ fn part_of(db: State, caller: User, saved: Proposal) -> Part {
 }
 
 fn summarize(db: State, now: Moment, number: Int, saved: Proposal) -> Summary {
+  claim is_summary_of(result, number, saved)
+  claim if saved.adds_up() { agrees_with_its_count(result) }
+
   opening = saved.opening
   Summary {
     number,
@@ -111,6 +165,15 @@ table status_of(outcome: Outcome?) -> Status {
 }
 
 fn delegation(saved: Proposal, ids: [Text]) -> Delegation {
+  claim result.employer == saved.opening.roll.get(ids[0])?.employer?.name
+  claim result.seats.size == ids.size and every i, seat in result.seats {
+    seat.name == saved.opening.roll.get(ids[i])?.name and seat.ballot == saved.ballots.get(ids[i])
+  }
+
+  // Each voter's weight comes from `bloc`, which counts just the ballots that are shown beside it.
+  claim result.bloc.yes == result.seats.count(seat => seat.ballot?.choice == :yes)
+  claim result.bloc.no == result.seats.count(seat => seat.ballot?.choice == :no)
+
   roll = saved.opening.roll
   Delegation {
     employer: roll.get(ids[0])?.employer?.name,

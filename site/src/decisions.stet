@@ -3,6 +3,7 @@ import fields
 import locale
 import extra/data_table
 import ../../share/figures { Count }
+import ../../share/tally
 import ../../share/terms { Usd }
 import ../../src/proposals { Status, Summary }
 import ./counts { YesAndNo }
@@ -24,6 +25,14 @@ data Decision {
 Decision is fields.Fields
 
 fn decision(summary: Summary) -> Decision? {
+  claim (result is none) == (summary.ended is none)
+  claim if result is some(row) {
+    row.number == summary.number
+      and row.status == summary.status
+      and figures.is_head_count(row.heads, summary.blocs)
+      and figures.is_capped_count(row.capped, tally.count(summary.blocs))
+  }
+
   ended = try summary.ended
   both = figures.counts(summary.blocs)
   Decision {
