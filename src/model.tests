@@ -1,0 +1,186 @@
+// Generated histories, run on the real server and on a plain model of NOTES.md. This covers what
+// lies between the proofs: who a call is made as, what's kept through a crash, and what's drawn.
+import test_tabs { css, open_tab }
+import server/scenarios { TestClient, anonymous, kill, start }
+import ../share/ballot { Choice }
+import ./account { signed_in }
+import ./council { declare_for }
+import ./funds
+import ./main { play }
+import ./people { invited }
+import ./proposals { Status, totals }
+import ./voting { closed, opened, voted }
+
+type Member = ann | bo | cy | di | ed
+
+// Those whose jobs have the same `firm` are colleagues.
+table Job   | typed: Str?    | firm: Int? {
+  acme      | "Acme"         | 1
+  acme_ltd  | "ACME Co.Ltd." | 1
+  birch     | "Birch"        | 2
+  freelance | none           | none
+}
+
+// Proposals are counted back from the newest, so that steps often meet on one.
+type Age = Int where 0 <= it <= 1
+
+type Step =
+  | declare(Member, Job)
+  | open(Member)
+  | vote(Age, Member, Choice)
+  | all_vote(Age, [Choice; 5])
+  | close(Age)
+  | withdraw(Age, Member)
+  | switch_role(Member)
+  | crash
+
+type Steps = List<Step> where it.size <= 12
+
+data Vote {
+  proposer: Member,
+  roll: Map<Member, Job>,
+  ballots: Map<Member, Choice> = Map(),
+  status: Status = :open,
+}
+
+data Model { jobs: Map<Member, Job> = Map(), admins: Set<Member> = Set(), votes: List<Vote> = [] }
+
+const whole_vote = 60  // Every number up to five divides this.
+
+fn Vote.takes_side(self, member: Member) -> Bool { @ballots.get(member) is some(:yes | :no) }
+
+fn Vote.weight(self, member: Member) -> Int {
+  firm = @roll.get(member)?.firm else return whole_vote
+  sharing = @roll.count((other, job) => job.firm == firm and @takes_side(other))
+  min(whole_vote, 2 * whole_vote / sharing)
+}
+
+fn Vote.total(self, side: Choice) -> Int {
+  Member.all.filter(member => @ballots.get(member) == side).sum(member => @weight(member))
+}
+
+fn Model.number(self, age: Age) -> Int { max(1, @votes.size - age) }
+
+// Returns false if the step has to be refused.
+fn Model.apply(edit self, step: Step) -> Bool {
+  match step {
+    :declare(member, _) | :open(member) | :vote(_, member, _) if @admins.has(member) => return false
+    :vote(age, _, _) | :close(age) | :withdraw(age, _)
+      if @votes[@number(age) - 1].status is not :open => return false
+    :declare(member, job) => @jobs[member] = job
+    :open(proposer) => {
+      var roll = copy @jobs
+      roll.retain((member, _) => not @admins.has(member))
+      @votes.push(Vote { proposer, roll })
+    }
+    :vote(age, member, choice) => {
+      edit vote = @votes[@number(age) - 1]
+      if not vote.roll.has(member) { return false }
+      vote.ballots[member] = choice
+    }
+    :close(age) => {
+      edit vote = @votes[@number(age) - 1]
+      vote.status = if vote.total(:yes) > vote.total(:no) { :passed } else { :failed }
+    }
+    :withdraw(age, member) => {
+      edit vote = @votes[@number(age) - 1]
+      if vote.proposer != member { return false }
+      vote.status = :withdrawn
+    }
+    :switch_role(member) => if not @admins.swap_remove(member) { _ = @admins.add(member) }
+    :all_vote(_, _) | :crash => {}
+  }
+
+  true
+}
+
+// `members` has each one's client and account id.
+fn send_step(admin: TestClient, members: [(TestClient, Text)], model: Model, step: Step) {
+  match step {
+    :declare(member, job) => declare_for(members[Int(member)].0, job.typed.map(name => Text(name)))
+    :open(member) => _ = opened(members[Int(member)].0, amount: 10)
+    :vote(age, member, choice) => voted(members[Int(member)].0, model.number(age), choice)
+    :close(age) => closed(admin, model.number(age))
+    :withdraw(age, member) =>
+      members[Int(member)].0.send(Server.voting.withdraw(model.number(age), ""))
+    :switch_role(member) => admin.send(
+      Server.people.set_role(
+        members[Int(member)].1,
+        if model.admins.has(member) { :admin } else { :member },
+      )
+    )
+    :all_vote(_, _) => {}
+    :crash => {
+      kill()
+      start([])
+    }
+  }
+}
+
+fn take_step(admin: TestClient, members: [(TestClient, Text)], edit model: Model, step: Step) {
+  if step is :all_vote(age, choices) {
+    for member in Member.all {
+      take_step(admin, members, edit model, :vote(age, member, choices[Int(member)]))
+    }
+  } else if model.apply(step) {
+    send_step(admin, members, model, step)
+  } else {
+    expect send_step(admin, members, model, step) fails e and e.kind is :forbidden
+  }
+}
+
+fn written(sixtieths: Int) -> Text {
+  (whole, rest) = (sixtieths / whole_vote, sixtieths % whole_vote)
+  if rest == 0 { return "{whole}" }
+  var below = 2
+  while rest * below % whole_vote != 0 { below += 1 }
+  fraction = "{rest * below / whole_vote}/{below}"
+  if whole == 0 { fraction } else { "{whole} {fraction}" }
+}
+
+fn check_screen(number: Int, vote: Vote) {
+  tab = open_tab("/proposals/{number}", browser: "visitor")
+  expect tab.texts(css(".status-badge")).map(label => label.lower_ascii())
+    == [Text(vote.status.name)]
+  expect totals(tab) == [
+    "{vote.ballots.count((_, choice) => choice is :yes)}",
+    "{vote.ballots.count((_, choice) => choice is :no)}",
+    written(vote.total(:yes)),
+    written(vote.total(:no)),
+  ]
+
+  listed = tab.texts(css(".voter")).map(name => Member.from_name(name) else panic("who's that?"))
+  expect listed.size == vote.roll.size and Set.of(listed) == Set.of(vote.roll.keys())
+  expect tab.texts(css(".choice"))
+    == listed.map(member => Text(vote.ballots.get(member)?.label else "Not voted"))
+  expect tab.texts(css(".weight")) == listed
+    .filter(member => vote.takes_side(member))
+    .map(member => Text("{written(vote.weight(member))} vote"))
+  tab.close()
+}
+
+test "a visitor sees what a plain model of the council expects" (
+  first_ballots: [Choice; 5],
+  steps: Steps,
+) with scenarios, test_tabs {
+  set_time_limit(5m)
+  play(() => {
+    (members, admin) = (Member.all.map(member => invited(member.name)), signed_in("admin"))
+    first_steps: List<Step> = [
+      :declare(:ann, :acme),
+      :declare(:bo, :acme_ltd),
+      :declare(:cy, :acme),
+      :declare(:di, :freelance),
+      :declare(:ed, :freelance),
+      :open(:ann),
+      :all_vote(0, first_ballots),
+    ]
+
+    var model = Model {}
+    for step in first_steps + steps { take_step(admin, members, edit model, step) }
+    for i, vote in model.votes { check_screen(i + 1, vote) }
+    balance = anonymous().send(Server.funds.balance())
+    expect balance.left.units == -1_000 * model.votes.count(vote => vote.status is :passed)
+    expect balance.requested.units == 1_000 * model.votes.count(vote => vote.status is :open)
+  })
+}
