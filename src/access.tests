@@ -1,5 +1,7 @@
+import calls { Edit, Seen }
+import time
 import server/access_test { Customer }
-import server/scenarios { anonymous }
+import server/scenarios { TestClient, anonymous }
 import server/two_worlds
 import ../share/terms { Terms }
 import ./account { joined, signed_in }
@@ -7,6 +9,7 @@ import ./council { declare_for, seated }
 import ./drafts { drafted }
 import ./main { play }
 import ./people { invited }
+import ./voting { opened, voted }
 
 // This finds each export by itself, and fails if a member can see or change what's another's, or
 // use what's only for administrators. What's listed as shared is public on purpose.
@@ -37,7 +40,7 @@ test "only an administrator can tell what a member's email address is" with scen
       () => admin.post_call(Server.people.invite("Ann", "amy@example.com", :member)),
     )
 
-    declare_for(bo, "Acme")
+    take_part(bo)
   })
 }
 
@@ -52,8 +55,28 @@ test "nobody else can tell what a draft says" with scenarios {
       () => ann.post_call(Server.drafts.add(Terms { title: "Summit", amount: 900 })),
     )
 
-    declare_for(bo, "Acme")
+    take_part(bo)
   })
+}
+
+// The tests above make up each write one input at a time, so they seldom get past a Seen or an
+// Edit. This sends those writes, and reaches the refusals that lie behind them.
+fn take_part(member: TestClient) {
+  expect declare_for(member, "???") fails e and e.kind is :invalid
+  declare_for(member, none)
+  declare_for(member, "Acme")
+
+  late =
+    drafted(member, Terms { title: "Logo", amount: 30, vote_by: time.Date.parse("2020-01-01") })
+  expect member.send(Server.voting.open(Seen.of(late))) fails e and e.kind is :invalid
+  _ = member.send(Server.drafts.change(late.id, Edit.of(late.terms, late.terms)))
+  member.send(Server.drafts.delete(Seen.of(late)))
+
+  number = opened(member)
+  expect member.send(Server.voting.vote(number, Edit.of(none, none))) fails e and e.kind is :invalid
+  voted(member, number, :yes)
+  member.send(Server.voting.withdraw(number, ""))
+  expect voted(member, number, :no) fails e and e.kind is :forbidden
 }
 
 // This is called for each of two users, on one server. If the test can't make an export work, it
