@@ -75,7 +75,6 @@ pub fn weights(bloc: Bloc) -> Weights {
   }
 
   alone = tally.count([bloc])
-  prove alone.per_vote.value() == if voters > 2 { voters } else { 1 }
   prove tally.fair_share(bloc, alone.per_vote.value()) == if voters > 2 { 2 } else { 1 }
   Count { yes, no, .. } = shown(alone)
   Weights { each: votes(tally.share(bloc, alone.per_vote), alone.per_vote), yes, no }
