@@ -21,6 +21,8 @@ The count:
 
 - People who share an employer never carry more than two votes between them.
 - When more than two voters share an employer, they split two votes equally. Every other voter has one.
+- Voters whose employers have the same name on a proposal's roll are in one group.
+- The counts and weights that a visitor sees come from that proposal's ballots, and agree with its result.
 - A proposal passes only if its capped yes is more than its capped no. Fractions are compared exactly, and a tie fails.
 
 The record:
@@ -32,6 +34,7 @@ The record:
 - Only its proposer can withdraw a proposal.
 - A vote that has ended never changes, and no proposal is ever removed.
 - Only an administrator records income. A mistaken entry is struck out, and never erased.
+- What's left is the income that isn't struck out, less the proposals that passed. The ledger adds up to it.
 
 ## Other rules
 
@@ -42,7 +45,7 @@ The record:
 - An abbreviation, a subsidiary or a look-alike letter from another alphabet isn't recognized, so the form suggests the names in use.
 - Names are matched as a proposal opens. If the matching is improved later, earlier proposals keep their groups.
 - A member who hasn't declared when a proposal opens isn't on its roll, and nor is one who joins later.
-- A member who is disabled or made an administrator leaves the council and can't vote any more. The ballots that they've cast still count.
+- A member who is disabled or made an administrator leaves the council and can't vote any more. The ballots that they've cast still count. One who is now an administrator can still withdraw a proposal that they opened, and edit or delete an old draft, but can't open it.
 - When a proposal opens, the others on its roll are mailed a link to it.
 - A voter can change their ballot until the vote ends. To take one back, they abstain.
 - A proposal's "vote by" date is a request: voting goes on until the administrator closes it. The date has passed once it's over everywhere on Earth, and a draft can't be opened after that.

@@ -17,7 +17,7 @@ To work on it, use `stet run --watch`, `stet test` and `stet prove`. The first t
 
 The count, for any ballots (share/tally.stet and src/proposal.stet):
 
-- Voters are grouped with just those who have the same employer on the roll. Deciding that two spellings are the same employer is only tested.
+- Voters are grouped with just those who have the same employer on the roll, and each yes or no is counted once.
 - When more than two of a group vote yes or no, they split two votes equally, with nothing rounded. Every other voter has one.
 - A proposal passes exactly when its capped yes is more than its capped no.
 - No employer carries more than two votes, and three unrelated members outvote one employer of any size.
@@ -25,20 +25,49 @@ The count, for any ballots (share/tally.stet and src/proposal.stet):
 The record, for every mutation (src/state.stet). These are also checked before each change is saved:
 
 - A proposal opens with each seated member's latest declaration. Its voters, employers, words and amount never change, and it's never removed.
+- A proposal's groups come from the employers' names on its roll as it opens, so two voters with the same name there share one cap. Which other spellings match is only tested.
 - Only a seated member on a proposal's roll casts or changes a ballot, and only their own.
+- An administrator doesn't declare, start a draft, open a proposal or vote, even if they were left with a seat.
 - Only an administrator closes a vote, and the saved result is the capped count's. Only its proposer withdraws one. After either, it never changes.
 - Only a member declares their own employer, and no declaration is erased.
 - Only its author changes a draft.
 - Only an administrator gives out seats or records income, and no income is erased.
 
-The proofs trust Stet's store and its sign-in. They limit what can be saved, so that a fair request does get saved is only tested.
+Fair requests (src/voting.stet, src/drafts.stet, src/council.stet and src/funds.stet):
+
+- A declaration, a draft, an opening, a ballot, a closing, a withdrawal or an income is accepted whenever its sender may make it and their screen is up to date. The exceptions are an empty ballot, an employer's name with no letter or digit, and a draft whose date has passed. Recognizing those last two is only tested.
+- What's accepted is saved as it was sent, apart from any spaces around an employer's name.
+
+What a visitor is given (src/proposals.stet and share/figures.stet):
+
+- Every proposal is listed, with its own title, amount, result and each group's yes and no.
+- The roll call has each voter under their group with their own ballot, and adds up to the same counts.
+- The head count, the capped count and each voter's weight are written as exactly what they're worth. That a fraction is in its lowest terms is only tested.
+- A closed vote says "passed" just when the capped count that comes with it passes. For a vote that another build closed, this rests on the check at each new build's start, below.
+
+The funds (src/funds.stet):
+
+- "Received" is the income that isn't struck out, "approved" is the proposals that passed, "asked for" is the open ones, and "left" is received less approved.
+- Recording income, striking it out and passing a proposal each move what's left by just that amount. Opening, voting, failing and withdrawing don't move it.
+- The ledger has each income and each passed proposal, and nothing else. Without what's struck out, it adds up to what's left.
+
+Where the proofs stop:
+
+- They end at the server's replies and the functions that turn those into figures. That a screen passes those functions the right reply, and draws each figure in its place, is only tested.
+- They trust Stet's store and its sign-in, including who a call is made as.
+- They say nothing of a call that panics, which saves nothing.
+
+## What's checked at run time
+
+- Each account has a seat just if it's a member's and isn't disabled. This is checked before each change is saved, since a proof can't follow edits to Stet's accounts. That a withdrawn invitation takes its seat with it is only tested.
+- Each proposal's ballots are from its roll, and its result is its capped count's. Every mutation is proved to keep that true. A new build checks it of the proposals that other builds saved, and won't start if it's false.
 
 ## What's only tested
 
-- All that the page shows, including the head count, how fractions are written, the bars and the funds' totals.
+- What the page draws, including the bars, the wording and the Council screen. Generated histories of five members are compared with a plain model, down to each weight on a visitor's screen (src/model.tests).
+- Which spellings are one employer, on examples and on generated mixes of case, accents, punctuation and endings.
 - That drafts and email addresses stay private. The compiler also checks that only one function can look inside a draft.
-- That someone's seat follows their account when they're disabled or change roles.
-- Dates, mail, screens that are out of date, people acting at once, lost replies and crashes.
+- Dates, mail, people acting at once, lost replies and crashes.
 - 100 votes of a council of 30, on the built server, against Python's exact fractions (test/large_council.py).
 
 ## What it takes on trust
