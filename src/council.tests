@@ -3,7 +3,8 @@ import server/scenarios { TestClient, wait }
 import ./account { joined, signed_in }
 import ./main { play }
 import ./people { invited }
-import ./proposals { council_of_seven }
+import ./proposals { all_voted, council_of_seven, totals }
+import ./voting { opened }
 
 with scenarios
 
@@ -84,6 +85,27 @@ test "a name that's blank or has no letters is refused" with test_tabs {
     tab.click("Declare")
     expect tab.has_text(css(".field-error"), "Enter")
     expect ann.send(Server.council.my_declaration()) is none
+  })
+}
+
+test "a third colleague whose employer looks the same on the screen shares the cap" with test_tabs {
+  play(() => {
+    // One begins with a Cyrillic letter, and the other ends with a faint mark.
+    third = each("\u{410}cme", "Acme\u{1dc2}\u{1ab9}")
+    members = [seated("ann", "Acme"), seated("bo", "Acme"), seated("cy", third)]
+    all_voted(members, opened(members[0]), [:yes, :yes, :yes])
+    expect totals(open_tab("/proposals/1")) == ["3", "0", "2", "0"]
+  })
+}
+
+test "a name that a browser would draw backward is refused" with test_tabs {
+  play(() => {
+    ann = joined("ann")
+    tab = ann.open_tab("/council")
+    tab.type("Who employs you?", "\u{202e}emcA")
+    tab.click("Declare")
+    expect ann.send(Server.council.my_declaration()) is none
+    expect tab.has_text(css(".field-error"), "hidden characters")
   })
 }
 
