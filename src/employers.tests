@@ -18,7 +18,8 @@ test "other spellings of a name are the same employer" {
 
 test "different names are different employers" {
   names: List<Text> = [
-    "Acme", "Acme Labs", "Acme 2", "Cisco", "Cis", "The", "Inc", "東京大学", "京都大学",
+    "Acme", "Acme Labs", "Acme 2", "Cisco", "Cis", "The", "Inc", "東京大学", "京都大学", "МГУ",
+    "МГТУ", "ΕΜΠ", "ΕΚΠΑ", "काल", "कुल",
   ]
   expect Set.of(names.filter_map(name => named(name)?.key)).size == names.size
 }
@@ -148,4 +149,52 @@ test "whatever a member types, a colleague who picks the name that's shown joins
 ) {
   employer = named(typed)
   expect named(employer?.name else "") == employer
+}
+
+// ## Names that look the same
+
+fn characters_with(property: Str) -> List<Char> {
+  ranges = unicode.property_ranges(property) else panic("there's no such property")
+  var found = List<Char>()
+  for ends in ranges.chunks(2) {
+    for code in ends[0]..=ends[1] {
+      found.push(Char.of(u32(code)) else panic("it's a surrogate"))
+    }
+  }
+
+  found
+}
+
+test "no mark, space, punctuation or hidden character parts colleagues, or is a name by itself" {
+  reordering = characters_with("Bidi_Control")
+  for extra in characters_with(each("M", "Z", "P", "Cc", "Cf", "Default_Ignorable_Code_Point")) {
+    expect named("{extra}") is none
+    key = named("{extra}Ac{extra}me{extra}")?.key
+    expect if reordering.has(extra) { key is none } else { key == "acme" }
+  }
+}
+
+// Each has a Latin letter, and then the Cyrillic and Greek ones that are drawn like it.
+const twins: List<Text> = [
+  "AАΑ", "BВΒ", "CС", "EЕΕ", "HНΗ", "IІӀΙ", "JЈͿ", "KКΚ", "MМΜ", "NΝ", "OОΟ", "PРΡ", "QԚ", "SЅ",
+  "TТΤ", "VѴ", "WԜ", "XХΧ", "YУҮΥ", "ZΖ", "aаα", "cс", "dԁ", "eе", "hһ", "iіι", "jјϳ", "oоο", "pрρ",
+  "qԛ", "sѕ", "vѵ", "wԝ", "xх", "yу",
+]
+
+test "a name has one key, whichever alphabet each of its letters is from" (picks: List<(u8, u8)?>) {
+  var latin = "", mixed = ""
+  for pick in picks {
+    (letter, alphabet) = pick else {
+      latin += " "
+      mixed += " "
+      continue
+    }
+
+    var choices = List<Char>()
+    for choice in twins[Int(letter) % twins.size].chars { choices.push(choice) }
+    latin.push_char(choices[0])
+    mixed.push_char(choices[Int(alphabet) % choices.size])
+  }
+
+  expect named(mixed)?.key == named(latin)?.key
 }
