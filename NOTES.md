@@ -42,7 +42,8 @@ The record:
 - Members who have no employer are never grouped with one another.
 - Two names are one employer if they have the same letters and digits, ignoring case and accents, once a leading "The" and any company endings are dropped. src/employers.stet lists the endings.
 - "The" or an ending is only dropped if a space or punctuation sets it apart. So "Acme Co.Ltd." and "Acme S. A." are "Acme", but "AcmeInc" isn't, just as "Cisco" isn't "Cis". Single letters in a row are read as one word, so "U.S.A." has no ending, and nor does "AT&T S. A.", though "AT&T S.A." does.
-- An abbreviation, a subsidiary or a look-alike letter from another alphabet isn't recognized, so the form suggests the names in use.
+- A Cyrillic or Greek letter counts as the Latin one that it's drawn like. A name with a hidden character that sets the direction of text is refused.
+- An abbreviation, a subsidiary or any other look-alike isn't recognized, so the form suggests the names in use.
 - Names are matched as a proposal opens. If the matching is improved later, earlier proposals keep their groups.
 - A member who hasn't declared when a proposal opens isn't on its roll, and nor is one who joins later.
 - A member who is disabled or made an administrator leaves the council and can't vote any more. The ballots that they've cast still count. One who is now an administrator can still withdraw a proposal that they opened, and edit or delete an old draft, but can't open it.

@@ -76,7 +76,7 @@ export mutation declare(edit db: State, edit tx: Tx, seen: Seen<Declared?>, name
   claim succeeds
     == (access.acts_as_member(old db, tx)
       and seen.value == previous.map(shown)
-      and not (name is some(typed) and employers.named(typed) is none))
+      and not (name is some(typed) and employers.objection(typed) is not none))
   claim if succeeds {
     db.declarations.row(tx.user_id)?.last() is some(latest)
       and (latest == previous or latest.at == tx.now)
@@ -94,9 +94,8 @@ export mutation declare(edit db: State, edit tx: Tx, seen: Seen<Declared?>, name
   seen.check_unchanged(current.map(shown))
 
   employer = if name is some(typed) {
-    some(
-      employers.named(typed) else fail calls.invalid("Enter your employer's name.", field: "name")
-    )
+    if employers.objection(typed) is some(reason) { fail calls.invalid(reason, field: "name") }
+    some(employers.named(typed) else panic("there was no objection"))
   } else {
     none
   }

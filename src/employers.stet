@@ -16,16 +16,33 @@ pub fn Employer.with_fresh_key(self) -> Employer { Employer { name: @name, key: 
 // `employer` is none for someone who has declared that they have none.
 pub data Declaration { employer: Employer?, at: Moment }
 
-// Returns none if the name has no letter or digit in it.
-pub fn named(typed: Str) -> Employer? {
-  claim (result is none) == key_of(unicode.trim(typed)).is_empty()
-  claim if result is some(made) {
-    made.name == unicode.trim(typed) and made.key == key_of(made.name)
+// Returns why a name can't be declared, or none if it can.
+pub fn objection(typed: Str) -> Str? {
+  if key_of(unicode.trim(typed)).is_empty() { return "Enter your employer's name." }
+
+  // Visitors would read another name than the one that the key is made from.
+  for letter in typed.chars {
+    if sets_direction(letter) {
+      return "That name has hidden characters that can reorder it. Type it instead of pasting it."
+    }
   }
 
+  none
+}
+
+fn sets_direction(letter: Char) -> Bool {
+  letter is '\u{61c}' | '\u{200e}' | '\u{200f}' | '\u{202a}'..='\u{202e}' | '\u{2066}'..='\u{2069}'
+}
+
+pub fn named(typed: Str) -> Employer? {
+  claim (result is none) == (objection(typed) is not none)
+  claim if result is some(made) {
+    made.name == unicode.trim(typed) and made.key == key_of(made.name) and not made.key.is_empty()
+  }
+
+  if objection(typed) is not none { return none }
   name = unicode.trim(typed)
-  key = key_of(name)
-  if key.is_empty() { none } else { Employer { name, key } }
+  Employer { name, key: key_of(name) }
 }
 
 const company_endings: List<Text> = [
@@ -69,16 +86,51 @@ fn parts_of(name: Str) -> List<Text> {
 
 // Leaves only small letters without their accents, digits, periods and spaces.
 fn plain(name: Str) -> Text {
-  unmarked = name.replace("™", " ")  // NFKC would make letters of it.
+  unmarked = name.replace("™", " ")              // NFKC would make letters of it.
+  small = unicode.lower(unicode.nfkc(unmarked))  // `fold` only knows the case of common letters.
   var kept = ""
-  for letter in text_search.fold(unicode.nfkc(unmarked)).chars {
+  for letter in text_search.fold(small).chars {
     if unicode.is_default_ignorable(letter) { continue }
+
+    // In some scripts a mark is a vowel, but after an ASCII character it's only an accent.
+    follows_ascii = kept.is_empty() or kept[kept.size - 1] < 128
+    if follows_ascii and unicode.mark_category(letter) is not none { continue }
+
     if letter == '.' or unicode.is_word_char(letter) {
-      kept.push_char(letter)
+      kept.push_char(latin_twin(letter) else letter)
     } else {
       kept.push(' ')
     }
   }
 
   kept
+}
+
+// Takes a small Cyrillic or Greek letter, and returns the Latin one that it or its capital is drawn
+// like. Where those two differ, as with nu, the capital decides.
+fn latin_twin(letter: Char) -> Char? {
+  match letter {
+    'а' | 'α' => 'a'
+    'в' | 'β' => 'b'
+    'с' => 'c'
+    'ԁ' => 'd'
+    'е' | 'ε' => 'e'
+    'н' | 'һ' | 'η' => 'h'
+    'і' | 'ӏ' | 'ι' => 'i'
+    'ј' | 'ϳ' => 'j'
+    'к' | 'κ' => 'k'
+    'м' | 'μ' => 'm'
+    'ν' => 'n'
+    'о' | 'ο' => 'o'
+    'р' | 'ρ' => 'p'
+    'ԛ' => 'q'
+    'ѕ' => 's'
+    'т' | 'τ' => 't'
+    'ѵ' => 'v'
+    'ԝ' => 'w'
+    'х' | 'χ' => 'x'
+    'у' | 'ү' | 'υ' => 'y'
+    'ζ' => 'z'
+    else => none
+  }
 }

@@ -174,6 +174,12 @@ test "no mark, space, punctuation or hidden character parts colleagues, or is a 
   }
 }
 
+test "case doesn't matter in any alphabet" {
+  for capital in characters_with("Lu") {
+    expect named("{capital}x")?.key == named("{unicode.lower_char(capital)}x")?.key
+  }
+}
+
 // Each has a Latin letter, and then the Cyrillic and Greek ones that are drawn like it.
 const twins: List<Text> = [
   "AАΑ", "BВΒ", "CС", "EЕΕ", "HНΗ", "IІӀΙ", "JЈͿ", "KКΚ", "MМΜ", "NΝ", "OОΟ", "PРΡ", "QԚ", "SЅ",
