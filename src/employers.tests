@@ -57,6 +57,22 @@ test "initials aren't mistaken for an ending, or run into one" {
   expect named(spelling)?.key == key
 }
 
+test "an employer's legal name is the same employer as its everyday one" {
+  (legal, everyday) = each(
+    ("SAP SE", "SAP"),
+    ("Koninklijke Philips N.V.", "Koninklijke Philips"),
+    ("Trumpf GmbH & Co. KG", "Trumpf"),
+    ("Bloomberg L.P.", "Bloomberg"),
+    ("Novo Nordisk A/S", "Novo Nordisk"),
+    ("Zoho Pvt. Ltd.", "Zoho"),
+    ("Eli Lilly and Company", "Eli Lilly"),
+    ("Johnson & Johnson", "Johnson and Johnson"),
+    ("Texas A&M", "Texas A and M"),
+    ("Acme℠", "Acme"),
+  )
+  expect named(legal)?.key == named(everyday)?.key
+}
+
 // ## Generated spellings
 
 // Several of these begin with "the" or finish with an ending, which has to be kept.
