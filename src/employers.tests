@@ -18,8 +18,8 @@ test "other spellings of a name are the same employer" {
 
 test "different names are different employers" {
   names: List<Text> = [
-    "Acme", "Acme Labs", "Acme 2", "Cisco", "Cis", "The", "Inc", "東京大学", "京都大学", "МГУ",
-    "МГТУ", "ΕΜΠ", "ΕΚΠΑ", "काल", "कुल",
+    "Acme", "Acme Labs", "Acme 2", "Cisco", "Cis", "The", "Inc", "AND Digital", "Digital",
+    "東京大学", "京都大学", "МГУ", "МГТУ", "ΕΜΠ", "ΕΚΠΑ", "काल", "कुल",
   ]
   expect Set.of(names.filter_map(name => named(name)?.key)).size == names.size
 }
@@ -75,30 +75,51 @@ test "an employer's legal name is the same employer as its everyday one" {
 
 // ## Generated spellings
 
-// Several of these begin with "the" or finish with an ending, which has to be kept.
-type Word = acme | labs | cisco | theory | visa | zinc | lab
+// Several of these have "the", "and" or an ending inside them, which has to be kept.
+type Word = acme | labs | cisco | theory | visa | zinc | lab | sandia | atlas
 
 // This isn't made from `company_endings`, so that a test notices if one of those is lost.
 type Ending =
   | ab
   | ag
+  | aps
+  | as
+  | asa
   | bv
   | co
   | company
   | corp
   | corporation
+  | ev
+  | ggmbh
   | gmbh
   | inc
   | incorporated
+  | kg
+  | kgaa
+  | kk
   | limited
   | llc
   | llp
+  | lp
   | ltd
+  | ltda
+  | nv
+  | oy
+  | oyj
   | pbc
   | plc
+  | private
+  | pte
   | pty
+  | pvt
   | sa
+  | sarl
   | sas
+  | se
+  | sl
+  | spa
+  | srl
 
 table Gap          | text: Str {
   space            | " "
@@ -110,6 +131,7 @@ table Gap          | text: Str {
   underscore       | "_"
   slash            | "/"
   ampersand        | " & "
+  spelled_and      | " and "
   bracket          | " ("
   tab              | "\t"
   unbroken_space   | "\u{a0}"
