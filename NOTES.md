@@ -40,8 +40,8 @@ The record:
 
 - Nobody joins by themselves. An administrator invites each person.
 - Members who have no employer are never grouped with one another.
-- Two names are one employer if they have the same letters and digits, ignoring case and accents, once a leading "The" and any company endings are dropped. src/employers.stet lists the endings.
-- "The" or an ending is only dropped if a space or punctuation sets it apart. So "Acme Co.Ltd." and "Acme S. A." are "Acme", but "AcmeInc" isn't, just as "Cisco" isn't "Cis". Single letters in a row are read as one word, so "U.S.A." has no ending, and nor does "AT&T S. A.", though "AT&T S.A." does.
+- Two names are one employer if they have the same letters and digits, ignoring case and accents, once a leading "The", any "and" after the first word, and any company endings are dropped. src/employers.stet lists the endings.
+- "The", "and" or an ending is only dropped if a space or punctuation sets it apart. So "Acme Co.Ltd." and "Acme S. A." are "Acme", but "AcmeInc" isn't, just as "Cisco" isn't "Cis". Single letters in a row are read as one word, so "U.S.A." has no ending, and nor does "AT&T S. A.", though "AT&T S.A." does.
 - A Cyrillic or Greek letter counts as the Latin one that it's drawn like. A name with a hidden character that sets the direction of text is refused.
 - An abbreviation, a subsidiary or any other look-alike isn't recognized, so the form suggests the names in use.
 - Names are matched as a proposal opens. If the matching is improved later, earlier proposals keep their groups.

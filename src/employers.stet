@@ -46,8 +46,10 @@ pub fn named(typed: Str) -> Employer? {
 }
 
 const company_endings: List<Text> = [
-  "ab", "ag", "bv", "co", "company", "corp", "corporation", "gmbh", "inc", "incorporated",
-  "limited", "llc", "llp", "ltd", "pbc", "plc", "pty", "sa", "sas",
+  "ab", "ag", "aps", "as", "asa", "bv", "co", "company", "corp", "corporation", "ev", "ggmbh",
+  "gmbh", "inc", "incorporated", "kg", "kgaa", "kk", "limited", "llc", "llp", "lp", "ltd", "ltda",
+  "nv", "oy", "oyj", "pbc", "plc", "private", "pte", "pty", "pvt", "sa", "sarl", "sas", "se", "sl",
+  "spa", "srl",
 ]
 
 // Colleagues mustn't escape the cap because one wrote "Acme, Inc." and another "ACME".
@@ -63,6 +65,7 @@ pub fn key_of(name: Str) -> Text {
 fn words_of(name: Str) -> List<Text> {
   var words = List<Text>(), follows_initial = false
   for part in parts_of(name) {
+    if part == "and" and not words.is_empty() { continue }  // So that it matches "&".
     is_initial = part.size == 1 and part[0] is 'a'..='z'
     if is_initial and follows_initial { words[words.size - 1] += part } else { words.push(part) }
     follows_initial = is_initial
@@ -86,7 +89,7 @@ fn parts_of(name: Str) -> List<Text> {
 
 // Leaves only small letters without their accents, digits, periods and spaces.
 fn plain(name: Str) -> Text {
-  unmarked = name.replace("™", " ")              // NFKC would make letters of it.
+  unmarked = name.replace("™", " ").replace("℠", " ")  // NFKC would make letters of these.
   small = unicode.lower(unicode.nfkc(unmarked))  // `fold` only knows the case of common letters.
   var kept = ""
   for letter in text_search.fold(small).chars {
