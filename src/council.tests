@@ -109,6 +109,20 @@ test "a name that a browser would draw backward is refused" with test_tabs {
   })
 }
 
+test "someone who types that they have no employer is sent to the button, and isn't grouped"
+    with test_tabs {
+  play(() => {
+    tab = joined("ann").open_tab("/council")
+    tab.type("Who employs you?", each("None", "Self-employed"))
+    tab.click("Declare")
+    expect tab.texts(css(".group h2")) == ["Yet to declare"]
+    expect tab.has_text(css(".field-error"), "I have no employer")
+
+    tab.click("I have no employer")
+    expect tab.texts(css(".group hgroup p")) == ["1 vote each, never capped"]
+  })
+}
+
 test "a declaration that arrives late doesn't undo a newer one" {
   play(() => {
     ann = seated("ann", "Birch")
