@@ -123,6 +123,19 @@ test "someone who types that they have no employer is sent to the button, and is
   })
 }
 
+test "no heading that the page has for members without an employer can be declared as one"
+    with test_tabs {
+  play(() => {
+    (ann, bo) = (seated("ann", none), joined("bo"))
+    headings = open_tab("/council").texts(css(".group h2"))
+      + open_tab("/proposals/{opened(ann)}").texts(css(".delegation h3"))
+    expect headings.size == 3
+    for heading in headings {
+      expect declare_for(bo, heading) fails e and e.kind is :invalid
+    }
+  })
+}
+
 test "a declaration that arrives late doesn't undo a newer one" {
   play(() => {
     ann = seated("ann", "Birch")

@@ -189,6 +189,28 @@ test "whatever a member types, a colleague who picks the name that's shown joins
   expect named(employer?.name else "") == employer
 }
 
+// This isn't made from `non_employers`, for the same reason as Ending.
+const answers_without_an_employer: List<Text> = [
+  "freelance", "freelancer", "i have no employer", "independent", "independent consultant",
+  "independent contractor", "independent researcher", "individual", "myself", "n a",
+  "no affiliation", "no employer", "nobody", "none", "not applicable", "not employed", "retired",
+  "self", "self employed", "student", "unaffiliated", "unemployed", "volunteer",
+]
+
+test "saying that one has no employer never makes one, however it's written" (
+  style: Style,
+  gap: Gap?,
+  last_gap: Gap?,
+) {
+  for answer in answers_without_an_employer {
+    spelling = styled(answer, style).replace(" ", gap?.text else "")
+    expect named("{spelling}{last_gap?.text else ""}") is none
+  }
+}
+
+// These are real employers, whose people mustn't be told that they have none.
+expect named(each("The Independent", "Freelancer Ltd", "Self Financial")) is not none
+
 // ## Names that look the same
 
 fn characters_with(property: Str) -> List<Char> {
