@@ -27,8 +27,21 @@ pub fn objection(typed: Str) -> Str? {
     }
   }
 
+  // Unrelated members who gave the same answer would share a cap. This is only refused, and isn't
+  // taken to mean that they have no employer, since it could be short for a real one.
+  if non_employers.has(words_of(typed).join("")) {
+    return "If nobody employs you, press “I have no employer”. Otherwise, give its full name."
+  }
+
   none
 }
+
+const non_employers: List<Text> = [
+  "freelance", "freelancer", "ihavenoemployer", "independent", "independentconsultant",
+  "independentcontractor", "independentresearcher", "individual", "myself", "na", "noaffiliation",
+  "nobody", "noemployer", "none", "notapplicable", "notemployed", "retired", "self", "selfemployed",
+  "student", "unaffiliated", "unemployed", "volunteer", "yettodeclare",
+]
 
 fn sets_direction(letter: Char) -> Bool {
   letter is '\u{61c}' | '\u{200e}' | '\u{200f}' | '\u{202a}'..='\u{202e}' | '\u{2066}'..='\u{2069}'
