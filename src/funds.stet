@@ -115,28 +115,33 @@ export query ledger(db: State) -> List<Entry> by anyone {
     entries.push(Entry { id, kind, at: row.at, title: row.source, amount: row.amount })
   }
 
-  proposals = db.proposals.all().to_list()
-  for done, (number, saved) in proposals {
+  spending = db.proposals.all().keys().map(number => {
+    db.proposals.read(number, saved => spending_on(number, saved)) else panic("it was just listed")
+  })
+
+  spec proposals = db.proposals.entries()
+  prove spending == proposals.map(row => spending_on(row.0, row.1))
+  spec income = entries
+  for done, spent in spending {
+    invariant entries.sum(moves) == income.sum(moves) - proposals[..done].sum(row => spends(row.1))
+    invariant entries.size == income.size + proposals[..done].count(row => has_passed(row.1))
     invariant every row in proposals[..done] {
       if has_passed(row.1) {
         any entry in entries { is_spending_on(entry, row.0, row.1) }
       }
     }
 
-    if saved.ending is some(ending) and ending.outcome is :passed {
-      (title, amount) = (saved.opening.terms.title, -Usd(saved.opening.terms.amount))
-      entries.push(Entry {
-        id: "proposal-{number}",
-        kind: :spending,
-        at: ending.at,
-        title,
-        amount,
-        number,
-      })
-    }
+    if spent is some(entry) { entries.push(entry) }
   }
 
   entries.sorted_by(entry => entry.at).reversed()
+}
+
+fn spending_on(number: Int, saved: Proposal) -> Entry? {
+  ending = try saved.ending
+  if ending.outcome is not :passed { return none }
+  (title, amount) = (saved.opening.terms.title, -Usd(saved.opening.terms.amount))
+  Entry { id: "proposal-{number}", kind: :spending, at: ending.at, title, amount, number }
 }
 
 export mutation record(_: Staff, edit db: State, edit tx: Tx, source: Source, amount: Amount) {

@@ -75,15 +75,17 @@ export query list(db: State, now: Now) -> List<Summary> by anyone {
 // Gives the numbers of the proposals that need the caller's ballot, or are ready for them to close.
 export query waiting_for_me(user: User?, db: State, now: Now) -> List<Int> by anyone {
   caller = user else return []
-  var numbers = List<Int>()
-  for (number, saved) in db.proposals.all().to_list() {
-    part = part_of(db, caller, saved)
-    needs_ballot = part.vote_refusal is none and part.ballot is none
-    is_ready = saved.ballots.size == saved.opening.roll.size or saved.opening.terms.is_overdue(now)
-    if needs_ballot or (part.may_close and is_ready) { numbers.push(number) }
-  }
+  db.proposals.all().keys().filter(number => {
+    db.proposals.read(number, saved => waits_for(db, caller, now, saved))
+      else panic("it was just listed")
+  })
+}
 
-  numbers
+fn waits_for(db: State, caller: User, now: Moment, saved: Proposal) -> Bool {
+  part = part_of(db, caller, saved)
+  needs_ballot = part.vote_refusal is none and part.ballot is none
+  is_ready = saved.ballots.size == saved.opening.roll.size or saved.opening.terms.is_overdue(now)
+  needs_ballot or (part.may_close and is_ready)
 }
 
 export query one(db: State, now: Now, number: Int) -> Detail by anyone {
