@@ -1,12 +1,19 @@
 // What the server does when the record is long, or a member sends too much.
+import calls { Edit, Seen }
 import tasks
 import server/backend { fake_user }
+import server/scenarios { wait }
 import ../share/ballot { Ballot }
 import ../share/terms { Terms }
+import ./account { joined }
+import ./council { declare_for, seated }
+import ./drafts { drafted }
 import ./funds
+import ./main { play }
 import ./proposal { Ending, Opening, Proposal, Voter }
 import ./proposals
 import ./state { Person, State }
+import ./voting { opened, voted }
 
 // Ann has voted on each of these, and every other one has passed. Their words take 8.8 MB.
 fn long_record() -> State {
@@ -41,4 +48,51 @@ test "no query holds every proposal's words at once" {
     "list" => tasks.isolated(limits: limits, () => proposals.list(db, now).size) == 200
     else => tasks.isolated(limits: limits, () => proposals.waiting_for_me(ann, db, now).size) == 0
   }
+}
+
+test "a member keeps 100 drafts and no more, and can still work on those" with scenarios {
+  set_time_limit(2m)
+  play(() => {
+    (ann, bo, terms) = (joined("ann"), joined("bo"), Terms { title: "Sprint", amount: 500 })
+    first = drafted(ann, terms)
+    for _ in 1..100 { _ = drafted(ann, terms) }
+    expect drafted(ann, terms) fails e and e.message.contains("100 drafts")
+    _ = drafted(bo, terms)
+
+    _ = ann.send(Server.drafts.change(first.id, Edit.of(terms, terms)))
+    ann.send(Server.drafts.delete(Seen.of(first)))
+    _ = drafted(ann, terms)
+  })
+}
+
+test "a member declares 20 times in a day, and then has to wait for the next" with scenarios {
+  set_time_limit(2m)
+  play(() => {
+    ann = joined("ann")
+    for i in 1..=20 { declare_for(ann, "Firm {i}") }
+    wait(23h)
+    expect declare_for(ann, "Acme") fails e and e.message.contains("20 declarations")
+    _ = seated("bo", "Acme")
+
+    wait(1h)
+    declare_for(ann, "Acme")
+  })
+}
+
+test "a member opens a budget of 100 items in a day, and then has to wait for the next"
+    with scenarios {
+  set_time_limit(2m)
+  play(() => {
+    ann = seated("ann", none)
+    for _ in 0..100 { _ = opened(ann) }
+    ann.send(Server.voting.withdraw(1, ""))  // It stays on the record, so it still counts.
+    wait(23h)
+    opening = Server.voting.open(Seen.of(drafted(ann, Terms { title: "Sprint", amount: 500 })))
+    expect ann.send(opening) fails e and e.message.contains("100 votes")
+    voted(ann, 100, :yes)
+    expect opened(seated("bo", none)) == 101
+
+    wait(1h)
+    expect ann.send(opening) == 102
+  })
 }
