@@ -5,6 +5,7 @@ import server/private_rows { Private }
 import server/saved_state
 import server/store
 import ../share/terms { Amount, Terms }
+import ./allowances { is_within_day }
 import ./changes
 import ./employers { Declaration }
 import ./proposal { Proposal, Voter }
@@ -79,6 +80,24 @@ fn State.voter(self, id: Str) -> Voter? {
   person = try @people.get(id)
   if not person.is_seated { return none }
   Voter { name: person.name, employer: (try @declaration_of(id)).employer }
+}
+
+pub fn State.declarations_in_day(self, id: Str, now: Moment) -> Int {
+  declared = @declarations.get(id) else return 0
+  declared.count(declaration => is_within_day(declaration.at, now))
+}
+
+pub fn State.openings_in_day(self, id: Str, now: Moment) -> Int {
+  claim result == @proposals.entries().count(row => is_opened_in_day(row.1, id, now))
+
+  @proposals.all().keys().count(number => {
+    @proposals.read(number, saved => is_opened_in_day(saved, id, now))
+      else panic("it was just listed")
+  })
+}
+
+fn is_opened_in_day(saved: Proposal, id: Str, now: Moment) -> Bool {
+  saved.opening.proposer_id == id and is_within_day(saved.opening.at, now)
 }
 
 pub const database = saved_state.Database<State>.new()
@@ -186,6 +205,24 @@ pub State is saved_state.Stored {
     were_open = proposals.all_old_rows(before.proposals, earlier => earlier.ending is none)
     kept_final = tx.keeps_rule("a vote that has ended never changes", were_open)
     proved require kept_final
+
+    few_drafts = drafts.all_changes(before.drafts, (key, was, _) => {
+      was is not none or drafts.count_under(key.0) <= allowances.most_drafts
+    })
+
+    few_declarations = declarations.all_changes(before.declarations, (id, _, _) => {
+      after.declarations_in_day(id, tx.now) <= allowances.daily_declarations
+    })
+
+    few_openings = proposals.all_changes(before.proposals, (_, was, _) => {
+      was is not none or after.openings_in_day(tx.user_id, tx.now) <= allowances.daily_openings
+    })
+
+    kept_allowances = tx.keeps_rule(
+      "nobody adds more than their allowance",
+      few_drafts and few_declarations and few_openings,
+    )
+    proved require kept_allowances
 
     added_or_struck = income.all_changes(
       before.income,

@@ -194,6 +194,23 @@ test "a vote that has ended never changes" {
   })
 }
 
+// Bo already has two declarations and one proposal, and Ann's don't count against him.
+test "nobody adds more than their allowance" {
+  extra = each(0, 1)
+  expected: Text? = if extra == 0 { none } else { "nobody adds more than their allowance" }
+  expect expected == broken_rule("bo", :member, db => {
+    for i in 0..100 + extra { db.drafts.put(("bo", "{i}"), Private("bo", sprint())) }
+  })
+
+  expect expected == broken_rule("bo", :member, db => {
+    _ = db.declarations.update("bo", all => { all.grow_by(18 + extra, declared("Acme")) })
+  })
+
+  expect expected == broken_rule("bo", :member, db => {
+    for i in 0..99 + extra { db.proposals.put(10 + i, proposed_by("bo")) }
+  })
+}
+
 test "only an administrator records income, and none is erased" {
   expect is_allowed("admin", db => db.income.put("2", grant(900)))
   expect is_allowed("admin", db => db.income.put("1", Income { ..grant(500), is_struck: true }))
