@@ -53,3 +53,4 @@ The record:
 - A vote is marked "Ready to close" for administrators once everyone has voted, or its date has passed.
 - A withdrawn proposal keeps its ballots, has no result and spends nothing.
 - Amounts are in US dollars, from $0.01 to $1,000,000,000.
+- A member can keep 100 drafts. In any 24 hours they can make 20 declarations and open 100 votes, counting any that they withdraw.

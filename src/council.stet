@@ -4,6 +4,7 @@ import unicode
 import server/backend { Tx, User }
 import ./access
 import ./account
+import ./allowances { daily_declarations }
 import ./employers { Declaration, EmployerName }
 import ./state { State }
 
@@ -76,7 +77,8 @@ export mutation declare(edit db: State, edit tx: Tx, seen: Seen<Declared?>, name
   claim succeeds
     == (access.acts_as_member(old db, tx)
       and seen.value == previous.map(shown)
-      and not (name is some(typed) and employers.objection(typed) is not none))
+      and not (name is some(typed) and employers.objection(typed) is not none)
+      and (old db).declarations_in_day(tx.user_id, tx.now) < 20)
   claim if succeeds {
     db.declarations.row(tx.user_id)?.last() is some(latest)
       and (latest == previous or latest.at == tx.now)
@@ -92,6 +94,11 @@ export mutation declare(edit db: State, edit tx: Tx, seen: Seen<Declared?>, name
   access.check_member(db, tx.user_id, tx.role)
   current = db.declaration_of(tx.user_id)
   seen.check_unchanged(current.map(shown))
+  if db.declarations_in_day(tx.user_id, tx.now) >= daily_declarations {
+    fail calls.invalid(
+      "You can make {daily_declarations} declarations in 24 hours. Try again tomorrow."
+    )
+  }
 
   employer = if name is some(typed) {
     if employers.objection(typed) is some(reason) { fail calls.invalid(reason, field: "name") }

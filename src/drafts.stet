@@ -4,6 +4,7 @@ import server/backend { Tx, User }
 import server/private_rows { Private }
 import ../share/terms { Terms }
 import ./access
+import ./allowances { most_drafts }
 import ./state { State }
 
 pub data OwnDraft { key id: Text, terms: Terms }
@@ -25,7 +26,9 @@ export query one(user: User, db: State, id: Text) -> OwnDraft {
 
 // allow(mass-assignment): the author chooses all of the terms.
 export mutation add(edit db: State, edit tx: Tx, terms: Terms) -> Text {
-  claim succeeds == access.acts_as_member(old db, old tx)
+  claim succeeds
+    == (access.acts_as_member(old db, old tx)
+      and (old db).drafts.count_in(:under(old tx.user_id)) < 100)
   claim if succeeds {
     access.has_draft(db, tx.user_id, result, terms)
       and (old db).drafts.row((tx.user_id, result)) is none
@@ -33,6 +36,10 @@ export mutation add(edit db: State, edit tx: Tx, terms: Terms) -> Text {
   }
 
   access.check_member(db, tx.user_id, tx.role)
+  if db.drafts.count_under(tx.user_id) >= most_drafts {
+    fail calls.invalid("You can keep {most_drafts} drafts. Open or delete one first.")
+  }
+
   id = tx.new_id()
   db.drafts.insert((tx.user_id, id), Private(tx.user_id, terms))
   id

@@ -5,6 +5,7 @@ import server/backend { Tx, User }
 import ../share/ballot { Ballot, Remark }
 import ../share/tally { Bloc }
 import ./access
+import ./allowances { daily_openings }
 import ./drafts { OwnDraft }
 import ./funds { cents_left }
 import ./proposal { Ending, Opening, Proposal }
@@ -19,7 +20,8 @@ export mutation open(user: User, edit db: State, edit tx: Tx, seen: Seen<OwnDraf
     == (access.has_draft(old db, user.id, seen.value.id, seen.value.terms)
       and access.acts_as_member(old db, old tx)
       and (old db).declarations.row(old tx.user_id)?.last() is not none
-      and not seen.value.terms.is_overdue(old tx.now))
+      and not seen.value.terms.is_overdue(old tx.now)
+      and (old db).openings_in_day(old tx.user_id, old tx.now) < 100)
   claim if succeeds {
     db.proposals.row(result) is some(made)
       and made.opening.terms == seen.value.terms
@@ -42,6 +44,10 @@ export mutation open(user: User, edit db: State, edit tx: Tx, seen: Seen<OwnDraf
   access.check_may_propose(db, tx)
   if terms.is_overdue(tx.now) {
     fail calls.invalid("The date to vote by has already passed. Edit the draft to change it.")
+  }
+
+  if db.openings_in_day(tx.user_id, tx.now) >= daily_openings {
+    fail calls.invalid("You can open {daily_openings} votes in 24 hours. Try again tomorrow.")
   }
 
   number = db.proposals.size() + 1
