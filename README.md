@@ -25,17 +25,18 @@ The count, for any ballots (share/tally.stet and src/proposal.stet):
 The record, for every mutation (src/state.stet). These are also checked before each change is saved:
 
 - A proposal opens with each seated member's latest declaration. Its voters, employers, words and amount never change, and it's never removed.
-- A proposal's groups come from the employers' names on its roll as it opens, so two voters with the same name there share one cap. Which other spellings match is only tested.
+- A proposal's groups come from the employers' names on its roll as it opens, so two voters whose names there have exactly the same characters share one cap. Which other spellings and look-alikes match is only tested.
 - Only a seated member on a proposal's roll casts or changes a ballot, and only their own.
 - An administrator doesn't declare, start a draft, open a proposal or vote, even if they were left with a seat.
 - Only an administrator closes a vote, and the saved result is the capped count's. Only its proposer withdraws one. After either, it never changes.
 - Only a member declares their own employer, and no declaration is erased.
 - Only its author changes a draft.
 - Only an administrator gives out seats or records income, and no income is erased.
+- No member goes over their allowance of drafts, or of declarations or openings in a day. That the day is the last 24 hours, and which declarations and openings count toward it, is only tested.
 
 Fair requests (src/voting.stet, src/drafts.stet, src/council.stet and src/funds.stet):
 
-- A declaration, a draft, an opening, a ballot, a closing, a withdrawal or an income is accepted whenever its sender may make it and their screen is up to date. The exceptions are an empty ballot, an employer's name with no letter or digit, and a draft whose date has passed. Recognizing those last two is only tested.
+- A declaration, a draft, an opening, a ballot, a closing, a withdrawal or an income is accepted whenever its sender may make it and their screen is up to date. The exceptions are an empty ballot, a request that's over its sender's allowance, an employer's name that NOTES.md refuses, and a draft whose date has passed. Recognizing those last two is only tested.
 - What's accepted is saved as it was sent, apart from any spaces around an employer's name.
 
 What a visitor is given (src/proposals.stet and share/figures.stet):
@@ -65,14 +66,15 @@ Where the proofs stop:
 ## What's only tested
 
 - What the page draws, including the bars, the wording and the Council screen. Generated histories of five members are compared with a plain model, down to each weight on a visitor's screen (src/model.tests).
-- Which spellings are one employer, on examples and on generated mixes of case, accents, punctuation and endings.
+- Which spellings are one employer, and which are refused, on examples, on generated mixes of case, accents, alphabets, punctuation and endings, and on every mark and hidden character in Unicode.
+- That no query holds every proposal's words in memory at once (src/size.tests).
 - That drafts and email addresses stay private. The compiler also checks that only one function can look inside a draft.
 - Dates, mail, people acting at once, lost replies and crashes.
 - 100 votes of a council of 30, on the built server, against Python's exact fractions (test/large_council.py).
 
 ## What it takes on trust
 
-Nothing checks that a declaration is true, which is why they're public and permanent. Administrators can't alter a ballot or a result, but they choose who has a seat and when a vote closes. Each can demote or disable the others.
+Nothing checks that a declaration is true, which is why they're public and permanent. Administrators can't alter a ballot or a saved result. But they choose who has a seat, even during a vote, and when it closes, which can decide it. Each can demote or disable the others.
 
 ## The code
 
