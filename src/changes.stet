@@ -5,12 +5,35 @@ import server/members
 import ./employers { Declaration }
 import ./proposal { Proposal }
 import ./roles { Role }
-import ./state { Income, State }
+import ./state { Income, SeatChange, State }
 
 pub fn seats_follow(after: State, accounts: [members.Member]) -> Bool {
   accounts.all(account => {
     after.is_seated(account.id) == (account.role < Role.admin.rank() and not account.disabled)
   })
+}
+
+// Their seat is as it was, or else a new entry is about them.
+pub fn records_seat(before: State, after: State, id: Str) -> Bool {
+  before.is_seated(id) == after.is_seated(id)
+    or not after.seat_changes.all_changes(before.seat_changes, (_, _, now) => now?.member_id != id)
+}
+
+// An invitation may give or take a seat with no entry. Whoever it's for has never signed in or
+// declared, and so is on no roll. `account` is none once it has been withdrawn.
+pub fn is_invitation(before: State, account: members.Member?, id: Str) -> Bool {
+  account?.invited != false and not before.declarations.has(id)
+}
+
+pub fn tells_truly(before: State, after: State, user_id: Str, now: Moment, entry: SeatChange) -> Bool {
+  id = entry.member_id
+  entry.is_given == after.is_seated(id)
+    and entry.is_given != before.is_seated(id)
+    and entry.member_name == after.people.get(id)?.name
+    and entry.by_id == user_id
+    and entry.by_name == (after.people.get(user_id)?.name else "")
+    and entry.at == now
+    and entry.open_votes == before.open_votes_of(id)
 }
 
 pub fn only_appends(was: List<Declaration>?, now: List<Declaration>?) -> Bool {

@@ -18,6 +18,21 @@ pub type UserName = Text
 // Someone has a seat on the council unless they're an administrator, or their account is disabled.
 pub data Person { name: UserName, is_seated: Bool }
 
+// A seat that an administrator took away or gave. It has its own copy of the names, since an
+// invitation can be sent again under another, or withdrawn.
+pub data SeatChange {
+  member_id: Text,
+  member_name: Text,
+  is_given: Bool,
+  by_id: Text,
+  by_name: Text,
+  at: Moment,
+
+  // The proposals that were open with the member on their roll. Times couldn't settle that, since
+  // two can be equal, and a clock can be set back.
+  open_votes: List<Int>,
+}
+
 pub type Source = Text
   where not it.is_blank() and it.char_count() <= 120, "Name the source in up to 120 characters."
 
@@ -31,8 +46,9 @@ pub type State {
 
   // The key is the author and the draft's id.
   pub drafts: store.Table<(Text, Text), Private<Terms>> = store.Table(),
-  pub proposals: store.Table<Int, Proposal> = store.Table(),  // by number, from 1
-  pub income: store.Table<Text, Income> = store.Table(),      // by id
+  pub proposals: store.Table<Int, Proposal> = store.Table(),       // by number, from 1
+  pub income: store.Table<Text, Income> = store.Table(),           // by id
+  pub seat_changes: store.Table<Int, SeatChange> = store.Table(),  // oldest first, from 1
 }
 
 pub State is store.Tables
@@ -82,6 +98,22 @@ fn State.voter(self, id: Str) -> Voter? {
   Voter { name: person.name, employer: (try @declaration_of(id)).employer }
 }
 
+// Returns the numbers of the open proposals that have them on the roll.
+pub fn State.open_votes_of(self, id: Str) -> List<Int> {
+  // The rules and the mutations both call this, so only this claim would notice a mistake in it.
+  claim every number: Int {
+    result.has(number)
+      == (@proposals.row(number) is some(saved)
+        and saved.ending is none
+        and saved.opening.roll.has(id))
+  }
+
+  @proposals.all().keys().filter(number => {
+    @proposals.read(number, saved => saved.ending is none and saved.opening.roll.has(id))
+      else panic("it was just listed")
+  })
+}
+
 pub fn State.declarations_in_day(self, id: Str, now: Moment) -> Int {
   declared = @declarations.get(id) else return 0
   declared.count(declaration => is_within_day(declaration.at, now))
@@ -121,7 +153,7 @@ pub State is saved_state.Stored {
   // This runs after every change, whichever mutation made it. If a rule is broken, nothing is
   // saved, and each `proved require` has the prover show that no mutation can break it.
   fn rules(before: State, after: State, edit tx: saved_state.Tx) {
-    State { people, declarations, drafts, proposals, income } = after
+    State { people, declarations, drafts, proposals, income, seat_changes } = after
     is_admin = tx.role >= Role.admin.rank()
 
     same_people = people.all_changes(before.people, (_, _, _) => false)
@@ -133,6 +165,23 @@ pub State is saved_state.Stored {
       "each seat follows its account",
       changes.seats_follow(after, tx.members.list().items),
     )
+
+    on_record = people.all_changes(before.people, (id, _, _) => {
+      changes.records_seat(before, after, id)
+        or changes.is_invitation(before, tx.members.get(id), id)
+    })
+
+    kept_record = tx.keeps_rule("a seat that's lost or given goes on the record", on_record)
+    proved require kept_record
+
+    true_entries = seat_changes.all_changes(before.seat_changes, (_, was, now) => {
+      was is none
+        and now is some(entry)
+        and changes.tells_truly(before, after, tx.user_id, tx.now, entry)
+    })
+
+    kept_entries = tx.keeps_rule("an entry about a seat is true, and never changes", true_entries)
+    proved require kept_entries
 
     took_no_part = declarations.all_changes(before.declarations, (_, _, _) => false)
       and drafts.all_changes(before.drafts, (_, was, _) => was is not none)

@@ -4,10 +4,12 @@ import ../share/ballot { Ballot, Choice }
 import ./council
 
 // Ann and Bo both work for Acme. Ann has a draft, and has opened proposal 1, which she has voted
-// for. Bo's proposal 9 has failed. Cy has a seat, but hasn't declared.
+// for. Bo's proposal 9 has failed. Cy was once given a seat, but hasn't declared.
 fn sample_state() -> State {
   var sample = State {}
   for id in ["ann", "bo", "cy"] { sample.people.put(id, Person { name: id, is_seated: true }) }
+  sample.people.put("admin", Person { name: "Olga", is_seated: false })
+  sample.seat_changes.put(1, SeatChange { ..seat_lost("cy", []), is_given: true })
   sample.declarations.put("ann", [declared("Acme")])
   sample.declarations.put("bo", [declared("Birch"), declared("Acme")])
   sample.drafts.put(("ann", "1"), Private("ann", sprint()))
@@ -25,6 +27,18 @@ fn declared(name: Str) -> Declaration {
 
 fn ended(outcome: proposal.Outcome) -> proposal.Ending {
   proposal.Ending { outcome, by_id: "admin", at: Moment.epoch(), note: "" }
+}
+
+fn seat_lost(id: Str, open_votes: List<Int>) -> SeatChange {
+  SeatChange {
+    member_id: id,
+    member_name: id,
+    is_given: false,
+    by_id: "admin",
+    by_name: "Olga",
+    at: Moment.epoch(),
+    open_votes,
+  }
 }
 
 fn grant(amount: Amount) -> Income { Income { source: "Grant", amount, at: Moment.epoch() } }
@@ -76,6 +90,54 @@ test "each seat follows its account" {
   after.people.put(id, Person { name: "Zed", is_seated })
   saved_state.run_rules(State {}, after, edit tx)
   expect (tx.broken_rule is none) == (is_seated == (role is :member and not is_disabled))
+}
+
+// Returns the rule that the administrator breaks by taking those seats and adding that entry.
+fn rule_against_unseating(ids: [Text], entry: SeatChange?) -> Text? {
+  broken_rule("admin", :admin, db => {
+    for id in ids { db.people.put(id, Person { name: id, is_seated: false }) }
+    if entry is some(added) { db.seat_changes.put(2, added) }
+  })
+}
+
+test "a seat that's lost or given goes on the record" {
+  rule = "a seat that's lost or given goes on the record"
+  expect rule_against_unseating(["bo"], seat_lost("bo", [1])) is none
+  expect rule_against_unseating(["bo"], none) == rule
+  expect rule_against_unseating(["ann", "bo"], seat_lost("bo", [1])) == rule
+  expect broken_rule("admin", :admin, db => db.people.remove("bo")) == rule
+
+  var unseated = sample_state()
+  unseated.people.put("cy", Person { name: "cy", is_seated: false })
+  expect not changes.records_seat(unseated, sample_state(), "cy")
+}
+
+test "only someone who has neither accepted nor declared counts as invited" {
+  (id, invited) = (each("bo", "cy"), each(true, false))
+  account = members.Member { id, name: "{id}@example.com", role: 0, invited }
+  expect changes.is_invitation(sample_state(), account, id) == (invited and id == "cy")
+}
+
+test "an entry about a seat is true, and never changes" {
+  (rule, right) = ("an entry about a seat is true, and never changes", seat_lost("bo", [1]))
+  wrong: List<SeatChange> = [
+    SeatChange { ..right, is_given: true },
+    SeatChange { ..right, member_name: "ann" },
+    SeatChange { ..right, by_id: "ann" },
+    SeatChange { ..right, by_name: "ann" },
+    SeatChange { ..right, at: Moment.epoch() - 1s },
+    SeatChange { ..right, open_votes: [] },
+    SeatChange { ..right, open_votes: [1, 9] },
+  ]
+
+  for entry in wrong { expect rule_against_unseating(["bo"], entry) == rule }
+  expect rule_against_unseating([], right) == rule
+  expect rule_against_unseating([], SeatChange { ..right, is_given: true }) == rule
+  expect broken_rule("admin", :admin, db => db.seat_changes.remove(1)) == rule
+  expect broken_rule("admin", :admin, db => {
+    db.people.put("bo", Person { name: "bo", is_seated: false })
+    db.seat_changes.put(1, right)
+  }) == rule
 }
 
 test "an administrator doesn't declare, propose or vote, even one who was left with a seat" {
