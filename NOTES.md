@@ -2,13 +2,13 @@
 
 ## Open questions about the spec
 
-None.
+1. **Is an invitation that's sent again with another role a change of role?** Today it's an invitation, so it adds no entry, though it can give or take away the invited person's seat. They haven't accepted yet, so they're on no roll.
 
 ## Rules that must always hold
 
 Who may see and do what:
 
-- A **visitor** sees every opened proposal, ballot and count, the council's declarations and the funds. They change nothing.
+- A **visitor** sees every opened proposal, ballot and count, the council's declarations and changes of seat, and the funds. They change nothing.
 - A **steering member** also declares their own employer, writes drafts, opens them for a vote, votes, and withdraws their own proposals.
 - An **administrator** closes votes, records income and looks after accounts. They don't declare, propose or vote.
 - Only its author can read or change a draft. Only administrators see email addresses.
@@ -30,6 +30,8 @@ The record:
 - Nobody closes a vote whose roll they're on, whether or not they voted.
 - Only its proposer can withdraw a proposal. Once another member has cast a ballot, even an abstention, only a closing ends the vote.
 - A vote that has ended never changes, and no proposal is ever removed.
+- Nobody loses a seat or gets it back by disabling, enabling or a change of role without a public entry: whose seat, lost or given, by which administrator, and when. No entry is ever changed or removed.
+- A proposal shows just the entries that were made while it was open, about people on its roll, whether or not they voted.
 - No member adds more drafts, declarations or proposals than their allowance.
 - Only an administrator records income. A mistaken entry is struck out, and never erased.
 - What's left is the income that isn't struck out, less the proposals that passed. The ledger adds up to it.
@@ -47,6 +49,7 @@ The record:
 - Names are matched as a proposal opens. If the matching is improved later, earlier proposals keep their groups. A saved name that would now be refused stands until its member changes it.
 - A member who hasn't declared when a proposal opens isn't on its roll, and nor is one who joins later.
 - A member who is disabled or made an administrator leaves the council and can't vote any more. The ballots that they've cast still count. One who is now an administrator can still withdraw a proposal that they opened, if nobody else has voted on it, and edit or delete an old draft, but can't open it.
+- Administrators may change seats at any time. The Council screen and a proposal's page list the entries newest first, with the names as they were then. A change that leaves a seat as it was has no entry, and nor has an invitation, its withdrawal, or a change from before the record was kept.
 - When a proposal opens, the others on its roll are mailed a link to it.
 - Ballots are public, by name, and while the vote is open too.
 - A voter can change their ballot until the vote ends. To take one back, they abstain.

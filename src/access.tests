@@ -22,6 +22,7 @@ test "each route keeps users apart" with scenarios {
     :shared_reply("/_calls/funds/balance"),
     :shared_reply("/_calls/funds/ledger"),
     :shared("/_calls/proposals/*"),
+    :shared("/_calls/seats/*"),
     // Members vote on each other's proposals. `State.rules` keeps their ballots apart.
     :shared("/_calls/voting/vote"),
   ])
@@ -40,6 +41,9 @@ test "only an administrator can tell what a member's email address is" with scen
       () => admin.post_call(Server.people.invite("Ann", "amy@example.com", :member)),
     )
 
+    // This puts Ann on the public record of seats.
+    ann = admin.send(Server.people.list()).first_where(it => it.name == "Ann") else panic("invited")
+    admin.send(Server.people.set_disabled(ann.id, true))
     take_part(bo)
   })
 }

@@ -25,7 +25,13 @@ pub fn is_invitation(before: State, account: members.Member?, id: Str) -> Bool {
   account?.invited != false and not before.declarations.has(id)
 }
 
-pub fn tells_truly(before: State, after: State, user_id: Str, now: Moment, entry: SeatChange) -> Bool {
+pub fn tells_truly(
+  before: State,
+  after: State,
+  user_id: Str,
+  now: Moment,
+  entry: SeatChange,
+) -> Bool {
   id = entry.member_id
   entry.is_given == after.is_seated(id)
     and entry.is_given != before.is_seated(id)

@@ -9,9 +9,10 @@ import server/password_reset
 import ./account
 import ./account { UserName }
 import ./account_mail
+import ./changes
 import ./roles
 import ./roles { Role }
-import ./state { database, State }
+import ./state { database, SeatChange, State }
 
 // If the role went to whoever joined first, a stranger could take over a new server. If no admin
 // can sign in, a new ADMIN_EMAIL adds another, who can then disable the old ones.
@@ -23,7 +24,7 @@ pub fn add_first_admin() {
     Role.admin.rank(),
     (draft, admin) => {
       if draft.tx.role < Role.admin.rank() { panic("this change is made as the new administrator") }
-      draft.state.people.put(admin.id, state.Person { name: "Administrator", is_seated: false })
+      draft.state.people.insert(admin.id, state.Person { name: "Administrator", is_seated: false })
     },
   )
 }
@@ -64,18 +65,29 @@ Invitation is backend.Change {
   fn save(self, staff: Staff, edit db: State, edit tx: Tx) {
     member = password_reset.invite(edit tx, @email, members.as_staff(staff), database)
     members.set_role(edit tx, member.id, @role.rank(), members.as_staff(staff), database)
-    db.people.put(member.id, state.Person { name: @name, is_seated: false })
-    update_seat(edit db, tx, member.id)
+    check_only_invited(db, tx, member.id)
+    db.people.put(member.id, state.Person { name: @name, is_seated: is_due_a_seat(tx, member.id) })
   }
 }
 
 // Removes someone who hasn't accepted, which ends their link and frees their address.
 export mutation withdraw(staff: Staff, edit db: State, edit tx: Tx, id: Text) {
   members.withdraw_invitation(edit tx, id, members.as_staff(staff), database)
+  check_only_invited(db, tx, id)
   db.people.remove(id)
 }
 
+// An invitation leaves no entry, so it mustn't reach the seat of anyone who has joined. Stet has
+// refused that by now, but a proof can't follow its accounts.
+fn check_only_invited(db: State, tx: Tx, id: Str) {
+  if tx.members.get(id)?.invited == false or db.declarations.has(id) {
+    panic("they have already accepted their invitation")
+  }
+}
+
 export mutation set_role(staff: Staff, edit db: State, edit tx: Tx, id: Text, role: Role) {
+  claim if succeeds { changes.records_seat(old db, db, id) }
+
   members.set_role(edit tx, id, role.rank(), members.as_staff(staff), database)
   update_seat(edit db, tx, id)
 }
@@ -88,6 +100,8 @@ export mutation set_disabled(
   id: Text,
   is_disabled: Bool,
 ) {
+  claim if succeeds { changes.records_seat(old db, db, id) }
+
   if is_disabled {
     members.disable(edit tx, id, members.as_staff(staff), database)
   } else {
@@ -97,9 +111,28 @@ export mutation set_disabled(
   update_seat(edit db, tx, id)
 }
 
-// Brings someone's seat on the council into line with their account.
+fn is_due_a_seat(tx: Tx, id: Str) -> Bool {
+  tx.members.get(id) is some(member)
+    and roles.with_rank(member.role) is :member
+    and not member.disabled
+}
+
+// Brings someone's seat on the council into line with their account, and records any change.
 fn update_seat(edit db: State, tx: Tx, id: Str) {
-  member = tx.members.get(id) else return
-  is_seated = roles.with_rank(member.role) is :member and not member.disabled
-  _ = db.people.update(id, person => { person.is_seated = is_seated })
+  person = db.people.get(id) else return
+  is_seated = is_due_a_seat(tx, id)
+  if is_seated == person.is_seated { return }
+
+  entry = SeatChange {
+    member_id: id,
+    member_name: person.name,
+    is_given: is_seated,
+    by_id: tx.user_id,
+    by_name: account.name_of(db, tx.user_id),
+    at: tx.now,
+    open_votes: db.open_votes_of(id),
+  }
+
+  db.seat_changes.insert(db.seat_changes.size() + 1, entry)
+  db.people.put(id, state.Person { ..person, is_seated })
 }

@@ -9,6 +9,7 @@ import ./funds
 import ./people
 import ./proposals
 import ./reset
+import ./seats
 import ./state { database }
 import ./vote_mail
 import ./voting
@@ -28,6 +29,7 @@ pub fn add(edit router: backend.Router) {
   people.add_routes(edit router)
   proposals.add_routes(edit router)
   reset.add_routes(edit router)
+  seats.add_routes(edit router)
   voting.add_routes(edit router)
   backend.add_sign_out(edit router, database)
   router.background(() => account_mail.send_links(database))

@@ -1,11 +1,12 @@
 // The public record of the seats that administrators take away and give.
 import test_tabs { css, open_tab }
 import server/scenarios { TestClient, kill, start, wait }
+import ./account { email_of }
 import ./council { seated }
 import ./main { play }
 import ./people { id_of, invited }
 import ./proposals { all_voted, totals }
-import ./voting { closed, opened }
+import ./voting { closed, opened, voted }
 
 with scenarios, test_tabs
 
@@ -55,5 +56,75 @@ test "a visitor sees that a vote's opponents were shut out until it had closed" 
     expect entries("/proposals/1", "time") == List.filled(3, Text("Mar 1, 2027, 9:10 AM"))
     expect entries("/council")
       == ["Eve", "Di", "Cy"].map(name => Text("Olga gave {name} a seat")) + lost
+  })
+}
+
+test "a proposal shows the changes to someone who had voted, and none after it has ended" {
+  play(() => {
+    (olga, members) = council_of_five()
+    voted(members[1], 1, :no)
+    disable(olga, "Ben")
+    enable(olga, "Ben")
+    (lost, given) = (Text("Olga took away Ben's seat"), Text("Olga gave Ben a seat"))
+    expect entries("/proposals/1") == [given, lost]
+    expect totals(open_tab("/proposals/1")) == ["0", "1", "0", "1"]
+
+    closed(olga, 1)
+    disable(olga, "Ben")
+    expect entries("/proposals/1") == [given, lost] and entries("/council") == [lost, given, lost]
+  })
+}
+
+test "an invitation, or a change that leaves a seat as it was, adds nothing" {
+  play(() => {
+    (olga, members) = council_of_five()
+    disable(olga, "Eve")
+    _ = opened(members[0])
+    olga.send(Server.people.set_role(id_of(olga, "Eve"), :admin))
+    olga.send(Server.people.invite("Fay", email_of("Fay"), :member))
+    lost: List<Text> = ["Olga took away Eve's seat"]
+    expect entries("/council") == lost
+    expect entries("/proposals/1") == lost and entries("/proposals/2").is_empty()
+
+    enable(olga, "Eve")
+    enable(olga, "Ben")
+    olga.send(Server.people.invite("Fay", email_of("Fay"), :admin))
+    olga.send(Server.people.invite("Fay", email_of("Fay"), :member))
+    olga.send(Server.people.withdraw(id_of(olga, "Fay")))
+    expect entries("/council") == lost
+  })
+}
+
+test "a change of role is shown by just the open votes that have that member on their roll" {
+  play(() => {
+    (olga, members) = council_of_five()
+    olga.send(Server.people.set_role(id_of(olga, "Ben"), :admin))
+    _ = opened(members[0])
+    olga.send(Server.people.set_role(id_of(olga, "Ben"), :member))
+    _ = opened(members[0])
+    expect entries("/proposals/1") == ["Olga gave Ben a seat", "Olga took away Ben's seat"]
+    expect entries("/proposals/2").is_empty() and entries("/proposals/3").is_empty()
+  })
+}
+
+test "an entry keeps its name after that person's invitation is sent again or withdrawn" {
+  play(() => {
+    olga = invited("Olga", :admin).0
+    olga.send(Server.people.invite("Fay", email_of("Fay"), :member))
+    olga.send(Server.people.set_role(id_of(olga, "Fay"), :admin))
+    olga.send(Server.people.invite("Someone else", email_of("Fay"), :admin))
+    expect entries("/council") == ["Olga took away Fay's seat"]
+    olga.send(Server.people.withdraw(id_of(olga, "Fay")))
+    expect entries("/council") == ["Olga took away Fay's seat"]
+  })
+}
+
+test "an invitation can't be used to unseat someone who has joined" {
+  play(() => {
+    (olga, (_, ben_id)) = (invited("Olga", :admin).0, invited("Ben"))
+    expect olga.send(Server.people.invite("Ben", email_of("Ben"), :admin)) fails e
+      and e.code == "taken"
+    expect olga.send(Server.people.withdraw(ben_id)) fails e and e.code == "in_use"
+    expect olga.send(Server.council.members()).undeclared == ["Ben"]
   })
 }

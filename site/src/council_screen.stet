@@ -1,17 +1,21 @@
-// Who sits on the steering council, grouped by employer, and what they've declared before.
+// Who sits on the steering council, grouped by employer, and how their seats and declarations have
+// changed.
 import avatar { Avatar }
 import locale
 import ../../share/figures
 import ../../share/tally { Bloc, cap }
 import ../../src/account
 import ../../src/council { Change, Council }
+import ../../src/seats
 import ./declaration_form { DeclarationForm }
 import ./layout { Shell }
+import ./seat_changes { SeatChanges }
 
 view CouncilScreen() at "/council" in Shell {
   live me = await Server.account.me()
   live members = await Server.council.members()
   live history = await Server.council.history()
+  live seat_changes = await Server.seats.history()
   live mine = await Server.council.my_declaration()
 
   <title>"The steering council"</title>
@@ -31,6 +35,7 @@ view CouncilScreen() at "/council" in Shell {
       </aside>
     }
     <div class="sections">
+      <SeatChanges title="Seats lost and given" entries={@seat_changes}/>
       if not @history.is_empty() { <History changes={@history}/> }
     </div>
   </div>

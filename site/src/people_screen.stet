@@ -19,7 +19,10 @@ view PeopleScreen() at "/people" in Shell {
   <header>
     <hgroup>
       <h1>"People"</h1>
-      <p>"Disable someone who leaves the council. The ballots that they've cast still count."</p>
+      <p>
+        "Disable someone who leaves the council. The ballots that they've cast still count. "
+        "If disabling, enabling or a new role changes a seat, that goes on the public record."
+      </p>
     </hgroup>
   </header>
   <div class="with-aside">

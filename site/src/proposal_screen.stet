@@ -2,17 +2,20 @@
 import locale
 import ../../src/funds
 import ../../src/proposals { Detail, Ended, Part, Status, Summary }
+import ../../src/seats
 import ./ballot_form { BallotForm }
 import ./counts { Legend, TwoCounts }
 import ./ending_forms { CloseForm, WithdrawButton }
 import ./layout { Shell }
 import ./roll_call { RollCall }
+import ./seat_changes { SeatChanges }
 import ./verdict { StatusBadge, Verdict }
 import ./wording { dollars }
 
 view ProposalScreen(number: Int) at "/proposals/{number}" in Shell {
   live detail = await Server.proposals.one(number)
   live part = await Server.proposals.my_part(number)
+  live seat_changes = await Server.seats.during(number)
   live balance = await Server.funds.balance()
   live summary = @detail.summary
   live shortfall = @summary.amount - max(@balance.left, 0)
@@ -48,6 +51,7 @@ view ProposalScreen(number: Int) at "/proposals/{number}" in Shell {
       }
     </aside>
     <div class="sections">
+      <SeatChanges title="Seats lost and given during this vote" entries={@seat_changes}/>
       <RollCall delegations={@detail.delegations} opened_at={@summary.opened_at}/>
     </div>
   </div>
