@@ -115,7 +115,7 @@ test "the first screen has the open votes, and then the others with the last to 
   })
 }
 
-fn prompts(person: TestClient) -> List<Text> { person.open_tab("/").texts(css(".prompt")) }
+pub fn prompts(person: TestClient) -> List<Text> { person.open_tab("/").texts(css(".prompt")) }
 
 test "each person is shown what's waiting for them" {
   play(() => {

@@ -5,7 +5,7 @@ import ./account { email_of }
 import ./council { seated }
 import ./main { play }
 import ./people { id_of, invited }
-import ./proposals { all_voted, totals }
+import ./proposals { all_voted, prompts, totals }
 import ./voting { closed, opened, voted }
 
 with scenarios, test_tabs
@@ -126,5 +126,43 @@ test "an invitation can't be used to unseat someone who has joined" {
       and e.code == "taken"
     expect olga.send(Server.people.withdraw(ben_id)) fails e and e.code == "in_use"
     expect olga.send(Server.council.members()).undeclared == ["Ben"]
+  })
+}
+
+// ## Waiting for voters
+
+// Returns what the closing form says of those who haven't voted, once its confirmation has agreed.
+pub fn attendance(closer: TestClient, number: Int) -> Text {
+  tab = closer.open_tab("/proposals/{number}")
+  words = copy tab.texts(css("form hgroup p"))[0]
+  tab.click("Close the vote")
+  expect tab.is_visible("{words} A closed vote can't be reopened.")
+  tab.close()
+  words
+}
+
+test "a vote doesn't wait for someone who has lost their seat" {
+  play(() => {
+    (olga, members) = council_of_five()
+    all_voted(members, 1, [:yes, :yes, :no, :abstain])
+    expect prompts(olga).is_empty()
+
+    disable(olga, "Eve")
+    expect prompts(olga) == ["Ready to close"]
+    expect attendance(olga, 1) == "Lost their seat without voting: Eve."
+
+    enable(olga, "Eve")
+    expect prompts(olga).is_empty() and attendance(olga, 1) == "Yet to vote: Eve."
+  })
+}
+
+test "the closing form tells those who can't vote from those who are yet to" {
+  play(() => {
+    (olga, members) = council_of_five()
+    all_voted(members, 1, [:yes, :no])
+    for name in ["Ben", "Cy"] { disable(olga, name) }
+    olga.send(Server.people.set_role(id_of(olga, "Eve"), :admin))
+    expect prompts(olga).is_empty()
+    expect attendance(olga, 1) == "Yet to vote: Di. Lost their seat without voting: Cy and Eve."
   })
 }
