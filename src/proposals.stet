@@ -7,6 +7,7 @@ import ../share/terms { Amount }
 import ./access
 import ./account
 import ./proposal { Outcome, Proposal }
+import ./roles { Role }
 import ./state { State }
 
 pub type Status = open | passed | failed | withdrawn
@@ -72,8 +73,25 @@ export query list(db: State, now: Now) -> List<Summary> by anyone {
     .map(number => summarize(db, now, number, access.any_proposal(db, number)))
 }
 
+// Someone on the roll has yet to vote, and the server would take their ballot.
+spec fn awaits_a_ballot(db: State, saved: Proposal) -> Bool {
+  any id, _ in saved.opening.roll {
+    not saved.ballots.has(id) and access.refusal(db, id, Role.member.rank(), saved, :vote) is none
+  }
+}
+
 // Gives the numbers of the proposals that need the caller's ballot, or are ready for them to close.
 export query waiting_for_me(user: User?, db: State, now: Now) -> List<Int> by anyone {
+  // A vote never waits for a ballot that can't come, and until its date, it waits for any that can.
+  claim if user is some(closer) and closer.role >= Role.admin.rank() {
+    succeeds and every number: Int {
+      result.has(number)
+        == (db.proposals.row(number) is some(saved)
+          and saved.ending is none
+          and (saved.opening.terms.is_overdue(now) or not awaits_a_ballot(db, saved)))
+    }
+  }
+
   caller = user else return []
   db.proposals.all().keys().filter(number => {
     db.proposals.read(number, saved => waits_for(db, caller, now, saved))
