@@ -54,7 +54,7 @@ The record:
 - Ballots are public, by name, and while the vote is open too.
 - A voter can change their ballot until the vote ends. To take one back, they abstain.
 - A proposal's "vote by" date is a request: voting goes on until the administrator closes it. The date has passed once it's over everywhere on Earth, and a draft can't be opened after that.
-- A vote is marked "Ready to close" for administrators once everyone has voted, or its date has passed.
+- A vote is marked "Ready to close" for administrators once everyone on its roll who still has a seat has voted, or its date has passed. The closing form and its confirmation name those who lost their seat without voting, apart from those who are yet to vote.
 - There's no quorum and no shortest voting period, so a proposal can pass on a roll of one. The administrator is told who hasn't voted before they close a vote.
 - An administrator who is on a proposal's roll is told that another has to close it, and it's never marked "Ready to close" for them.
 - A proposer's own ballot doesn't stop them from withdrawing. Once someone else's does, the page tells them why in place of the button.

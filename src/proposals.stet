@@ -12,7 +12,9 @@ import ./state { State }
 
 pub type Status = open | passed | failed | withdrawn
 pub data Ended { by: Text, at: Moment, note: Text }
-pub data Seat { name: Text, ballot: Ballot? }
+
+// `is_shut_out` means that the vote is open, but they've lost their seat on the council.
+pub data Seat { name: Text, ballot: Ballot?, is_shut_out: Bool }
 
 // The voters who shared an employer when the proposal opened, or one voter who had none.
 pub data Delegation { employer: Text?, bloc: Bloc, seats: List<Seat> }
@@ -102,8 +104,16 @@ export query waiting_for_me(user: User?, db: State, now: Now) -> List<Int> by an
 fn waits_for(db: State, caller: User, now: Moment, saved: Proposal) -> Bool {
   part = part_of(db, caller, saved)
   needs_ballot = part.vote_refusal is none and part.ballot is none
-  is_ready = saved.ballots.size == saved.opening.roll.size or saved.opening.terms.is_overdue(now)
-  needs_ballot or (part.may_close and is_ready)
+  needs_ballot or (part.may_close and is_ready_to_close(db, now, saved))
+}
+
+fn is_ready_to_close(db: State, now: Moment, saved: Proposal) -> Bool {
+  claim if saved.ending is none {
+    result == (saved.opening.terms.is_overdue(now) or not awaits_a_ballot(db, saved))
+  }
+
+  saved.opening.terms.is_overdue(now)
+    or saved.opening.roll.all((id, _) => saved.ballots.has(id) or not db.is_seated(id))
 }
 
 export query one(db: State, now: Now, number: Int) -> Detail by anyone {
@@ -118,7 +128,7 @@ export query one(db: State, now: Now, number: Int) -> Detail by anyone {
   claim if succeeds and db.proposals.row(number) is some(stored) {
     is_permutation(
       result.delegations,
-      stored.opening.groups().values().map(ids => delegation(stored, ids)),
+      stored.opening.groups().values().map(ids => delegation(db, stored, ids)),
     )
   }
 
@@ -127,7 +137,7 @@ export query one(db: State, now: Now, number: Int) -> Detail by anyone {
   }
 
   saved = access.any_proposal(db, number)
-  delegations = saved.opening.groups().values().map(ids => delegation(saved, ids))
+  delegations = saved.opening.groups().values().map(ids => delegation(db, saved, ids))
   Detail {
     summary: summarize(db, now, number, saved),
     details: saved.opening.terms.details,
@@ -184,10 +194,14 @@ table status_of(outcome: Outcome?) -> Status {
   some(:withdrawn) => :withdrawn
 }
 
-fn delegation(saved: Proposal, ids: [Text]) -> Delegation {
+fn delegation(db: State, saved: Proposal, ids: [Text]) -> Delegation {
   claim result.employer == saved.opening.roll.get(ids[0])?.employer?.name
   claim result.seats.size == ids.size and every i, seat in result.seats {
     seat.name == saved.opening.roll.get(ids[i])?.name and seat.ballot == saved.ballots.get(ids[i])
+  }
+
+  claim every i, seat in result.seats {
+    seat.is_shut_out == (saved.ending is none and not db.is_seated(ids[i]))
   }
 
   // Each voter's weight comes from `bloc`, which counts just the ballots that are shown beside it.
@@ -201,6 +215,7 @@ fn delegation(saved: Proposal, ids: [Text]) -> Delegation {
     seats: ids.map(id => Seat {
       name: roll.get(id)?.name else panic("the groups are made from the roll"),
       ballot: saved.ballots.get(id),
+      is_shut_out: saved.ending is none and not db.is_seated(id),
     }),
   }
 }

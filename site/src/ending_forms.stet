@@ -4,19 +4,13 @@ import locale
 import widgets/dialog
 import ../../share/ballot { Remark }
 import ../../share/tally
-import ../../src/proposals { Detail }
+import ../../src/proposals { Detail, Seat }
 import ../../src/voting
 
 // If a ballot changes the count while the administrator is deciding, they're told, and asked again.
 pub view CloseForm(detail: Detail) {
   live decision = calls.deciding_on(detail.summary.blocs)
-  live absent =
-    detail.delegations.flat_map(group => group.seats).filter(seat => seat.ballot is none)
-  live attendance = if @absent.is_empty() {
-    Text("Everyone has voted.")
-  } else {
-    "Yet to vote: {locale.list(@absent.map(seat => seat.name))}."
-  }
+  live attendance = describe_attendance(detail.delegations.flat_map(group => group.seats))
 
   fn close(note: Remark) {
     outcome = if tally.count(detail.summary.blocs).passes() { "passed" } else { "failed" }
@@ -35,6 +29,21 @@ pub view CloseForm(detail: Detail) {
     <label>"Note for the record (optional)" <textarea name="note"></textarea></label>
     <button class="primary">"Close the vote"</button>
   </form>
+}
+
+fn describe_attendance(seats: [Seat]) -> Text {
+  absent = seats.filter(seat => seat.ballot is none)
+  if absent.is_empty() { return "Everyone has voted." }
+
+  awaited = absent.filter(seat => not seat.is_shut_out).map(seat => seat.name)
+  shut_out = absent.filter(seat => seat.is_shut_out).map(seat => seat.name)
+  var sentences = List<Text>()
+  if not awaited.is_empty() { sentences.push("Yet to vote: {locale.list(awaited)}.") }
+  if not shut_out.is_empty() {
+    sentences.push("Lost their seat without voting: {locale.list(shut_out)}.")
+  }
+
+  sentences.join(" ")
 }
 
 pub view WithdrawButton(number: Int) {
