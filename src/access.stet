@@ -80,6 +80,16 @@ pub fn refusal(db: State, user_id: Str, rank: Int, saved: Proposal, action: Acti
       "You can't vote on this proposal, since it opened before you had a seat and a declaration."
     :close if roles.with_rank(rank) is not :admin => "Only an administrator can close a vote."
     :withdraw if saved.opening.proposer_id != user_id => "Only its proposer can withdraw it."
+    else => recusal(user_id, rank, saved, action)
+  }
+}
+
+// Returns why someone who would usually be the one to end this vote has to leave it to others. The
+// page shows that in place of their button.
+pub fn recusal(user_id: Str, rank: Int, saved: Proposal, action: Action) -> Str? {
+  match action {
+    :close if roles.with_rank(rank) is :admin and saved.opening.roll.has(user_id) =>
+      "You're on this proposal's roll, so another administrator has to close it."
     else => none
   }
 }

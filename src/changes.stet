@@ -96,6 +96,11 @@ pub fn ends_fairly(user_id: Str, is_admin: Bool, was: Proposal?, now: Proposal?)
   is_admin and now?.ballots == earlier.ballots and ending.outcome == earlier.decision()
 }
 
+pub fn is_closed_by_outsider(user_id: Str, now: Proposal?) -> Bool {
+  later = now else return true
+  later.ending?.outcome is none | some(:withdrawn) or not later.opening.roll.has(user_id)
+}
+
 // A proof starts from any rows at all. `State.invariants` rules out one that was wrong before.
 pub fn still_adds_up(was: Proposal?, now: Proposal?) -> Bool {
   later = now else return true

@@ -85,11 +85,13 @@ spec fn awaits_a_ballot(db: State, saved: Proposal) -> Bool {
 // Gives the numbers of the proposals that need the caller's ballot, or are ready for them to close.
 export query waiting_for_me(user: User?, db: State, now: Now) -> List<Int> by anyone {
   // A vote never waits for a ballot that can't come, and until its date, it waits for any that can.
+  // It's never ready for someone on its roll.
   claim if user is some(closer) and closer.role >= Role.admin.rank() {
     succeeds and every number: Int {
       result.has(number)
         == (db.proposals.row(number) is some(saved)
           and saved.ending is none
+          and not saved.opening.roll.has(closer.id)
           and (saved.opening.terms.is_overdue(now) or not awaits_a_ballot(db, saved)))
     }
   }
@@ -146,7 +148,13 @@ export query one(db: State, now: Now, number: Int) -> Detail by anyone {
 }
 
 // The caller's own part in a proposal.
-pub data Part { ballot: Ballot?, vote_refusal: Text?, may_close: Bool, may_withdraw: Bool }
+pub data Part {
+  ballot: Ballot?,
+  vote_refusal: Text?,
+  may_close: Bool,
+  close_recusal: Text?,
+  may_withdraw: Bool,
+}
 
 // Returns none for a visitor.
 export query my_part(user: User?, db: State, number: Int) -> Part? by anyone {
@@ -158,6 +166,7 @@ fn part_of(db: State, caller: User, saved: Proposal) -> Part {
     ballot: saved.ballots.get(caller.id),
     vote_refusal: access.refusal(db, caller.id, caller.role, saved, :vote),
     may_close: access.refusal(db, caller.id, caller.role, saved, :close) is none,
+    close_recusal: access.recusal(caller.id, caller.role, saved, :close),
     may_withdraw: access.refusal(db, caller.id, caller.role, saved, :withdraw) is none,
   }
 }

@@ -246,6 +246,13 @@ pub State is saved_state.Stored {
     )
     proved require kept_endings
 
+    closed_by_outsider = proposals.all_changes(
+      before.proposals,
+      (_, _, now) => changes.is_closed_by_outsider(tx.user_id, now),
+    )
+    kept_closers = tx.keeps_rule("nobody closes a vote whose roll they're on", closed_by_outsider)
+    proved require kept_closers
+
     add_up =
       proposals.all_changes(before.proposals, (_, was, now) => changes.still_adds_up(was, now))
     kept_counts = tx.keeps_rule("a proposal's ballots and result go on adding up", add_up)

@@ -232,6 +232,20 @@ test "an administrator closes a vote by its capped count, or its proposer withdr
   expect not may_edit_proposal(each("bo", "admin"), saved => { saved.ending = ended(:withdrawn) })
 }
 
+// Ann has voted, and Bo hasn't. Cy isn't on the roll.
+test "nobody closes a vote whose roll they're on" {
+  closer_id = each("ann", "bo", "cy")
+  expected: Text? = if closer_id == "cy" {
+    none
+  } else {
+    "nobody closes a vote whose roll they're on"
+  }
+
+  expect expected == broken_rule(closer_id, :admin, db => {
+    _ = db.proposals.update(1, saved => { saved.ending = ended(:passed) })
+  })
+}
+
 test "a build doesn't start on a proposal whose ballots and result don't add up" {
   (voter_id, choice, outcome, adds_up) = each<(Text, Choice, proposal.Outcome, Bool)>(
     ("ann", :yes, :passed, true),

@@ -98,6 +98,7 @@ export mutation close(
     == ((old db).proposals.row(number) is some(was)
       and was.ending is none
       and tx.role >= Role.admin.rank()
+      and not was.opening.roll.has(tx.user_id)
       and was.blocs() == seen.value)
   claim if succeeds and (old db).proposals.row(number) is some(was) {
     db.proposals.row(number)?.ending

@@ -7,8 +7,9 @@ import ./account { joined, sign_in_by_form, signed_in }
 import ./council { declare_for, seated }
 import ./drafts { drafted }
 import ./main { play }
-import ./people { invited }
-import ./proposals { all_voted, council_of_seven, totals }
+import ./people { id_of, invited }
+import ./proposals { all_voted, council_of_seven, prompts, totals }
+import ./seats { council_of_five }
 
 with scenarios
 
@@ -223,6 +224,28 @@ test "only an administrator closes a vote, and only its proposer withdraws it" w
     tab.click("Withdraw")
     expect tab.has_text(css(".record"), "Withdrawn by ann")
       and tab.is_visible("A sponsor is paying.")
+  })
+}
+
+test "an administrator on a proposal's roll has to leave its closing to another" with test_tabs {
+  play(() => {
+    (olga, members) = council_of_five()
+    (ana, ben) = (members[0], members[1])
+    for voter in members[..1] + members[2..] { voted(voter, 1, :yes) }
+    if each(false, true) { voted(ben, 1, :no) }
+    olga.send(Server.people.set_role(id_of(olga, "Ben"), :admin))
+    expect prompts(olga) == ["Ready to close"] and prompts(ben).is_empty()
+
+    reason = "You're on this proposal's roll, so another administrator has to close it."
+    tab = ben.open_tab("/proposals/1")
+    expect tab.texts(css("aside .alert")) == [reason] and not tab.is_visible("Close the vote")
+    expect not ana.open_tab("/proposals/1").is_visible(reason)
+    expect closed(ben, 1) fails e and e.kind is :forbidden and e.message == reason
+
+    closed(olga, 1)
+    closed(ben, opened(ana))
+    expect ana.send(Server.proposals.list()).map(summary => (summary.status, summary.ended?.by))
+      == [(:failed, "Ben"), (:passed, "Olga")]
   })
 }
 

@@ -69,6 +69,8 @@ view Standing(summary: Summary) {
 view Actions(detail: Detail, part: Part) {
   if part.may_close {
     <CloseForm detail={detail}/>
+  } else if part.close_recusal is some(reason) {
+    <p class="alert">{reason}</p>
   } else if part.vote_refusal is some(reason) {
     <p class="alert">{reason}</p>
   } else {
