@@ -90,6 +90,8 @@ pub fn recusal(user_id: Str, rank: Int, saved: Proposal, action: Action) -> Str?
   match action {
     :close if roles.with_rank(rank) is :admin and saved.opening.roll.has(user_id) =>
       "You're on this proposal's roll, so another administrator has to close it."
+    :withdraw
+      if saved.opening.proposer_id == user_id and saved.ballots.any((id, _) => id != user_id) => "You can't withdraw this proposal, since someone else has cast a ballot. The decision is now the council's."
     else => none
   }
 }

@@ -101,6 +101,12 @@ pub fn is_closed_by_outsider(user_id: Str, now: Proposal?) -> Bool {
   later.ending?.outcome is none | some(:withdrawn) or not later.opening.roll.has(user_id)
 }
 
+pub fn is_withdrawn_in_time(now: Proposal?) -> Bool {
+  later = now else return true
+  later.ending?.outcome != :withdrawn
+    or later.ballots.all((id, _) => id == later.opening.proposer_id)
+}
+
 // A proof starts from any rows at all. `State.invariants` rules out one that was wrong before.
 pub fn still_adds_up(was: Proposal?, now: Proposal?) -> Bool {
   later = now else return true

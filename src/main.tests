@@ -75,6 +75,29 @@ test "when a deciding ballot races the close, one of them is refused" with scena
   })
 }
 
+test "when a first ballot races a withdrawal, one of them is refused" with scenarios {
+  set_time_limit(2m)
+  play(() => {
+    (ann, bo) = (seated("ann", none), seated("bo", none))
+    withdrawing = Server.voting.withdraw(opened(ann), "")
+    objecting = Server.voting.vote(1, Edit.of(none, some(Ballot { choice: :no })))
+    replies = simulate(only: [], () => tasks.map_index(2, i => {
+      if i == 0 { ann.post_call(withdrawing) } else { bo.post_call(objecting) }
+    }))
+
+    summary = ann.send(Server.proposals.one(1)).summary
+    if replies[0].status() == 200 {
+      expect replies[1].contains("already ended")
+        and summary.status is :withdrawn
+        and summary.ballots == 0
+    } else {
+      expect replies[0].contains("someone else has cast")
+        and summary.status is :open
+        and summary.ballots == 1
+    }
+  })
+}
+
 test "a draft opens once, even if the server crashes or its disk fails" with scenarios {
   set_time_limit(5m)
   play(() => {

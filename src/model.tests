@@ -84,7 +84,10 @@ fn Model.apply(edit self, step: Step) -> Bool {
     }
     :withdraw(age, member) => {
       edit vote = @votes[@number(age) - 1]
-      if vote.proposer != member { return false }
+      if vote.proposer != member or vote.ballots.keys().any(voter => voter != member) {
+        return false
+      }
+
       vote.status = :withdrawn
     }
     :switch_role(member) => if not @admins.swap_remove(member) { _ = @admins.add(member) }

@@ -154,6 +154,7 @@ pub data Part {
   may_close: Bool,
   close_recusal: Text?,
   may_withdraw: Bool,
+  withdraw_recusal: Text?,
 }
 
 // Returns none for a visitor.
@@ -168,6 +169,7 @@ fn part_of(db: State, caller: User, saved: Proposal) -> Part {
     may_close: access.refusal(db, caller.id, caller.role, saved, :close) is none,
     close_recusal: access.recusal(caller.id, caller.role, saved, :close),
     may_withdraw: access.refusal(db, caller.id, caller.role, saved, :withdraw) is none,
+    withdraw_recusal: access.recusal(caller.id, caller.role, saved, :withdraw),
   }
 }
 

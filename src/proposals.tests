@@ -86,7 +86,7 @@ test "the first screen has the open votes, and then the others with the last to 
     ann = members[0]
     all_voted(members, opened(ann, "Cloud", 9_000), [:yes, :yes, :yes, :yes, :no, :no, :no])
     all_voted(members, opened(ann, "Docs", 2_500.25), [:yes, :yes, :no, :abstain, :yes])
-    all_voted(members, opened(ann, "Logo", 300), [:yes, :yes, :yes, :yes, :no, :no])
+    all_voted(members, opened(ann, "Logo", 300), [:yes])
     all_voted(members, opened(ann, "Sprint", 700), [:no, :no, :no, :yes, :yes, :yes])
     closed(admin, 2)
     wait(24h)
@@ -103,7 +103,7 @@ test "the first screen has the open votes, and then the others with the last to 
     expect tab.texts(css("article .amount")) == ["$700"]
     expect tab.is_visible("Proposal 4 · Opened by ann on Mar 1, 2027")
     expect tab.texts(css("tbody td")).chunks(6).map(row => row.join(" | ")) == [
-      "Logo | Mar 3, 2027 | $300 | 4 yes, 2 no | 2 yes, 2 no | Withdrawn",
+      "Logo | Mar 3, 2027 | $300 | 1 yes, 0 no | 1 yes, 0 no | Withdrawn",
       "Cloud | Mar 2, 2027 | $9,000 | 4 yes, 3 no | 2 yes, 3 no | Failed due to the cap",
       "Docs | Mar 1, 2027 | $2,500.25 | 3 yes, 1 no | 2 1/3 yes, 2/3 no | Passed",
     ]

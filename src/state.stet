@@ -253,6 +253,12 @@ pub State is saved_state.Stored {
     kept_closers = tx.keeps_rule("nobody closes a vote whose roll they're on", closed_by_outsider)
     proved require kept_closers
 
+    withdrawn_in_time =
+      proposals.all_changes(before.proposals, (_, _, now) => changes.is_withdrawn_in_time(now))
+    kept_withdrawals =
+      tx.keeps_rule("once another member has voted, only a closing ends a vote", withdrawn_in_time)
+    proved require kept_withdrawals
+
     add_up =
       proposals.all_changes(before.proposals, (_, was, now) => changes.still_adds_up(was, now))
     kept_counts = tx.keeps_rule("a proposal's ballots and result go on adding up", add_up)

@@ -246,6 +246,17 @@ test "nobody closes a vote whose roll they're on" {
   })
 }
 
+test "once another member has voted, only a closing ends a vote" {
+  var before = sample_state(), tx = saved_state.fake_tx("ann", Moment.epoch(), Role.member.rank())
+  ballot = Ballot { choice: Choice.all[each(0..3)] }
+  _ = before.proposals.update(1, saved => { saved.ballots["bo"] = ballot })
+  var after = copy before
+  _ = after.proposals.update(1, saved => { saved.ending = ended(:withdrawn) })
+  saved_state.run_rules(before, after, edit tx)
+  expect tx.broken_rule.map(rule => Text("{rule.text()}"))
+    == "once another member has voted, only a closing ends a vote"
+}
+
 test "a build doesn't start on a proposal whose ballots and result don't add up" {
   (voter_id, choice, outcome, adds_up) = each<(Text, Choice, proposal.Outcome, Bool)>(
     ("ann", :yes, :passed, true),

@@ -121,7 +121,8 @@ export mutation withdraw(edit db: State, edit tx: Tx, number: Int, note: Remark)
   claim succeeds
     == ((old db).proposals.row(number) is some(was)
       and was.ending is none
-      and was.opening.proposer_id == tx.user_id)
+      and was.opening.proposer_id == tx.user_id
+      and every id, _ in was.ballots { id == tx.user_id })
   claim if succeeds {
     db.proposals.row(number)?.ending
       == Ending { outcome: :withdrawn, by_id: tx.user_id, at: tx.now, note }

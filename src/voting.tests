@@ -9,7 +9,7 @@ import ./drafts { drafted }
 import ./main { play }
 import ./people { id_of, invited }
 import ./proposals { all_voted, council_of_seven, prompts, totals }
-import ./seats { council_of_five }
+import ./seats { council_of_five, disable }
 
 with scenarios
 
@@ -246,6 +246,37 @@ test "an administrator on a proposal's roll has to leave its closing to another"
     closed(ben, opened(ana))
     expect ana.send(Server.proposals.list()).map(summary => (summary.status, summary.ended?.by))
       == [(:failed, "Ben"), (:passed, "Olga")]
+  })
+}
+
+test "a proposer can withdraw until someone else casts a ballot, even an abstention"
+    with test_tabs {
+  play(() => {
+    (olga, members) = council_of_five()
+    (ana, ben) = (members[0], members[1])
+    voted(ana, 1, :yes)
+    ana.send(Server.voting.withdraw(1, ""))
+    expect ana.send(Server.proposals.one(1)).summary.status is :withdrawn
+
+    // Her request is on its way when Ben's ballot arrives.
+    tab = ana.open_tab("/proposals/{opened(ana)}")
+    tab.click("Withdraw your proposal")
+    tab.set_network(:late_request(5s))
+    tab.click("Withdraw")
+    voted(ben, 2, :abstain)
+    wait(10s)
+    reason = "You can't withdraw this proposal, since someone else has cast a ballot. The decision is now the council's."
+    expect tab.texts(css("aside .alert")) == [reason]
+      and not tab.is_visible("Withdraw your proposal")
+    expect not ben.open_tab("/proposals/2").is_visible(reason)
+
+    disable(olga, "Ben")
+    expect ana.send(Server.voting.withdraw(2, "")) fails e
+      and e.kind is :forbidden
+      and e.message == reason
+    closed(olga, 2)
+    wait(5s)
+    expect tab.is_visible("Failed") and totals(tab) == ["0", "0", "0", "0"]
   })
 }
 

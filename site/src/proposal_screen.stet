@@ -76,7 +76,11 @@ view Actions(detail: Detail, part: Part) {
   } else {
     <BallotForm number={detail.summary.number} cast={part.ballot}/>
   }
-  if part.may_withdraw { <WithdrawButton number={detail.summary.number}/> }
+  if part.may_withdraw {
+    <WithdrawButton number={detail.summary.number}/>
+  } else if part.withdraw_recusal is some(reason) {
+    <p class="alert">{reason}</p>
+  }
 }
 
 view Record(status: Status, ended: Ended) {
