@@ -9,6 +9,7 @@ import ./funds
 import ./main { play }
 import ./people { invited }
 import ./proposals { Status, totals }
+import ./seats { entries }
 import ./voting { closed, opened, voted }
 
 type Member = ann | bo | cy | di | ed
@@ -30,20 +31,30 @@ type Step =
   | vote(Age, Member, Choice)
   | all_vote(Age, [Choice; 5])
   | close(Age)
+  | close_as(Age, Member)
   | withdraw(Age, Member)
   | switch_role(Member)
+  | switch_disabled(Member)
   | crash
 
 type Steps = List<Step> where it.size <= 12
 
+// `seat_changes` has the newest first, here and in the Model.
 data Vote {
   proposer: Member,
   roll: Map<Member, Job>,
   ballots: Map<Member, Choice> = Map(),
   status: Status = :open,
+  seat_changes: List<Text> = [],
 }
 
-data Model { jobs: Map<Member, Job> = Map(), admins: Set<Member> = Set(), votes: List<Vote> = [] }
+data Model {
+  jobs: Map<Member, Job> = Map(),
+  admins: Set<Member> = Set(),
+  disabled: Set<Member> = Set(),
+  votes: List<Vote> = [],
+  seat_changes: List<Text> = [],
+}
 
 const whole_vote = 60  // Every number up to five divides this.
 
@@ -61,16 +72,51 @@ fn Vote.total(self, side: Choice) -> Int {
 
 fn Model.number(self, age: Age) -> Int { max(1, @votes.size - age) }
 
+fn Model.has_seat(self, member: Member) -> Bool {
+  not @admins.has(member) and not @disabled.has(member)
+}
+
+fn Model.record_seat(edit self, member: Member) {
+  words: Text = if @has_seat(member) {
+    "Administrator gave {member.name} a seat"
+  } else {
+    "Administrator took away {member.name}'s seat"
+  }
+
+  @seat_changes.insert(0, words)
+  for edit vote in @votes {
+    if vote.status is :open and vote.roll.has(member) { vote.seat_changes.insert(0, words) }
+  }
+}
+
+fn Model.is_ready(self, vote: Vote) -> Bool {
+  vote.status is :open
+    and vote.roll.keys().filter(member => @has_seat(member)).all(member => vote.ballots.has(member))
+}
+
+fn Model.is_signed_out(self, step: Step) -> Bool {
+  match step {
+    :declare(member, _)
+      | :open(member)
+      | :vote(_, member, _)
+      | :close_as(_, member)
+      | :withdraw(_, member) => @disabled.has(member)
+    else => false
+  }
+}
+
 // Returns false if the step has to be refused.
 fn Model.apply(edit self, step: Step) -> Bool {
   match step {
+    :close_as(age, member)
+      if not @admins.has(member) or @votes[@number(age) - 1].roll.has(member) => return false
     :declare(member, _) | :open(member) | :vote(_, member, _) if @admins.has(member) => return false
-    :vote(age, _, _) | :close(age) | :withdraw(age, _)
+    :vote(age, _, _) | :close(age) | :close_as(age, _) | :withdraw(age, _)
       if @votes[@number(age) - 1].status is not :open => return false
     :declare(member, job) => @jobs[member] = job
     :open(proposer) => {
       var roll = copy @jobs
-      roll.retain((member, _) => not @admins.has(member))
+      roll.retain((member, _) => @has_seat(member))
       @votes.push(Vote { proposer, roll })
     }
     :vote(age, member, choice) => {
@@ -78,7 +124,7 @@ fn Model.apply(edit self, step: Step) -> Bool {
       if not vote.roll.has(member) { return false }
       vote.ballots[member] = choice
     }
-    :close(age) => {
+    :close(age) | :close_as(age, _) => {
       edit vote = @votes[@number(age) - 1]
       vote.status = if vote.total(:yes) > vote.total(:no) { :passed } else { :failed }
     }
@@ -90,7 +136,14 @@ fn Model.apply(edit self, step: Step) -> Bool {
 
       vote.status = :withdrawn
     }
-    :switch_role(member) => if not @admins.swap_remove(member) { _ = @admins.add(member) }
+    :switch_role(member) => {
+      if not @admins.swap_remove(member) { _ = @admins.add(member) }
+      if not @disabled.has(member) { @record_seat(member) }
+    }
+    :switch_disabled(member) => {
+      if not @disabled.swap_remove(member) { _ = @disabled.add(member) }
+      if not @admins.has(member) { @record_seat(member) }
+    }
     :all_vote(_, _) | :crash => {}
   }
 
@@ -98,12 +151,13 @@ fn Model.apply(edit self, step: Step) -> Bool {
 }
 
 // `members` has each one's client and account id.
-fn send_step(admin: TestClient, members: [(TestClient, Text)], model: Model, step: Step) {
+fn send_step(admin: TestClient, edit members: [(TestClient, Text)], model: Model, step: Step) {
   match step {
     :declare(member, job) => declare_for(members[Int(member)].0, job.typed.map(name => Text(name)))
     :open(member) => _ = opened(members[Int(member)].0, amount: 10)
     :vote(age, member, choice) => voted(members[Int(member)].0, model.number(age), choice)
     :close(age) => closed(admin, model.number(age))
+    :close_as(age, member) => closed(members[Int(member)].0, model.number(age))
     :withdraw(age, member) =>
       members[Int(member)].0.send(Server.voting.withdraw(model.number(age), ""))
     :switch_role(member) => admin.send(
@@ -112,6 +166,10 @@ fn send_step(admin: TestClient, members: [(TestClient, Text)], model: Model, ste
         if model.admins.has(member) { :admin } else { :member },
       )
     )
+    :switch_disabled(member) => {
+      admin.send(Server.people.set_disabled(members[Int(member)].1, model.disabled.has(member)))
+      if not model.disabled.has(member) { members[Int(member)].0 = signed_in(member.name) }
+    }
     :all_vote(_, _) => {}
     :crash => {
       kill()
@@ -120,15 +178,17 @@ fn send_step(admin: TestClient, members: [(TestClient, Text)], model: Model, ste
   }
 }
 
-fn take_step(admin: TestClient, members: [(TestClient, Text)], edit model: Model, step: Step) {
+fn take_step(admin: TestClient, edit members: [(TestClient, Text)], edit model: Model, step: Step) {
   if step is :all_vote(age, choices) {
     for member in Member.all {
-      take_step(admin, members, edit model, :vote(age, member, choices[Int(member)]))
+      take_step(admin, edit members, edit model, :vote(age, member, choices[Int(member)]))
     }
+  } else if model.is_signed_out(step) {
+    expect send_step(admin, edit members, model, step) fails e and e.kind is :signed_out
   } else if model.apply(step) {
-    send_step(admin, members, model, step)
+    send_step(admin, edit members, model, step)
   } else {
-    expect send_step(admin, members, model, step) fails e and e.kind is :forbidden
+    expect send_step(admin, edit members, model, step) fails e and e.kind is :forbidden
   }
 }
 
@@ -159,6 +219,7 @@ fn check_screen(number: Int, vote: Vote) {
   expect tab.texts(css(".weight")) == listed
     .filter(member => vote.takes_side(member))
     .map(member => Text("{written(vote.weight(member))} vote"))
+  expect tab.texts(css(".seat-changes div")) == vote.seat_changes
   tab.close()
 }
 
@@ -168,7 +229,8 @@ test "a visitor sees what a plain model of the council expects" (
 ) with scenarios, test_tabs {
   set_time_limit(5m)
   play(() => {
-    (members, admin) = (Member.all.map(member => invited(member.name)), signed_in("admin"))
+    var members = Member.all.map(member => invited(member.name))
+    admin = signed_in("admin")
     first_steps: List<Step> = [
       :declare(:ann, :acme),
       :declare(:bo, :acme_ltd),
@@ -180,8 +242,11 @@ test "a visitor sees what a plain model of the council expects" (
     ]
 
     var model = Model {}
-    for step in first_steps + steps { take_step(admin, members, edit model, step) }
+    for step in first_steps + steps { take_step(admin, edit members, edit model, step) }
     for i, vote in model.votes { check_screen(i + 1, vote) }
+    expect entries("/council") == model.seat_changes
+    ready = admin.send(Server.proposals.waiting_for_me())
+    for i, vote in model.votes { expect ready.has(i + 1) == model.is_ready(vote) }
     balance = anonymous().send(Server.funds.balance())
     expect balance.left.units == -1_000 * model.votes.count(vote => vote.status is :passed)
     expect balance.requested.units == 1_000 * model.votes.count(vote => vote.status is :open)
