@@ -10,9 +10,11 @@ import ./account { signed_in }
 import ./council { seated }
 import ./drafts { drafted }
 import ./funds
+import ./people { invited }
 import ./proposals { council_of_seven }
 import ./sample { sample_project }
 import ./voting { closed, opened, voted }
+import ./seats
 
 // Starts the server and runs a scene.
 pub fn play(scene: fn()) {
@@ -95,6 +97,19 @@ test "when a first ballot races a withdrawal, one of them is refused" with scena
         and summary.status is :open
         and summary.ballots == 1
     }
+  })
+}
+
+test "when two administrators take away a seat at the same moment, it has one entry"
+    with scenarios {
+  set_time_limit(2m)
+  play(() => {
+    admins = [signed_in("admin"), invited("olga", :admin).0]
+    disabling = Server.people.set_disabled(invited("bo").1, true)
+    replies = simulate(only: [], () => tasks.map_index(2, i => admins[i].post_call(disabling)))
+    expect replies.all(reply => reply.status() == 200)
+    expect anonymous().send(Server.seats.history()).map(entry => (entry.member, entry.is_given))
+      == [("bo", false)]
   })
 }
 

@@ -42,10 +42,11 @@ fn long_record() -> State {
 test "no query holds every proposal's words at once" {
   (db, ann, now) = (long_record(), fake_user("ann"), Moment.epoch())
   limits = tasks.Limits { memory: 2 << 20 }
-  expect match each("ledger", "balance", "list", "waiting_for_me") {
+  expect match each("ledger", "balance", "list", "open_votes_of", "waiting_for_me") {
     "ledger" => tasks.isolated(limits: limits, () => funds.ledger(db).size) == 100
     "balance" => tasks.isolated(limits: limits, () => funds.balance(db).approved) == 100
     "list" => tasks.isolated(limits: limits, () => proposals.list(db, now).size) == 200
+    "open_votes_of" => tasks.isolated(limits: limits, () => db.open_votes_of("ann").size) == 100
     else => tasks.isolated(limits: limits, () => proposals.waiting_for_me(ann, db, now).size) == 0
   }
 }
