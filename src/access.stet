@@ -90,8 +90,12 @@ pub fn recusal(user_id: Str, rank: Int, saved: Proposal, action: Action) -> Str?
   match action {
     :close if roles.with_rank(rank) is :admin and saved.opening.roll.has(user_id) =>
       "You're on this proposal's roll, so another administrator has to close it."
-    :withdraw
-      if saved.opening.proposer_id == user_id and saved.ballots.any((id, _) => id != user_id) => "You can't withdraw this proposal, since someone else has cast a ballot. The decision is now the council's."
+    :withdraw if saved.opening.proposer_id == user_id and others_have_voted(saved) =>
+      "You can't withdraw this proposal, since someone else has cast a ballot. The decision is now the council's."
     else => none
   }
+}
+
+fn others_have_voted(saved: Proposal) -> Bool {
+  saved.ballots.any((id, _) => id != saved.opening.proposer_id)
 }
