@@ -91,7 +91,7 @@ pub fn recusal(user_id: Str, rank: Int, saved: Proposal, action: Action) -> Str?
     :close if roles.with_rank(rank) is :admin and saved.opening.roll.has(user_id) =>
       "You're on this proposal's roll, so another administrator has to close it."
     :withdraw if saved.opening.proposer_id == user_id and others_have_voted(saved) =>
-      "You can't withdraw this proposal, since someone else has cast a ballot. The decision is now the council's."
+      "You can't withdraw it, since someone else has cast a ballot. It's the council's decision."
     else => none
   }
 }

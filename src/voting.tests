@@ -265,7 +265,8 @@ test "a proposer can withdraw until someone else casts a ballot, even an abstent
     tab.click("Withdraw")
     voted(ben, 2, :abstain)
     wait(10s)
-    reason = "You can't withdraw this proposal, since someone else has cast a ballot. The decision is now the council's."
+    reason =
+      "You can't withdraw it, since someone else has cast a ballot. It's the council's decision."
     expect tab.texts(css("aside .alert")) == [reason]
       and not tab.is_visible("Withdraw your proposal")
     expect not ben.open_tab("/proposals/2").is_visible(reason)
