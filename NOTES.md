@@ -2,7 +2,8 @@
 
 ## Open questions about the spec
 
-1. **Is an invitation that's sent again with another role a change of role?** Today it's an invitation, so it adds no entry, though it can give or take away the invited person's seat. They haven't accepted yet, so they're on no roll.
+1. **May a draft open if the member that it pays has since left the council?** Today it can't, until it names another payee or none. They'd be on no roll, so one who had become an administrator could close the vote that pays them.
+2. **May an administrator close a vote that pays an employer they once declared?** Today they may, unless they're on its roll, since the ticket only recuses those who are.
 
 ## Rules that must always hold
 
@@ -20,13 +21,15 @@ The count:
 - Voters whose employers have the same name on a proposal's roll are in one group.
 - The counts and weights that a visitor sees come from that proposal's ballots, and agree with its result.
 - A proposal passes only if its capped yes is more than its capped no. Fractions are compared exactly, and a tie fails.
+- No proposal passes without a quorum, so none passes on one employer's ballots alone. The only exceptions opened before quorums were required.
+- Nobody has a ballot on a proposal that pays them, or pays an employer that they had declared when it opened or in the 365 days before.
 
 The record:
 
 - Only a member can declare their own employer, and every declaration stays on the record.
-- A proposal opens with the council's declarations as they are at that moment. Its voters, their employers, its words and its amount never change afterward.
+- A proposal opens with the council's declarations as they are at that moment. Its voters, their employers, its words, its amount, its payee, its recusals and its votes in play never change afterward.
 - Only someone on a proposal's roll can vote on it. They have one ballot, and nobody else can cast or change it.
-- Only an administrator closes a vote, and the result that's saved is the capped count's.
+- Only an administrator closes a vote, and the result that's saved is the capped count's, or "No quorum" if it lacks one.
 - Nobody closes a vote whose roll they're on, whether or not they voted.
 - Only its proposer can withdraw a proposal. Once another member has cast a ballot, even an abstention, only a closing ends the vote.
 - A vote that has ended never changes, and no proposal is ever removed.
@@ -50,12 +53,25 @@ The record:
 - A member who hasn't declared when a proposal opens isn't on its roll, and nor is one who joins later.
 - A member who is disabled or made an administrator leaves the council and can't vote any more. The ballots that they've cast still count. One who is now an administrator can still withdraw a proposal that they opened, if nobody else has voted on it, and edit or delete an old draft, but can't open it.
 - Administrators may change seats at any time. The Council screen and a proposal's page list the entries newest first, with the names as they were then. A change that leaves a seat as it was has no entry, and nor has an invitation, its withdrawal, or a change from before the record was kept.
-- When a proposal opens, the others on its roll are mailed a link to it.
+- An invitation that's sent again is an invitation, and adds no entry, even if it has another role.
+- A draft may name one payee, who gets the whole amount: an organization, or a council member who has declared. An organization's name is suggested, refused and matched as an employer's is. The payee is checked as the draft is saved, and again as it opens.
+- A proposal's page names its payee, or says that none was named. The ledger names it too.
+- As a proposal opens, someone on its roll is recused if they are the payee, or the payee is their declared employer, or was at any moment in the 365 days before. One who left it exactly 365 days before is still recused. Paying a member doesn't recuse their colleagues, and nothing that happens later adds or lifts a recusal.
+- A recused member can't cast any ballot, even an abstention, and is told why. The roll call shows everyone that they're recused, and why.
+- A recused member stays on the roll, so they can't close the vote, and changes to their seat appear on it. They may be its proposer, and withdraw it. No prompt asks them to vote, and they're never counted or listed as missing.
+- When a proposal opens, the others on its roll are mailed a link to it, unless they're recused.
 - Ballots are public, by name, and while the vote is open too.
 - A voter can change their ballot until the vote ends. To take one back, they abstain.
 - A proposal's "vote by" date is a request: voting goes on until the administrator closes it. The date has passed once it's over everywhere on Earth, and a draft can't be opened after that.
-- A vote is marked "Ready to close" for administrators once everyone on its roll who still has a seat has voted, or its date has passed. The closing form and its confirmation name those who lost their seat without voting, apart from those who are yet to vote.
-- There's no quorum and no shortest voting period, so a proposal can pass on a roll of one. The administrator is told who hasn't voted before they close a vote.
+- A vote is marked "Ready to close" for administrators once everyone on its roll who still has a seat and isn't recused has voted, or its date has passed. The closing form and its confirmation name those who lost their seat without voting, apart from those who are yet to vote.
+- The votes in play count each member of the roll who isn't recused, but two at most from one employer, even if they later lose their seat. Turnout counts, in the same way, those who have cast a ballot. An abstention is a ballot.
+- There's a quorum when turnout is more than half of the votes in play, and the ballots come from at least two groups. A group is one employer's people, or one member who has none.
+- A vote that's closed without a quorum ends as "No quorum", whatever the count. That's final, spends nothing, and is shown apart from "Failed".
+- Before opening, the proposer sees who would be recused and what turnout is needed. If no quorum would be possible they're warned, but may still open it.
+- A proposal's page shows everyone the turnout, the votes in play and what a quorum still lacks. Nothing says that a vote would pass while it has no quorum, and that includes the example on the Rules screen.
+- The closing form and its confirmation warn when there's no quorum. A closing is refused if a quorum has been reached, or the count has changed, since the administrator's screen was drawn.
+- There's no shortest voting period. The administrator is told who hasn't voted before they close a vote.
+- A proposal that opened before quorums were required, ended or not, has no payee or recusals, and needs no quorum. A draft from then has no payee until it's edited, and opens under today's rules.
 - An administrator who is on a proposal's roll is told that another has to close it, and it's never marked "Ready to close" for them.
 - A proposer's own ballot doesn't stop them from withdrawing. Once someone else's does, the page tells them why in place of the button.
 - A withdrawn proposal keeps its ballots, has no result and spends nothing.
