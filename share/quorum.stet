@@ -41,3 +41,6 @@ pub fn Quorum.is_reached(self) -> Bool {
 
 // Whether it would be reached if everyone voted who may.
 pub fn Quorum.is_possible(self) -> Bool { @groups_in_play >= fewest_groups }
+
+// Takes none for a vote that needs no quorum.
+pub fn is_lacking(needed: Quorum?) -> Bool { needed?.is_reached() == false }

@@ -56,6 +56,11 @@ pub fn opens_fairly(before: State, user_id: Str, was: Proposal?, now: Proposal?)
     and opening.roll == before.current_roll()
 }
 
+// Only a new proposal is tested, since an earlier one may have opened with no need of a quorum.
+pub fn asks_for_quorum(was: Proposal?, now: Proposal?) -> Bool {
+  was is not none or now?.opening.needs_quorum != false
+}
+
 // Only a new proposal is tested, since an earlier one keeps the keys that it opened with.
 pub fn keys_fit_names(was: Proposal?, now: Proposal?) -> Bool {
   if was is not none { return true }

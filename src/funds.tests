@@ -10,12 +10,17 @@ with scenarios, test_tabs
 test "only income that stands and proposals that passed move the balance" {
   play(() => {
     (ann, admin) = (seated("ann", none), signed_in("admin"))
+    bo = seated("bo", none)
     admin.send(Server.funds.record("Grant", 10_000))
     voted(ann, opened(ann, "Sprint", 1_000.25), :yes)
     voted(ann, opened(ann, "Booth", 200), :no)
     voted(ann, opened(ann, "Logo", 30), :yes)
     voted(ann, opened(ann, "Stickers", 4), :yes)
-    for number in [1, 2] { closed(admin, number) }
+    for number in [1, 2] {
+      voted(bo, number, :abstain)
+      closed(admin, number)
+    }
+
     ann.send(Server.voting.withdraw(3, ""))
 
     wait(1m)
@@ -38,11 +43,13 @@ test "only income that stands and proposals that passed move the balance" {
 test "a proposal for more than is left carries a warning, and can still pass" {
   play(() => {
     (ann, admin) = (seated("ann", none), signed_in("admin"))
+    bo = seated("bo", none)
     admin.send(Server.funds.record("Grant", 500))
     expect open_tab("/proposals/{opened(ann, "Sprint", 500)}").count(css(".shortfall")) == 0
     voted(ann, opened(ann, "Summit", 620), :yes)
     expect open_tab("/proposals/2").texts(css(".shortfall"))
       == ["This asks for $120 more than the project has left."]
+    voted(bo, 2, :yes)
     closed(admin, 2)
     expect ann.send(Server.funds.balance()).left == -120
     expect open_tab("/proposals/1").has_text(css(".shortfall"), "$500 more")

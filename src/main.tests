@@ -13,7 +13,7 @@ import ./funds
 import ./people { invited }
 import ./proposals { council_of_seven }
 import ./sample { sample_project }
-import ./voting { closed, opened, voted }
+import ./voting { closed, opened, seen_by, voted }
 import ./seats
 
 // Starts the server and runs a scene.
@@ -57,8 +57,9 @@ test "when a deciding ballot races the close, one of them is refused" with scena
   set_time_limit(2m)
   play(() => {
     (ann, bo, admin) = (seated("ann", none), seated("bo", none), signed_in("admin"))
-    voted(ann, opened(ann), :yes)
-    closing = Server.voting.close(1, Seen.of(admin.send(Server.proposals.one(1)).summary.blocs), "")
+    voted(seated("cy", none), opened(ann), :abstain)
+    voted(ann, 1, :yes)
+    closing = Server.voting.close(1, seen_by(admin, 1), "")
     objecting = Server.voting.vote(1, Edit.of(none, some(Ballot { choice: :no })))
     replies = simulate(only: [], () => tasks.map_index(2, i => {
       if i == 0 { admin.post_call(closing) } else { bo.post_call(objecting) }
@@ -68,6 +69,31 @@ test "when a deciding ballot races the close, one of them is refused" with scena
     if replies[0].status() == 200 {
       expect replies[1].contains("already ended")
         and summary.status is :passed
+        and summary.ballots == 2
+    } else {
+      expect replies[0].contains("changed_elsewhere")
+        and summary.status is :open
+        and summary.ballots == 3
+    }
+  })
+}
+
+test "when the abstention that makes a quorum races the close, one of them is refused"
+    with scenarios {
+  set_time_limit(2m)
+  play(() => {
+    (ann, bo, admin) = (seated("ann", none), seated("bo", none), signed_in("admin"))
+    voted(ann, opened(ann), :yes)
+    closing = Server.voting.close(1, seen_by(admin, 1), "")
+    abstaining = Server.voting.vote(1, Edit.of(none, some(Ballot { choice: :abstain })))
+    replies = simulate(only: [], () => tasks.map_index(2, i => {
+      if i == 0 { admin.post_call(closing) } else { bo.post_call(abstaining) }
+    }))
+
+    summary = ann.send(Server.proposals.one(1)).summary
+    if replies[0].status() == 200 {
+      expect replies[1].contains("already ended")
+        and summary.status is :no_quorum
         and summary.ballots == 1
     } else {
       expect replies[0].contains("changed_elsewhere")

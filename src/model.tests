@@ -70,6 +70,27 @@ fn Vote.total(self, side: Choice) -> Int {
   Member.all.filter(member => @ballots.get(member) == side).sum(member => @weight(member))
 }
 
+// Counts each of them, unless two of their colleagues have been counted already.
+fn Vote.capped_size(self, members: [Member]) -> Int {
+  var size = 0
+  for i, member in members {
+    firm = @roll.get(member)?.firm
+    if firm is none or members[..i].count(other => @roll.get(other)?.firm == firm) < 2 { size += 1 }
+  }
+
+  size
+}
+
+fn Vote.has_quorum(self) -> Bool {
+  voters = @ballots.keys()
+  are_two_apart = voters.any(one => voters.any(other => {
+    one != other
+      and (@roll.get(one)?.firm is none or @roll.get(one)?.firm != @roll.get(other)?.firm)
+  }))
+
+  are_two_apart and 2 * @capped_size(voters) > @capped_size(@roll.keys())
+}
+
 fn Model.number(self, age: Age) -> Int { max(1, @votes.size - age) }
 
 fn Model.has_seat(self, member: Member) -> Bool {
@@ -126,7 +147,13 @@ fn Model.apply(edit self, step: Step) -> Bool {
     }
     :close(age) | :close_as(age, _) => {
       edit vote = @votes[@number(age) - 1]
-      vote.status = if vote.total(:yes) > vote.total(:no) { :passed } else { :failed }
+      vote.status = if not vote.has_quorum() {
+        :no_quorum
+      } else if vote.total(:yes) > vote.total(:no) {
+        :passed
+      } else {
+        :failed
+      }
     }
     :withdraw(age, member) => {
       edit vote = @votes[@number(age) - 1]
@@ -203,7 +230,7 @@ fn written(sixtieths: Int) -> Text {
 
 fn check_screen(number: Int, vote: Vote) {
   tab = open_tab("/proposals/{number}", browser: "visitor")
-  expect tab.texts(css(".status-badge")).map(label => label.lower_ascii())
+  expect tab.texts(css(".status-badge")).map(label => label.lower_ascii().replace(" ", "_"))
     == [Text(vote.status.name)]
   expect totals(tab) == [
     "{vote.ballots.count((_, choice) => choice is :yes)}",

@@ -1,5 +1,6 @@
 // A proposal as it's saved. Nothing here can reach the members' current declarations.
 import ../share/ballot { Ballot, Remark }
+import ../share/quorum { Attendance, Quorum }
 import ../share/tally { Bloc }
 import ../share/terms { Terms }
 import ./employers { Employer }
@@ -7,9 +8,15 @@ import ./employers { Employer }
 pub data Voter { name: Text, employer: Employer? }
 
 // All that's fixed when a proposal opens. `roll` has those who may vote on it, by account id.
-pub data Opening { terms: Terms, proposer_id: Text, at: Moment, roll: Map<Text, Voter> }
+pub data Opening {
+  terms: Terms,
+  proposer_id: Text,
+  at: Moment,
+  roll: Map<Text, Voter>,
+  needs_quorum: Bool = false,  // It's only false if this opened before quorums were required.
+}
 
-pub data Outcome = passed | failed | withdrawn
+pub data Outcome = passed | failed | withdrawn | no_quorum
 pub data Ending { outcome: Outcome, by_id: Text, at: Moment, note: Remark }
 
 // `ballots` is by account id, and `ending` is none while the vote is open.
@@ -37,11 +44,30 @@ pub fn Opening.groups(self) -> Map<Allegiance, List<Text>> {
   @roll.keys().group_by(id => @allegiance(id))
 }
 
-// Returns what the capped count makes of the ballots so far.
+// Returns none if it needs no quorum.
+pub fn Proposal.quorum(self) -> Quorum? {
+  if not @opening.needs_quorum { return none }
+  quorum.count(@opening.groups().values().map(ids => @attendance_of(ids)))
+}
+
+fn Proposal.attendance_of(self, ids: [Text]) -> Attendance {
+  Attendance { eligible: ids.size, voted: ids.count(id => @ballots.has(id)) }
+}
+
+pub fn Proposal.lacks_quorum(self) -> Bool { quorum.is_lacking(@quorum()) }
+
+// Returns how it would end if it were closed now.
 pub fn Proposal.decision(self) -> Outcome {
   spec capped = tally.count(@blocs())
-  claim if capped.yes.value() > capped.no.value() { result is :passed } else { result is :failed }
+  claim if @lacks_quorum() {
+    result is :no_quorum
+  } else if capped.yes.value() > capped.no.value() {
+    result is :passed
+  } else {
+    result is :failed
+  }
 
+  if @lacks_quorum() { return :no_quorum }
   if tally.count(@blocs()).passes() { :passed } else { :failed }
 }
 

@@ -2,6 +2,7 @@
 import time
 import server/backend { Now, User }
 import ../share/ballot { Ballot }
+import ../share/quorum { Quorum }
 import ../share/tally { Bloc }
 import ../share/terms { Amount }
 import ./access
@@ -10,7 +11,7 @@ import ./proposal { Outcome, Proposal }
 import ./roles { Role }
 import ./state { State }
 
-pub type Status = open | passed | failed | withdrawn
+pub type Status = open | passed | failed | no_quorum | withdrawn
 pub data Ended { by: Text, at: Moment, note: Text }
 
 // `is_shut_out` means that the vote is open, but they've lost their seat on the council.
@@ -19,7 +20,8 @@ pub data Seat { name: Text, ballot: Ballot?, is_shut_out: Bool }
 // The voters who shared an employer when the proposal opened, or one voter who had none.
 pub data Delegation { employer: Text?, bloc: Bloc, seats: List<Seat> }
 
-// `seats` is the size of its roll, and `ballots` includes abstentions.
+// `seats` is the size of its roll, and `ballots` includes abstentions. `quorum` is none if it
+// opened before one was required.
 pub data Summary {
   key number: Int,
   title: Text,
@@ -33,6 +35,7 @@ pub data Summary {
   blocs: List<Bloc>,
   seats: Int,
   ballots: Int,
+  quorum: Quorum?,
 }
 
 // `delegations` has the largest first.
@@ -46,19 +49,26 @@ spec fn is_summary_of(summary: Summary, number: Int, saved: Proposal) -> Bool {
     and summary.blocs == saved.blocs()
     and summary.seats == saved.opening.roll.size
     and summary.ballots == saved.ballots.size
+    and summary.quorum == saved.quorum()
     and (summary.ended is none) == (saved.ending is none)
     and match summary.status {
       :open => saved.ending is none
       :passed => saved.ending?.outcome == :passed
       :failed => saved.ending?.outcome == :failed
+      :no_quorum => saved.ending?.outcome == :no_quorum
       :withdrawn => saved.ending?.outcome == :withdrawn
     }
 }
 
-// A visitor is never told that a vote passed beside a capped count that lost, or the reverse.
+// A visitor is never told that a vote passed beside a capped count that lost or a quorum that's
+// lacking, or the reverse.
 spec fn agrees_with_its_count(summary: Summary) -> Bool {
-  summary.status is :open | :withdrawn
-    or (summary.status is :passed) == tally.count(summary.blocs).passes()
+  match summary.status {
+    :open | :withdrawn => true
+    :no_quorum => quorum.is_lacking(summary.quorum)
+    :passed => not quorum.is_lacking(summary.quorum) and tally.count(summary.blocs).passes()
+    :failed => not quorum.is_lacking(summary.quorum) and not tally.count(summary.blocs).passes()
+  }
 }
 
 // Gives the newest first.
@@ -195,6 +205,7 @@ fn summarize(db: State, now: Moment, number: Int, saved: Proposal) -> Summary {
     blocs: saved.blocs(),
     seats: opening.roll.size,
     ballots: saved.ballots.size,
+    quorum: saved.quorum(),
   }
 }
 
@@ -202,6 +213,7 @@ table status_of(outcome: Outcome?) -> Status {
   none             => :open
   some(:passed)    => :passed
   some(:failed)    => :failed
+  some(:no_quorum) => :no_quorum
   some(:withdrawn) => :withdrawn
 }
 

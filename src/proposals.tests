@@ -141,5 +141,9 @@ test "a visitor tries the cap on an example" {
     expect totals(tab) == ["9", "3", "3", "3"]
     expect tab.texts(css(".sliders small")) == ["1/4 vote each", "1 vote each", "1 vote each"]
     expect tab.is_visible("It's tied, so it would fail if it closed now.")
+    tab.type("A university: no", "0")
+    tab.type("A laboratory: no", "0")
+    expect tab.texts(css(".verdict"))
+      == ["It has no quorum, so it would spend nothing if it closed now."]
   })
 }

@@ -50,7 +50,7 @@ test "a visitor sees that a vote's opponents were shut out until it had closed" 
     }
 
     tab = open_tab("/proposals/1")
-    expect tab.is_visible("Passed") and totals(tab) == ["2", "0", "2", "0"]
+    expect tab.is_visible("No quorum") and totals(tab) == ["2", "0", "2", "0"]
     lost = ["Eve", "Di", "Cy"].map(name => Text("Olga took away {name}'s seat"))
     expect entries("/proposals/1") == lost
     expect entries("/proposals/1", "time") == List.filled(3, Text("Mar 1, 2027, 9:10 AM"))
@@ -135,8 +135,9 @@ test "an invitation can't be used to unseat someone who has joined" {
 pub fn attendance(closer: TestClient, number: Int) -> Text {
   tab = closer.open_tab("/proposals/{number}")
   words = copy tab.texts(css("form hgroup p"))[0]
+  said = (tab.texts(css("form .alert")) + [words]).join(" ")
   tab.click("Close the vote")
-  expect tab.is_visible("{words} A closed vote can't be reopened.")
+  expect tab.is_visible("{said} A closed vote can't be reopened.")
   tab.close()
   words
 }

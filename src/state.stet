@@ -216,6 +216,11 @@ pub State is saved_state.Stored {
       tx.keeps_rule("a member opens a proposal, with the current declarations", opened_fairly)
     proved require kept_rolls
 
+    need_quorums =
+      proposals.all_changes(before.proposals, (_, was, now) => changes.asks_for_quorum(was, now))
+    kept_quorums = tx.keeps_rule("a proposal that opens needs a quorum", need_quorums)
+    proved require kept_quorums
+
     keyed_by_name =
       proposals.all_changes(before.proposals, (_, was, now) => changes.keys_fit_names(was, now))
     kept_keys =
@@ -241,7 +246,7 @@ pub State is saved_state.Stored {
       (_, was, now) => changes.ends_fairly(tx.user_id, is_admin, was, now),
     )
     kept_endings = tx.keeps_rule(
-      "an administrator closes a vote by its capped count, or its proposer withdraws it",
+      "an administrator closes a vote by its quorum and capped count, or its proposer withdraws it",
       ended_fairly,
     )
     proved require kept_endings

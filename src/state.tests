@@ -4,7 +4,8 @@ import ../share/ballot { Ballot, Choice }
 import ./council
 
 // Ann and Bo both work for Acme. Ann has a draft, and has opened proposal 1, which she has voted
-// for. Bo's proposal 9 has failed. Cy was once given a seat, but hasn't declared.
+// for, and which is too old to need a quorum. Bo's proposal 9 has ended. Cy was once given a seat,
+// but hasn't declared.
 fn sample_state() -> State {
   var sample = State {}
   for id in ["ann", "bo", "cy"] { sample.people.put(id, Person { name: id, is_seated: true }) }
@@ -14,9 +15,10 @@ fn sample_state() -> State {
   sample.declarations.put("bo", [declared("Birch"), declared("Acme")])
   sample.drafts.put(("ann", "1"), Private("ann", sprint()))
   var first = proposed_by("ann")
+  first.opening.needs_quorum = false
   first.ballots["ann"] = Ballot { choice: :yes }
   sample.proposals.put(1, first)
-  sample.proposals.put(9, Proposal { ..proposed_by("bo"), ending: ended(:failed) })
+  sample.proposals.put(9, Proposal { ..proposed_by("bo"), ending: ended(:no_quorum) })
   sample.income.put("1", grant(500))
   sample
 }
@@ -51,7 +53,15 @@ fn proposed_by(proposer_id: Str) -> Proposal {
     roll[id] = Voter { name: id, employer: employers.named("Acme") }
   }
 
-  Proposal { opening: proposal.Opening { terms: sprint(), proposer_id, at: Moment.epoch(), roll } }
+  Proposal {
+    opening: proposal.Opening {
+      terms: sprint(),
+      proposer_id,
+      at: Moment.epoch(),
+      roll,
+      needs_quorum: true,
+    },
+  }
 }
 
 // Returns whether the rules let `user_id` make this edit. The administrator's id is "admin".
@@ -178,6 +188,13 @@ test "a member opens a proposal, with the current declarations" {
   expect not is_allowed("bo", db => db.proposals.put(2, outdated))
 }
 
+test "a proposal that opens needs a quorum" {
+  var exempt = proposed_by("bo")
+  exempt.opening.needs_quorum = false
+  expect broken_rule("bo", :member, db => db.proposals.put(2, exempt))
+    == "a proposal that opens needs a quorum"
+}
+
 test "a proposal groups its voters by the names that are shown" {
   var parted = proposed_by("bo")
   parted.opening.roll["bo"] = Voter { name: "bo", employer: stale_acme() }
@@ -205,6 +222,7 @@ test "a proposal keeps its terms, voters and employers" {
     saved.opening.roll["ann"] = Voter { name: "ann", employer: none }
   })
 
+  expect not may_edit_proposal(user_id, saved => { saved.opening.needs_quorum = true })
   expect not is_allowed(user_id, db => db.proposals.remove(1))
 }
 
@@ -224,12 +242,22 @@ test "only a voter on the roll casts or changes their ballot" {
   expect not is_allowed("bo", db => db.proposals.put(2, stuffed))
 }
 
-test "an administrator closes a vote by its capped count, or its proposer withdraws it" {
+test "an administrator closes a vote by its quorum and capped count, or its proposer withdraws it" {
   expect may_edit_proposal("admin", saved => { saved.ending = ended(:passed) })
   expect may_edit_proposal("ann", saved => { saved.ending = ended(:withdrawn) })
   expect not may_edit_proposal("admin", saved => { saved.ending = ended(:failed) })
+  expect not may_edit_proposal("admin", saved => { saved.ending = ended(:no_quorum) })
   expect not may_edit_proposal("ann", saved => { saved.ending = ended(:passed) })
   expect not may_edit_proposal(each("bo", "admin"), saved => { saved.ending = ended(:withdrawn) })
+}
+
+test "a vote with one employer's ballots alone can only be closed as having no quorum" {
+  var was = proposed_by("bo")
+  for id in ["ann", "bo"] { was.ballots[id] = Ballot { choice: :yes } }
+  outcome = each(proposal.Outcome.passed, :failed, :no_quorum)
+  now = Proposal { ..was, ending: ended(outcome) }
+  expect changes.ends_fairly("admin", true, was, now) == (outcome is :no_quorum)
+  expect now.adds_up() == (outcome is :no_quorum)
 }
 
 // Ann has voted, and Bo hasn't. Cy isn't on the roll.
@@ -264,10 +292,12 @@ test "a build doesn't start on a proposal whose ballots and result don't add up"
     ("ann", :yes, :withdrawn, true),
     ("ann", :yes, :failed, false),
     ("ann", :abstain, :passed, false),
+    ("ann", :yes, :no_quorum, false),
     ("cy", :no, :failed, false),
   )
 
   var saved = Proposal { ..proposed_by("bo"), ending: ended(outcome) }, found = sample_state()
+  saved.opening.needs_quorum = false
   saved.ballots[voter_id] = Ballot { choice }
   found.proposals.put(2, saved)
   expect changes.all_add_up(State {}, found) == adds_up

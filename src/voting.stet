@@ -51,7 +51,14 @@ export mutation open(user: User, edit db: State, edit tx: Tx, seen: Seen<OwnDraf
   }
 
   number = db.proposals.size() + 1
-  opening = Opening { terms, proposer_id: tx.user_id, at: tx.now, roll: db.current_roll() }
+  opening = Opening {
+    terms,
+    proposer_id: tx.user_id,
+    at: tx.now,
+    roll: db.current_roll(),
+    needs_quorum: true,
+  }
+
   db.proposals.insert(number, Proposal { opening })
   db.drafts.remove((tx.user_id, id))
   vote_mail.announce(edit tx, number, opening.roll.keys().filter(voter_id => voter_id != user.id))
@@ -85,21 +92,19 @@ export mutation vote(edit db: State, edit tx: Tx, number: Int, change: Edit<Ball
   cast
 }
 
-// `seen` is the count that the administrator was looking at. It's only compared, and has no say in
-// the result.
-export mutation close(
-  edit db: State,
-  edit tx: Tx,
-  number: Int,
-  seen: Seen<List<Bloc>>,
-  note: Remark,
-) {
+// All that decides how a vote would end.
+pub data Basis { blocs: List<Bloc>, lacks_quorum: Bool }
+
+// `seen` is what the administrator was looking at. It's only compared, and has no say in the
+// result.
+export mutation close(edit db: State, edit tx: Tx, number: Int, seen: Seen<Basis>, note: Remark) {
   claim succeeds
     == ((old db).proposals.row(number) is some(was)
       and was.ending is none
       and tx.role >= Role.admin.rank()
       and not was.opening.roll.has(tx.user_id)
-      and was.blocs() == seen.value)
+      and was.blocs() == seen.value.blocs
+      and was.lacks_quorum() == seen.value.lacks_quorum)
   claim if succeeds and (old db).proposals.row(number) is some(was) {
     db.proposals.row(number)?.ending
       == Ending { outcome: was.decision(), by_id: tx.user_id, at: tx.now, note }
@@ -112,7 +117,7 @@ export mutation close(
   }
 
   var saved = access.proposal_for(db, tx, number, :close)
-  seen.check_unchanged(saved.blocs())
+  seen.check_unchanged(Basis { blocs: saved.blocs(), lacks_quorum: saved.lacks_quorum() })
   saved.ending = Ending { outcome: saved.decision(), by_id: tx.user_id, at: tx.now, note }
   db.proposals.put(number, saved)
 }

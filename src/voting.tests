@@ -2,6 +2,7 @@ import test_tabs { css, open_tab }
 import time
 import server/scenarios { TestClient, anonymous, wait }
 import ../share/ballot { Choice, Remark }
+import ../share/quorum
 import ../share/terms { Amount, Terms, Title }
 import ./account { joined, sign_in_by_form, signed_in }
 import ./council { declare_for, seated }
@@ -22,9 +23,14 @@ pub fn voted(voter: TestClient, number: Int, choice: Choice, reason: Remark = ""
   _ = voter.send(Server.voting.vote(number, Edit.of(earlier, some(Ballot { choice, reason }))))
 }
 
+// Returns what the closing form would send if it were drawn now.
+pub fn seen_by(closer: TestClient, number: Int) -> Seen<Basis> {
+  summary = closer.send(Server.proposals.one(number)).summary
+  Seen.of(Basis { blocs: summary.blocs, lacks_quorum: quorum.is_lacking(summary.quorum) })
+}
+
 pub fn closed(closer: TestClient, number: Int) {
-  seen = Seen.of(closer.send(Server.proposals.one(number)).summary.blocs)
-  closer.send(Server.voting.close(number, seen, ""))
+  closer.send(Server.voting.close(number, seen_by(closer, number), ""))
 }
 
 // ## Opening
@@ -192,7 +198,8 @@ test "three unrelated members pass a proposal over four colleagues" with test_ta
 test "a ballot that's cast while the administrator is confirming stops the close" with test_tabs {
   play(() => {
     (ann, bo) = (seated("ann", none), seated("bo", none))
-    voted(ann, opened(ann), :yes)
+    voted(seated("cy", none), opened(ann), :abstain)
+    voted(ann, 1, :yes)
     tab = signed_in("admin").open_tab("/proposals/1")
     tab.click("Close the vote")
     expect tab.is_visible("Close this vote as passed?")
@@ -245,7 +252,7 @@ test "an administrator on a proposal's roll has to leave its closing to another"
     closed(olga, 1)
     closed(ben, opened(ana))
     expect ana.send(Server.proposals.list()).map(summary => (summary.status, summary.ended?.by))
-      == [(:failed, "Ben"), (:passed, "Olga")]
+      == [(:no_quorum, "Ben"), (:passed, "Olga")]
   })
 }
 
@@ -277,7 +284,7 @@ test "a proposer can withdraw until someone else casts a ballot, even an abstent
       and e.message == reason
     closed(olga, 2)
     wait(5s)
-    expect tab.is_visible("Failed") and totals(tab) == ["0", "0", "0", "0"]
+    expect tab.is_visible("No quorum") and totals(tab) == ["0", "0", "0", "0"]
   })
 }
 
@@ -310,9 +317,13 @@ test "a vote stays open after its date, until it's closed" with test_tabs {
   })
 }
 
-test "a vote with no ballots fails" with test_tabs {
+test "a vote with no ballots has no quorum, and one with only abstentions fails" with test_tabs {
   play(() => {
-    closed(signed_in("admin"), opened(seated("ann", none)))
-    expect open_tab("/proposals/1").is_visible("It failed, since nobody voted for it.")
+    members = [seated("ann", none), seated("bo", none)]
+    closed(signed_in("admin"), opened(members[0]))
+    expect open_tab("/proposals/1").is_visible("It closed without a quorum, so it spends nothing.")
+    all_voted(members, opened(members[0]), [:abstain, :abstain])
+    closed(signed_in("admin"), 2)
+    expect open_tab("/proposals/2").is_visible("It failed, since nobody voted for it.")
   })
 }

@@ -81,7 +81,7 @@ def hold_vote(admin, members, choices):
     with ThreadPoolExecutor(8) as pool:
         list(pool.map(vote, members, choices))
     blocs = admin.call("proposals/one", number=number)["summary"]["blocs"]
-    admin.call("voting/close", number=number, seen=blocs, note="é" * 1_000)
+    admin.call("voting/close", number=number, seen={"blocs": blocs, "lacks_quorum": False}, note="é" * 1_000)
 
 
 def check():

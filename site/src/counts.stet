@@ -6,19 +6,31 @@ import ../../share/tally { Bloc }
 data Block { weight: F64, is_capped: Bool }
 
 // `seats` is how many could vote, and sets the scale.
-pub view TwoCounts(blocs: [Bloc], seats: Int) {
+pub view TwoCounts(blocs: [Bloc], seats: Int, lacks_quorum: Bool) {
   live counts = figures.counts(blocs)
   live largest_first = blocs.sorted_by(bloc => -bloc.voters())
   live scale =
     max(F64(seats / 2 + 1), max(@counts.heads.yes.approximate, @counts.heads.no.approximate))
 
   <div class="counts">
-    <CountPanel count={@counts.heads} blocs={@largest_first} scale={@scale} applies_cap={false}/>
-    <CountPanel count={@counts.capped} blocs={@largest_first} scale={@scale} applies_cap={true}/>
+    <CountPanel
+      note="one vote each"
+      count={@counts.heads}
+      blocs={@largest_first}
+      scale={@scale}
+      applies_cap={false}
+    />
+    <CountPanel
+      note={if lacks_quorum { "needs a quorum" } else { "decides the vote" }}
+      count={@counts.capped}
+      blocs={@largest_first}
+      scale={@scale}
+      applies_cap={true}
+    />
   </div>
 }
 
-view CountPanel(count: Count, blocs: [Bloc], scale: F64, applies_cap: Bool) {
+view CountPanel(note: Str, count: Count, blocs: [Bloc], scale: F64, applies_cap: Bool) {
   live yes_blocks = blocs.flat_map(bloc => List.filled(bloc.yes, block(bloc, applies_cap)))
   live no_blocks = blocs.flat_map(bloc => List.filled(bloc.no, block(bloc, applies_cap)))
 
@@ -27,9 +39,7 @@ view CountPanel(count: Count, blocs: [Bloc], scale: F64, applies_cap: Bool) {
       <strong>
         if applies_cap { "Capped count" } else { "Head count" }
       </strong>
-      <small>
-        if applies_cap { "decides the vote" } else { "one vote each" }
-      </small>
+      <small>{note}</small>
     </p>
     <Bar label="Yes" class="yes" total={count.yes} blocks={@yes_blocks} scale={scale}/>
     <Bar label="No" class="no" total={count.no} blocks={@no_blocks} scale={scale}/>

@@ -44,7 +44,7 @@ fn decision(summary: Summary) -> Decision? {
     heads: both.heads,
     capped: both.capped,
     status: summary.status,
-    is_by_cap: summary.status is not :withdrawn and both.cap_changes_result(),
+    is_by_cap: summary.status is :passed | :failed and both.cap_changes_result(),
   }
 }
 

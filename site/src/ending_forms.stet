@@ -3,20 +3,32 @@ import calls
 import locale
 import widgets/dialog
 import ../../share/ballot { Remark }
+import ../../share/quorum
 import ../../share/tally
 import ../../src/proposals { Detail, Seat }
-import ../../src/voting
+import ../../src/voting { Basis }
 
-// If a ballot changes the count while the administrator is deciding, they're told, and asked again.
+const no_quorum_warning = "There's no quorum, so closing it now spends nothing, whatever the count."
+
+// If a ballot changes the count or makes a quorum while the administrator is deciding, they're
+// told, and asked again.
 pub view CloseForm(detail: Detail) {
-  live decision = calls.deciding_on(detail.summary.blocs)
+  live lacks_quorum = quorum.is_lacking(detail.summary.quorum)
+  live decision =
+    calls.deciding_on(Basis { blocs: detail.summary.blocs, lacks_quorum: @lacks_quorum })
   live attendance = describe_attendance(detail.delegations.flat_map(group => group.seats))
 
   fn close(note: Remark) {
-    outcome = if tally.count(detail.summary.blocs).passes() { "passed" } else { "failed" }
+    by_count = if tally.count(detail.summary.blocs).passes() { "passed" } else { "failed" }
+    (outcome, warning) = if @lacks_quorum {
+      ("“No quorum”", "{no_quorum_warning} ")
+    } else {
+      (by_count, "")
+    }
+
     is_sure = await dialog.confirm(
       "Close this vote as {outcome}?",
-      detail: "{@attendance} A closed vote can't be reopened.",
+      detail: "{warning}{@attendance} A closed vote can't be reopened.",
       accept: "Close it for good",
     )
     if is_sure {
@@ -26,6 +38,7 @@ pub view CloseForm(detail: Detail) {
 
   <form class="card" on.submit={await close(form)}>
     <hgroup><h2>"Closing"</h2><p>{@attendance}</p></hgroup>
+    if @lacks_quorum { <p class="alert warning">{no_quorum_warning}</p> }
     <label>"Note for the record (optional)" <textarea name="note"></textarea></label>
     <button class="primary">"Close the vote"</button>
   </form>

@@ -1,5 +1,6 @@
 // One proposal, with all that's on the record about it.
 import locale
+import ../../share/quorum
 import ../../src/funds
 import ../../src/proposals { Detail, Ended, Part, Status, Summary }
 import ../../src/seats
@@ -58,11 +59,13 @@ view ProposalScreen(number: Int) at "/proposals/{number}" in Shell {
 }
 
 view Standing(summary: Summary) {
+  live lacks_quorum = quorum.is_lacking(summary.quorum)
+
   <section>
     <hgroup><h2>"The count"</h2><p class="turnout">{wording.turnout(summary)}</p></hgroup>
-    <TwoCounts blocs={summary.blocs} seats={summary.seats}/>
+    <TwoCounts blocs={summary.blocs} seats={summary.seats} lacks_quorum={@lacks_quorum}/>
     if summary.blocs.any(bloc => bloc.is_capped()) { <Legend/> }
-    <Verdict status={summary.status} blocs={summary.blocs}/>
+    <Verdict status={summary.status} blocs={summary.blocs} lacks_quorum={@lacks_quorum}/>
   </section>
 }
 

@@ -1,6 +1,7 @@
 // Explains the cap, with an example that a visitor can change. It uses the same count as the
 // server.
 import ../../share/figures
+import ../../share/quorum { Attendance }
 import ../../share/tally { Bloc }
 import ./counts { Legend, TwoCounts }
 import ./layout { Shell }
@@ -42,6 +43,9 @@ const most_voters = 8
 
 view Example() {
   var blocs: List<Bloc> = [Bloc { yes: 5 }, Bloc { yes: 1, no: 2 }, Bloc { no: 2 }]
+  live counted =
+    quorum.count(@blocs.map(bloc => Attendance { eligible: 2 * most_voters, voted: bloc.voters() }))
+  live lacks_quorum = not @counted.is_reached()
 
   <section>
     <hgroup>
@@ -52,9 +56,11 @@ view Example() {
         for i, name in example_employers key i { <Sliders name={name} bloc={edit @blocs[i]}/> }
       </div>
       <div class="stack">
-        <TwoCounts blocs={@blocs} seats={2 * most_voters}/>
+        <TwoCounts blocs={@blocs} seats={2 * most_voters} lacks_quorum={@lacks_quorum}/>
         <Legend/>
-        <div role="status"><Verdict status={:open} blocs={@blocs}/></div>
+        <div role="status">
+          <Verdict status={:open} blocs={@blocs} lacks_quorum={@lacks_quorum}/>
+        </div>
       </div>
     </div>
   </section>

@@ -1,4 +1,5 @@
 // The first screen: the votes that are open, and then those that have ended.
+import ../../share/quorum
 import ../../src/account
 import ../../src/council
 import ../../src/proposals { Summary }
@@ -55,6 +56,8 @@ view VotesScreen() at "/" in Shell {
 }
 
 view OpenVote(summary: Summary, prompt: Str?) {
+  live lacks_quorum = quorum.is_lacking(summary.quorum)
+
   <article class="card stack">
     <div class="top">
       <hgroup>
@@ -63,8 +66,8 @@ view OpenVote(summary: Summary, prompt: Str?) {
       </hgroup>
       <span class="amount">{dollars(summary.amount)}</span>
     </div>
-    <TwoCounts blocs={summary.blocs} seats={summary.seats}/>
-    <Verdict status={summary.status} blocs={summary.blocs}/>
+    <TwoCounts blocs={summary.blocs} seats={summary.seats} lacks_quorum={@lacks_quorum}/>
+    <Verdict status={summary.status} blocs={summary.blocs} lacks_quorum={@lacks_quorum}/>
     <div class="row bottom">
       <small class="muted turnout">{wording.turnout(summary)}</small>
       if prompt is some(words) { <span class="badge warning end prompt">{words}</span> }
