@@ -239,6 +239,13 @@ fn check_screen(number: Int, vote: Vote) {
     written(vote.total(:no)),
   ]
 
+  (turnout, in_play) = (vote.capped_size(vote.ballots.keys()), vote.capped_size(vote.roll.keys()))
+  expect tab.has_text(css(".quorum"), "Turnout: {turnout} of {in_play} vote")
+  expect tab.has_text(
+    css(".quorum"),
+    if vote.status is :open { "It has one." } else { "It had one." },
+  ) == vote.has_quorum()
+
   listed = tab.texts(css(".voter")).map(name => Member.from_name(name) else panic("who's that?"))
   expect listed.size == vote.roll.size and Set.of(listed) == Set.of(vote.roll.keys())
   expect tab.texts(css(".choice"))

@@ -41,6 +41,14 @@ pub fn all_say_yes(voters: [TestClient], number: Int) {
   for voter in voters { voted(voter, number, :yes) }
 }
 
+// Returns what a visitor reads about a vote's quorum.
+pub fn quorum_on(number: Int) -> Text {
+  tab = open_tab("/proposals/{number}", browser: "visitor")
+  words = tab.texts(css(".quorum p")).join(" ")
+  tab.close()
+  words
+}
+
 const warning = "There's no quorum, so closing it now spends nothing, whatever the count."
 
 test "a vote that's closed without a quorum spends nothing, and an abstention can make one" {
@@ -49,6 +57,8 @@ test "a vote that's closed without a quorum spends nothing, and an abstention ca
     olga.send(Server.funds.record("Grant", 5_000))
     all_say_yes([ana, ben, cy, fay], opened(ana, "Sprint"))
     expect open_tab("/funds").texts(css(".stats dd")) == ["$5,000", "$0", "$5,000", "$1,200"]
+    expect quorum_on(1)
+      == "Turnout: 3 of 6 votes in play. A quorum needs 4 of 6, from at least 2 groups. It still lacks 1 more in turnout."
     tab = olga.open_tab("/proposals/1")
     expect tab.texts(css("form .alert")) == [warning]
     tab.click("Close the vote")
@@ -62,6 +72,8 @@ test "a vote that's closed without a quorum spends nothing, and an abstention ca
     all_say_yes([ana, ben, cy, fay], opened(ana, "Summit"))
     voted(gus, 2, :abstain)
     closed(olga, 2)
+    expect quorum_on(1).ends_with("It lacked 1 more in turnout.")
+      and quorum_on(2).ends_with("It had one.")
     expect open_tab("/").texts(css("tbody td")).chunks(6).map(row => row.join(" | ")) == [
       "Summit | Mar 1, 2027 | $1,200 | 4 yes, 0 no | 3 yes, 0 no | Passed",
       "Sprint | Mar 1, 2027 | $1,200 | 4 yes, 0 no | 3 yes, 0 no | No quorum",
@@ -75,6 +87,7 @@ test "taking seats away doesn't make a quorum any smaller" {
     all_say_yes([ana, ben, cy, fay], opened(ana))
     for name in ["Di", "Eve", "Gus"] { disable(olga, name) }
     expect prompts(olga) == ["Ready to close"]
+    expect quorum_on(1).starts_with("Turnout: 3 of 6 votes in play. A quorum needs 4 of 6,")
     closed(olga, 1)
     expect open_tab("/proposals/1").texts(css(".status-badge")) == ["No quorum"]
   })
@@ -120,5 +133,25 @@ test "without a quorum, no screen says that either count would pass or decide" {
     expect open_tab("/").texts(css("tbody td")).last() == "No quorum"
     expect open_tab("/proposals/1").texts(css(".verdict"))
       == ["It closed without a quorum, so it spends nothing."]
+  })
+}
+
+test "a proposal's page says what a quorum still lacks" {
+  play(() => {
+    (ana, ben) = (seated("Ana", "Acme"), seated("Ben", "Acme"))
+    expect quorum_on(opened(ana))
+      .ends_with("No quorum is possible, since fewer than two groups may vote.")
+
+    gus = seated("Gus", none)
+    expect quorum_on(opened(ana))
+      .ends_with("It still lacks 2 more in turnout and ballots from two groups.")
+    voted(ana, 2, :yes)
+    expect quorum_on(2)
+      .ends_with("It still lacks 1 more in turnout and a ballot from a second group.")
+    voted(ben, 2, :yes)
+    expect quorum_on(2)
+      == "Turnout: 2 of 3 votes in play. A quorum needs 2 of 3, from at least 2 groups. It still lacks a ballot from a second group."
+    voted(gus, 2, :abstain)
+    expect quorum_on(2).starts_with("Turnout: 3 of 3") and quorum_on(2).ends_with("It has one.")
   })
 }

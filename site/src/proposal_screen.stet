@@ -8,6 +8,7 @@ import ./ballot_form { BallotForm }
 import ./counts { Legend, TwoCounts }
 import ./ending_forms { CloseForm, WithdrawButton }
 import ./layout { Shell }
+import ./quorum_standing { QuorumStanding }
 import ./roll_call { RollCall }
 import ./seat_changes { SeatChanges }
 import ./verdict { StatusBadge, Verdict }
@@ -35,6 +36,7 @@ view ProposalScreen(number: Int) at "/proposals/{number}" in Shell {
         </p>
       }
       <Standing summary={@summary}/>
+      <QuorumStanding needed={@summary.quorum} is_open={@summary.status is :open}/>
     </div>
     <aside>
       if @summary.ended is some(ended) {
