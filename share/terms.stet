@@ -10,8 +10,22 @@ pub type Title = Text
 
 pub type Details = Text where it.char_count() <= 10_000, "Keep this to 10,000 characters."
 
+pub type OrganizationName = Text
+  where not it.is_blank() and it.char_count() <= 100, "Enter a name of up to 100 characters."
+
+// Who gets the whole amount. A member goes by their account id.
+pub data Payee = unnamed | organization(name: OrganizationName) | member(id: Text)
+pub Payee is Json
+
 // The proposer chooses every field, so the page and the store share this type.
-pub data Terms { title: Title, amount: Amount, details: Details = "", vote_by: time.Date? = none }
+pub data Terms {
+  title: Title,
+  amount: Amount,
+  details: Details = "",
+  vote_by: time.Date? = none,
+  payee: Payee = :unnamed,
+}
+
 pub Terms is Json
 
 // The council is spread around the world, so a date lasts until it's over everywhere, at UTC-12.

@@ -25,6 +25,8 @@ textarea.tall { min-height: 10rem }
 
 h1, h2, h3 { overflow-wrap: anywhere }
 .prose { max-width: 68ch; white-space: pre-wrap; overflow-wrap: anywhere; line-height: 1.6 }
+.payee { overflow-wrap: anywhere }
+p.payee { font-weight: 600 }
 .amount { font-weight: 600; font-variant-numeric: tabular-nums; white-space: nowrap }
 .amount.large { font-size: 1.75rem }
 

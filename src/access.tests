@@ -21,6 +21,7 @@ test "each route keeps users apart" with scenarios {
     :shared_reply("/_calls/council/history"),
     :shared_reply("/_calls/funds/balance"),
     :shared_reply("/_calls/funds/ledger"),
+    :shared_reply("/_calls/payees/members"),
     :shared("/_calls/proposals/*"),
     :shared("/_calls/seats/*"),
     // Members vote on each other's proposals. `State.rules` keeps their ballots apart.

@@ -101,7 +101,10 @@ export mutation declare(edit db: State, edit tx: Tx, seen: Seen<Declared?>, name
   }
 
   employer = if name is some(typed) {
-    if employers.objection(typed) is some(reason) { fail calls.invalid(reason, field: "name") }
+    if employers.objection(typed) is some(objection) {
+      fail calls.invalid(objection.to_declarer, field: "name")
+    }
+
     some(employers.named(typed) else panic("there was no objection"))
   } else {
     none

@@ -5,6 +5,7 @@ import server/private_rows { Private }
 import ../share/terms { Terms }
 import ./access
 import ./allowances { most_drafts }
+import ./payees
 import ./state { State }
 
 pub data OwnDraft { key id: Text, terms: Terms }
@@ -28,7 +29,8 @@ export query one(user: User, db: State, id: Text) -> OwnDraft {
 export mutation add(edit db: State, edit tx: Tx, terms: Terms) -> Text {
   claim succeeds
     == (access.acts_as_member(old db, old tx)
-      and (old db).drafts.count_in(:under(old tx.user_id)) < 100)
+      and (old db).drafts.count_in(:under(old tx.user_id)) < 100
+      and payees.may_be_named(old db, terms.payee))
   claim if succeeds {
     access.has_draft(db, tx.user_id, result, terms)
       and (old db).drafts.row((tx.user_id, result)) is none
@@ -40,6 +42,7 @@ export mutation add(edit db: State, edit tx: Tx, terms: Terms) -> Text {
     fail calls.invalid("You can keep {most_drafts} drafts. Open or delete one first.")
   }
 
+  payees.check(db, terms.payee)
   id = tx.new_id()
   db.drafts.insert((tx.user_id, id), Private(tx.user_id, terms))
   id
@@ -54,7 +57,9 @@ export mutation change(
   terms: Edit<Terms>,
 ) -> Terms {
   spec sent = terms.stand_in()
-  claim succeeds == access.has_draft(old db, user.id, id, sent.was)
+  claim succeeds
+    == (access.has_draft(old db, user.id, id, sent.was)
+      and payees.may_be_named(old db, sent.now.payee))
   claim if succeeds {
     access.has_draft(db, tx.user_id, id, sent.now) and result == sent.now
   }
@@ -62,6 +67,7 @@ export mutation change(
   claim only_draft_differs(old db, db, (tx.user_id, id))
 
   edited = terms.over(access.own_draft(db, user, id))
+  payees.check(db, edited.payee)
   db.drafts.put((tx.user_id, id), Private(tx.user_id, edited))
   edited
 }

@@ -1,9 +1,9 @@
 // What a member declares, and when two declarations name the same employer.
 import text_search
 import unicode
+import ../share/terms { OrganizationName }
 
-pub type EmployerName = Text
-  where not it.is_blank() and it.char_count() <= 100, "Enter a name of up to 100 characters."
+pub type EmployerName = OrganizationName
 
 // Employers are compared by `key`. It's saved with the name, so that a later change to how keys are
 // made can't regroup the voters on an earlier proposal.
@@ -16,23 +16,31 @@ pub fn Employer.with_fresh_key(self) -> Employer { Employer { name: @name, key: 
 // `employer` is none for someone who has declared that they have none.
 pub data Declaration { employer: Employer?, at: Moment }
 
-// Returns why a name can't be declared, or none if it can.
-pub fn objection(typed: Str) -> Str? {
-  if key_of(unicode.trim(typed)).is_empty() { return "Enter your employer's name." }
+const reordering =
+  "That name has hidden characters that can reorder it. Type it instead of pasting it."
+
+const use_the_button =
+  "If nobody employs you, press “I have no employer”. Otherwise, give its full name."
+
+// What's wrong with a name, as it's put to someone who declares it, or who names it as a payee.
+pub table Objection | to_declarer: Str              | to_proposer: Str {
+  no_letters        | "Enter your employer's name." | "Enter the organization's name."
+  reordered         | reordering                    | reordering
+  non_employer      | use_the_button                | "That isn't an organization. Give its full name, or no payee."
+}
+
+// Returns why a name can't be an employer's or a payee's, or none if it can.
+pub fn objection(typed: Str) -> Objection? {
+  if key_of(unicode.trim(typed)).is_empty() { return :no_letters }
 
   // Visitors would read another name than the one that the key is made from.
   for letter in typed.chars {
-    if sets_direction(letter) {
-      return "That name has hidden characters that can reorder it. Type it instead of pasting it."
-    }
+    if sets_direction(letter) { return :reordered }
   }
 
   // Unrelated members who gave the same answer would share a cap. This is only refused, and isn't
   // taken to mean that they have no employer, since it could be short for a real one.
-  if non_employers.has(words_of(typed).join("")) {
-    return "If nobody employs you, press “I have no employer”. Otherwise, give its full name."
-  }
-
+  if non_employers.has(words_of(typed).join("")) { return :non_employer }
   none
 }
 

@@ -14,7 +14,7 @@ pub data Balance { received: Usd, approved: Usd, requested: Usd, left: Usd }
 
 pub type Kind = income | struck_out | spending
 
-// `amount` is negative for spending, which has its proposal's `number`.
+// `amount` is negative for spending, which has its proposal's `number`, and any `payee`.
 pub data Entry {
   key id: Text,
   kind: Kind,
@@ -22,6 +22,7 @@ pub data Entry {
   title: Text,
   amount: Usd,
   number: Int? = none,
+  payee: Text? = none,
 }
 
 pub Entry is fields.Fields
@@ -87,6 +88,7 @@ spec fn is_spending_on(entry: Entry, number: Int, saved: Proposal) -> Bool {
   entry.kind is :spending
     and entry.number == number
     and entry.title == saved.opening.terms.title
+    and entry.payee == saved.opening.payee()?.name
     and entry.amount.units == -spends(saved)
 }
 
@@ -141,7 +143,8 @@ fn spending_on(number: Int, saved: Proposal) -> Entry? {
   ending = try saved.ending
   if ending.outcome is not :passed { return none }
   (title, amount) = (saved.opening.terms.title, -Usd(saved.opening.terms.amount))
-  Entry { id: "proposal-{number}", kind: :spending, at: ending.at, title, amount, number }
+  payee = saved.opening.payee()?.name
+  Entry { id: "proposal-{number}", kind: :spending, at: ending.at, title, amount, number, payee }
 }
 
 export mutation record(_: Staff, edit db: State, edit tx: Tx, source: Source, amount: Amount) {

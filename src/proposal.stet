@@ -1,4 +1,5 @@
 // A proposal as it's saved. Nothing here can reach the members' current declarations.
+import unicode
 import ../share/ballot { Ballot, Remark }
 import ../share/quorum { Attendance, Quorum }
 import ../share/tally { Bloc }
@@ -21,6 +22,18 @@ pub data Ending { outcome: Outcome, by_id: Text, at: Moment, note: Remark }
 
 // `ballots` is by account id, and `ending` is none while the vote is open.
 pub data Proposal { opening: Opening, ballots: Map<Text, Ballot> = Map(), ending: Ending? = none }
+
+// A payee as the page gets it.
+pub data NamedPayee { name: Text, is_member: Bool }
+
+// A member's name comes from the roll, so it's as fixed as the rest.
+pub fn Opening.payee(self) -> NamedPayee? {
+  match @terms.payee {
+    :unnamed => none
+    :organization(name) => NamedPayee { name: unicode.trim(name), is_member: false }
+    :member(id) => NamedPayee { name: (try @roll.get(id)).name, is_member: true }
+  }
+}
 
 // Who a voter is grouped under. Someone who has no employer stands alone.
 pub data Allegiance = employer(key: Text) | own(id: Text)

@@ -7,7 +7,7 @@ import ../share/tally { Bloc }
 import ../share/terms { Amount }
 import ./access
 import ./account
-import ./proposal { Outcome, Proposal }
+import ./proposal { NamedPayee, Outcome, Proposal }
 import ./roles { Role }
 import ./state { State }
 
@@ -39,7 +39,12 @@ pub data Summary {
 }
 
 // `delegations` has the largest first.
-pub data Detail { summary: Summary, details: Text, delegations: List<Delegation> }
+pub data Detail {
+  summary: Summary,
+  payee: NamedPayee?,
+  details: Text,
+  delegations: List<Delegation>,
+}
 
 // The page works out both counts from `blocs`, and share/figures.stet has the claims about that.
 spec fn is_summary_of(summary: Summary, number: Int, saved: Proposal) -> Bool {
@@ -132,6 +137,7 @@ export query one(db: State, now: Now, number: Int) -> Detail by anyone {
   claim succeeds == (db.proposals.row(number) is not none)
   claim if succeeds and db.proposals.row(number) is some(stored) {
     is_summary_of(result.summary, number, stored)
+      and result.payee == stored.opening.payee()
       and result.details == stored.opening.terms.details
       and if stored.adds_up() { agrees_with_its_count(result.summary) }
   }
@@ -152,6 +158,7 @@ export query one(db: State, now: Now, number: Int) -> Detail by anyone {
   delegations = saved.opening.groups().values().map(ids => delegation(db, saved, ids))
   Detail {
     summary: summarize(db, now, number, saved),
+    payee: saved.opening.payee(),
     details: saved.opening.terms.details,
     delegations: delegations.sorted_by(group => (-group.seats.size, group.employer is none)),
   }

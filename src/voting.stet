@@ -8,6 +8,7 @@ import ./access
 import ./allowances { daily_openings }
 import ./drafts { OwnDraft }
 import ./funds { cents_left }
+import ./payees
 import ./proposal { Ending, Opening, Proposal }
 import ./roles { Role }
 import ./state { State }
@@ -20,6 +21,7 @@ export mutation open(user: User, edit db: State, edit tx: Tx, seen: Seen<OwnDraf
     == (access.has_draft(old db, user.id, seen.value.id, seen.value.terms)
       and access.acts_as_member(old db, old tx)
       and (old db).declarations.row(old tx.user_id)?.last() is not none
+      and payees.may_be_named(old db, seen.value.terms.payee)
       and not seen.value.terms.is_overdue(old tx.now)
       and (old db).openings_in_day(old tx.user_id, old tx.now) < 100)
   claim if succeeds {
@@ -42,6 +44,7 @@ export mutation open(user: User, edit db: State, edit tx: Tx, seen: Seen<OwnDraf
   terms = access.own_draft(db, user, id)
   seen.check_unchanged(OwnDraft { id, terms })
   access.check_may_propose(db, tx)
+  payees.check(db, terms.payee)
   if terms.is_overdue(tx.now) {
     fail calls.invalid("The date to vote by has already passed. Edit the draft to change it.")
   }

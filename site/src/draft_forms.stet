@@ -1,8 +1,12 @@
 // The screens where a member writes a draft, or edits one.
 import editing { Draft }
 import router
-import ../../share/terms { Terms }
+import text_search
+import widgets/combobox
+import ../../share/terms { Payee, Terms }
+import ../../src/council
 import ../../src/drafts
+import ../../src/payees
 import ./layout { Field, Shell }
 
 view NewDraft() at "/propose" in Shell {
@@ -58,6 +62,7 @@ view TermsFields(edit terms: Draft<Terms>, on.cancel) {
     <Field label="Amount in US dollars" inputmode="decimal" value={edit @terms.amount} required/>
     <Field label="Vote by (optional)" type="date" value={edit @terms.vote_by}/>
   </div>
+  <PayeeFields payee={edit @terms.payee}/>
   <label>
     "What it pays for, who gets the money, and why"
     <textarea class="tall" value={edit @terms.details}></textarea>
@@ -66,4 +71,64 @@ view TermsFields(edit terms: Draft<Terms>, on.cancel) {
     <button class="primary">"Save and review"</button>
     <button type="button" on.click={on.cancel()}>"Cancel"</button>
   </footer>
+}
+
+view PayeeFields(edit payee: Draft<Payee>) {
+  <div class="field-pair">
+    <div>
+      <label>
+        "Payee"
+        <select value={edit @payee}>
+          <option value="unnamed">"None named"</option>
+          <option value="organization">"An organization"</option>
+          <option value="member">"A council member"</option>
+        </select>
+      </label>
+    </div>
+    if @payee.organization.is_on() { <OrganizationField name={edit @payee.organization}/> }
+    if @payee.member.is_on() { <MemberField id={edit @payee.member}/> }
+  </div>
+}
+
+// The employers in use are suggested, since only a name that matches recuses their people.
+view OrganizationField(edit name: Draft<terms.OrganizationName>) {
+  live members = Server.council.members()
+  live known = (@members?.groups else []).map(group => group.employer)
+
+  <div>
+    <label>
+      "Which organization?"
+      <combobox.Combobox
+        form-part={edit @name}
+        text={@name.text()}
+        options={@known.filter(employer => text_search.contains(employer, @name.text()))}
+        no_options=""
+        on.input={editing.enter(edit @name, value)}
+        on.pick={editing.enter(edit @name, value)}
+      >
+        view row(employer) { {employer} }
+      </combobox.Combobox>
+    </label>
+  </div>
+}
+
+view MemberField(edit id: Draft<Text>) {
+  live members = Server.payees.members()
+
+  candidates = @members else return
+
+  <div>
+    <label>
+      "Which member?"
+      <select value={edit @id} required>
+        <option value="">"Choose one"</option>
+        if not @id.text().is_empty() and not candidates.any(member => member.id == @id.text()) {
+          <option value={@id.text()}>"Someone who has left the council"</option>
+        }
+        for member in candidates {
+          <option value={member.id}>"{member.name} ({member.employer else "no employer"})"</option>
+        }
+      </select>
+    </label>
+  </div>
 }

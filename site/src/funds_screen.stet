@@ -71,6 +71,9 @@ view Cell(entry: Entry, field: Str) {
     "title" => {
       if entry.number is some(number) {
         <a href="/proposals/{number}">{entry.title}</a>
+        if entry.payee is some(name) {
+          <div><small class="muted payee">"Payee: {name}"</small></div>
+        }
       } else {
         "{entry.title}"
       }

@@ -29,6 +29,7 @@ view ProposalScreen(number: Int) at "/proposals/{number}" in Shell {
   </header>
   <div class="with-aside">
     <div class="sections">
+      <p class="payee">{wording.payee(@detail.payee)}</p>
       if not @detail.details.is_blank() { <p class="prose">{@detail.details}</p> }
       if @summary.status is :open and @shortfall > 0 {
         <p class="alert warning shortfall">

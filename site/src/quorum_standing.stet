@@ -8,7 +8,9 @@ pub view QuorumStanding(needed: Quorum?, is_open: Bool) {
     <h2>"The quorum"</h2>
     if needed is some(counted) {
       <p>
-        <strong>"Turnout: {counted.turnout} of {counted.votes_in_play.with_noun("vote", "votes")} in play."</strong>
+        <strong>
+          "Turnout: {counted.turnout} of {counted.votes_in_play.with_noun("vote", "votes")} in play."
+        </strong>
         " {requirement(counted)} {shortfall(counted, is_open)}"
       </p>
       <small class="muted">
@@ -22,14 +24,20 @@ pub view QuorumStanding(needed: Quorum?, is_open: Bool) {
 }
 
 pub fn requirement(counted: Quorum) -> Text {
-  if counted.votes_in_play == 0 { return "A quorum needs ballots from at least {fewest_groups} groups." }
+  if counted.votes_in_play == 0 {
+    return "A quorum needs ballots from at least {fewest_groups} groups."
+  }
+
   "A quorum needs {counted.turnout_needed()} of {counted.votes_in_play}, from at least {fewest_groups} groups."
 }
 
 pub const impossible = "No quorum is possible, since fewer than two groups may vote."
 
 fn shortfall(counted: Quorum, is_open: Bool) -> Text {
-  if counted.is_reached() { return if is_open { "It has one." } else { "It had one." } }
+  if counted.is_reached() {
+    return if is_open { "It has one." } else { "It had one." }
+  }
+
   if not counted.is_possible() { return impossible }
 
   var missing = List<Text>()

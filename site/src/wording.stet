@@ -2,6 +2,7 @@
 import locale
 import time
 import ../../share/terms { Usd }
+import ../../src/proposal { NamedPayee }
 import ../../src/proposals { Summary }
 
 // Whole amounts leave out their cents.
@@ -10,6 +11,11 @@ pub fn dollars(amount: Usd) -> Text {
 }
 
 pub fn vote_by(last_day: time.Date) -> Text { "Vote by {locale.date(last_day)}" }
+
+pub fn payee(named: NamedPayee?) -> Text {
+  NamedPayee { name, is_member } = named else return "No payee was named."
+  "Payee: {name} ({if is_member { "a council member" } else { "an organization" }})"
+}
 
 pub fn byline(summary: Summary) -> Text {
   "Proposal {summary.number} · Opened by {summary.proposer} on {locale.moment_date(summary.opened_at)}"
