@@ -3,6 +3,7 @@ import calls
 import server/backend { Tx, User }
 import server/private_rows { Private }
 import ../share/terms { Terms }
+import ./conflicts { Recusal }
 import ./proposal { Proposal }
 import ./roles { Role }
 import ./state { State }
@@ -68,7 +69,8 @@ pub fn refusal(db: State, user_id: Str, rank: Int, saved: Proposal, action: Acti
       and saved.ending is none
       and db.is_seated(user_id)
       and rank < Role.admin.rank()
-      and saved.opening.roll.has(user_id) {
+      and saved.opening.roll.has(user_id)
+      and not saved.opening.recusals.has(user_id) {
     result is none
   }
 
@@ -84,16 +86,23 @@ pub fn refusal(db: State, user_id: Str, rank: Int, saved: Proposal, action: Acti
   }
 }
 
-// Returns why someone who would usually be the one to end this vote has to leave it to others. The
-// page shows that in place of their button.
+// Returns why someone who would usually vote on this, or end it, has to leave that to others. The
+// page shows it in place of their button.
 pub fn recusal(user_id: Str, rank: Int, saved: Proposal, action: Action) -> Str? {
   match action {
+    :vote if saved.opening.recusals.get(user_id) is some(reason) => why_recused(reason)
     :close if roles.with_rank(rank) is :admin and saved.opening.roll.has(user_id) =>
       "You're on this proposal's roll, so another administrator has to close it."
     :withdraw if saved.opening.proposer_id == user_id and others_have_voted(saved) =>
       "You can't withdraw it, since someone else has cast a ballot. It's the council's decision."
     else => none
   }
+}
+
+table why_recused(reason: Recusal) -> Str {
+  :payee              => "You're recused, since this pays you."
+  :employer(_)        => "You're recused, since the payee was your employer when this opened."
+  :former_employer(_) => "You're recused, since the payee was your employer in the 365 days before this opened."
 }
 
 fn others_have_voted(saved: Proposal) -> Bool {

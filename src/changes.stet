@@ -56,6 +56,15 @@ pub fn opens_fairly(before: State, user_id: Str, was: Proposal?, now: Proposal?)
     and opening.roll == before.current_roll()
 }
 
+// A member who is paid has to be on the roll, or they might later close the vote.
+pub fn recuses_fairly(before: State, time: Moment, was: Proposal?, now: Proposal?) -> Bool {
+  if was is not none { return true }
+  opening = now?.opening else return true
+  if opening.terms.payee is :member(id) and not opening.roll.has(id) { return false }
+  opening.at == time
+    and opening.recusals == before.recusals(opening.roll, opening.terms.payee, time)
+}
+
 // Only a new proposal is tested, since an earlier one may have opened with no need of a quorum.
 pub fn asks_for_quorum(was: Proposal?, now: Proposal?) -> Bool {
   was is not none or now?.opening.needs_quorum != false
@@ -87,7 +96,9 @@ pub fn keeps_opening(was: Proposal?, now: Proposal?) -> Bool {
 pub fn votes_fairly(before: State, user_id: Str, was: Proposal?, now: Proposal?) -> Bool {
   later = now else return true
   earlier = was else return later.ballots.is_empty()
-  may_vote = before.is_seated(user_id) and earlier.opening.roll.has(user_id)
+  may_vote = before.is_seated(user_id)
+    and earlier.opening.roll.has(user_id)
+    and not earlier.opening.recusals.has(user_id)
   earlier.ballots.all((id, _) => later.ballots.has(id))
     and later.ballots.all(
       (id, cast) => earlier.ballots.get(id) == cast or (id == user_id and may_vote)

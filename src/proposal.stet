@@ -4,16 +4,19 @@ import ../share/ballot { Ballot, Remark }
 import ../share/quorum { Attendance, Quorum }
 import ../share/tally { Bloc }
 import ../share/terms { Terms }
+import ./conflicts { Recusal }
 import ./employers { Employer }
 
 pub data Voter { name: Text, employer: Employer? }
 
-// All that's fixed when a proposal opens. `roll` has those who may vote on it, by account id.
+// All that's fixed when a proposal opens. `roll` has its members by account id, and they may vote
+// on it unless they're in `recusals`.
 pub data Opening {
   terms: Terms,
   proposer_id: Text,
   at: Moment,
   roll: Map<Text, Voter>,
+  recusals: Map<Text, Recusal> = Map(),
   needs_quorum: Bool = false,  // It's only false if this opened before quorums were required.
 }
 
@@ -22,6 +25,12 @@ pub data Ending { outcome: Outcome, by_id: Text, at: Moment, note: Remark }
 
 // `ballots` is by account id, and `ending` is none while the vote is open.
 pub data Proposal { opening: Opening, ballots: Map<Text, Ballot> = Map(), ending: Ending? = none }
+
+pub fn Opening.is_eligible(self, id: Str) -> Bool {
+  claim result == (@roll.has(id) and not @recusals.has(id))
+
+  @roll.has(id) and not @recusals.has(id)
+}
 
 // A payee as the page gets it.
 pub data NamedPayee { name: Text, is_member: Bool }
@@ -64,7 +73,10 @@ pub fn Proposal.quorum(self) -> Quorum? {
 }
 
 fn Proposal.attendance_of(self, ids: [Text]) -> Attendance {
-  Attendance { eligible: ids.size, voted: ids.count(id => @ballots.has(id)) }
+  Attendance {
+    eligible: ids.count(id => @opening.is_eligible(id)),
+    voted: ids.count(id => @ballots.has(id)),
+  }
 }
 
 pub fn Proposal.lacks_quorum(self) -> Bool { quorum.is_lacking(@quorum()) }
@@ -87,7 +99,7 @@ pub fn Proposal.decision(self) -> Outcome {
 // An ended vote's figures are worked out again from its ballots each time that they're shown. They
 // only tell the same story as its saved result if this is true.
 pub fn Proposal.adds_up(self) -> Bool {
-  @ballots.all((id, _) => @opening.roll.has(id))
+  @ballots.all((id, _) => @opening.is_eligible(id))
     and (@ending?.outcome is none | some(:withdrawn) or @ending?.outcome == @decision())
 }
 

@@ -7,6 +7,7 @@ import ../share/tally { Bloc }
 import ../share/terms { Amount }
 import ./access
 import ./account
+import ./conflicts { Recusal }
 import ./proposal { NamedPayee, Outcome, Proposal }
 import ./roles { Role }
 import ./state { State }
@@ -15,13 +16,13 @@ pub type Status = open | passed | failed | no_quorum | withdrawn
 pub data Ended { by: Text, at: Moment, note: Text }
 
 // `is_shut_out` means that the vote is open, but they've lost their seat on the council.
-pub data Seat { name: Text, ballot: Ballot?, is_shut_out: Bool }
+pub data Seat { name: Text, ballot: Ballot?, is_shut_out: Bool, recusal: Recusal? }
 
 // The voters who shared an employer when the proposal opened, or one voter who had none.
 pub data Delegation { employer: Text?, bloc: Bloc, seats: List<Seat> }
 
-// `seats` is the size of its roll, and `ballots` includes abstentions. `quorum` is none if it
-// opened before one was required.
+// `seats` is how many on its roll aren't recused, and `ballots` includes abstentions. `quorum` is
+// none if it opened before one was required.
 pub data Summary {
   key number: Int,
   title: Text,
@@ -52,7 +53,7 @@ spec fn is_summary_of(summary: Summary, number: Int, saved: Proposal) -> Bool {
     and summary.title == saved.opening.terms.title
     and summary.amount == saved.opening.terms.amount
     and summary.blocs == saved.blocs()
-    and summary.seats == saved.opening.roll.size
+    and summary.seats == saved.opening.roll.keys().count(id => not saved.opening.recusals.has(id))
     and summary.ballots == saved.ballots.size
     and summary.quorum == saved.quorum()
     and (summary.ended is none) == (saved.ending is none)
@@ -129,8 +130,9 @@ fn is_ready_to_close(db: State, now: Moment, saved: Proposal) -> Bool {
     result == (saved.opening.terms.is_overdue(now) or not awaits_a_ballot(db, saved))
   }
 
-  saved.opening.terms.is_overdue(now)
-    or saved.opening.roll.all((id, _) => saved.ballots.has(id) or not db.is_seated(id))
+  saved.opening.terms.is_overdue(now) or saved.opening.roll.all((id, _) => {
+    saved.ballots.has(id) or saved.opening.recusals.has(id) or not db.is_seated(id)
+  })
 }
 
 export query one(db: State, now: Now, number: Int) -> Detail by anyone {
@@ -210,7 +212,7 @@ fn summarize(db: State, now: Moment, number: Int, saved: Proposal) -> Summary {
       note: ending.note,
     }),
     blocs: saved.blocs(),
-    seats: opening.roll.size,
+    seats: opening.roll.keys().count(id => not opening.recusals.has(id)),
     ballots: saved.ballots.size,
     quorum: saved.quorum(),
   }
@@ -234,6 +236,8 @@ fn delegation(db: State, saved: Proposal, ids: [Text]) -> Delegation {
     seat.is_shut_out == (saved.ending is none and not db.is_seated(ids[i]))
   }
 
+  claim every i, seat in result.seats { seat.recusal == saved.opening.recusals.get(ids[i]) }
+
   // Each voter's weight comes from `bloc`, which counts just the ballots that are shown beside it.
   claim result.bloc.yes == result.seats.count(seat => seat.ballot?.choice == :yes)
   claim result.bloc.no == result.seats.count(seat => seat.ballot?.choice == :no)
@@ -246,6 +250,7 @@ fn delegation(db: State, saved: Proposal, ids: [Text]) -> Delegation {
       name: roll.get(id)?.name else panic("the groups are made from the roll"),
       ballot: saved.ballots.get(id),
       is_shut_out: saved.ending is none and not db.is_seated(id),
+      recusal: saved.opening.recusals.get(id),
     }),
   }
 }

@@ -4,9 +4,10 @@ import server/members
 import server/private_rows { Private }
 import server/saved_state
 import server/store
-import ../share/terms { Amount, Terms }
+import ../share/terms { Amount, Payee, Terms }
 import ./allowances { is_within_day }
 import ./changes
+import ./conflicts { Recusal }
 import ./employers { Declaration }
 import ./proposal { Proposal, Voter }
 import ./roles { Role }
@@ -96,6 +97,29 @@ fn State.voter(self, id: Str) -> Voter? {
   person = try @people.get(id)
   if not person.is_seated { return none }
   Voter { name: person.name, employer: (try @declaration_of(id)).employer }
+}
+
+// Returns those on the roll who would be recused from a proposal that opens now.
+pub fn State.recusals(
+  self,
+  roll: Map<Text, Voter>,
+  payee: Payee,
+  now: Moment,
+) -> Map<Text, Recusal> {
+  // The rules and the mutations both call this, so only this claim would notice a mistake in it.
+  claim every id: Text {
+    result.has(id)
+      == (roll.has(id) and conflicts.stands_to_gain(id, @declarations.row(id) else [], payee, now))
+  }
+
+  var recused = Map<Text, Recusal>()
+  for id, _ in roll {
+    if conflicts.recusal(id, @declarations.get(id) else [], payee, now) is some(reason) {
+      recused[id] = reason
+    }
+  }
+
+  recused
 }
 
 // Returns the numbers of the open proposals that have them on the roll.
@@ -216,6 +240,13 @@ pub State is saved_state.Stored {
       tx.keeps_rule("a member opens a proposal, with the current declarations", opened_fairly)
     proved require kept_rolls
 
+    recused_fairly = proposals.all_changes(
+      before.proposals,
+      (_, was, now) => changes.recuses_fairly(before, tx.now, was, now),
+    )
+    kept_recusals = tx.keeps_rule("a proposal recuses just those who stand to gain", recused_fairly)
+    proved require kept_recusals
+
     need_quorums =
       proposals.all_changes(before.proposals, (_, was, now) => changes.asks_for_quorum(was, now))
     kept_quorums = tx.keeps_rule("a proposal that opens needs a quorum", need_quorums)
@@ -230,7 +261,7 @@ pub State is saved_state.Stored {
     still_as_opened =
       proposals.all_changes(before.proposals, (_, was, now) => changes.keeps_opening(was, now))
     kept_openings =
-      tx.keeps_rule("a proposal keeps its terms, voters and employers", still_as_opened)
+      tx.keeps_rule("a proposal keeps its terms, voters, employers and recusals", still_as_opened)
     proved require kept_openings
 
     own_ballots = proposals.all_changes(

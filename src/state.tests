@@ -188,6 +188,39 @@ test "a member opens a proposal, with the current declarations" {
   expect not is_allowed("bo", db => db.proposals.put(2, outdated))
 }
 
+// Ann and Bo both work for Acme, and Bo has just left Birch.
+test "a proposal recuses just those who stand to gain" {
+  (payee, recused, is_fair) = each<(Payee, List<(Text, Recusal)>, Bool)>(
+    (:member("ann"), [("ann", :payee)], true),
+    (:member("ann"), [], false),
+    (:member("ann"), [("ann", :payee), ("bo", :payee)], false),
+    (:member("cy"), [], false),
+    (:organization("Birch"), [("bo", :former_employer("Birch"))], true),
+    (:organization("Birch"), [], false),
+    (:organization("Acme"), [("ann", :employer("Acme"))], false),
+    (:unnamed, [("ann", :payee)], false),
+  )
+
+  var made = proposed_by("bo")
+  made.opening.terms.payee = payee
+  for (id, reason) in recused { made.opening.recusals[id] = reason }
+  expected: Text? = if is_fair { none } else { "a proposal recuses just those who stand to gain" }
+  expect broken_rule("bo", :member, db => db.proposals.put(2, made)) == expected
+
+  made.opening.at += 1s
+  expect not is_allowed("bo", db => db.proposals.put(2, made))
+}
+
+test "a recused member has no ballot" {
+  var was = proposed_by("bo")
+  was.opening.recusals["ann"] = :payee
+  var now = copy was
+  id = each("ann", "bo")
+  now.ballots[id] = Ballot { choice: Choice.all[each(0..3)] }
+  expect changes.votes_fairly(sample_state(), id, was, now) == (id == "bo")
+  expect now.adds_up() == (id == "bo")
+}
+
 test "a proposal that opens needs a quorum" {
   var exempt = proposed_by("bo")
   exempt.opening.needs_quorum = false
@@ -215,7 +248,7 @@ test "a declaration with an older release's key is grouped by its name" {
   expect council.members(db).groups == [council.Group { employer: "Acme", members: ["ann", "bo"] }]
 }
 
-test "a proposal keeps its terms, voters and employers" {
+test "a proposal keeps its terms, voters, employers and recusals" {
   user_id = each("ann", "admin")
   expect not may_edit_proposal(user_id, saved => { saved.opening.terms.amount = 5_000 })
   expect not may_edit_proposal(user_id, saved => {
@@ -223,6 +256,8 @@ test "a proposal keeps its terms, voters and employers" {
   })
 
   expect not may_edit_proposal(user_id, saved => { saved.opening.needs_quorum = true })
+  expect not may_edit_proposal(user_id, saved => { saved.opening.terms.payee = :member("bo") })
+  expect not may_edit_proposal(user_id, saved => { saved.opening.recusals["bo"] = :payee })
   expect not is_allowed(user_id, db => db.proposals.remove(1))
 }
 

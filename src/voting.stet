@@ -54,17 +54,21 @@ export mutation open(user: User, edit db: State, edit tx: Tx, seen: Seen<OwnDraf
   }
 
   number = db.proposals.size() + 1
+  roll = db.current_roll()
+  recusals = db.recusals(roll, terms.payee, tx.now)
   opening = Opening {
     terms,
     proposer_id: tx.user_id,
     at: tx.now,
-    roll: db.current_roll(),
+    roll,
+    recusals,
     needs_quorum: true,
   }
 
   db.proposals.insert(number, Proposal { opening })
   db.drafts.remove((tx.user_id, id))
-  vote_mail.announce(edit tx, number, opening.roll.keys().filter(voter_id => voter_id != user.id))
+  asked = roll.keys().filter(voter_id => voter_id != user.id and opening.is_eligible(voter_id))
+  vote_mail.announce(edit tx, number, asked)
   number
 }
 
@@ -77,6 +81,7 @@ export mutation vote(edit db: State, edit tx: Tx, number: Int, change: Edit<Ball
       and was.ending is none
       and access.acts_as_member(old db, tx)
       and was.opening.roll.has(tx.user_id)
+      and not was.opening.recusals.has(tx.user_id)
       and was.ballots.get(tx.user_id) == sent.was
       and sent.now is not none)
   claim if succeeds {

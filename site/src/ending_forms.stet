@@ -45,8 +45,15 @@ pub view CloseForm(detail: Detail) {
 }
 
 fn describe_attendance(seats: [Seat]) -> Text {
-  absent = seats.filter(seat => seat.ballot is none)
-  if absent.is_empty() { return "Everyone has voted." }
+  absent = seats.filter(seat => seat.ballot is none and seat.recusal is none)
+  if absent.is_empty() {
+    has_recusals = seats.any(seat => seat.recusal is not none)
+    return if has_recusals {
+      "Everyone who isn't recused has voted."
+    } else {
+      "Everyone has voted."
+    }
+  }
 
   awaited = absent.filter(seat => not seat.is_shut_out).map(seat => seat.name)
   shut_out = absent.filter(seat => seat.is_shut_out).map(seat => seat.name)

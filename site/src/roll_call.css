@@ -7,4 +7,4 @@ h3 { margin: 0; font-size: 1rem }
 ul { display: grid; gap: .625rem; margin: 0; padding: 0; list-style: none; align-content: start }
 li { display: grid; grid-template-columns: auto minmax(0, 1fr) auto auto; gap: 0 .625rem; align-items: center; overflow-wrap: anywhere }
 .choice { grid-column: 4; min-width: 4.5rem; justify-content: center }
-q { grid-column: 2 / -1; color: var(--muted-foreground); white-space: pre-wrap }
+q, .recusal { grid-column: 2 / -1; color: var(--muted-foreground); white-space: pre-wrap }

@@ -5,6 +5,7 @@ import ../../share/figures
 import ../../share/tally { cap }
 import ../../src/proposals { Delegation, Seat }
 import ./counts { YesAndNo }
+import ./wording
 
 pub view RollCall(delegations: [Delegation], opened_at: Moment) {
   <section>
@@ -45,8 +46,11 @@ view SeatRow(seat: Seat, weight: Str) {
     <span class="voter">{seat.name}</span>
     if @choice is some(:yes | :no) { <span class="weight muted">"{weight} vote"</span> }
     <span class="badge choice" class.success={@choice == :yes} class.danger={@choice == :no}>
-      {@choice?.label else "Not voted"}
+      if seat.recusal is none { {@choice?.label else "Not voted"} } else { "Recused" }
     </span>
+    if seat.recusal is some(reason) {
+      <small class="recusal">{wording.why_recused(seat.name, reason)}</small>
+    }
     if seat.ballot is some(cast) and not cast.reason.is_blank() { <q>{cast.reason}</q> }
   </li>
 }

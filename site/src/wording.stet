@@ -2,6 +2,7 @@
 import locale
 import time
 import ../../share/terms { Usd }
+import ../../src/conflicts { Recusal }
 import ../../src/proposal { NamedPayee }
 import ../../src/proposals { Summary }
 
@@ -15,6 +16,14 @@ pub fn vote_by(last_day: time.Date) -> Text { "Vote by {locale.date(last_day)}" 
 pub fn payee(named: NamedPayee?) -> Text {
   NamedPayee { name, is_member } = named else return "No payee was named."
   "Payee: {name} ({if is_member { "a council member" } else { "an organization" }})"
+}
+
+pub fn why_recused(member: Str, reason: Recusal) -> Text {
+  match reason {
+    :payee => "{member} is the payee."
+    :employer(name) => "The payee, {name}, is {member}'s employer."
+    :former_employer(name) => "The payee, {name}, was {member}'s employer in the previous 365 days."
+  }
 }
 
 pub fn byline(summary: Summary) -> Text {

@@ -1,0 +1,29 @@
+const today = Moment.from_seconds(1_800_000_000)
+
+// Takes each employer, oldest first, with how long ago it was declared.
+fn from_acme(history: [(Str?, Duration)]) -> Recusal? {
+  declared = history.map(((name, ago)) => Declaration {
+    employer: name.map(typed => employers.Employer { name: typed, key: "an older key" }),
+    at: today - ago,
+  })
+
+  recusal("cy", declared, :organization(" ACME, Inc. "), today)
+}
+
+const day = 24h
+
+expect from_acme([]) is none
+expect from_acme([("Birch", day), (none, 0s)]) is none
+expect from_acme([("Acme", day * 900)]) == :employer("Acme")
+expect from_acme([("The Acme Co.", day * 9), (none, day), ("Acme", 0s)]) == :employer("Acme")
+
+// What counts is when they left, and not when they joined or what they've declared since.
+expect from_acme([("Acme", day * 900), (none, day * 365)]) == :former_employer("Acme")
+expect from_acme([("Acme", day * 900), (none, day * 365 + 1ms)]) is none
+expect from_acme([("Acme", day * 900), (none, day * 366), ("Birch", day)]) is none
+expect from_acme([("Acme", day * 900), (none, day * 9), ("Birch", day)]) == :former_employer("Acme")
+
+// Nor does it help to have left at once, or while the clock was wrong.
+expect from_acme([("Acme", day), (none, day)]) == :former_employer("Acme")
+expect from_acme([("Acme", day), (none, day * 900)]) == :former_employer("Acme")
+expect from_acme([("Acme", day * -900), (none, day * -901)]) == :former_employer("Acme")

@@ -1,0 +1,143 @@
+// Nobody votes on paying themselves or their employer.
+import test_tabs { css, open_tab }
+import server/scenarios { checkpoint, kill, start, wait }
+import ../share/ballot { Choice }
+import ./account { signed_in }
+import ./council { declare_for }
+import ./main { play }
+import ./payees { member_named, opened_paying }
+import ./people { id_of }
+import ./proposals { all_voted, prompts, totals }
+import ./seats { attendance, disable, entries }
+import ./turnout { Cast, all_say_yes, four_groups, quorum_on }
+import ./voting { closed, voted }
+
+with scenarios, test_tabs
+
+// Returns the reasons that a visitor reads in the roll call.
+fn recusals_on(number: Int) -> List<Text> {
+  tab = open_tab("/proposals/{number}", browser: "visitor")
+  reasons = tab.texts(css(".recusal"))
+  expect tab.count(css(".choice", text: "Recused")) == reasons.size
+  tab.close()
+  reasons
+}
+
+const acme_three: List<Text> = [
+  "The payee, Acme, is Ana's employer.",
+  "The payee, Acme, is Ben's employer.",
+  "The payee, Acme, is Cy's employer.",
+]
+
+test "an employer's people are recused from paying it, and the rest decide" {
+  set_time_limit(2m)
+  play(() => {
+    Cast { olga, ana, ben, di, eve, fay, gus, .. } = four_groups()
+    _ = opened_paying(ana, :organization("ACME, Inc."))
+    reason = "You're recused, since the payee was your employer when this opened."
+    for choice in Choice.all {
+      expect voted(ben, 1, choice) fails e and e.kind is :forbidden and e.message == reason
+    }
+
+    tab = ben.open_tab("/proposals/1")
+    expect tab.texts(css("aside .alert")) == [reason] and not tab.is_visible("Your ballot")
+    tab.close()
+
+    all_voted([di, fay, gus], 1, [:yes, :yes, :no])
+    expect quorum_on(1)
+      == "Turnout: 3 of 4 votes in play. A quorum needs 3 of 4, from at least 2 groups. It has one."
+    expect prompts(olga).is_empty() and attendance(olga, 1) == "Yet to vote: Eve."
+    voted(eve, 1, :abstain)
+    expect prompts(olga) == ["Ready to close"]
+
+    olga.send(Server.people.set_role(id_of(olga, "Ben"), :admin))
+    expect closed(ben, 1) fails e and e.message.contains("You're on this proposal's roll")
+    expect attendance(olga, 1) == "Everyone who isn't recused has voted."
+    closed(olga, 1)
+    if each(false, true) {
+      kill()
+      start([])
+    }
+
+    visitor = open_tab("/proposals/1", browser: "visitor")
+    expect visitor.is_visible("Passed") and totals(visitor) == ["2", "1", "2", "1"]
+    expect visitor.texts(css(".turnout")) == ["4 of 4 voted, including 1 who abstained"]
+    expect recusals_on(1) == acme_three and not visitor.is_visible("Not voted")
+    expect quorum_on(1).starts_with("Turnout: 4 of 4")
+    expect entries("/proposals/1") == ["Olga took away Ben's seat"]
+    expect open_tab("/funds").texts(css(".payee")) == ["Payee: ACME, Inc."]
+  })
+}
+
+test "paying a member doesn't recuse their colleagues" {
+  play(() => {
+    Cast { olga, ana, ben, di, eve, fay, .. } = four_groups()
+    all_voted([ana, ben, eve, fay], opened_paying(ana, member_named("Di")), [:yes, :yes, :no, :no])
+    expect recusals_on(1) == ["Di is the payee."]
+    expect voted(di, 1, :yes) fails e and e.message == "You're recused, since this pays you."
+    expect quorum_on(1).starts_with("Turnout: 4 of 5 votes in play. A quorum needs 3 of 5,")
+    closed(olga, 1)
+    expect open_tab("/proposals/1").texts(css(".status-badge")) == ["Failed"]
+  })
+}
+
+test "someone who has left the payee is recused, and a later declaration changes nothing" {
+  play(() => {
+    Cast { ana, ben, cy, gus, .. } = four_groups()
+    declare_for(cy, none)
+    _ = opened_paying(ana, :organization("Acme"))
+    declare_for(gus, "Acme")
+    declare_for(ben, "Cedar")
+    voted(gus, 1, :yes)
+    expect voted(ben, 1, :yes) fails e and e.kind is :forbidden
+    expect voted(cy, 1, :yes) fails e and e.message.contains("in the 365 days before")
+    expect recusals_on(1)
+      == acme_three[..2] + ["The payee, Acme, was Cy's employer in the previous 365 days."]
+    expect quorum_on(1).starts_with("Turnout: 1 of 4 votes in play. A quorum needs 3 of 4,")
+  })
+}
+
+test "someone is recused 364 days after leaving the payee, but not 366" {
+  set_time_limit(5m)
+  play(() => {
+    declare_for(four_groups().cy, none)
+    for (days, recused) in [(364, 3), (2, 2)] {
+      kill()
+      wait(24h * days)
+      start([])
+      expect recusals_on(opened_paying(signed_in("Ana"), :organization("Acme"))).size == recused
+    }
+
+    expect voted(signed_in("Cy"), 1, :yes) fails e and e.kind is :forbidden
+    voted(signed_in("Cy"), 2, :yes)
+  })
+}
+
+test "one employer's ballots alone are no quorum, even if everyone else is recused" {
+  play(() => {
+    Cast { olga, ana, ben, cy, .. } = four_groups()
+    for name in ["Fay", "Gus"] { disable(olga, name) }
+    all_say_yes([ana, ben, cy], opened_paying(ana, :organization("Birch Labs")))
+    expect quorum_on(1).starts_with("Turnout: 2 of 2")
+      and quorum_on(1).contains("No quorum is possible")
+    closed(olga, 1)
+    expect open_tab("/proposals/1").texts(css(".status-badge")) == ["No quorum"]
+  })
+}
+
+test "no prompt or mail asks a recused member to vote, and one can withdraw their own proposal" {
+  play(() => {
+    Cast { ana, ben, di, .. } = four_groups()
+    since = checkpoint()
+    _ = opened_paying(ana, :organization("Acme"))
+    wait(5m)
+    expect since.outgoing_calls("MAIL di@example.com").size == 1
+      and prompts(di) == ["Needs your vote"]
+    expect since.outgoing_calls("MAIL ben@example.com").is_empty() and prompts(ben).is_empty()
+
+    tab = ana.open_tab("/proposals/1")
+    tab.click("Withdraw your proposal")
+    tab.click("Withdraw")
+    expect tab.has_text(css(".record"), "Withdrawn by Ana")
+  })
+}
