@@ -19,6 +19,8 @@ test "each route keeps users apart" with scenarios {
     :shared("/_calls/reset/*"),
     :shared_reply("/_calls/council/members"),
     :shared_reply("/_calls/council/history"),
+    // Its figures come from the public council. The last test here covers the draft itself.
+    :shared_reply("/_calls/drafts/outlook"),
     :shared_reply("/_calls/funds/balance"),
     :shared_reply("/_calls/funds/ledger"),
     :shared_reply("/_calls/payees/members"),

@@ -1,11 +1,14 @@
 // Proposals that haven't opened yet. Only its author can see or change one.
 import calls { Edit, Seen }
-import server/backend { Tx, User }
+import server/backend { Now, Tx, User }
 import server/private_rows { Private }
+import ../share/quorum { Quorum }
 import ../share/terms { Terms }
 import ./access
 import ./allowances { most_drafts }
+import ./conflicts { Recusal }
 import ./payees
+import ./proposal { NamedPayee, Proposal }
 import ./state { State }
 
 pub data OwnDraft { key id: Text, terms: Terms }
@@ -23,6 +26,30 @@ export query one(user: User, db: State, id: Text) -> OwnDraft {
   }
 
   OwnDraft { id, terms: access.own_draft(db, user, id) }
+}
+
+pub data Recused { name: Text, reason: Recusal }
+
+// `payee_refusal` says why the draft can't open with the payee that it has.
+pub data Outlook {
+  payee: NamedPayee?,
+  payee_refusal: Text?,
+  recused: List<Recused>,
+  quorum: Quorum,
+}
+
+// Gives what would be fixed if the draft opened now.
+export query outlook(user: User, db: State, now: Now, id: Text) -> Outlook {
+  opening = db.opening_of(access.own_draft(db, user, id), user.id, now)
+  Outlook {
+    payee: opening.payee(),
+    payee_refusal: payees.refusal(db, opening.terms.payee),
+    recused: opening.recusals.map((member_id, reason) => Recused {
+      name: opening.roll.get(member_id)?.name else panic("only the roll is recused"),
+      reason,
+    }),
+    quorum: Proposal { opening }.quorum() else panic("a new proposal needs one"),
+  }
 }
 
 // allow(mass-assignment): the author chooses all of the terms.

@@ -43,6 +43,7 @@ test "nobody else can read, change or delete a draft, even an administrator" {
     expect anonymous().send(Server.drafts.one(draft.id)) fails e and e.kind is :signed_out
     for other in [bo, signed_in("admin")] {
       expect other.send(Server.drafts.one(draft.id)) fails e and e.kind is :not_found
+      expect other.send(Server.drafts.outlook(draft.id)) fails e and e.kind is :not_found
       expect other.send(Server.drafts.change(draft.id, raised)) fails e and e.kind is :not_found
       expect other.send(Server.drafts.delete(Seen.of(draft))) fails e and e.kind is :not_found
     }

@@ -1,11 +1,13 @@
 // Nobody votes on paying themselves or their employer.
-import test_tabs { css, open_tab }
-import server/scenarios { checkpoint, kill, start, wait }
+import test_tabs { BrowserTab, css, open_tab }
+import server/scenarios { TestClient, checkpoint, kill, start, wait }
 import ../share/ballot { Choice }
+import ../share/terms { Payee }
 import ./account { signed_in }
 import ./council { declare_for }
+import ./drafts { drafted }
 import ./main { play }
-import ./payees { member_named, opened_paying }
+import ./payees { member_named, opened_paying, paying }
 import ./people { id_of }
 import ./proposals { all_voted, prompts, totals }
 import ./seats { attendance, disable, entries }
@@ -23,6 +25,10 @@ fn recusals_on(number: Int) -> List<Text> {
   reasons
 }
 
+fn reviewing(author: TestClient, payee: Payee) -> BrowserTab {
+  author.open_tab("/drafts/{drafted(author, paying(payee)).id}")
+}
+
 const acme_three: List<Text> = [
   "The payee, Acme, is Ana's employer.",
   "The payee, Acme, is Ben's employer.",
@@ -33,7 +39,13 @@ test "an employer's people are recused from paying it, and the rest decide" {
   set_time_limit(2m)
   play(() => {
     Cast { olga, ana, ben, di, eve, fay, gus, .. } = four_groups()
-    _ = opened_paying(ana, :organization("ACME, Inc."))
+    draft = reviewing(ana, :organization("ACME, Inc."))
+    expect draft.texts(css(".prospects p"))
+      == ["Would be recused: Ana, Ben, and Cy.", "A quorum needs 3 of 4, from at least 2 groups."]
+    expect draft.texts(css(".prospects li")) == acme_three and draft.count(css(".alert")) == 0
+    draft.click("Open the vote")
+    draft.close()
+
     reason = "You're recused, since the payee was your employer when this opened."
     for choice in Choice.all {
       expect voted(ben, 1, choice) fails e and e.kind is :forbidden and e.message == reason
@@ -117,7 +129,10 @@ test "one employer's ballots alone are no quorum, even if everyone else is recus
   play(() => {
     Cast { olga, ana, ben, cy, .. } = four_groups()
     for name in ["Fay", "Gus"] { disable(olga, name) }
-    all_say_yes([ana, ben, cy], opened_paying(ana, :organization("Birch Labs")))
+    draft = reviewing(ana, :organization("Birch Labs"))
+    expect draft.has_text(css(".alert"), "No quorum is possible")
+    draft.click("Open the vote")
+    all_say_yes([ana, ben, cy], 1)
     expect quorum_on(1).starts_with("Turnout: 2 of 2")
       and quorum_on(1).contains("No quorum is possible")
     closed(olga, 1)
@@ -139,5 +154,42 @@ test "no prompt or mail asks a recused member to vote, and one can withdraw thei
     tab.click("Withdraw your proposal")
     tab.click("Withdraw")
     expect tab.has_text(css(".record"), "Withdrawn by Ana")
+  })
+}
+
+test "a draft's screen follows the council until it opens" {
+  play(() => {
+    Cast { olga, ana, .. } = four_groups()
+    expect reviewing(ana, :unnamed).texts(css(".payee, .prospects p")) == [
+      "No payee was named.",
+      "Nobody would be recused.",
+      "A quorum needs 4 of 6, from at least 2 groups.",
+    ]
+
+    tab = reviewing(ana, member_named("Di"))
+    expect tab.texts(css(".payee, .prospects p")) == [
+      "Payee: Di (a council member)",
+      "Would be recused: Di.",
+      "A quorum needs 3 of 5, from at least 2 groups.",
+    ]
+
+    disable(olga, "Di")
+    wait(5s)
+    expect tab.has_text(css(".alert"), "isn't a council member")
+      and tab.count(css(".payee, .prospects")) == 0
+    tab.click("Open the vote")
+    expect ana.send(Server.proposals.list()).is_empty()
+  })
+}
+
+test "a proposal from which everyone is recused can be opened and closed" {
+  play(() => {
+    (ana, admin) = (council.seated("Ana", "Acme"), signed_in("admin"))
+    reviewing(ana, :organization("Acme")).click("Open the vote")
+    expect quorum_on(1)
+      == "Turnout: 0 of 0 votes in play. A quorum needs ballots from at least 2 groups. No quorum is possible, since fewer than two groups may vote."
+    expect prompts(admin) == ["Ready to close"]
+    closed(admin, 1)
+    expect open_tab("/proposals/1").texts(css(".status-badge")) == ["No quorum"]
   })
 }

@@ -9,7 +9,7 @@ import ./allowances { is_within_day }
 import ./changes
 import ./conflicts { Recusal }
 import ./employers { Declaration }
-import ./proposal { Proposal, Voter }
+import ./proposal { Opening, Proposal, Voter }
 import ./roles { Role }
 
 // A form shows the message that follows each `where`.
@@ -120,6 +120,13 @@ pub fn State.recusals(
   }
 
   recused
+}
+
+// Returns all that would be fixed if a proposal opened now.
+pub fn State.opening_of(self, terms: Terms, proposer_id: Str, now: Moment) -> Opening {
+  roll = @current_roll()
+  recusals = @recusals(roll, terms.payee, now)
+  Opening { terms, proposer_id, at: now, roll, recusals, needs_quorum: true }
 }
 
 // Returns the numbers of the open proposals that have them on the roll.

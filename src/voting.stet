@@ -9,7 +9,7 @@ import ./allowances { daily_openings }
 import ./drafts { OwnDraft }
 import ./funds { cents_left }
 import ./payees
-import ./proposal { Ending, Opening, Proposal }
+import ./proposal { Ending, Proposal }
 import ./roles { Role }
 import ./state { State }
 import ./vote_mail
@@ -54,20 +54,11 @@ export mutation open(user: User, edit db: State, edit tx: Tx, seen: Seen<OwnDraf
   }
 
   number = db.proposals.size() + 1
-  roll = db.current_roll()
-  recusals = db.recusals(roll, terms.payee, tx.now)
-  opening = Opening {
-    terms,
-    proposer_id: tx.user_id,
-    at: tx.now,
-    roll,
-    recusals,
-    needs_quorum: true,
-  }
-
+  opening = db.opening_of(terms, tx.user_id, tx.now)
   db.proposals.insert(number, Proposal { opening })
   db.drafts.remove((tx.user_id, id))
-  asked = roll.keys().filter(voter_id => voter_id != user.id and opening.is_eligible(voter_id))
+  asked =
+    opening.roll.keys().filter(voter_id => voter_id != user.id and opening.is_eligible(voter_id))
   vote_mail.announce(edit tx, number, asked)
   number
 }

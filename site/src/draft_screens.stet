@@ -4,9 +4,10 @@ import locale
 import router
 import widgets/dialog
 import ../../src/council
-import ../../src/drafts
+import ../../src/drafts { Outlook }
 import ../../src/voting
 import ./layout { Shell }
+import ./quorum_standing
 import ./wording { dollars }
 
 view DraftList() at "/drafts" in Shell {
@@ -32,6 +33,7 @@ view DraftList() at "/drafts" in Shell {
 
 view DraftReview(id: Text) at "/drafts/{id}" in Shell {
   live draft = await Server.drafts.one(id)
+  live outlook = await Server.drafts.outlook(id)
   live members = await Server.council.members()
   live decision = calls.deciding_on(@draft)
 
@@ -66,6 +68,7 @@ view DraftReview(id: Text) at "/drafts/{id}" in Shell {
   <div class="with-aside">
     <div class="stack">
       <p class="amount large">{dollars(@draft.terms.amount)}</p>
+      if @outlook.payee_refusal is none { <p class="payee">{wording.payee(@outlook.payee)}</p> }
       if @draft.terms.details.is_blank() {
         <p class="empty">
           "You haven't said what this pays for. Voters will see only the title and the amount."
@@ -78,8 +81,9 @@ view DraftReview(id: Text) at "/drafts/{id}" in Shell {
       <form class="card" on.submit={await open()}>
         <h2>"Ready for a vote?"</h2>
         <p>
-          "Opening makes this public. Its words, its amount, its voters and their employers are then fixed for good."
+          "Opening makes this public. Its words, its amount, its payee, its voters, their employers and who is recused are then fixed for good."
         </p>
+        <Prospects outlook={@outlook}/>
         if not @members.undeclared.is_empty() {
           <p class="alert warning">
             "Yet to declare, and so unable to vote on this: {locale.list(@members.undeclared)}."
@@ -90,4 +94,30 @@ view DraftReview(id: Text) at "/drafts/{id}" in Shell {
       </form>
     </aside>
   </div>
+}
+
+view Prospects(outlook: Outlook) {
+  if outlook.payee_refusal is some(reason) {
+    <p class="alert warning">{reason}</p>
+    return
+  }
+
+  <div class="prospects">
+    if outlook.recused.is_empty() {
+      <p>"Nobody would be recused."</p>
+    } else {
+      <p>"Would be recused: {locale.list(outlook.recused.map(member => member.name))}."</p>
+      <ul class="muted">
+        for i, member in outlook.recused key i {
+          <li>{wording.why_recused(member.name, member.reason)}</li>
+        }
+      </ul>
+    }
+    <p>{quorum_standing.requirement(outlook.quorum)}</p>
+  </div>
+  if not outlook.quorum.is_possible() {
+    <p class="alert warning">
+      "{quorum_standing.impossible} You can still open it, but it can't pass."
+    </p>
+  }
 }
