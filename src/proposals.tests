@@ -143,7 +143,24 @@ test "a visitor tries the cap on an example" {
     expect tab.is_visible("It's tied, so it would fail if it closed now.")
     tab.type("A university: no", "0")
     tab.type("A laboratory: no", "0")
+    expect tab.texts(css(".example-quorum"))
+      == ["Turnout: 3. A quorum needs 4 of 6, from at least 2 groups."]
     expect tab.texts(css(".verdict"))
       == ["It has no quorum, so it would spend nothing if it closed now."]
+  })
+}
+
+test "the Rules screen explains recusal and the quorum" {
+  play(() => {
+    rules = open_tab("/rules").texts(css(".rules")).join(" ")
+    for words in [
+      "365 days",
+      "two at most from one employer",
+      "more than half",
+      "at least two groups",
+      "“No quorum”",
+    ] {
+      expect rules.contains(words)
+    }
   })
 }

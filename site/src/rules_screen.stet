@@ -1,10 +1,11 @@
-// Explains the cap, with an example that a visitor can change. It uses the same count as the
-// server.
+// Explains the cap, recusal and the quorum, with an example that a visitor can change. It uses the
+// same count as the server.
 import ../../share/figures
 import ../../share/quorum { Attendance }
 import ../../share/tally { Bloc }
 import ./counts { Legend, TwoCounts }
 import ./layout { Shell }
+import ./quorum_standing
 import ./verdict { Verdict }
 
 view RulesScreen() at "/rules" in Shell {
@@ -22,13 +23,25 @@ view RulesScreen() at "/rules" in Shell {
       "Each member says in public who employs them. Those with no employer are never grouped."
     </Rule>
     <Rule title="Opening fixes the roll">
-      "A proposal keeps the members and employers that it opened with, whatever changes later."
+      "A proposal keeps the members, employers, payee and recusals that it opened with, whatever changes later."
+    </Rule>
+    <Rule title="A payee can be named">
+      "A proposal may name one payee, who gets the whole amount: an organization, or a council member. Paying a member doesn't recuse their colleagues."
+    </Rule>
+    <Rule title="Conflicts are recused">
+      "A member who is the payee, or whose declared employer it was at any moment in the 365 days up to the opening, can't cast any ballot. They stay on the roll."
+    </Rule>
+    <Rule title="Enough have to take part">
+      "The votes in play count everyone on the roll who isn't recused, but two at most from one employer, even if they later lose their seat. Turnout counts those who cast a ballot in the same way, and an abstention is a ballot."
+    </Rule>
+    <Rule title="No quorum, no spending">
+      "A quorum is a turnout of more than half of the votes in play, from at least two groups. A group is one employer's people, or one member who has none. Closed without one, a vote ends for good as “No quorum”, whatever the count. Votes that opened before this rule need none."
     </Rule>
     <Rule title="Colleagues split two votes">
       "If more than two people from one employer vote yes or no, they share two votes equally. Abstaining takes no share."
     </Rule>
     <Rule title="Yes has to beat no">
-      "The nonprofit's administrator closes the vote. Fractions are compared exactly, and a tie fails."
+      "The nonprofit's administrator closes the vote. With a quorum, the capped count decides. Fractions are compared exactly, and a tie fails."
     </Rule>
   </ol>
   <div class="sections"><Example/></div>
@@ -58,6 +71,9 @@ view Example() {
       <div class="stack">
         <TwoCounts blocs={@blocs} seats={2 * most_voters} lacks_quorum={@lacks_quorum}/>
         <Legend/>
+        <p class="muted example-quorum">
+          "Turnout: {@counted.turnout}. {quorum_standing.requirement(@counted)}"
+        </p>
         <div role="status">
           <Verdict status={:open} blocs={@blocs} lacks_quorum={@lacks_quorum}/>
         </div>
