@@ -64,7 +64,7 @@ view TermsFields(edit terms: Draft<Terms>, on.cancel) {
   </div>
   <PayeeFields payee={edit @terms.payee}/>
   <label>
-    "What it pays for, who gets the money, and why"
+    "What it pays for, and why"
     <textarea class="tall" value={edit @terms.details}></textarea>
   </label>
   <footer>

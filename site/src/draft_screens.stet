@@ -71,7 +71,7 @@ view DraftReview(id: Text) at "/drafts/{id}" in Shell {
       if @outlook.payee_refusal is none { <p class="payee">{wording.payee(@outlook.payee)}</p> }
       if @draft.terms.details.is_blank() {
         <p class="empty">
-          "You haven't said what this pays for. Voters will see only the title and the amount."
+          "You haven't said what this pays for. Voters will see only the title, the amount and any payee."
         </p>
       } else {
         <p class="prose">{@draft.terms.details}</p>
