@@ -1,29 +1,41 @@
 // This build starts on data from before seats were on the record, when a vote could be withdrawn at
-// any time, or closed by someone on its roll.
+// any time, or closed by someone on its roll, and had no payee or quorum.
 import test_tabs { css, open_tab }
+import time
+import server/members
+import server/private_rows { Private }
 import server/rules
 import server/saved_state
 import server/scenarios { run_command, start }
 import server/store
 import ../share/ballot { Ballot, Choice }
-import ../share/terms { Terms, Title }
+import ../share/terms { Amount, Details, Title }
 import ./account { signed_in }
-import ./employers
+import ./employers { Declaration }
 import ./main
-import ./proposal { Ending, Opening, Outcome, Proposal, Voter }
+import ./proposal { Ending, Outcome, Voter }
 import ./proposals { prompts, totals }
 import ./seats { attendance, entries }
 import ./state { Person }
+import ./turnout { quorum_on }
+
+data Terms { title: Title, amount: Amount, details: Details = "", vote_by: time.Date? = none }
+data Opening { terms: Terms, proposer_id: Text, at: Moment, roll: Map<Text, Voter> }
+data Proposal { opening: Opening, ballots: Map<Text, Ballot> = Map(), ending: Ending? = none }
 
 // The tables that matter here, as that release had them, but with no rules.
 type EarlierState {
   people: store.Table<Text, Person> = store.Table(),
+  declarations: store.Table<Text, List<Declaration>> = store.Table(),
+  drafts: store.Table<(Text, Text), Private<Terms>> = store.Table(),
   proposals: store.Table<Int, Proposal> = store.Table(),
 }
 
 EarlierState is store.Tables
 
 EarlierState is saved_state.Stored {
+  keeps_members = true
+
   fn rules(_before: EarlierState, _after: EarlierState, edit _tx: saved_state.Tx) {}
 }
 
@@ -68,17 +80,53 @@ fn save_earlier_record() {
   }
 }
 
+// One proposal passed on one yes, and another is open with one. Ana has an account, and a draft.
+fn save_thin_votes() {
+  with saved_state.Store = earlier_database.open(state.store_options) {
+    password = members.hash_password("a-password", earlier_database)
+    earlier_database.change(rules.no_caller(), (db, tx) => {
+      ana_id = copy members.add_account(edit tx, "ana@example.com", password, earlier_database).id
+      members.confirm_address(
+        edit tx,
+        ana_id,
+        "ana@example.com",
+        members.allowed_by_app(),
+        earlier_database,
+      )
+      council: [(Str, Str?)] = [
+        ("Ana", "Acme"), ("Ben", "Acme"), ("Cy", "Acme"), ("Di", "Birch Labs"),
+        ("Eve", "Birch Labs"), ("Fay", "Cedar"), ("Gus", none),
+      ]
+      for (name, typed) in council {
+        id: Text = if name == "Ana" { ana_id } else { name }
+        db.people.put(id, Person { name, is_seated: true })
+        db.declarations.put(id, [
+          Declaration { employer: employers.named(typed else ""), at: tx.now },
+        ])
+      }
+
+      db.proposals.put(1, proposal_by_ana("Logo", [:yes], (:passed, "Olga")))
+      db.proposals.put(2, proposal_by_ana("Docs", [:yes], none))
+      db.drafts.put((ana_id, "1"), Private(ana_id, Terms { title: "Sprint", amount: 500 }))
+    })
+  }
+}
+
 fn either_build() -> u8 {
   if Env.get("BUILD") != "earlier" { return main.main() }
-  save_earlier_record() catch e { panic("the earlier record wasn't saved: {e}") }
+  (if Env.get("RECORD") == "thin" { save_thin_votes() } else { save_earlier_record() }) catch e {
+    panic("the earlier record wasn't saved: {e}")
+  }
+
   0
 }
 
+const settings: [Str] = [
+  "BUILD=earlier", "DATA=data", "ADMIN_EMAIL=admin@example.com", "ADMIN_PASSWORD=a-password",
+]
+
 test "votes that ended in ways that are now refused are shown as they were"
     with scenarios, test_tabs {
-  settings: [Str] = [
-    "BUILD=earlier", "DATA=data", "ADMIN_EMAIL=admin@example.com", "ADMIN_PASSWORD=a-password",
-  ]
   scenarios.run(either_build, autostart: false, settings: settings, () => {
     expect run_command("").exit_code == 0
     start(["BUILD=this"])
@@ -100,5 +148,29 @@ test "votes that ended in ways that are now refused are shown as they were"
     expect entries("/council").is_empty() and entries("/proposals/4").is_empty()
     expect prompts(admin) == ["Ready to close"]
     expect attendance(admin, 4) == "Lost their seat without voting: Eve."
+  })
+}
+
+test "earlier votes need no quorum, but an earlier draft opens under the new rules"
+    with scenarios, test_tabs {
+  scenarios.run(either_build, autostart: false, settings: settings + ["RECORD=thin"], () => {
+    expect run_command("").exit_code == 0
+    start(["BUILD=this"])
+
+    tab = signed_in("admin").open_tab("/proposals/2")
+    expect tab.is_visible("It would pass if it closed now.") and tab.count(css("form .alert")) == 0
+    tab.click("Close the vote")
+    expect tab.is_visible("Close this vote as passed?")
+    tab.click("Close it for good")
+    for number in [1, 2] {
+      tab.visit("/proposals/{number}")
+      expect tab.is_visible("It passed.") and tab.is_visible("No payee was named.")
+      expect quorum_on(number) == "This vote opened before quorums were required, and needs none."
+    }
+
+    draft = signed_in("Ana").open_tab("/drafts/1")
+    draft.click("Open the vote")
+    expect draft.address() == "/proposals/3" and draft.is_visible("No payee was named.")
+    expect quorum_on(3).starts_with("Turnout: 0 of 6 votes in play. A quorum needs 4 of 6,")
   })
 }
