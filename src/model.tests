@@ -3,14 +3,16 @@
 import test_tabs { css, open_tab }
 import server/scenarios { TestClient, anonymous, kill, start }
 import ../share/ballot { Choice }
+import ../share/terms { Payee }
 import ./account { signed_in }
 import ./council { declare_for }
 import ./funds
 import ./main { play }
+import ./payees { opened_paying }
 import ./people { invited }
 import ./proposals { Status, totals }
 import ./seats { entries }
-import ./voting { closed, opened, voted }
+import ./voting { closed, voted }
 
 type Member = ann | bo | cy | di | ed
 
@@ -22,12 +24,14 @@ table Job   | typed: Str?    | firm: Int? {
   freelance | none           | none
 }
 
+type Paid = nobody | acme | birch | member(Member)
+
 // Proposals are counted back from the newest, so that steps often meet on one.
 type Age = Int where 0 <= it <= 1
 
 type Step =
   | declare(Member, Job)
-  | open(Member)
+  | open(Member, Paid)
   | vote(Age, Member, Choice)
   | all_vote(Age, [Choice; 5])
   | close(Age)
@@ -43,6 +47,7 @@ type Steps = List<Step> where it.size <= 12
 data Vote {
   proposer: Member,
   roll: Map<Member, Job>,
+  recused: List<Member>,
   ballots: Map<Member, Choice> = Map(),
   status: Status = :open,
   seat_changes: List<Text> = [],
@@ -50,6 +55,7 @@ data Vote {
 
 data Model {
   jobs: Map<Member, Job> = Map(),
+  declared: List<(Member, Job)> = [],  // A history is far shorter than 365 days.
   admins: Set<Member> = Set(),
   disabled: Set<Member> = Set(),
   votes: List<Vote> = [],
@@ -81,6 +87,8 @@ fn Vote.capped_size(self, members: [Member]) -> Int {
   size
 }
 
+fn Vote.eligible(self) -> List<Member> { @roll.keys().filter(member => not @recused.has(member)) }
+
 fn Vote.has_quorum(self) -> Bool {
   voters = @ballots.keys()
   are_two_apart = voters.any(one => voters.any(other => {
@@ -88,13 +96,27 @@ fn Vote.has_quorum(self) -> Bool {
       and (@roll.get(one)?.firm is none or @roll.get(one)?.firm != @roll.get(other)?.firm)
   }))
 
-  are_two_apart and 2 * @capped_size(voters) > @capped_size(@roll.keys())
+  are_two_apart and 2 * @capped_size(voters) > @capped_size(@eligible())
 }
 
 fn Model.number(self, age: Age) -> Int { max(1, @votes.size - age) }
 
 fn Model.has_seat(self, member: Member) -> Bool {
   not @admins.has(member) and not @disabled.has(member)
+}
+
+fn Model.gains(self, member: Member, paid: Paid) -> Bool {
+  match paid {
+    :nobody => false
+    :acme => @declared.has((member, :acme)) or @declared.has((member, :acme_ltd))
+    :birch => @declared.has((member, :birch))
+    :member(payee) => payee == member
+  }
+}
+
+// A member tries to pay someone who has no seat.
+fn Model.is_invalid(self, step: Step) -> Bool {
+  step is :open(proposer, :member(payee)) and @has_seat(proposer) and not @has_seat(payee)
 }
 
 fn Model.record_seat(edit self, member: Member) {
@@ -112,13 +134,13 @@ fn Model.record_seat(edit self, member: Member) {
 
 fn Model.is_ready(self, vote: Vote) -> Bool {
   vote.status is :open
-    and vote.roll.keys().filter(member => @has_seat(member)).all(member => vote.ballots.has(member))
+    and vote.eligible().filter(member => @has_seat(member)).all(member => vote.ballots.has(member))
 }
 
 fn Model.is_signed_out(self, step: Step) -> Bool {
   match step {
     :declare(member, _)
-      | :open(member)
+      | :open(member, _)
       | :vote(_, member, _)
       | :close_as(_, member)
       | :withdraw(_, member) => @disabled.has(member)
@@ -131,18 +153,23 @@ fn Model.apply(edit self, step: Step) -> Bool {
   match step {
     :close_as(age, member)
       if not @admins.has(member) or @votes[@number(age) - 1].roll.has(member) => return false
-    :declare(member, _) | :open(member) | :vote(_, member, _) if @admins.has(member) => return false
+    :declare(member, _) | :open(member, _) | :vote(_, member, _) if @admins.has(member) =>
+      return false
     :vote(age, _, _) | :close(age) | :close_as(age, _) | :withdraw(age, _)
       if @votes[@number(age) - 1].status is not :open => return false
-    :declare(member, job) => @jobs[member] = job
-    :open(proposer) => {
+    :declare(member, job) => {
+      @jobs[member] = job
+      @declared.push((member, job))
+    }
+    :open(proposer, paid) => {
       var roll = copy @jobs
       roll.retain((member, _) => @has_seat(member))
-      @votes.push(Vote { proposer, roll })
+      recused = roll.keys().filter(member => @gains(member, paid))
+      @votes.push(Vote { proposer, roll, recused })
     }
     :vote(age, member, choice) => {
       edit vote = @votes[@number(age) - 1]
-      if not vote.roll.has(member) { return false }
+      if not vote.eligible().has(member) { return false }
       vote.ballots[member] = choice
     }
     :close(age) | :close_as(age, _) => {
@@ -181,7 +208,16 @@ fn Model.apply(edit self, step: Step) -> Bool {
 fn send_step(admin: TestClient, edit members: [(TestClient, Text)], model: Model, step: Step) {
   match step {
     :declare(member, job) => declare_for(members[Int(member)].0, job.typed.map(name => Text(name)))
-    :open(member) => _ = opened(members[Int(member)].0, amount: 10)
+    :open(member, paid) => {
+      payee: Payee = match paid {
+        :nobody => :unnamed
+        :acme => :organization("The Acme Company")
+        :birch => :organization("birch")
+        :member(other) => :member(members[Int(other)].1)
+      }
+
+      _ = opened_paying(members[Int(member)].0, payee)
+    }
     :vote(age, member, choice) => voted(members[Int(member)].0, model.number(age), choice)
     :close(age) => closed(admin, model.number(age))
     :close_as(age, member) => closed(members[Int(member)].0, model.number(age))
@@ -212,6 +248,8 @@ fn take_step(admin: TestClient, edit members: [(TestClient, Text)], edit model: 
     }
   } else if model.is_signed_out(step) {
     expect send_step(admin, edit members, model, step) fails e and e.kind is :signed_out
+  } else if model.is_invalid(step) {
+    expect send_step(admin, edit members, model, step) fails e and e.kind is :invalid
   } else if model.apply(step) {
     send_step(admin, edit members, model, step)
   } else {
@@ -239,7 +277,7 @@ fn check_screen(number: Int, vote: Vote) {
     written(vote.total(:no)),
   ]
 
-  (turnout, in_play) = (vote.capped_size(vote.ballots.keys()), vote.capped_size(vote.roll.keys()))
+  (turnout, in_play) = (vote.capped_size(vote.ballots.keys()), vote.capped_size(vote.eligible()))
   expect tab.has_text(css(".quorum"), "Turnout: {turnout} of {in_play} vote")
   expect tab.has_text(
     css(".quorum"),
@@ -248,8 +286,13 @@ fn check_screen(number: Int, vote: Vote) {
 
   listed = tab.texts(css(".voter")).map(name => Member.from_name(name) else panic("who's that?"))
   expect listed.size == vote.roll.size and Set.of(listed) == Set.of(vote.roll.keys())
-  expect tab.texts(css(".choice"))
-    == listed.map(member => Text(vote.ballots.get(member)?.label else "Not voted"))
+  expect tab.texts(css(".choice")) == listed.map(member => {
+    Text(
+      vote.ballots.get(member)?.label
+        else if vote.recused.has(member) { "Recused" } else { "Not voted" }
+    )
+  })
+
   expect tab.texts(css(".weight")) == listed
     .filter(member => vote.takes_side(member))
     .map(member => Text("{written(vote.weight(member))} vote"))
@@ -259,6 +302,7 @@ fn check_screen(number: Int, vote: Vote) {
 
 test "a visitor sees what a plain model of the council expects" (
   first_ballots: [Choice; 5],
+  second_payee: Paid,
   steps: Steps,
 ) with scenarios, test_tabs {
   set_time_limit(5m)
@@ -271,8 +315,9 @@ test "a visitor sees what a plain model of the council expects" (
       :declare(:cy, :acme),
       :declare(:di, :freelance),
       :declare(:ed, :freelance),
-      :open(:ann),
+      :open(:ann, :nobody),
       :all_vote(0, first_ballots),
+      :open(:di, second_payee),
     ]
 
     var model = Model {}
@@ -282,7 +327,7 @@ test "a visitor sees what a plain model of the council expects" (
     ready = admin.send(Server.proposals.waiting_for_me())
     for i, vote in model.votes { expect ready.has(i + 1) == model.is_ready(vote) }
     balance = anonymous().send(Server.funds.balance())
-    expect balance.left.units == -1_000 * model.votes.count(vote => vote.status is :passed)
-    expect balance.requested.units == 1_000 * model.votes.count(vote => vote.status is :open)
+    expect balance.left.units == -50_000 * model.votes.count(vote => vote.status is :passed)
+    expect balance.requested.units == 50_000 * model.votes.count(vote => vote.status is :open)
   })
 }
