@@ -26,11 +26,7 @@ pub data Ending { outcome: Outcome, by_id: Text, at: Moment, note: Remark }
 // `ballots` is by account id, and `ending` is none while the vote is open.
 pub data Proposal { opening: Opening, ballots: Map<Text, Ballot> = Map(), ending: Ending? = none }
 
-pub fn Opening.is_eligible(self, id: Str) -> Bool {
-  claim result == (@roll.has(id) and not @recusals.has(id))
-
-  @roll.has(id) and not @recusals.has(id)
-}
+pub fn Opening.is_eligible(self, id: Str) -> Bool { @roll.has(id) and not @recusals.has(id) }
 
 // A payee as the page gets it.
 pub data NamedPayee { name: Text, is_member: Bool }
@@ -68,18 +64,58 @@ pub fn Opening.groups(self) -> Map<Allegiance, List<Text>> {
 
 // Returns none if it needs no quorum.
 pub fn Proposal.quorum(self) -> Quorum? {
+  spec groups = @opening.groups().values()
+  claim (result is none) == not @opening.needs_quorum
+  claim if result is some(counted) {
+    counted.votes_in_play
+        == groups.sum(ids => min(ids.count(id => not @opening.recusals.has(id)), 2))
+      and counted.turnout == groups.sum(ids => min(ids.count(id => @ballots.has(id)), 2))
+      and counted.groups_heard == groups.count(ids => ids.any(id => @ballots.has(id)))
+  }
+
   if not @opening.needs_quorum { return none }
   quorum.count(@opening.groups().values().map(ids => @attendance_of(ids)))
 }
 
 fn Proposal.attendance_of(self, ids: [Text]) -> Attendance {
   Attendance {
-    eligible: ids.count(id => @opening.is_eligible(id)),
+    eligible: ids.count(id => not @opening.recusals.has(id)),
     voted: ids.count(id => @ballots.has(id)),
   }
 }
 
-pub fn Proposal.lacks_quorum(self) -> Bool { quorum.is_lacking(@quorum()) }
+pub fn Proposal.lacks_quorum(self) -> Bool {
+  claim result
+    == (@quorum() is some(counted)
+      and (2 * counted.turnout <= counted.votes_in_play or counted.groups_heard < 2))
+
+  quorum.is_lacking(@quorum())
+}
+
+// Nothing that happens after the opening changes the votes in play.
+pub proof fn votes_in_play_are_fixed(earlier: Proposal, later: Proposal) {
+  require identical(earlier.opening, later.opening)
+
+  claim earlier.quorum()?.votes_in_play == later.quorum()?.votes_in_play
+}
+
+// Neither one employer's people nor one member can spend anything by themselves.
+pub proof fn one_group_passes_nothing(saved: Proposal, group: Allegiance) {
+  require saved.opening.needs_quorum
+  require every id, _ in saved.ballots { saved.opening.allegiance(id) == group }
+
+  claim saved.decision() is :no_quorum
+
+  spec groups = saved.opening.groups()
+  prove every name, ids in groups {
+    if ids.any(id => saved.ballots.has(id)) { name == group }
+  }
+
+  prove groups.values().count(ids => ids.any(id => saved.ballots.has(id)))
+    <= groups.keys().count(name => name == group)
+  prove groups.keys().count(name => name == group) == groups.keys().count_of(group)
+  prove groups.keys().count_of(group) <= 1
+}
 
 // Returns how it would end if it were closed now.
 pub fn Proposal.decision(self) -> Outcome {

@@ -158,6 +158,7 @@ export query one(db: State, now: Now, number: Int) -> Detail by anyone {
 
   saved = access.any_proposal(db, number)
   delegations = saved.opening.groups().values().map(ids => delegation(db, saved, ids))
+  prove delegations.map(group => group.bloc) == saved.blocs()
   Detail {
     summary: summarize(db, now, number, saved),
     payee: saved.opening.payee(),
