@@ -2,6 +2,7 @@
 """Runs years of a large council's votes through the built server, with every text at its longest.
 
 Each proposal's ballots are cast at once, and its result is compared with Python's exact fractions.
+Most proposals have a payee, and some have too few ballots for a quorum.
 """
 import json
 import os
@@ -69,19 +70,34 @@ def margin(choices):
     return sum(sign * min(1, Fraction(2, voters[group])) for group, sign in votes)
 
 
-def hold_vote(admin, members, choices):
+def capped(indexes):
+    """Returns how much each group that's among those members counts toward a quorum."""
+    return [min(2, size) for size in Counter(EMPLOYERS[i] or i for i in indexes).values()]
+
+
+def result(choices, eligible):
+    turnout = capped(i for i in eligible if choices[i])
+    if 2 * sum(turnout) <= sum(capped(eligible)) or len(turnout) < 2:
+        return "no_quorum"
+    return "passed" if margin(choices) > 0 else "failed"
+
+
+def hold_vote(admin, members, choices, payee, lacks_quorum):
     terms = {"title": "é" * 120, "amount": 1_000_000_000, "details": "é" * 10_000}
+    if payee:
+        terms["payee"] = {"organization": payee.upper().ljust(96, ",") + " Inc"}
     draft = members[0].call("drafts/add", terms=terms)
     number = members[0].call("voting/open", seen={"id": draft, "terms": terms})
 
     def vote(member, choice):
         ballot = {"choice": choice, "reason": "é" * 1_000}
-        member.call("voting/vote", number=number, change={"was": None, "now": ballot})
+        if choice:
+            member.call("voting/vote", number=number, change={"was": None, "now": ballot})
 
     with ThreadPoolExecutor(8) as pool:
         list(pool.map(vote, members, choices))
     blocs = admin.call("proposals/one", number=number)["summary"]["blocs"]
-    admin.call("voting/close", number=number, seen={"blocs": blocs, "lacks_quorum": False}, note="é" * 1_000)
+    admin.call("voting/close", number=number, seen={"blocs": blocs, "lacks_quorum": lacks_quorum}, note="é" * 1_000)
 
 
 def check():
@@ -89,10 +105,14 @@ def check():
     members = seat_council(admin)
     chance, expected = random.Random(1), []
     for _ in range(PROPOSALS):
-        choices = chance.choices(["yes", "no", "abstain"], [2, 2, 1], k=len(members))
-        hold_vote(admin, members, choices)
-        expected.append("passed" if margin(choices) > 0 else "failed")
+        payee, absence = chance.choice([None, "Acme", "Dune", "Elm"]), chance.choice([0, 0, 10])
+        eligible = [i for i, employer in enumerate(EMPLOYERS) if not payee or employer != payee]
+        drawn = chance.choices(["yes", "no", "abstain", None], [2, 2, 1, absence], k=len(members))
+        choices = [choice if i in eligible else None for i, choice in enumerate(drawn)]
+        expected.append(result(choices, eligible))
+        hold_vote(admin, members, choices, payee, expected[-1] == "no_quorum")
 
+    assert set(expected) == {"passed", "failed", "no_quorum"}
     record = Client().call("proposals/list")
     assert [summary["status"] for summary in reversed(record)] == expected
     assert Client().call("funds/balance")["approved"] == expected.count("passed") * 1_000_000_000
