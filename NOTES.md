@@ -2,32 +2,33 @@
 
 ## Open questions about the spec
 
-1. **May a draft open if the member that it pays has since left the council?** Today it can't, until it names another payee or none. They'd be on no roll, so one who had become an administrator could close the vote that pays them.
-2. **May an administrator close a vote that pays an employer they once declared?** Today they may, unless they're on its roll, since the ticket only recuses those who are.
+1. **Should a link that was removed in the last 365 days still recuse anyone?** Today it doesn't, so that removing a mistake undoes it. But an administrator could then remove a true link just before a proposal opens, and only the public entry would show it.
 
 ## Rules that must always hold
 
 Who may see and do what:
 
-- A **visitor** sees every opened proposal, ballot and count, the council's declarations and changes of seat, and the funds. They change nothing.
+- A **visitor** sees every opened proposal, ballot and count, the council's declarations, links and changes of seat, and the funds. They change nothing.
 - A **steering member** also declares their own employer, writes drafts, opens them for a vote, votes, and withdraws their own proposals.
-- An **administrator** closes votes, records income and looks after accounts. They don't declare, propose or vote.
+- An **administrator** closes votes, records income, links employers' names and looks after accounts. They don't declare, propose or vote.
 - Only its author can read or change a draft. Only administrators see email addresses.
 
 The count:
 
 - People who share an employer never carry more than two votes between them.
 - When more than two voters share an employer, they split two votes equally. Every other voter has one.
-- Voters whose employers have the same name on a proposal's roll are in one group.
+- Voters whose employers have the same name on a proposal's roll are in one group, and so are those whose employers' names were linked when it opened.
 - The counts and weights that a visitor sees come from that proposal's ballots, and agree with its result.
 - A proposal passes only if its capped yes is more than its capped no. Fractions are compared exactly, and a tie fails.
 - No proposal passes without a quorum, so none passes on one employer's ballots alone. The only exceptions opened before quorums were required.
-- Nobody has a ballot on a proposal that pays them, or pays an employer that they had declared when it opened or in the 365 days before.
+- Nobody has a ballot on a proposal that pays them, or pays an employer that they had declared when it opened or in the 365 days before. Names that were linked when it opened are one employer.
 
 The record:
 
 - Only a member can declare their own employer, and every declaration stays on the record.
-- A proposal opens with the council's declarations as they are at that moment. Its voters, their employers, its words, its amount, its payee, its recusals and its votes in play never change afterward.
+- Only an administrator makes or removes a link, and never without a public entry that stays for good.
+- No link changes or erases a declaration.
+- A proposal opens with the council's declarations and links as they are at that moment. Its voters, their employers, their groups, its words, its amount, its payee, its recusals and its votes in play never change afterward.
 - Only someone on a proposal's roll can vote on it. They have one ballot, and nobody else can cast or change it.
 - Only an administrator closes a vote, and the result that's saved is the capped count's, or "No quorum" if it lacks one.
 - Nobody closes a vote whose roll they're on, whether or not they voted.
@@ -48,16 +49,23 @@ The record:
 - Two names are one employer if they have the same letters and digits, ignoring case and accents, once a leading "The", any "and" after the first word, and any company endings are dropped. src/employers.stet lists the endings.
 - "The", "and" or an ending is only dropped if a space or punctuation sets it apart. So "Acme Co.Ltd." and "Acme S. A." are "Acme", but "AcmeInc" isn't, just as "Cisco" isn't "Cis". Single letters in a row are read as one word, so "U.S.A." has no ending, and nor does "AT&T S. A.", though "AT&T S.A." does.
 - A Cyrillic or Greek letter counts as the Latin one that it's drawn like. A name with a hidden character that sets the direction of text is refused.
-- Only their spelling settles that two names are one employer. "IntelCorp", an abbreviation, a subsidiary or "lntel" with a small L each gets a cap of its own beside "Intel", so the form suggests the names in use. Nobody but that member can correct it, and never on an open vote.
+- Only their spelling or a link settles that two names are one employer. Until it's linked, "IntelCorp", an abbreviation, a subsidiary or "lntel" with a small L each gets a cap of its own beside "Intel", so the form suggests the names in use. Nobody but that member can correct the declaration, and never on an open vote.
+- On the Council screen, an administrator can link two names as one employer. Each is suggested, refused and matched as an employer's is, and nobody needs to have declared it. Only the names that members now declare are suggested.
+- Linked names, in any spelling that matches, are one employer for the cap, the quorum and recusal. Links chain: if A is linked with B, and B with C, all three are one employer. A link between two names that already count as one is refused, with the reason.
+- An administrator can remove a link, and the others remain. Removing one that's already gone is refused, and adds no entry.
+- A proposal uses the links that stand as it opens, for all of recusal's 365 days too. Making or removing one never alters a vote that's underway or finished.
+- The Council screen and the roll call show linked colleagues as one group, headed by each linked name that they declared, in one spelling each. Declarations stay in their members' own words.
+- The Council screen shows everyone the links that stand. It also lists each one that was made or removed, newest first, with both names, the administrator and the time.
 - Names are matched as a proposal opens. If the matching is improved later, earlier proposals keep their groups. A saved name that would now be refused stands until its member changes it.
 - A member who hasn't declared when a proposal opens isn't on its roll, and nor is one who joins later.
 - A member who is disabled or made an administrator leaves the council and can't vote any more. The ballots that they've cast still count. One who is now an administrator can still withdraw a proposal that they opened, if nobody else has voted on it, and edit or delete an old draft, but can't open it.
 - Administrators may change seats at any time. The Council screen and a proposal's page list the entries newest first, with the names as they were then. A change that leaves a seat as it was has no entry, and nor has an invitation, its withdrawal, or a change from before the record was kept.
 - An invitation that's sent again is an invitation, and adds no entry, even if it has another role.
 - A draft may name one payee, who gets the whole amount: an organization, or a council member who has declared. An organization's name is suggested, refused and matched as an employer's is. The payee is checked as the draft is saved, and again as it opens.
+- A draft can't open while the member that it pays is off the council.
 - A proposal's page names its payee, or says that none was named. The ledger names it too.
 - As a proposal opens, someone on its roll is recused if they are the payee, or the payee is their declared employer, or was at any moment in the 365 days before. One who left it exactly 365 days before is still recused. Paying a member doesn't recuse their colleagues, and nothing that happens later adds or lifts a recusal.
-- A recused member can't cast any ballot, even an abstention, and is told why. The roll call shows everyone that they're recused, and why.
+- A recused member can't cast any ballot, even an abstention, and is told why. The roll call shows everyone that they're recused, and why. If that rests on a link, it says so.
 - A recused member stays on the roll, so they can't close the vote, and changes to their seat appear on it. They may be its proposer, and withdraw it. No prompt asks them to vote, and they're never counted or listed as missing.
 - When a proposal opens, the others on its roll are mailed a link to it, unless they're recused.
 - Ballots are public, by name, and while the vote is open too.
@@ -73,6 +81,7 @@ The record:
 - There's no shortest voting period. The administrator is told who hasn't voted before they close a vote.
 - A proposal that opened before quorums were required, ended or not, has no payee or recusals, and needs no quorum. A draft from then has no payee until it's edited, and opens under today's rules.
 - An administrator who is on a proposal's roll is told that another has to close it, and it's never marked "Ready to close" for them.
+- An administrator who isn't on a vote's roll may close it, whatever employer they once declared.
 - A proposer's own ballot doesn't stop them from withdrawing. Once someone else's does, the page tells them why in place of the button.
 - A withdrawn proposal keeps its ballots, has no result and spends nothing.
 - A proposal that an earlier release let someone close or withdraw stays as it ended, even if that would now be refused.
