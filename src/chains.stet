@@ -1,0 +1,47 @@
+// Which names are one employer because of links, whether directly or through other names.
+import ./employers { key_of }
+
+// Two names that an administrator has linked. Their keys aren't saved, but are made afresh, so that
+// a link goes on matching the declarations if the way of making keys changes.
+pub data Link { first: Text, second: Text }
+
+// One key in each chain is its head, and stands for them all. A key that's missing is its own head.
+pub data Chains { heads: Map<Text, Text> = Map() }
+
+pub fn Chains.head_of(self, key: Str) -> Text { @heads.get(key) else key }
+
+pub fn Chains.are_one(self, name: Str, other: Str) -> Bool {
+  @head_of(key_of(name)) == @head_of(key_of(other))
+}
+
+// No link has one name inside that set of keys, and the other outside.
+pub spec fn is_cut_off(keys: Set<Text>, links: [Link]) -> Bool {
+  every link in links {
+    keys.has(key_of(link.first)) == keys.has(key_of(link.second))
+  }
+}
+
+pub fn from_links(links: [Link]) -> Chains {
+  claim every link in links { result.are_one(link.first, link.second) }
+
+  // Nothing else is joined: two keys only share a head if a chain of links leads from one to the
+  // other.
+  claim every keys: Set<Text> {
+    if is_cut_off(keys, links) {
+      every key: Text { keys.has(result.head_of(key)) == keys.has(key) }
+    }
+  }
+
+  var chains = Chains {}
+  for link in links { chains.join(key_of(link.first), key_of(link.second)) }
+  chains
+}
+
+fn Chains.join(edit self, one: Str, other: Str) {
+  (kept, replaced) = (@head_of(one), @head_of(other))
+  for _, edit head in @heads {
+    if head == replaced { head = kept }
+  }
+
+  if not @heads.has(replaced) { @heads[replaced] = kept }
+}
