@@ -7,6 +7,7 @@ import ../share/terms { Terms }
 import ./account { joined, signed_in }
 import ./council { declare_for, seated }
 import ./drafts { drafted }
+import ./links
 import ./main { play }
 import ./people { invited }
 import ./voting { opened, voted }
@@ -23,6 +24,8 @@ test "each route keeps users apart" with scenarios {
     :shared_reply("/_calls/drafts/outlook"),
     :shared_reply("/_calls/funds/balance"),
     :shared_reply("/_calls/funds/ledger"),
+    :shared_reply("/_calls/links/standing"),
+    :shared_reply("/_calls/links/history"),
     :shared_reply("/_calls/payees/members"),
     :shared("/_calls/proposals/*"),
     :shared("/_calls/seats/*"),
@@ -43,6 +46,8 @@ test "only an administrator can tell what a member's email address is" with scen
       () => admin.post_call(Server.people.invite("Ann", "ann@example.com", :member)),
       () => admin.post_call(Server.people.invite("Ann", "amy@example.com", :member)),
     )
+
+    admin.send(Server.links.make("Acme", "Birch"))
 
     // This puts Ann on the public record of seats.
     ann = admin.send(Server.people.list()).first_where(it => it.name == "Ann") else panic("invited")
@@ -102,7 +107,7 @@ fn set_up_users(name: Str) -> Customer {
     staff: [copy admin],
     staff_only: [
       "/_calls/people/*", "/_calls/voting/close", "/_calls/funds/record",
-      "/_calls/funds/strike_out",
+      "/_calls/funds/strike_out", "/_calls/links/make", "/_calls/links/remove",
     ],
     refused: [(signed_out, "/_calls/account/my_name")],
     leavers: [(leaver, admin.new_call(Server.people.set_disabled(leaver_id, true)))],

@@ -1,9 +1,11 @@
 // Which names are one employer because of links, whether directly or through other names.
+import json { Json }
 import ./employers { key_of }
 
 // Two names that an administrator has linked. Their keys aren't saved, but are made afresh, so that
 // a link goes on matching the declarations if the way of making keys changes.
 pub data Link { first: Text, second: Text }
+pub Link is Json  // All of it is public, so the page and the store share this type.
 
 // One key in each chain is its head, and stands for them all. A key that's missing is its own head.
 pub data Chains { heads: Map<Text, Text> = Map() }

@@ -5,7 +5,7 @@ import server/members
 import ./employers { Declaration }
 import ./proposal { Proposal }
 import ./roles { Role }
-import ./state { Income, SeatChange, State }
+import ./state { Income, LinkChange, SeatChange, State }
 
 pub fn seats_follow(after: State, accounts: [members.Member]) -> Bool {
   accounts.all(account => {
@@ -40,6 +40,32 @@ pub fn tells_truly(
     and entry.by_name == (after.people.get(user_id)?.name else "")
     and entry.at == now
     and entry.open_votes == before.open_votes_of(id)
+}
+
+// A new entry is about that link.
+pub fn records_link(before: State, after: State, id: Int) -> Bool {
+  not after.link_changes.all_changes(before.link_changes, (_, _, now) => now?.link_id != id)
+}
+
+// No entry fits a link that was edited, so that can't be done.
+pub fn tells_of_link(
+  before: State,
+  after: State,
+  user_id: Str,
+  time: Moment,
+  entry: LinkChange,
+) -> Bool {
+  (was, now) = (before.links.get(entry.link_id), after.links.get(entry.link_id))
+  fits = if entry.is_made {
+    was is none and now == entry.link
+  } else {
+    was == entry.link and now is none
+  }
+
+  fits
+    and entry.by_id == user_id
+    and entry.by_name == (after.people.get(user_id)?.name else "")
+    and entry.at == time
 }
 
 pub fn only_appends(was: List<Declaration>?, now: List<Declaration>?) -> Bool {

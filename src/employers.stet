@@ -22,11 +22,14 @@ const reordering =
 const use_the_button =
   "If nobody employs you, press “I have no employer”. Otherwise, give its full name."
 
-// What's wrong with a name, as it's put to someone who declares it, or who names it as a payee.
-pub table Objection | to_declarer: Str              | to_proposer: Str {
-  no_letters        | "Enter your employer's name." | "Enter the organization's name."
-  reordered         | reordering                    | reordering
-  non_employer      | use_the_button                | "That isn't an organization. Give its full name, or no payee."
+const no_organization = "That isn't an organization. Give its full name, or no payee."
+
+// What's wrong with a name, as it's put to someone who declares it, names it as a payee or links
+// it.
+pub table Objection | to_declarer: Str              | to_proposer: Str                 | to_linker: Str {
+  no_letters        | "Enter your employer's name." | "Enter the organization's name." | "Enter an employer's name."
+  reordered         | reordering                    | reordering                       | reordering
+  non_employer      | use_the_button                | no_organization                  | "That isn't an employer. Give its full name."
 }
 
 // Returns why a name can't be an employer's or a payee's, or none if it can.

@@ -6,6 +6,7 @@ import ./account_mail
 import ./council
 import ./drafts
 import ./funds
+import ./links
 import ./payees
 import ./people
 import ./proposals
@@ -27,6 +28,7 @@ pub fn add(edit router: backend.Router) {
   council.add_routes(edit router)
   drafts.add_routes(edit router)
   funds.add_routes(edit router)
+  links.add_routes(edit router)
   payees.add_routes(edit router)
   people.add_routes(edit router)
   proposals.add_routes(edit router)

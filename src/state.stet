@@ -6,6 +6,7 @@ import server/saved_state
 import server/store
 import ../share/terms { Amount, Payee, Terms }
 import ./allowances { is_within_day }
+import ./chains { Chains, Link }
 import ./changes
 import ./conflicts { Recusal }
 import ./employers { Declaration }
@@ -34,6 +35,16 @@ pub data SeatChange {
   open_votes: List<Int>,
 }
 
+// A link that an administrator made or removed.
+pub data LinkChange {
+  link_id: Int,
+  link: Link,
+  is_made: Bool,
+  by_id: Text,
+  by_name: Text,
+  at: Moment,
+}
+
 pub type Source = Text
   where not it.is_blank() and it.char_count() <= 120, "Name the source in up to 120 characters."
 
@@ -50,6 +61,10 @@ pub type State {
   pub proposals: store.Table<Int, Proposal> = store.Table(),       // by number, from 1
   pub income: store.Table<Text, Income> = store.Table(),           // by id
   pub seat_changes: store.Table<Int, SeatChange> = store.Table(),  // oldest first, from 1
+
+  // The links that stand. Each one's id is the number of the change that made it.
+  pub links: store.Table<Int, Link> = store.Table(),
+  pub link_changes: store.Table<Int, LinkChange> = store.Table(),  // oldest first, from 1
 }
 
 pub State is store.Tables
@@ -64,6 +79,13 @@ pub fn State.is_seated(self, id: Str) -> Bool {
 pub fn State.declaration_of(self, id: Str) -> Declaration? {
   latest = try (try @declarations.get(id)).last()
   Declaration { ..latest, employer: latest.employer?.with_fresh_key() }
+}
+
+pub fn State.current_chains(self) -> Chains {
+  // The rules and the mutations both call this, so only this claim would notice a mistake in it.
+  claim identical(result, chains.from_links(@links.entries().map(row => row.1)))
+
+  chains.from_links(@links.all().values())
 }
 
 // Returns the roll for a proposal that opens now: each member who has declared, with the employer
@@ -184,7 +206,8 @@ pub State is saved_state.Stored {
   // This runs after every change, whichever mutation made it. If a rule is broken, nothing is
   // saved, and each `proved require` has the prover show that no mutation can break it.
   fn rules(before: State, after: State, edit tx: saved_state.Tx) {
-    State { people, declarations, drafts, proposals, income, seat_changes } = after
+    State { people, declarations, drafts, proposals, income, seat_changes, links, link_changes } =
+      after
     is_admin = tx.role >= Role.admin.rank()
 
     same_people = people.all_changes(before.people, (_, _, _) => false)
@@ -213,6 +236,27 @@ pub State is saved_state.Stored {
 
     kept_entries = tx.keeps_rule("an entry about a seat is true, and never changes", true_entries)
     proved require kept_entries
+
+    same_links = links.all_changes(before.links, (_, _, _) => false)
+    kept_links =
+      tx.keeps_rule("only an administrator makes or removes a link", is_admin or same_links)
+    proved require kept_links
+
+    links_on_record =
+      links.all_changes(before.links, (id, _, _) => changes.records_link(before, after, id))
+    kept_link_record =
+      tx.keeps_rule("a link that's made or removed goes on the record", links_on_record)
+    proved require kept_link_record
+
+    true_link_entries = link_changes.all_changes(before.link_changes, (_, was, now) => {
+      was is none
+        and now is some(entry)
+        and changes.tells_of_link(before, after, tx.user_id, tx.now, entry)
+    })
+
+    kept_link_entries =
+      tx.keeps_rule("an entry about a link is true, and never changes", true_link_entries)
+    proved require kept_link_entries
 
     took_no_part = declarations.all_changes(before.declarations, (_, _, _) => false)
       and drafts.all_changes(before.drafts, (_, was, _) => was is not none)

@@ -5,7 +5,7 @@ import ./council
 
 // Ann and Bo both work for Acme. Ann has a draft, and has opened proposal 1, which she has voted
 // for, and which is too old to need a quorum. Bo's proposal 9 has ended. Cy was once given a seat,
-// but hasn't declared.
+// but hasn't declared. Two names that nobody has declared are linked.
 fn sample_state() -> State {
   var sample = State {}
   for id in ["ann", "bo", "cy"] { sample.people.put(id, Person { name: id, is_seated: true }) }
@@ -20,6 +20,8 @@ fn sample_state() -> State {
   sample.proposals.put(1, first)
   sample.proposals.put(9, Proposal { ..proposed_by("bo"), ending: ended(:no_quorum) })
   sample.income.put("1", grant(500))
+  sample.links.put(1, elm_and("Fir"))
+  sample.link_changes.put(1, link_made(1, elm_and("Fir")))
   sample
 }
 
@@ -41,6 +43,12 @@ fn seat_lost(id: Str, open_votes: List<Int>) -> SeatChange {
     at: Moment.epoch(),
     open_votes,
   }
+}
+
+fn elm_and(second: Str) -> Link { Link { first: "Elm", second } }
+
+fn link_made(link_id: Int, link: Link) -> LinkChange {
+  LinkChange { link_id, link, is_made: true, by_id: "admin", by_name: "Olga", at: Moment.epoch() }
 }
 
 fn grant(amount: Amount) -> Income { Income { source: "Grant", amount, at: Moment.epoch() } }
@@ -148,6 +156,63 @@ test "an entry about a seat is true, and never changes" {
     db.people.put("bo", Person { name: "bo", is_seated: false })
     db.seat_changes.put(1, right)
   }) == rule
+}
+
+// Returns the rule that they break by saving or removing that link, and adding that entry.
+fn rule_against_linking(user_id: Str, id: Int, link: Link?, entry: LinkChange?) -> Text? {
+  broken_rule(user_id, if user_id == "admin" { :admin } else { :member }, db => {
+    if link is some(made) { db.links.put(id, made) } else { db.links.remove(id) }
+    if entry is some(added) { db.link_changes.put(2, added) }
+  })
+}
+
+test "only an administrator makes or removes a link, and it goes on the record" {
+  (id, link, entry) = each<(Int, Link?, LinkChange)>(
+    (2, elm_and("Oak"), link_made(2, elm_and("Oak"))),
+    (1, none, LinkChange { ..link_made(1, elm_and("Fir")), is_made: false }),
+  )
+
+  expect rule_against_linking("admin", id, link, entry) is none
+  expect rule_against_linking("admin", id, link, none)
+    == "a link that's made or removed goes on the record"
+  expect rule_against_linking("ann", id, link, LinkChange { ..entry, by_id: "ann", by_name: "ann" })
+    == "only an administrator makes or removes a link"
+}
+
+test "an entry about a link is true, and never changes" {
+  (rule, right) = ("an entry about a link is true, and never changes", link_made(2, elm_and("Oak")))
+  wrong: List<LinkChange> = [
+    LinkChange { ..right, link: elm_and("Ash") },
+    LinkChange { ..right, is_made: false },
+    LinkChange { ..right, by_id: "ann" },
+    LinkChange { ..right, by_name: "ann" },
+    LinkChange { ..right, at: Moment.epoch() - 1s },
+  ]
+
+  for entry in wrong {
+    expect rule_against_linking("admin", 2, right.link, entry) == rule
+  }
+
+  expect rule_against_linking("admin", 2, none, right) == rule
+  expect rule_against_linking("admin", 1, right.link, link_made(1, right.link)) == rule
+  expect broken_rule("admin", :admin, db => db.link_changes.remove(1)) == rule
+  expect broken_rule("admin", :admin, db => {
+    db.links.put(2, right.link)
+    db.link_changes.put(1, right)
+  }) == rule
+}
+
+test "no link changes or erases a declaration" {
+  is_erased = each(false, true)
+  expect not is_allowed("admin", db => {
+    db.links.put(2, elm_and("Acme"))
+    db.link_changes.put(2, link_made(2, elm_and("Acme")))
+    if is_erased {
+      db.declarations.remove("ann")
+    } else {
+      db.declarations.put("ann", [declared("Acme"), declared("Elm")])
+    }
+  })
 }
 
 test "an administrator doesn't declare, propose or vote, even one who was left with a seat" {
