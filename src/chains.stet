@@ -16,6 +16,18 @@ pub fn Chains.are_one(self, name: Str, other: Str) -> Bool {
   @head_of(key_of(name)) == @head_of(key_of(other))
 }
 
+// Leaves out all but those keys, so that a proposal needn't save every link.
+pub fn Chains.only(self, keys: [Text]) -> Chains {
+  claim every key in keys { result.head_of(key) == @head_of(key) }
+
+  var heads = Map<Text, Text>()
+  for key in keys {
+    if @heads.get(key) is some(head) { heads[key] = head }
+  }
+
+  Chains { heads }
+}
+
 // No link has one name inside that set of keys, and the other outside.
 pub spec fn is_cut_off(keys: Set<Text>, links: [Link]) -> Bool {
   every link in links {

@@ -115,6 +115,28 @@ pub proof fn one_name_is_one_group(opened: Proposal, one: Text, other: Text) {
   claim opened.opening.allegiance(one) == opened.opening.allegiance(other)
 }
 
+// Only a new proposal is tested, since an earlier one keeps the links that it opened with.
+pub fn follows_links(before: State, was: Proposal?, now: Proposal?) -> Bool {
+  if was is not none { return true }
+  opening = now?.opening else return true
+  current = before.current_chains()
+  opening.roll.all((_, voter) => {
+    employer = voter.employer else return true
+    opening.chains.head_of(employer.key) == current.head_of(employer.key)
+  })
+}
+
+// Two voters share a cap just if the spelling or the links make their employers one.
+pub proof fn linked_names_are_one_group(before: State, opened: Proposal, one: Text, other: Text) {
+  require keys_fit_names(none, opened) and follows_links(before, none, opened)
+
+  claim if opened.opening.roll.get(one)?.employer is some(first)
+      and opened.opening.roll.get(other)?.employer is some(second) {
+    (opened.opening.allegiance(one) == opened.opening.allegiance(other))
+      == before.current_chains().are_one(first.name, second.name)
+  }
+}
+
 pub fn keeps_opening(was: Proposal?, now: Proposal?) -> Bool {
   was is none or now?.opening == was?.opening
 }

@@ -5,11 +5,11 @@ import server/backend { Tx, User }
 import ./access
 import ./account
 import ./allowances { daily_declarations }
-import ./employers { Declaration, EmployerName }
+import ./employers { Declaration, Employer, EmployerName }
 import ./state { State }
 
-// The members who share an employer.
-pub data Group { employer: Text, members: List<Text> = [] }
+// The members who share an employer. `employer_names` has several if they're linked.
+pub data Group { employer_names: List<Text>, members: List<Text> }
 
 // A declaration as the page gets it. `employer` is none for someone who has none.
 pub data Declared { employer: Text?, at: Moment }
@@ -31,21 +31,28 @@ pub data Council {
 }
 
 export query members(db: State) -> Council by anyone {
-  var council = Council {}, groups = Map<Text, Group>()
+  var council = Council {}, employed = List<(Text, Employer)>()
   for (id, person) in db.people.all().to_list() {
     if not person.is_seated { continue }
     match db.declaration_of(id) {
       none => council.undeclared.push(person.name)
       some(Declaration { employer: none, .. }) => council.independent.push(person.name)
-      some(Declaration { employer: some(employer), .. }) => groups.get_or_insert(
-        employer.key,
-        Group { employer: employer.name },
-      ).members.push(person.name)
+      some(Declaration { employer: some(employer), .. }) => employed.push((person.name, employer))
     }
   }
 
-  council.groups = groups.values().sorted_by(group => -group.members.size)
+  linked = db.current_chains()
+  groups = employed.group_by(((_, employer)) => linked.head_of(employer.key)).values().map(group_of)
+  council.groups = groups.sorted_by(group => -group.members.size)
   council
+}
+
+fn group_of(colleagues: [(Text, Employer)]) -> Group {
+  declared = colleagues.map(((_, employer)) => employer)
+  Group {
+    employer_names: employers.distinct(declared).map(employer => employer.name),
+    members: colleagues.map(((name, _)) => name),
+  }
 }
 
 // Gives every declaration that has been made, newest first.

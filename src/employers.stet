@@ -13,6 +13,20 @@ pub data Employer { name: Text, key: Text }
 // saved key would then part its member from a colleague who declares the very same name today.
 pub fn Employer.with_fresh_key(self) -> Employer { Employer { name: @name, key: key_of(@name) } }
 
+// Keeps the first spelling of each name.
+pub fn distinct(declared: [Employer]) -> List<Employer> {
+  claim result.first() == declared.first()
+  claim every kept in result { declared.has(kept) }
+  claim every one in declared { result.count(kept => kept.key == one.key) == 1 }
+
+  var found = List<Employer>()
+  for employer in declared {
+    if not found.any(kept => kept.key == employer.key) { found.push(employer) }
+  }
+
+  found
+}
+
 // `employer` is none for someone who has declared that they have none.
 pub data Declaration { employer: Employer?, at: Moment }
 

@@ -1,9 +1,10 @@
-// A proposal as it's saved. Nothing here can reach the members' current declarations.
+// A proposal as it's saved. Nothing here can reach the members' current declarations or links.
 import unicode
 import ../share/ballot { Ballot, Remark }
 import ../share/quorum { Attendance, Quorum }
 import ../share/tally { Bloc }
 import ../share/terms { Terms }
+import ./chains { Chains }
 import ./conflicts { Recusal }
 import ./employers { Employer }
 
@@ -18,6 +19,7 @@ pub data Opening {
   roll: Map<Text, Voter>,
   recusals: Map<Text, Recusal> = Map(),
   needs_quorum: Bool = false,  // It's only false if this opened before quorums were required.
+  chains: Chains = Chains {},  // How the employers on the roll were linked.
 }
 
 pub data Outcome = passed | failed | withdrawn | no_quorum
@@ -44,13 +46,14 @@ pub fn Opening.payee(self) -> NamedPayee? {
 pub data Allegiance = employer(key: Text) | own(id: Text)
 
 pub fn Opening.allegiance(self, id: Str) -> Allegiance {
-  if @roll.get(id)?.employer is some(employer) { :employer(employer.key) } else { :own(id) }
+  employer = @roll.get(id)?.employer else return :own(id)
+  :employer(@chains.head_of(employer.key))
 }
 
 pub proof fn only_colleagues_are_grouped(opening: Opening, one: Text, other: Text) {
   spec are_colleagues = opening.roll.get(one)?.employer is some(first)
     and opening.roll.get(other)?.employer is some(second)
-    and first.key == second.key
+    and opening.chains.head_of(first.key) == opening.chains.head_of(second.key)
   claim (opening.allegiance(one) == opening.allegiance(other)) == (one == other or are_colleagues)
 }
 

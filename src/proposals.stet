@@ -8,6 +8,7 @@ import ../share/terms { Amount }
 import ./access
 import ./account
 import ./conflicts { Recusal }
+import ./employers
 import ./proposal { NamedPayee, Outcome, Proposal }
 import ./roles { Role }
 import ./state { State }
@@ -19,7 +20,8 @@ pub data Ended { by: Text, at: Moment, note: Text }
 pub data Seat { name: Text, ballot: Ballot?, is_shut_out: Bool, recusal: Recusal? }
 
 // The voters who shared an employer when the proposal opened, or one voter who had none.
-pub data Delegation { employer: Text?, bloc: Bloc, seats: List<Seat> }
+// `employer_names` has several if they were linked.
+pub data Delegation { employer_names: List<Text>, bloc: Bloc, seats: List<Seat> }
 
 // `seats` is how many on its roll aren't recused, and `ballots` includes abstentions. `quorum` is
 // none if it opened before one was required.
@@ -163,7 +165,9 @@ export query one(db: State, now: Now, number: Int) -> Detail by anyone {
     summary: summarize(db, now, number, saved),
     payee: saved.opening.payee(),
     details: saved.opening.terms.details,
-    delegations: delegations.sorted_by(group => (-group.seats.size, group.employer is none)),
+    delegations: delegations.sorted_by(
+      group => (-group.seats.size, group.employer_names.is_empty())
+    ),
   }
 }
 
@@ -228,7 +232,9 @@ table status_of(outcome: Outcome?) -> Status {
 }
 
 fn delegation(db: State, saved: Proposal, ids: [Text]) -> Delegation {
-  claim result.employer == saved.opening.roll.get(ids[0])?.employer?.name
+  claim result.employer_names
+    == employers.distinct(ids.filter_map(id => saved.opening.roll.get(id)?.employer))
+      .map(employer => employer.name)
   claim result.seats.size == ids.size and every i, seat in result.seats {
     seat.name == saved.opening.roll.get(ids[i])?.name and seat.ballot == saved.ballots.get(ids[i])
   }
@@ -244,8 +250,9 @@ fn delegation(db: State, saved: Proposal, ids: [Text]) -> Delegation {
   claim result.bloc.no == result.seats.count(seat => seat.ballot?.choice == :no)
 
   roll = saved.opening.roll
+  declared = ids.filter_map(id => roll.get(id)?.employer)
   Delegation {
-    employer: roll.get(ids[0])?.employer?.name,
+    employer_names: employers.distinct(declared).map(employer => employer.name),
     bloc: saved.bloc_of(ids),
     seats: ids.map(id => Seat {
       name: roll.get(id)?.name else panic("the groups are made from the roll"),

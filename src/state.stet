@@ -148,7 +148,8 @@ pub fn State.recusals(
 pub fn State.opening_of(self, terms: Terms, proposer_id: Str, now: Moment) -> Opening {
   roll = @current_roll()
   recusals = @recusals(roll, terms.payee, now)
-  Opening { terms, proposer_id, at: now, roll, recusals, needs_quorum: true }
+  linked = @current_chains().only(roll.values().filter_map(voter => voter.employer?.key))
+  Opening { terms, proposer_id, at: now, roll, recusals, needs_quorum: true, chains: linked }
 }
 
 // Returns the numbers of the open proposals that have them on the roll.
@@ -308,6 +309,13 @@ pub State is saved_state.Stored {
     kept_keys =
       tx.keeps_rule("a proposal groups its voters by the names that are shown", keyed_by_name)
     proved require kept_keys
+
+    linked_fairly = proposals.all_changes(
+      before.proposals,
+      (_, was, now) => changes.follows_links(before, was, now),
+    )
+    kept_chains = tx.keeps_rule("a proposal opens with the links that stand", linked_fairly)
+    proved require kept_chains
 
     still_as_opened =
       proposals.all_changes(before.proposals, (_, was, now) => changes.keeps_opening(was, now))

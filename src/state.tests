@@ -310,7 +310,28 @@ test "a declaration with an older release's key is grouped by its name" {
   var db = sample_state()
   db.declarations.put("bo", [Declaration { employer: stale_acme(), at: Moment.epoch() }])
   expect db.current_roll() == proposed_by("bo").opening.roll
-  expect council.members(db).groups == [council.Group { employer: "Acme", members: ["ann", "bo"] }]
+  expect council.members(db).groups
+    == [council.Group { employer_names: ["Acme"], members: ["ann", "bo"] }]
+}
+
+// Ann works for Acme, and Bo for Birch.
+test "a proposal opens with the links that stand" {
+  (is_linked, is_grouped) = (each(false, true), each(false, true))
+  link = Link { first: "Acme", second: "Birch" }
+  var before = sample_state(), tx = saved_state.fake_tx("bo", Moment.epoch(), Role.member.rank())
+  before.declarations.put("bo", [declared("Birch")])
+  if is_linked { before.links.put(2, link) }
+  var after = copy before, opening = before.opening_of(sprint(), "bo", Moment.epoch())
+  opening.chains = chains.from_links(if is_grouped { [link] } else { [] })
+  after.proposals.put(2, Proposal { opening })
+  saved_state.run_rules(before, after, edit tx)
+  expected: Text? = if is_linked == is_grouped {
+    none
+  } else {
+    "a proposal opens with the links that stand"
+  }
+
+  expect tx.broken_rule.map(rule => Text("{rule.text()}")) == expected
 }
 
 test "a proposal keeps its terms, voters, employers and recusals" {
@@ -323,6 +344,7 @@ test "a proposal keeps its terms, voters, employers and recusals" {
   expect not may_edit_proposal(user_id, saved => { saved.opening.needs_quorum = true })
   expect not may_edit_proposal(user_id, saved => { saved.opening.terms.payee = :member("bo") })
   expect not may_edit_proposal(user_id, saved => { saved.opening.recusals["bo"] = :payee })
+  expect not may_edit_proposal(user_id, saved => { saved.opening.chains.heads["acme"] = "elm" })
   expect not is_allowed(user_id, db => db.proposals.remove(1))
 }
 

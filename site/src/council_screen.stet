@@ -10,6 +10,7 @@ import ../../src/seats
 import ./declaration_form { DeclarationForm }
 import ./layout { Shell }
 import ./seat_changes { SeatChanges }
+import ./wording
 
 view CouncilScreen() at "/council" in Shell {
   live me = await Server.account.me()
@@ -17,6 +18,7 @@ view CouncilScreen() at "/council" in Shell {
   live history = await Server.council.history()
   live seat_changes = await Server.seats.history()
   live mine = await Server.council.my_declaration()
+  live known = @members.groups.flat_map(group => group.employer_names)
 
   <title>"The steering council"</title>
   <header>
@@ -31,7 +33,7 @@ view CouncilScreen() at "/council" in Shell {
     </div>
     if @me?.role == :member {
       <aside>
-        <DeclarationForm current={@mine} known={@members.groups.map(group => group.employer)}/>
+        <DeclarationForm current={@mine} known={@known}/>
       </aside>
     }
     <div class="sections">
@@ -43,8 +45,12 @@ view CouncilScreen() at "/council" in Shell {
 
 view Groups(members: Council) {
   <div class="groups">
-    for group in members.groups key group.employer {
-      <GroupCard title={group.employer} names={group.members} voice={voice_of(group.members.size)}/>
+    for i, group in members.groups key i {
+      <GroupCard
+        title={wording.employer(group.employer_names)}
+        names={group.members}
+        voice={voice_of(group.members.size)}
+      />
     }
     <GroupCard title="No employer" names={members.independent} voice="1 vote each, never capped"/>
     <GroupCard title="Yet to declare" names={members.undeclared} voice="No vote until they do"/>

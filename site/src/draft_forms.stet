@@ -93,7 +93,7 @@ view PayeeFields(edit payee: Draft<Payee>) {
 // The employers in use are suggested, since only a name that matches recuses their people.
 view OrganizationField(edit name: Draft<terms.OrganizationName>) {
   live members = Server.council.members()
-  live known = (@members?.groups else []).map(group => group.employer)
+  live known = (@members?.groups else []).flat_map(group => group.employer_names)
 
   <div>
     <label>

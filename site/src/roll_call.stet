@@ -24,7 +24,10 @@ view DelegationRow(delegation: Delegation) {
 
   <div class="delegation">
     <div class="employer">
-      <h3>{delegation.employer else "No employer"}</h3>
+      <h3>{wording.employer(delegation.employer_names)}</h3>
+      if delegation.employer_names.size > 1 {
+        <small class="muted">"Linked as one employer"</small>
+      }
       if delegation.bloc.is_capped() {
         <small class="muted">
           "{delegation.bloc.voters()} voters split {cap} votes: "

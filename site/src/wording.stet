@@ -13,6 +13,11 @@ pub fn dollars(amount: Usd) -> Text {
 
 pub fn vote_by(last_day: time.Date) -> Text { "Vote by {locale.date(last_day)}" }
 
+// A group's heading. Commas wouldn't keep linked names apart, since many have their own.
+pub fn employer(names: [Text]) -> Text {
+  if names.is_empty() { "No employer" } else { names.join(" / ") }
+}
+
 pub fn payee(named: NamedPayee?) -> Text {
   NamedPayee { name, is_member } = named else return "No payee was named."
   "Payee: {name} ({if is_member { "a council member" } else { "an organization" }})"

@@ -1,0 +1,115 @@
+// A proposal treats the names that were linked when it opened as one employer.
+import test_tabs { css, open_tab }
+import server/scenarios { TestClient, anonymous, kill, start }
+import ./council { declare_for }
+import ./links { linked, long_name, short_name, split_colleagues }
+import ./main { play }
+import ./proposals { all_voted, totals }
+import ./turnout { Cast, all_say_yes, quorum_on }
+import ./voting { closed, opened }
+
+with scenarios, test_tabs
+
+const both_names = "UC Berkeley / University of California, Berkeley"
+
+// Returns what a visitor reads in those parts of a screen.
+fn shown(address: Str, parts: Str) -> List<Text> {
+  tab = open_tab(address, browser: "visitor")
+  texts = tab.texts(css(parts))
+  tab.close()
+  texts
+}
+
+// The four colleagues vote yes, and the other three no.
+fn vote_four_to_three(cast: Cast, number: Int) {
+  Cast { olga, ana, ben, cy, di, eve, fay, gus } = cast
+  all_voted([ana, ben, cy, di, eve, fay, gus], number, [:yes, :yes, :yes, :yes, :no, :no, :no])
+  closed(olga, number)
+}
+
+test "with no link, four colleagues under two names carry four votes" {
+  play(() => {
+    cast = split_colleagues()
+    expect quorum_on(opened(cast.ana)).contains("A quorum needs 4 of 7,")
+    vote_four_to_three(cast, 1)
+    tab = open_tab("/proposals/1")
+    expect tab.is_visible("Passed") and totals(tab) == ["4", "3", "4", "3"]
+  })
+}
+
+test "linked colleagues are one group, and split two votes" {
+  play(() => {
+    cast = split_colleagues()
+    declarations = shown("/council", ".history li")
+    linked(cast.olga, short_name, long_name)
+    kill()
+    start([])
+    expect shown("/council", ".group h2, .member")
+      == [both_names, "Ana", "Ben", "Cy", "Di", "Cedar", "Eve", "No employer", "Fay", "Gus"]
+    expect declarations.size == 7 and shown("/council", ".history li") == declarations
+
+    expect quorum_on(opened(cast.ana)).contains("A quorum needs 3 of 5,")
+    vote_four_to_three(cast, 1)
+    tab = open_tab("/proposals/1")
+    expect tab.is_visible("Failed") and totals(tab) == ["4", "3", "2", "3"]
+    expect tab.texts(css(".delegation h3")) == [both_names, "Cedar", "No employer", "No employer"]
+    expect tab.texts(css(".weight"))
+      == List.filled(4, Text("1/2 vote")) + List.filled(3, Text("1 vote"))
+  })
+}
+
+test "linked colleagues alone are no quorum" {
+  play(() => {
+    Cast { olga, ana, ben, cy, di, .. } = split_colleagues()
+    linked(olga, short_name, long_name)
+    all_say_yes([ana, ben, cy, di], opened(ana))
+    expect quorum_on(1).starts_with("Turnout: 2 of 5 votes in play.")
+    expect anonymous().send(Server.proposals.one(1)).summary.quorum?.groups_heard == 1
+    closed(olga, 1)
+    expect shown("/proposals/1", ".status-badge") == ["No quorum"]
+  })
+}
+
+test "a group is headed by just the names that it declared, in one spelling each" {
+  play(() => {
+    Cast { olga, ana, ben, di, .. } = split_colleagues()
+    declare_for(ben, "U.C. BERKELEY")
+    declare_for(di, "The University of California Berkeley")
+    linked(olga, "Cal", "uc berkeley, inc.")
+    linked(olga, "university of california - berkeley", "CAL")
+    expect shown("/council", ".group h2") == [both_names, "Cedar", "No employer"]
+    expect shown("/proposals/{opened(ana)}", ".delegation h3")[..2] == [both_names, "Cedar"]
+    expect ben.open_tab("/council").texts(css(".declared")) == ["You've declared U.C. BERKELEY"]
+  })
+}
+
+test "each of a group's names is suggested by itself, as an employer and as a payee" {
+  play(() => {
+    Cast { olga, fay, .. } = split_colleagues()
+    linked(olga, short_name, long_name)
+    tab = fay.open_tab("/council")
+    tab.type("Who employs you now?", "berk")
+    expect tab.texts(css("[role=option]")) == [short_name, long_name]
+    tab.visit("/propose")
+    tab.type("Payee", "An organization")
+    tab.type("Which organization?", "berk")
+    expect tab.texts(css("[role=option]")) == [short_name, long_name]
+  })
+}
+
+test "making or removing a link alters no vote that's underway or finished" {
+  set_time_limit(2m)
+  play(() => {
+    cast = split_colleagues()
+    _ = opened(cast.ana)
+    linked(cast.olga, short_name, long_name)
+    _ = opened(cast.ana)
+    vote_four_to_three(cast, 1)
+    before = [1, 2].map(number => anonymous().send(Server.proposals.one(number)))
+    cast.olga.send(Server.links.remove(1))
+    expect [1, 2].map(number => anonymous().send(Server.proposals.one(number))) == before
+    vote_four_to_three(cast, 2)
+    expect shown("/proposals/1", ".count b, .status-badge") == ["4", "3", "4", "3", "Passed"]
+    expect shown("/proposals/2", ".count b, .status-badge") == ["4", "3", "2", "3", "Failed"]
+  })
+}
