@@ -100,9 +100,11 @@ pub fn recusal(user_id: Str, rank: Int, saved: Proposal, action: Action) -> Str?
 }
 
 table why_recused(reason: Recusal) -> Str {
-  :payee              => "You're recused, since this pays you."
-  :employer(_)        => "You're recused, since the payee was your employer when this opened."
-  :former_employer(_) => "You're recused, since the payee was your employer in the 365 days before this opened."
+  :payee                     => "You're recused, since this pays you."
+  :employer(_)               => "You're recused, since the payee was your employer when this opened."
+  :former_employer(_)        => "You're recused, since the payee was your employer in the 365 days before this opened."
+  :linked_employer(_)        => "You're recused, since the payee was linked with your employer when this opened."
+  :linked_former_employer(_) => "You're recused, since the payee was linked with an employer that you had in the 365 days before this opened."
 }
 
 fn others_have_voted(saved: Proposal) -> Bool {

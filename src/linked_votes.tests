@@ -2,11 +2,14 @@
 import test_tabs { css, open_tab }
 import server/scenarios { TestClient, anonymous, kill, start }
 import ./council { declare_for }
+import ./drafts { drafted }
 import ./links { linked, long_name, short_name, split_colleagues }
 import ./main { play }
+import ./payees { opened_paying, paying }
+import ./people { id_of }
 import ./proposals { all_voted, totals }
 import ./turnout { Cast, all_say_yes, quorum_on }
-import ./voting { closed, opened }
+import ./voting { closed, opened, voted }
 
 with scenarios, test_tabs
 
@@ -111,5 +114,56 @@ test "making or removing a link alters no vote that's underway or finished" {
     vote_four_to_three(cast, 2)
     expect shown("/proposals/1", ".count b, .status-badge") == ["4", "3", "4", "3", "Passed"]
     expect shown("/proposals/2", ".count b, .status-badge") == ["4", "3", "2", "3", "Failed"]
+  })
+}
+
+test "paying a name recuses everyone along its chain, including someone who has just left" {
+  play(() => {
+    Cast { olga, ana, cy, di, eve, .. } = split_colleagues()
+    declare_for(di, none)
+    linked(olga, short_name, long_name)
+    linked(olga, "Cal", "uc berkeley, inc.")
+    draft = ana.open_tab("/drafts/{drafted(ana, paying(:organization("Cal"))).id}")
+    expect draft.texts(css(".prospects p")) == [
+      "Would be recused: Ana, Ben, Cy, and Di.",
+      "A quorum needs 2 of 3, from at least 2 groups.",
+    ]
+
+    draft.click("Open the vote")
+    expect voted(cy, 1, :yes) fails e
+      and e.message
+        == "You're recused, since the payee was linked with your employer when this opened."
+    expect voted(di, 1, :yes) fails e and e.message.contains("that you had in the 365 days before")
+    voted(eve, 1, :yes)
+    expect shown("/proposals/1", ".recusal") == [
+      "The payee is linked with {short_name}, which is Ana's employer.",
+      "The payee is linked with {short_name}, which is Ben's employer.",
+      "The payee is linked with {long_name}, which is Cy's employer.",
+      "The payee is linked with {long_name}, which was Di's employer in the previous 365 days.",
+    ]
+  })
+}
+
+test "only the links that stand as a proposal opens recuse anyone from it" {
+  play(() => {
+    Cast { olga, ana, cy, .. } = split_colleagues()
+    _ = opened_paying(ana, :organization(short_name))
+    linked(olga, short_name, long_name)
+    voted(cy, 1, :yes)
+    _ = opened_paying(ana, :organization(short_name))
+    olga.send(Server.links.remove(1))
+    expect voted(cy, 2, :yes) fails e and e.kind is :forbidden
+    voted(cy, opened_paying(ana, :organization(short_name)), :yes)
+    expect [1, 2, 3].map(number => shown("/proposals/{number}", ".recusal").size) == [2, 4, 2]
+  })
+}
+
+test "an administrator who isn't on the roll may close a vote that pays their employer" {
+  play(() => {
+    Cast { olga, ana, cy, .. } = split_colleagues()
+    linked(olga, short_name, long_name)
+    olga.send(Server.people.set_role(id_of(olga, "Cy"), :admin))
+    closed(cy, opened_paying(ana, :organization(each(short_name, long_name))))
+    expect open_tab("/proposals/1").has_text(css(".record"), "Closed by Cy")
   })
 }

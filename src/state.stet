@@ -131,12 +131,20 @@ pub fn State.recusals(
   // The rules and the mutations both call this, so only this claim would notice a mistake in it.
   claim every id: Text {
     result.has(id)
-      == (roll.has(id) and conflicts.stands_to_gain(id, @declarations.row(id) else [], payee, now))
+      == (roll.has(id)
+        and conflicts.stands_to_gain(
+          id,
+          @declarations.row(id) else [],
+          payee,
+          now,
+          @current_chains(),
+        ))
   }
 
+  linked = @current_chains()
   var recused = Map<Text, Recusal>()
   for id, _ in roll {
-    if conflicts.recusal(id, @declarations.get(id) else [], payee, now) is some(reason) {
+    if conflicts.recusal(id, @declarations.get(id) else [], payee, now, linked) is some(reason) {
       recused[id] = reason
     }
   }

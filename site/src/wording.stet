@@ -28,6 +28,9 @@ pub fn why_recused(member: Str, reason: Recusal) -> Text {
     :payee => "{member} is the payee."
     :employer(name) => "The payee, {name}, is {member}'s employer."
     :former_employer(name) => "The payee, {name}, was {member}'s employer in the previous 365 days."
+    :linked_employer(name) => "The payee is linked with {name}, which is {member}'s employer."
+    :linked_former_employer(name) =>
+      "The payee is linked with {name}, which was {member}'s employer in the previous 365 days."
   }
 }
 
