@@ -1,11 +1,13 @@
 // Administrators make and remove links, on the public record.
 import tasks
-import server/scenarios { TestClient, anonymous }
+import test_tabs { css, open_tab }
+import server/scenarios { TestClient, anonymous, kill, start, wait }
 import ./account { signed_in }
 import ./council { seated }
 import ./main { play }
 import ./people { invited }
-import ./turnout { Cast }
+import ./turnout { Cast, quorum_on }
+import ./voting { opened }
 
 with scenarios
 
@@ -31,6 +33,90 @@ pub fn linked(admin: TestClient, first: EmployerName, second: EmployerName) {
 }
 
 fn record_size() -> Int { anonymous().send(Server.links.history()).size }
+
+const berkeley_link = "“UC Berkeley” and “University of California, Berkeley”"
+
+test "an administrator links two suggested names, which everyone sees after a restart"
+    with test_tabs {
+  play(() => {
+    Cast { olga, ana, .. } = split_colleagues()
+    expect open_tab("/council").is_visible("No names are linked.")
+    wait(10m)
+    office = olga.open_tab("/council")
+    office.type("One name", "uc b")
+    office.click(css("[role=option]", text: short_name))
+    office.type("Another name for it", "univ")
+    office.click(css("[role=option]", text: long_name))
+    office.set_network(each(:ok, :lost_reply(1)))
+    office.click("Link them as one employer")
+    wait(45s)
+    expect office.value("One name") == "" and office.value("Another name for it") == ""
+    kill()
+    start([])
+
+    for tab in [open_tab("/council", browser: "visitor"), ana.open_tab("/council")] {
+      expect tab.texts(css(".links li")) == [berkeley_link]
+      expect tab.texts(css(".link-changes div, .link-changes time"))
+        == ["Olga linked {berkeley_link}", "Mar 1, 2027, 9:10 AM"]
+      expect not tab.is_visible("Link two names") and tab.count(css(".links button")) == 0
+    }
+  })
+}
+
+test "the form says why a link is refused" with test_tabs {
+  play(() => {
+    (name, reason) = each(
+      ("", "Enter a name"),
+      ("None", "isn't an employer"),
+      ("CEDAR Inc.", "already count as one"),
+    )
+    tab = signed_in("admin").open_tab("/council")
+    tab.type("One name", "Cedar")
+    tab.type("Another name for it", name)
+    tab.click("Link them as one employer")
+    expect tab.has_text(css("form"), reason) and record_size() == 0
+  })
+}
+
+test "an administrator removes a mistaken link, and the other remains" with test_tabs {
+  play(() => {
+    Cast { olga, ana, .. } = split_colleagues()
+    linked(olga, short_name, long_name)
+    linked(olga, "Cedar", short_name)
+    (office, tab) = (olga.open_tab("/council"), open_tab("/council", browser: "visitor"))
+    expect tab.texts(css(".group h2")) == ["{short_name} / {long_name} / Cedar", "No employer"]
+    expect tab.is_visible("Capped at 2 votes: 2/5 each if all 5 vote")
+
+    office.click("Remove the link between “Cedar” and “UC Berkeley”")
+    office.click("Remove the link")
+    wait(5s)
+    expect tab.texts(css(".group h2, .member")) == [
+      "{short_name} / {long_name}",
+      "Ana",
+      "Ben",
+      "Cy",
+      "Di",
+      "Cedar",
+      "Eve",
+      "No employer",
+      "Fay",
+      "Gus",
+    ]
+    expect tab.texts(css(".links li")) == [berkeley_link]
+    expect tab.texts(css(".link-changes div")) == [
+      "Olga removed the link between “Cedar” and “UC Berkeley”",
+      "Olga linked “Cedar” and “UC Berkeley”",
+      "Olga linked {berkeley_link}",
+    ]
+    expect quorum_on(opened(ana)).contains("A quorum needs 3 of 5,")
+  })
+}
+
+test "the Rules screen mentions links" with test_tabs {
+  play(() => {
+    expect open_tab("/rules").has_text(css(".rules"), "link two names as one employer")
+  })
+}
 
 test "a link that's needless, has a refused name or isn't an administrator's leaves no entry" {
   play(() => {

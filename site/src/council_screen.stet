@@ -1,14 +1,16 @@
-// Who sits on the steering council, grouped by employer, and how their seats and declarations have
-// changed.
+// Who sits on the steering council, grouped by employer, and how their seats, declarations and
+// links have changed.
 import avatar { Avatar }
 import locale
 import ../../share/figures
 import ../../share/tally { Bloc, cap }
 import ../../src/account
 import ../../src/council { Change, Council }
+import ../../src/links
 import ../../src/seats
 import ./declaration_form { DeclarationForm }
 import ./layout { Shell }
+import ./linked_names { LinkChanges, LinkForm, StandingLinks }
 import ./seat_changes { SeatChanges }
 import ./wording
 
@@ -17,6 +19,8 @@ view CouncilScreen() at "/council" in Shell {
   live members = await Server.council.members()
   live history = await Server.council.history()
   live seat_changes = await Server.seats.history()
+  live standing = await Server.links.standing()
+  live link_changes = await Server.links.history()
   live mine = await Server.council.my_declaration()
   live known = @members.groups.flat_map(group => group.employer_names)
 
@@ -35,8 +39,12 @@ view CouncilScreen() at "/council" in Shell {
       <aside>
         <DeclarationForm current={@mine} known={@known}/>
       </aside>
+    } else if @me?.role == :admin {
+      <aside><LinkForm known={@known}/></aside>
     }
     <div class="sections">
+      <StandingLinks links={@standing} may_remove={@me?.role == :admin}/>
+      <LinkChanges entries={@link_changes}/>
       <SeatChanges title="Seats lost and given" entries={@seat_changes}/>
       if not @history.is_empty() { <History changes={@history}/> }
     </div>

@@ -1,13 +1,10 @@
 // Where a member says who employs them.
 import calls
-import text_search
-import widgets/combobox
 import widgets/toasts
 import ../../src/council { Declared }
 import ../../src/employers { EmployerName }
+import ./employer_field { EmployerField }
 
-// `known` has the employers that are in use, which are suggested so that colleagues agree on a
-// name.
 pub view DeclarationForm(current: Declared?, known: [Text]) {
   var typed = ""
   live decision = calls.deciding_on(current)
@@ -31,21 +28,12 @@ pub view DeclarationForm(current: Declared?, known: [Text]) {
     } else {
       <p class="alert warning">"You can only vote on proposals that open after you've declared."</p>
     }
-    <div>
-      <label>
-        if current is none { "Who employs you?" } else { "Who employs you now?" }
-        <combobox.Combobox
-          name="name"
-          text={@typed}
-          options={known.filter(name => text_search.contains(name, @typed))}
-          no_options=""
-          on.input={@typed = value}
-          on.pick={@typed = value}
-        >
-          view row(name) { {name} }
-        </combobox.Combobox>
-      </label>
-    </div>
+    <EmployerField
+      label={if current is none { "Who employs you?" } else { "Who employs you now?" }}
+      name="name"
+      typed={edit @typed}
+      known={known}
+    />
     <footer>
       <button class="primary">"Declare"</button>
       if current is none or current?.employer is not none {

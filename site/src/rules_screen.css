@@ -1,4 +1,4 @@
-.rules { display: grid; gap: 1.5rem 2rem; grid-template-columns: repeat(auto-fit, minmax(14rem, 1fr)); padding: 0 0 2rem; list-style: none }
+.rules { display: grid; gap: 1.5rem 2rem; grid-template-columns: repeat(auto-fit, minmax(min(18rem, 100%), 1fr)); padding: 0 0 2rem; list-style: none }
 .rules li { margin: 0; padding-top: .5rem; border-top: 2px solid var(--primary-text) }
 .rules li::before { content: counter(list-item); font: 600 1.75rem var(--font-heading); color: var(--primary-text) }
 .rules h2 { margin-block: .25rem }

@@ -22,8 +22,11 @@ view RulesScreen() at "/rules" in Shell {
     <Rule title="Everyone declares">
       "Each member says in public who employs them. Those with no employer are never grouped."
     </Rule>
+    <Rule title="Two names can be linked">
+      "An administrator can link two names as one employer, for the cap, the quorum and recusal. Links chain, and each one that's made or removed is listed for good on the Council page."
+    </Rule>
     <Rule title="Opening fixes the roll">
-      "A proposal keeps the members, employers, payee and recusals that it opened with, whatever changes later."
+      "A proposal keeps the members, employers, links, payee and recusals that it opened with, whatever changes later."
     </Rule>
     <Rule title="A payee can be named">
       "A proposal may name one payee, who gets the whole amount: an organization, or a council member. Paying a member doesn't recuse their colleagues."

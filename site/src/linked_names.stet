@@ -1,0 +1,88 @@
+// The links between employers' names, their record, and where an administrator makes one.
+import locale
+import widgets/dialog
+import widgets/toasts
+import ../../src/chains { Link }
+import ../../src/links { Entry, Standing }
+import ./employer_field { EmployerField }
+
+pub view LinkForm(known: [Text]) {
+  var first = ""
+  var second = ""
+
+  <form
+    class="card"
+    on.submit={
+      await Server.links.make(form)
+      @first = ""
+      @second = ""
+      toasts.show("Linked. It applies to proposals that open from now on.", kind: :success)
+    }
+  >
+    <h2>"Link two names"</h2>
+    <EmployerField label="One name" name="first" typed={edit @first} known={known}/>
+    <EmployerField label="Another name for it" name="second" typed={edit @second} known={known}/>
+    <button class="primary">"Link them as one employer"</button>
+    <small class="muted">
+      "Links are public. Making or removing one never alters a vote that's underway or finished."
+    </small>
+  </form>
+}
+
+pub view StandingLinks(links: [Standing], may_remove: Bool) {
+  <section>
+    <hgroup>
+      <h2>"Linked names"</h2>
+      <p>"Each pair counts as one employer for the cap, the quorum and recusal."</p>
+    </hgroup>
+    if links.is_empty() { <p class="muted">"No names are linked."</p> }
+    <ul class="list links">
+      for standing in links {
+        <li>
+          <div>{both_names(standing.link)}</div>
+          if may_remove { <RemoveButton standing={standing}/> }
+        </li>
+      }
+    </ul>
+  </section>
+}
+
+view RemoveButton(standing: Standing) {
+  fn remove() {
+    is_sure = await dialog.confirm(
+      "Remove the link between {both_names(standing.link)}?",
+      detail: "Votes that have already opened keep it, and its removal goes on the public record.",
+      accept: "Remove the link",
+      is_destructive: true,
+    )
+    if is_sure { await Server.links.remove(standing.id) }
+  }
+
+  <button
+    class="ghost small"
+    aria-label="Remove the link between {both_names(standing.link)}"
+    on.click={await remove()}
+  >
+    "Remove"
+  </button>
+}
+
+pub view LinkChanges(entries: [Entry]) {
+  if entries.is_empty() { return }
+
+  <section>
+    <h2>"Links made and removed"</h2>
+    <ul class="list link-changes">
+      for i, entry in entries key i {
+        <li>
+          <div>
+            "{entry.by} {if entry.is_made { "linked" } else { "removed the link between" }} {both_names(entry.link)}"
+          </div>
+          <time class="muted">{locale.date_time(entry.at)}</time>
+        </li>
+      }
+    </ul>
+  </section>
+}
+
+fn both_names(link: Link) -> Text { "“{link.first}” and “{link.second}”" }
