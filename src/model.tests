@@ -7,6 +7,7 @@ import ../share/terms { Payee }
 import ./account { signed_in }
 import ./council { declare_for }
 import ./funds
+import ./links { linked }
 import ./main { play }
 import ./payees { opened_paying }
 import ./people { invited }
@@ -16,17 +17,22 @@ import ./voting { closed, voted }
 
 type Member = ann | bo | cy | di | ed
 
-// Those whose jobs have the same `firm` are colleagues.
-table Job   | typed: Str?    | firm: Int? {
-  acme      | "Acme"         | 1
-  acme_ltd  | "ACME Co.Ltd." | 1
-  birch     | "Birch"        | 2
+// Nobody declares Cedar, but a chain of links can pass through it.
+type Firm = acme | birch | cedar
+type Pair = (Firm, Firm)
+type Pairs = List<Pair> where it.size <= 3
+
+// Those whose jobs have the same `firm`, or linked ones, are colleagues.
+table Job   | typed: Str?    | firm: Firm? {
+  acme      | "Acme"         | :acme
+  acme_ltd  | "ACME Co.Ltd." | :acme
+  birch     | "Birch"        | :birch
   freelance | none           | none
 }
 
 type Paid = nobody | acme | birch | member(Member)
 
-// Proposals are counted back from the newest, so that steps often meet on one.
+// Proposals and links are counted back from the newest, so that steps often meet on one.
 type Age = Int where 0 <= it <= 1
 
 type Step =
@@ -39,15 +45,18 @@ type Step =
   | withdraw(Age, Member)
   | switch_role(Member)
   | switch_disabled(Member)
+  | link(Pair)
+  | unlink(Age)
   | crash
 
 type Steps = List<Step> where it.size <= 12
 
-// `seat_changes` has the newest first, here and in the Model.
+// The lists of links and of changes have the newest first, here and in the Model.
 data Vote {
   proposer: Member,
   roll: Map<Member, Job>,
   recused: List<Member>,
+  links: List<Pair>,
   ballots: Map<Member, Choice> = Map(),
   status: Status = :open,
   seat_changes: List<Text> = [],
@@ -59,16 +68,32 @@ data Model {
   admins: Set<Member> = Set(),
   disabled: Set<Member> = Set(),
   votes: List<Vote> = [],
+  links: List<Pair> = [],
+  link_changes: List<Text> = [],
   seat_changes: List<Text> = [],
 }
 
 const whole_vote = 60  // Every number up to five divides this.
 
+// There are only three firms, so a chain has at most one between its ends.
+fn are_one(links: [Pair], one: Firm?, other: Firm?) -> Bool {
+  (some(first), some(last)) = (one, other) else return false
+  Firm.all.any(middle => [first, last].all(end => {
+    end == middle or links.has((end, middle)) or links.has((middle, end))
+  }))
+}
+
+fn quoted(pair: Pair) -> Text { "“{pair.0.name}” and “{pair.1.name}”" }
+
+fn Vote.are_colleagues(self, one: Member, other: Member) -> Bool {
+  are_one(@links, @roll.get(one)?.firm, @roll.get(other)?.firm)
+}
+
 fn Vote.takes_side(self, member: Member) -> Bool { @ballots.get(member) is some(:yes | :no) }
 
 fn Vote.weight(self, member: Member) -> Int {
-  firm = @roll.get(member)?.firm else return whole_vote
-  sharing = @roll.count((other, job) => job.firm == firm and @takes_side(other))
+  if @roll.get(member)?.firm is none { return whole_vote }
+  sharing = @roll.count((other, _) => @are_colleagues(member, other) and @takes_side(other))
   min(whole_vote, 2 * whole_vote / sharing)
 }
 
@@ -80,8 +105,7 @@ fn Vote.total(self, side: Choice) -> Int {
 fn Vote.capped_size(self, members: [Member]) -> Int {
   var size = 0
   for i, member in members {
-    firm = @roll.get(member)?.firm
-    if firm is none or members[..i].count(other => @roll.get(other)?.firm == firm) < 2 { size += 1 }
+    if members[..i].count(other => @are_colleagues(member, other)) < 2 { size += 1 }
   }
 
   size
@@ -91,11 +115,8 @@ fn Vote.eligible(self) -> List<Member> { @roll.keys().filter(member => not @recu
 
 fn Vote.has_quorum(self) -> Bool {
   voters = @ballots.keys()
-  are_two_apart = voters.any(one => voters.any(other => {
-    one != other
-      and (@roll.get(one)?.firm is none or @roll.get(one)?.firm != @roll.get(other)?.firm)
-  }))
-
+  are_two_apart =
+    voters.any(one => voters.any(other => one != other and not @are_colleagues(one, other)))
   are_two_apart and 2 * @capped_size(voters) > @capped_size(@eligible())
 }
 
@@ -105,17 +126,22 @@ fn Model.has_seat(self, member: Member) -> Bool {
   not @admins.has(member) and not @disabled.has(member)
 }
 
+fn Model.has_worked_for(self, member: Member, firm: Firm) -> Bool {
+  @declared.any(((who, job)) => who == member and are_one(@links, job.firm, firm))
+}
+
 fn Model.gains(self, member: Member, paid: Paid) -> Bool {
   match paid {
     :nobody => false
-    :acme => @declared.has((member, :acme)) or @declared.has((member, :acme_ltd))
-    :birch => @declared.has((member, :birch))
+    :acme => @has_worked_for(member, :acme)
+    :birch => @has_worked_for(member, :birch)
     :member(payee) => payee == member
   }
 }
 
-// A member tries to pay someone who has no seat.
+// A member tries to pay someone who has no seat, or a link would add nothing.
 fn Model.is_invalid(self, step: Step) -> Bool {
+  if step is :link((one, other)) { return are_one(@links, one, other) }
   step is :open(proposer, :member(payee)) and @has_seat(proposer) and not @has_seat(payee)
 }
 
@@ -165,7 +191,7 @@ fn Model.apply(edit self, step: Step) -> Bool {
       var roll = copy @jobs
       roll.retain((member, _) => @has_seat(member))
       recused = roll.keys().filter(member => @gains(member, paid))
-      @votes.push(Vote { proposer, roll, recused })
+      @votes.push(Vote { proposer, roll, recused, links: @links })
     }
     :vote(age, member, choice) => {
       edit vote = @votes[@number(age) - 1]
@@ -197,6 +223,13 @@ fn Model.apply(edit self, step: Step) -> Bool {
     :switch_disabled(member) => {
       if not @disabled.swap_remove(member) { _ = @disabled.add(member) }
       if not @admins.has(member) { @record_seat(member) }
+    }
+    :link(pair) => {
+      @links.insert(0, pair)
+      @link_changes.insert(0, "Administrator linked {quoted(pair)}")
+    }
+    :unlink(age) => if age < @links.size {
+      @link_changes.insert(0, "Administrator removed the link between {quoted(@links.remove(age))}")
     }
     :all_vote(_, _) | :crash => {}
   }
@@ -232,6 +265,10 @@ fn send_step(admin: TestClient, edit members: [(TestClient, Text)], model: Model
     :switch_disabled(member) => {
       admin.send(Server.people.set_disabled(members[Int(member)].1, model.disabled.has(member)))
       if not model.disabled.has(member) { members[Int(member)].0 = signed_in(member.name) }
+    }
+    :link((one, other)) => linked(admin, one.name, other.name)
+    :unlink(age) => if admin.send(Server.links.standing()).get(age) is some(standing) {
+      admin.send(Server.links.remove(standing.id))
     }
     :all_vote(_, _) => {}
     :crash => {
@@ -302,6 +339,8 @@ fn check_screen(number: Int, vote: Vote) {
 
 test "a visitor sees what a plain model of the council expects" (
   first_ballots: [Choice; 5],
+  second_job: Job,
+  first_links: Pairs,
   second_payee: Paid,
   steps: Steps,
 ) with scenarios, test_tabs {
@@ -317,13 +356,18 @@ test "a visitor sees what a plain model of the council expects" (
       :declare(:ed, :freelance),
       :open(:ann, :nobody),
       :all_vote(0, first_ballots),
-      :open(:di, second_payee),
+      :declare(:ed, second_job),
     ]
+      + first_links.map(pair => Step.link(pair))
+      + [Step.open(:di, second_payee)]
 
     var model = Model {}
     for step in first_steps + steps { take_step(admin, edit members, edit model, step) }
     for i, vote in model.votes { check_screen(i + 1, vote) }
     expect entries("/council") == model.seat_changes
+    tab = open_tab("/council", browser: "visitor")
+    expect tab.texts(css(".links li")) == model.links.map(quoted)
+    expect tab.texts(css(".link-changes div")) == model.link_changes
     ready = admin.send(Server.proposals.waiting_for_me())
     for i, vote in model.votes { expect ready.has(i + 1) == model.is_ready(vote) }
     balance = anonymous().send(Server.funds.balance())

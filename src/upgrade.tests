@@ -1,5 +1,5 @@
 // This build starts on data from before seats were on the record, when a vote could be withdrawn at
-// any time, or closed by someone on its roll, and had no payee or quorum.
+// any time, or closed by someone on its roll, and had no payee, quorum or links.
 import test_tabs { css, open_tab }
 import time
 import server/members
@@ -146,6 +146,7 @@ test "votes that ended in ways that are now refused are shown as they were"
     // Eve has no entry, but the open vote still knows not to wait for her.
     admin = signed_in("admin")
     expect entries("/council").is_empty() and entries("/proposals/4").is_empty()
+    expect open_tab("/council").is_visible("No names are linked.")
     expect prompts(admin) == ["Ready to close"]
     expect attendance(admin, 4) == "Lost their seat without voting: Eve."
   })

@@ -2,7 +2,8 @@
 """Runs years of a large council's votes through the built server, with every text at its longest.
 
 Each proposal's ballots are cast at once, and its result is compared with Python's exact fractions.
-Most proposals have a payee, and some have too few ballots for a quorum.
+Most proposals have a payee, and some have too few ballots for a quorum. Some of one employer's people
+declare another name for it, which a long chain of links joins to the first.
 """
 import json
 import os
@@ -21,6 +22,7 @@ LOG = Path("server.log")
 PASSWORD = "a-long-password"
 EMPLOYERS = ["Acme"] * 11 + ["Birch"] * 7 + ["Cedar"] * 5 + ["Dune"] * 3 + [None] * 4
 PROPOSALS = 100
+LINKS = 300
 
 
 class Client:
@@ -58,8 +60,11 @@ def seat_council(admin):
     for code in logged(r"/reset#([\w-]+)", len(emails)):
         Client().call("reset/set_password", code=code, password=PASSWORD)
     members = [signed_in(email) for email in emails]
-    for member, employer in zip(members, EMPLOYERS):
-        member.call("council/declare", seen=None, name=employer)
+    aliases = [str(i).ljust(100, "é") for i in range(LINKS)]
+    for first, second in zip(aliases, aliases[1:] + ["Acme"]):
+        admin.call("links/make", first=first, second=second)
+    for i, (member, employer) in enumerate(zip(members, EMPLOYERS)):
+        member.call("council/declare", seen=None, name=aliases[i] if i < 5 else employer)
     return members
 
 
