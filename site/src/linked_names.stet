@@ -10,6 +10,7 @@ pub view LinkForm(known: [Text]) {
   var first = ""
   var second = ""
 
+  // allow(unchecked-edit): the fields start blank, and a link replaces nothing.
   <form
     class="card"
     on.submit={
