@@ -47,11 +47,30 @@ pub fn from_links(links: [Link]) -> Chains {
   }
 
   var chains = Chains {}
-  for link in links { chains.join(key_of(link.first), key_of(link.second)) }
+  for done, link in links {
+    invariant every earlier in links[..done] { chains.are_one(earlier.first, earlier.second) }
+    invariant every keys: Set<Text> {
+      if is_cut_off(keys, links) {
+        every key: Text { keys.has(chains.head_of(key)) == keys.has(key) }
+      }
+    }
+
+    chains.join(key_of(link.first), key_of(link.second))
+  }
+
   chains
 }
 
 fn Chains.join(edit self, one: Str, other: Str) {
+  claim every key: Text {
+    @head_of(key)
+      == if (old self).head_of(key) == (old self).head_of(other) {
+        (old self).head_of(one)
+      } else {
+        (old self).head_of(key)
+      }
+  }
+
   (kept, replaced) = (@head_of(one), @head_of(other))
   for _, edit head in @heads {
     if head == replaced { head = kept }

@@ -57,6 +57,7 @@ export mutation open(user: User, edit db: State, edit tx: Tx, seen: Seen<OwnDraf
   opening = db.opening_of(terms, tx.user_id, tx.now)
   db.proposals.insert(number, Proposal { opening })
   db.drafts.remove((tx.user_id, id))
+  prove db.openings_in_day(tx.user_id, tx.now) <= daily_openings
   asked =
     opening.roll.keys().filter(voter_id => voter_id != user.id and opening.is_eligible(voter_id))
   vote_mail.announce(edit tx, number, asked)
