@@ -1,6 +1,6 @@
 # No Employer Holds Sway
 
-A steering council's spending votes, in which people who share an employer carry at most two votes between them. Members declare their employers, draft proposals and vote. Those whom a proposal would pay, or whose employer it would, are recused, and it needs a quorum of the rest. The nonprofit's administrator closes each vote, records income, and can link two names as one employer. Visitors see the head count beside the capped count that decides it, with every ballot, every seat that an administrator has taken away or given, every link, and the project's funds.
+A steering council's spending votes, in which people who share an employer carry at most two votes between them. Members declare their employers, draft proposals and vote. Those whom a proposal would pay, or whose employer it would, are recused, and it needs a quorum of the rest. The nonprofit's administrator closes each vote, records income, and can link two names as one employer. Visitors see the head count beside the capped count that decides it, with every ballot, every change to a seat other than by an invitation, every link, and the project's funds.
 
 NOTES.md has the rules, and any question that's still open.
 
@@ -15,62 +15,69 @@ To work on it, use `stet run --watch`, `stet test` and `stet prove`. The first t
 
 ## What's proved
 
+Here, people share an employer if the names that they declared match in spelling or are linked. Colleagues whose names do neither count as unrelated. A group is one employer's people, or one member who has none. A proposal's roll is the members who had a seat and a declaration when it opened.
+
 The count, for any ballots (share/tally.stet and src/proposal.stet):
 
-- Voters are grouped with just those who have the same employer on the roll, or one that was linked with it at the opening, and each yes or no is counted once.
+- Two voters are in one group just if they shared an employer when the proposal opened. Each yes or no is counted once.
 - When more than two of a group vote yes or no, they split two votes equally, with nothing rounded. Every other voter has one.
 - A proposal passes exactly when its capped yes is more than its capped no, and it has a quorum or opened before one was required.
 - No employer carries more than two votes, and three unrelated members outvote one employer of any size.
 
 The quorum, for any ballots (share/quorum.stet and src/proposal.stet):
 
-- The votes in play count those who aren't recused, and turnout those who have cast a ballot, each with two at most from one group. No ballot or ending changes the votes in play.
+- The votes in play are those on the roll who aren't recused, and turnout is those who have cast a ballot. Both count two at most from one group. No ballot or ending changes the votes in play.
 - A vote that needs a quorum ends as "No quorum" exactly when it's closed with a turnout of half the votes in play or less, or with ballots from fewer than two groups. So one employer's ballots alone never pass it.
 
-Links (src/chains.stet, src/conflicts.stet and src/changes.stet):
+Links (src/chains.stet, src/conflicts.stet, src/changes.stet and src/links.stet):
 
-- Two names are one employer just if their spellings match, or a chain of the links that stand leads from one to the other. Which spellings match is only tested.
-- Two voters on a new proposal share a cap, and are one group for its quorum, just if their employers are one in that way as it opens.
-- No link gives a ballot to someone who would be recused if there were no links.
+- Two names are one employer just if their spellings match, or a chain of the links that stand leads from one to the other.
+- A proposal's cap and quorum use the links that stand as it opens.
+- Someone who would be recused with no links is recused whatever is linked. A recusal that rests on a link needs that link to stand at the opening.
+- Making or removing a link changes no declaration, proposal or other link.
 
 The record, for every mutation (src/state.stet). These are also checked before each change is saved:
 
 - A proposal opens with each seated member's latest declaration. Its voters, employers, groups, words, amount, payee and recusals never change, and it's never removed.
 - Every proposal that opens needs a quorum, and a member that it pays is on its roll.
-- It recuses just those on its roll who are the payee, or whose declared employer is the payee, or was at any moment in the 365 days before. Names are compared by their spelling, and by the links that stand as it opens. Which spellings match, and which reason is given, is only tested.
-- A proposal's groups come from the employers' names on its roll and the links as it opens, so two voters whose names there have exactly the same characters share one cap. Which other spellings and look-alikes match is only tested.
+- Someone on the roll is recused just if they are the named payee, or it was their declared employer at the opening or at any moment in the 365 days before. A linked name counts too.
+- Two voters who declared exactly the same name share one cap. But two groups can be shown under the same heading and have a cap each, which is a bug in REVIEWS.md.
 - Only a seated member who is on a proposal's roll and isn't recused casts or changes a ballot, and only their own.
 - An administrator doesn't declare, start a draft, open a proposal or vote, even if they were left with a seat.
 - Only an administrator who isn't on its roll closes a vote, and the saved result is the one that its quorum and capped count give. Only its proposer withdraws one, and only while it has nobody else's ballot. After either, it never changes.
 - Only a member declares their own employer, and no declaration is erased.
 - Only an administrator makes or removes a link, and never without a new entry that has its names, the administrator and the time. No entry is ever changed or removed.
-- Making or removing a link changes no declaration, proposal or other link.
 - Only its author changes a draft.
 - Only an administrator gives out seats or records income, and no income is erased.
-- Nobody who has accepted their invitation and still has an account, or who has ever declared, loses a seat or is given one without a new entry. That an invitation never reaches such a person is checked on every call, below.
-- Each entry has the right member, direction, administrator and time, and lists just the votes that were open with that member on their roll. None is ever changed or removed.
+- Once someone has joined, their seat is never taken away or given without a new entry. An invitation needs none, so each one is checked at run time, below, to be for someone who hasn't joined.
+- Each such entry says truly whose seat it was, whether it was lost or given, by which administrator and when. It lists just the open votes that had that member on their roll. None is ever changed or removed.
 - No member goes over their allowance of drafts, or of declarations or openings in a day. That the day is the last 24 hours, and which declarations and openings count toward it, is only tested.
 
 Fair requests (src/voting.stet, src/drafts.stet, src/council.stet, src/funds.stet, src/links.stet and src/people.stet):
 
-- A declaration, a draft, an opening, a ballot, a closing, a withdrawal or an income is accepted whenever its sender may make it and their screen is up to date. The exceptions are an empty ballot, a request that's over its sender's allowance, a payee who isn't a seated member with a declaration, an employer's or a payee's name that NOTES.md refuses, and a draft whose date has passed. Recognizing those last two is only tested.
-- An administrator's link is accepted unless a name is one that NOTES.md refuses, or the two already count as one. Their removal is accepted if the link stands. The reason that's given for a refusal is only tested.
+- A declaration, a draft, an opening, a ballot, a closing, a withdrawal or an income is accepted whenever its sender may make it and their screen is up to date. These are the only exceptions:
+  - a ballot with no choice
+  - a request that's over its sender's allowance
+  - a payment to a member who has no seat or no declaration
+  - an employer's or a payee's name that NOTES.md refuses
+  - opening a draft whose date has passed
+- An administrator's link is accepted unless a name is one that NOTES.md refuses, or the two already count as one. They can remove any link that stands.
 - A closing is refused unless the count and the presence of a quorum are as its sender saw them.
 - What's accepted is saved as it was sent, apart from any spaces around an employer's name.
 - Disabling, enabling or a change of role that changes a seat adds an entry, even for someone who is only invited. That these requests are accepted, and that an invitation adds no entry, is only tested.
 
 What a visitor is given (src/proposals.stet, src/seats.stet, src/links.stet and share/figures.stet):
 
-- Every proposal is listed, with its own title, amount, result, turnout, votes in play and each group's yes and no.
+- Every proposal is listed, with its own title, amount, result, turnout, votes in play and each group's yes and no. Who opened and ended it, its dates and its closing note are only tested.
 - The roll call has each voter under their group with their own ballot or recusal, and adds up to the same counts. A group is headed by just the names that its voters declared, in one spelling each.
 - The head count, the capped count and each voter's weight are written as exactly what they're worth. That a fraction is in its lowest terms is only tested.
-- A closed vote says "No quorum" just when the figures that come with it lack one, and otherwise "passed" just when its capped count passes. For a vote that another build closed, this rests on the check at each new build's start, below.
-- The Council screen is given every entry about a seat, and a proposal's page just those that list it. That the newest comes first is only tested.
-- The Council screen is given every link that stands, and every entry about one. Their order, and that screen's groups, are only tested.
+- A closed vote's result agrees with the turnout and the capped count that come with it. For a vote that another build closed, this rests on the check at each new build's start, below.
+- The Council screen is given every link that stands, and every entry about a link or a seat. Their order is only tested, and so are that screen's groups and its list of declarations.
+- A proposal's page is given just the entries about its roll's seats that were made while it was open.
 
 What an administrator is given (src/proposals.stet):
 
-- A vote is ready for them to close just when it's open, they aren't on its roll, and either its date has passed or everyone on its roll who can still vote has done so, which leaves out the recused. When a date has passed is only tested.
+- An open vote is marked "Ready to close" just when its date has passed, or everyone who can still vote has done so. It's never marked for an administrator who is on its roll.
 - An open vote's roll call marks just those who have no seat now. The closing form's sentences about them are only tested.
 
 The funds (src/funds.stet):
@@ -84,6 +91,7 @@ Where the proofs stop:
 - They end at the server's replies and the functions that turn those into figures. That a screen passes those functions the right reply, and draws each figure in its place, is only tested.
 - They trust Stet's store and its sign-in, including who a call is made as.
 - They say nothing of a call that panics, which saves nothing.
+- Which spellings match, which names are refused, and when a date has passed are only tested. So is the reason that's given for a recusal or a refusal.
 
 ## What's checked at run time
 
@@ -109,7 +117,7 @@ The app can't know that a payee was left out or misnamed. A proposal that names 
 
 The app can't know whether a link is true, or that one is missing. A false link caps or recuses people who aren't colleagues, and a missing one lets colleagues escape both. So an administrator can sway a vote by making or removing a link before it opens, which is why each is on the public record for good. Mending a link only helps the proposals that open afterward.
 
-Nothing checks that a declaration is true, which is why they're public and permanent. Administrators can't alter a ballot or a saved result. But they choose who has a seat, even during a vote, and when it closes, which can decide it. That's why both are on the public record. Each can demote or disable the others. Nothing checks that two accounts are two people, so an administrator on a roll could invite another address of their own to close that vote.
+Nothing checks that a declaration is true, which is why they're public and permanent. Administrators can't alter a ballot or a saved result. But they choose who has a seat, even during a vote, and when it closes, which can decide it. That's why both are on the public record, though an invitation leaves no entry. Each administrator can demote or disable the others. Nothing checks that two accounts are two people, so an administrator on a roll could invite another address of their own to close that vote.
 
 ## The code
 
