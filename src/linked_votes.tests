@@ -16,7 +16,7 @@ with scenarios, test_tabs
 const both_names = "UC Berkeley / University of California, Berkeley"
 
 // Returns what a visitor reads in those parts of a screen.
-fn shown(address: Str, parts: Str) -> List<Text> {
+pub fn shown(address: Str, parts: Str) -> List<Text> {
   tab = open_tab(address, browser: "visitor")
   texts = tab.texts(css(parts))
   tab.close()
@@ -24,7 +24,7 @@ fn shown(address: Str, parts: Str) -> List<Text> {
 }
 
 // The four colleagues vote yes, and the other three no.
-fn vote_four_to_three(cast: Cast, number: Int) {
+pub fn vote_four_to_three(cast: Cast, number: Int) {
   Cast { olga, ana, ben, cy, di, eve, fay, gus } = cast
   all_voted([ana, ben, cy, di, eve, fay, gus], number, [:yes, :yes, :yes, :yes, :no, :no, :no])
   closed(olga, number)

@@ -1,0 +1,57 @@
+// How a name is written doesn't get anyone past the cap or a recusal.
+import test_tabs { css, open_tab }
+import server/scenarios
+import ./council { declare_for, seated }
+import ./employers { EmployerName }
+import ./linked_votes { shown, vote_four_to_three }
+import ./main { play }
+import ./payees { opened_paying }
+import ./people { invited }
+import ./proposals { totals }
+import ./turnout { Cast, quorum_on }
+import ./voting { closed, opened, voted }
+
+with scenarios, test_tabs
+
+// Olga is an administrator, Eve works for Cedar, and Fay and Gus have no employer.
+fn four_colleagues_at(employer: EmployerName) -> Cast {
+  Cast {
+    olga: invited("Olga", :admin).0,
+    ana: seated("Ana", employer),
+    ben: seated("Ben", employer),
+    cy: seated("Cy", employer),
+    di: seated("Di", employer),
+    eve: seated("Eve", "Cedar"),
+    fay: seated("Fay", none),
+    gus: seated("Gus", none),
+  }
+}
+
+test "those who declare a name with its ending spelled out are recused from paying it" {
+  play(() => {
+    Cast { olga, ana, ben, cy, di, eve, .. } = four_colleagues_at("Amazon EU S.à r.l.")
+    expect quorum_on(opened_paying(ana, :organization("Amazon EU")))
+      .contains("A quorum needs 2 of 3,")
+    expect shown("/proposals/1", ".recusal").size == 4
+    for member in [ana, ben, cy, di] {
+      expect voted(member, 1, :yes) fails e and e.message.starts_with("You're recused")
+    }
+
+    voted(eve, 1, :no)
+    closed(olga, 1)
+    expect shown("/proposals/1", ".status-badge") == ["No quorum"]
+  })
+}
+
+test "colleagues share a cap, however each spells out their employer's ending" {
+  play(() => {
+    cast = four_colleagues_at("Amazon EU")
+    declare_for(cast.cy, "Amazon EU S.à r.l.")
+    declare_for(cast.di, "Amazon EU S.a r.l")
+    expect shown("/council", ".group h2, .member")
+      == ["Amazon EU", "Ana", "Ben", "Cy", "Di", "Cedar", "Eve", "No employer", "Fay", "Gus"]
+    vote_four_to_three(cast, opened(cast.ana))
+    tab = open_tab("/proposals/1")
+    expect tab.texts(css(".status-badge")) == ["Failed"] and totals(tab) == ["4", "3", "2", "3"]
+  })
+}
