@@ -53,6 +53,13 @@ test "initials aren't mistaken for an ending, or run into one" {
     ("Channel 4 S. A.", "channel4"),
     ("Booking.com B.V.", "bookingcom"),
     ("S.A.S.", "sas"),
+    ("AT&T S. A.", "attsa"),
+    ("A. B. S. A.", "absa"),
+    ("S.à r.l.", "sarl"),
+    ("Studio A SA", "studioa"),
+    ("Studio A, S.A.", "studioa"),
+    ("Studio A and S.A.", "studioa"),
+    ("Acme Co R.P.", "acmecorp"),
   )
   expect named(spelling)?.key == key
 }
@@ -180,6 +187,39 @@ test "every ending is dropped after every gap, whether or not it's written as in
       expect named("Acme Co{gap.text}{initials}")?.key == "acme"
     }
   }
+}
+
+// Returns each way to part its letters with periods and spaces.
+fn spelled_out(ending: Ending) -> List<Text> {
+  var spellings: List<Text> = [ending.name[..1]]
+  for letter in ending.name[1..].chars {
+    spellings = spellings.flat_map(start => [Text("{start}.{letter}"), "{start} {letter}"])
+  }
+
+  spellings
+}
+
+test "every ending is dropped, wherever periods and spaces fall between its letters" {
+  (before, after) = each(("Acme ", ""), ("Acme.", "."), ("Acme S.A., ", ". & Co. K.G."))
+  for ending in Ending.all {
+    for spelling in spelled_out(ending) { expect named("{before}{spelling}{after}")?.key == "acme" }
+  }
+}
+
+test "an ending that's spelled out is dropped, with any mix of periods and spaces in any style" (
+  word: Word,
+  gap: Gap,
+  ending: Ending,
+  letters: [(Style, u8); 12],
+) {
+  partings: [Str] = [".", " ", ". ", " .", " . ", "..", "  ", "．", ".\u{a0}", "\t"]
+  var spelling = "{word.name}{gap.text}"
+  for i in 0..ending.name.size {
+    (style, pick) = letters[i]
+    spelling += "{styled(ending.name[i..i + 1], style)}{partings[Int(pick) % partings.size]}"
+  }
+
+  expect named(spelling)?.key == word.name
 }
 
 test "whatever a member types, a colleague who picks the name that's shown joins them" (
