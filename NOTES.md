@@ -18,6 +18,7 @@ The count:
 - People who share an employer never carry more than two votes between them.
 - When more than two voters share an employer, they split two votes equally. Every other voter has one.
 - Voters whose employers have the same name on a proposal's roll are in one group, and so are those whose employers' names were linked when it opened.
+- Unless it runs on from initials, a listed company ending is dropped however periods and spaces part its single letters.
 - The counts and weights that a visitor sees come from that proposal's ballots, and agree with its result.
 - A proposal passes only if its capped yes is more than its capped no. Fractions are compared exactly, and a tie fails.
 - No proposal passes without a quorum, so none passes on one employer's ballots alone. The only exceptions opened before quorums were required.
@@ -47,7 +48,8 @@ The record:
 - An employer's two votes are split among those who vote yes or no. If five people work for one employer and three of them vote, each carries 2/3. Someone who abstains or stays away takes no share.
 - Members who have no employer are never grouped with one another. They say so with a button, and the usual English ways of typing it, such as "None" or "Self-employed", are refused as names.
 - Two names are one employer if they have the same letters and digits, ignoring case and accents, once a leading "The", any "and" after the first word, and any company endings are dropped. src/employers.stet lists the endings.
-- "The", "and" or an ending is only dropped if a space or punctuation sets it apart. So "Acme Co.Ltd." and "Acme S. A." are "Acme", but "AcmeInc" isn't, just as "Cisco" isn't "Cis". Single letters in a row are read as one word, so "U.S.A." has no ending, and nor does "AT&T S. A.", though "AT&T S.A." does.
+- "The", "and" or an ending is only dropped if a space or punctuation sets it apart. So "Acme Co.Ltd." and "Acme S. A." are "Acme", but "AcmeInc" isn't, just as "Cisco" isn't "Cis". Single letters in a row are read as one word, so "U.S.A." has no ending, and nor does "AT&T S. A.", though "AT&T S.A." and "AT&T S.à r.l." do.
+- If the letters that are spelled out at a name's end could be either of two endings, the longer is dropped. So "Studio A S.A." is "Studio", since "ASA" is listed, while "Studio A, S.A." and "Studio A SA" are "Studio A".
 - A Cyrillic or Greek letter counts as the Latin one that it's drawn like. A name with a hidden character that sets the direction of text is refused.
 - Only their spelling or a link settles that two names are one employer. Until it's linked, "IntelCorp", an abbreviation, a subsidiary or "lntel" with a small L each gets a cap of its own beside "Intel", so the form suggests the names in use. Nobody but that member can correct the declaration, and never on an open vote.
 - On the Council screen, an administrator can link two names as one employer. Each is suggested, refused and matched as an employer's is, and nobody needs to have declared it. Only the names that members now declare are suggested.

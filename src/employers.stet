@@ -57,7 +57,7 @@ pub fn objection(typed: Str) -> Objection? {
 
   // Unrelated members who gave the same answer would share a cap. This is only refused, and isn't
   // taken to mean that they have no employer, since it could be short for a real one.
-  if non_employers.has(words_of(typed).join("")) { return :non_employer }
+  if non_employers.has(joined(words_of(typed))) { return :non_employer }
   none
 }
 
@@ -93,20 +93,51 @@ const company_endings: List<Text> = [
 // Colleagues mustn't escape the cap because one wrote "Acme, Inc." and another "ACME".
 pub fn key_of(name: Str) -> Text {
   var words = words_of(name)
-  if words.size > 1 and words[0] == "the" { _ = words.remove(0) }
-  while words.size > 1 and company_endings.has(words[words.size - 1]) { _ = words.pop() }
-  words.join("")
+  if words.size > 1 and words[0].letters == "the" { _ = words.remove(0) }
+  while start_of_ending(words) is some(start) { words.truncate(start) }
+  joined(words)
+}
+
+// A word `spells_on` if both it and the one before are written letter by letter, with only periods
+// and spaces between them.
+data NameWord { letters: Text, spells_on: Bool }
+
+fn joined(words: [NameWord]) -> Text { words.map(word => word.letters).join("") }
+
+// An ending that's spelled out may be read as several words, as "S.à r.l." is, since "S.à" is an
+// ending by itself. So this finds the longest that leaves a word before it.
+fn start_of_ending(words: [NameWord]) -> Int? {
+  var start: Int? = none, letters = ""
+  for i in reverse 1..words.size {
+    letters = words[i].letters + letters
+    if company_endings.has(letters) { start = i }
+    if not words[i].spells_on { break }
+  }
+
+  start
 }
 
 // Any space or punctuation ends a word, so "Co.Ltd." is two. Single letters in a row are initials,
 // and make one word, so "U.S.A." doesn't end in "S.A."
-fn words_of(name: Str) -> List<Text> {
-  var words = List<Text>(), follows_initial = false
-  for part in parts_of(name) {
-    if part == "and" and not words.is_empty() { continue }  // So that it matches "&".
-    is_initial = part.size == 1 and part[0] is 'a'..='z'
-    if is_initial and follows_initial { words[words.size - 1] += part } else { words.push(part) }
-    follows_initial = is_initial
+fn words_of(name: Str) -> List<NameWord> {
+  var words = List<NameWord>(), follows_initial = false
+  for phrase in plain(name).split(',') {
+    var follows_spelled = false
+    for part in parts_of(phrase) {
+      is_spelled = part.split('.').list().all(piece => piece.size <= 1)
+      spells_on = is_spelled and follows_spelled
+      follows_spelled = is_spelled
+      if part == "and" and not words.is_empty() { continue }  // So that it matches "&".
+
+      is_initial = part.size == 1 and part[0] is 'a'..='z'
+      if is_initial and follows_initial {
+        words[words.size - 1].letters += part
+      } else {
+        words.push(NameWord { letters: part.replace(".", ""), spells_on })
+      }
+
+      follows_initial = is_initial
+    }
   }
 
   words
@@ -114,18 +145,19 @@ fn words_of(name: Str) -> List<Text> {
 
 // An ending that's written with periods stays whole, or the one in "S.A.P. S.A." would run into the
 // initials before it.
-fn parts_of(name: Str) -> List<Text> {
+fn parts_of(phrase: Str) -> List<Text> {
   var parts = List<Text>()
-  for dotted in plain(name).words() {
-    whole = dotted.replace(".", "")
-    spaced = if company_endings.has(whole) { whole } else { dotted.replace(".", " ") }
+  for dotted in phrase.words() {
+    is_ending = company_endings.has(dotted.replace(".", ""))
+    spaced: Text = if is_ending { dotted } else { dotted.replace(".", " ") }
     for part in spaced.words() { parts.push(part) }
   }
 
   parts
 }
 
-// Leaves only small letters without their accents, digits, periods and spaces.
+// Leaves only small letters without their accents, digits, periods and spaces, with a comma for any
+// other punctuation.
 fn plain(name: Str) -> Text {
   unmarked = name.replace("™", " ").replace("℠", " ")  // NFKC would make letters of these.
   small = unicode.lower(unicode.nfkc(unmarked))  // `fold` only knows the case of common letters.
@@ -140,7 +172,7 @@ fn plain(name: Str) -> Text {
     if letter == '.' or unicode.is_word_char(letter) {
       kept.push_char(latin_twin(letter) else letter)
     } else {
-      kept.push(' ')
+      kept.push(if letter.is_space() { ' ' } else { ',' })
     }
   }
 

@@ -54,8 +54,10 @@ test "initials aren't mistaken for an ending, or run into one" {
     ("Booking.com B.V.", "bookingcom"),
     ("S.A.S.", "sas"),
     ("AT&T S. A.", "attsa"),
+    ("AT&T S.à r.l.", "att"),
     ("A. B. S. A.", "absa"),
     ("S.à r.l.", "sarl"),
+    ("Studio A S.A.", "studio"),
     ("Studio A SA", "studioa"),
     ("Studio A, S.A.", "studioa"),
     ("Studio A and S.A.", "studioa"),
