@@ -13,7 +13,7 @@ import ./voting { closed, opened, voted }
 
 with scenarios, test_tabs
 
-const both_names = "UC Berkeley / University of California, Berkeley"
+pub const both_names = "UC Berkeley / University of California, Berkeley"
 
 // Returns what a visitor reads in those parts of a screen.
 pub fn shown(address: Str, parts: Str) -> List<Text> {

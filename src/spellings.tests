@@ -2,12 +2,14 @@
 import test_tabs { css, open_tab }
 import server/scenarios
 import ./council { declare_for, seated }
+import ./drafts { drafted }
 import ./employers { EmployerName }
-import ./linked_votes { shown, vote_four_to_three }
+import ./linked_votes { both_names, shown, vote_four_to_three }
+import ./links { linked, long_name, short_name, split_colleagues }
 import ./main { play }
-import ./payees { opened_paying }
+import ./payees { opened_paying, paying }
 import ./people { invited }
-import ./proposals { totals }
+import ./proposals { all_voted, totals }
 import ./turnout { Cast, quorum_on }
 import ./voting { closed, opened, voted }
 
@@ -53,5 +55,26 @@ test "colleagues share a cap, however each spells out their employer's ending" {
     vote_four_to_three(cast, opened(cast.ana))
     tab = open_tab("/proposals/1")
     expect tab.texts(css(".status-badge")) == ["Failed"] and totals(tab) == ["4", "3", "2", "3"]
+  })
+}
+
+// Tries the name as Di's employer, as Ana's payee, and on each side of a link.
+fn expect_refused(cast: Cast, name: EmployerName, reason: Str) {
+  expect declare_for(cast.di, name) fails e and e.message.contains(reason)
+  expect drafted(cast.ana, paying(:organization(name))) fails e and e.message.contains(reason)
+  expect linked(cast.olga, name, "Cal") fails e and e.message.contains(reason)
+  expect linked(cast.olga, "Cal", name) fails e and e.message.contains(reason)
+}
+
+test "a linked group's heading is refused as a name, and so is a name on two lines" {
+  play(() => {
+    cast = split_colleagues()
+    Cast { olga, ana, ben, cy, di, eve, fay, .. } = cast
+    linked(olga, short_name, long_name)
+    for name in [both_names, "Acme\nCedar"] { expect_refused(cast, name, "one name alone") }
+
+    all_voted([ana, ben, cy, di, eve, fay], opened(ana), [:yes, :yes, :yes, :yes, :no, :no])
+    closed(olga, 1)
+    expect shown("/proposals/1", ".count b, .status-badge") == ["4", "2", "2", "2", "Failed"]
   })
 }
