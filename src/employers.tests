@@ -276,6 +276,24 @@ test "no mark, space, punctuation or hidden character parts colleagues, or is a 
   }
 }
 
+// These are the characters after which Unicode requires a new line.
+const line_breaks = "\n\u{b}\u{c}\r\u{85}\u{2028}\u{2029}"
+
+test "any space beside a slash, or any line break, makes more than one name" {
+  slash = each("/", "\u{ff0f}", "\u{2044}", "\u{2215}")
+  for space in characters_with("White_Space") {
+    expect named("Acme{space}{slash}Cedar") is none and named("Acme{slash}{space}Cedar") is none
+    expect (named("Acme{space}Cedar") is none) == line_breaks.contains("{space}")
+    expect named("{space}{slash}Acme{slash}Cedar{slash}{space}")?.key == "acmecedar"
+  }
+}
+
+test "no mark or hidden character keeps a space from being beside a slash" {
+  for extra in characters_with(each("M", "Cc", "Cf", "Default_Ignorable_Code_Point")) {
+    expect named("Acme {extra}/Cedar") is none and named("Acme/{extra} Cedar") is none
+  }
+}
+
 test "case doesn't matter in any alphabet" {
   for capital in characters_with("Lu") {
     expect named("{capital}x")?.key == named("{unicode.lower_char(capital)}x")?.key

@@ -78,3 +78,17 @@ test "a linked group's heading is refused as a name, and so is a name on two lin
     expect shown("/proposals/1", ".count b, .status-badge") == ["4", "2", "2", "2", "Failed"]
   })
 }
+
+// The headings are read from the page, so this would notice a new way of joining names.
+test "copying a heading from the page never starts another group" {
+  play(() => {
+    Cast { olga, ana, gus, .. } = split_colleagues()
+    linked(olga, short_name, long_name)
+    if each(false, true) { linked(olga, long_name, "Cedar") }
+    groups = shown("/council", ".group h2")
+    for heading in groups + shown("/proposals/{opened(ana)}", ".delegation h3") {
+      _ = declare_for(gus, heading) catch e { expect e.kind is :invalid }
+      expect shown("/council", ".group h2") == groups
+    }
+  })
+}
