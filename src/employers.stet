@@ -38,12 +38,15 @@ const use_the_button =
 
 const no_organization = "That isn't an organization. Give its full name, or no payee."
 
+const one_name = "Enter one name alone, with no line break and no space next to a slash."
+
 // What's wrong with a name, as it's put to someone who declares it, names it as a payee or links
 // it.
 pub table Objection | to_declarer: Str              | to_proposer: Str                 | to_linker: Str {
   no_letters        | "Enter your employer's name." | "Enter the organization's name." | "Enter an employer's name."
   reordered         | reordering                    | reordering                       | reordering
   non_employer      | use_the_button                | no_organization                  | "That isn't an employer. Give its full name."
+  several_names | one_name | one_name | one_name
 }
 
 // Returns why a name can't be an employer's or a payee's, or none if it can.
@@ -58,6 +61,9 @@ pub fn objection(typed: Str) -> Objection? {
   // Unrelated members who gave the same answer would share a cap. This is only refused, and isn't
   // taken to mean that they have no employer, since it could be short for a real one.
   if non_employers.has(joined(words_of(typed))) { return :non_employer }
+
+  // A linked group is headed by its names with slashes between, which would be a new employer.
+  if lists_several(unicode.trim(typed)) { return :several_names }
   none
 }
 
@@ -70,6 +76,27 @@ const non_employers: List<Text> = [
 
 fn sets_direction(letter: Char) -> Bool {
   letter is '\u{61c}' | '\u{200e}' | '\u{200f}' | '\u{202a}'..='\u{202e}' | '\u{2066}'..='\u{2069}'
+}
+
+fn lists_several(name: Str) -> Bool {
+  var follows_space = false, follows_slash = false
+  for letter in name.chars {
+    if letter is '\n'..='\r' | '\u{85}' | '\u{2028}' | '\u{2029}' { return true }
+    if takes_no_room(letter) { continue }
+
+    is_slash = letter is '/' | '\u{2044}' | '\u{2215}' | '\u{ff0f}'
+    if (is_slash and follows_space) or (letter.is_space() and follows_slash) { return true }
+    (follows_space, follows_slash) = (letter.is_space(), is_slash)
+  }
+
+  false
+}
+
+// A reader sees no gap where there's a hidden character, or a mark on the character before.
+fn takes_no_room(letter: Char) -> Bool {
+  unicode.is_default_ignorable(letter)
+    or unicode.mark_category(letter) is not none
+    or (unicode.category(letter) is :control | :format and not letter.is_space())
 }
 
 pub fn named(typed: Str) -> Employer? {

@@ -272,7 +272,9 @@ test "no mark, space, punctuation or hidden character parts colleagues, or is a 
   for extra in characters_with(each("M", "Z", "P", "Cc", "Cf", "Default_Ignorable_Code_Point")) {
     expect named("{extra}") is none
     key = named("{extra}Ac{extra}me{extra}")?.key
-    expect if reordering.has(extra) { key is none } else { key == "acme" }
+    is_refused = reordering.has(extra) or line_breaks.contains("{extra}")
+    expect if is_refused { key is none } else { key == "acme" }
+    expect key_of("{extra}Ac{extra}me{extra}") == "acme"
   }
 }
 

@@ -14,6 +14,7 @@ pub fn dollars(amount: Usd) -> Text {
 pub fn vote_by(last_day: time.Date) -> Text { "Vote by {locale.date(last_day)}" }
 
 // A group's heading. Commas wouldn't keep linked names apart, since many have their own.
+// No new name may have a space next to a slash, so this can't be declared as one.
 pub fn employer(names: [Text]) -> Text {
   if names.is_empty() { "No employer" } else { names.join(" / ") }
 }
