@@ -92,3 +92,31 @@ test "copying a heading from the page never starts another group" {
     }
   })
 }
+
+test "a word that mixes alphabets is refused, but a name may have a word in each" {
+  play(() => {
+    cast = four_colleagues_at("Acme")
+    mixed: List<EmployerName> = [
+      "A\u{3f2}me",
+      "A\u{200b}\u{3f2}\u{200b}me",
+      "N\u{3bd}idia",
+      "\u{50c}oogle",
+      "Inte\u{4cf}",
+    ]
+    for name in mixed {
+      expect_refused(cast, name, "mixes Latin, Greek or Cyrillic letters")
+    }
+
+    tab = cast.di.open_tab("/council")
+    tab.type("Who employs you now?", mixed[0])
+    tab.click("Declare")
+    expect tab.has_text(css(".field-error"), "mixes Latin, Greek or Cyrillic letters")
+    expect tab.texts(css(".group h2, .member"))
+      == ["Acme", "Ana", "Ben", "Cy", "Di", "Cedar", "Eve", "No employer", "Fay", "Gus"]
+
+    for name in ["Novo Nordisk A/S", "Яндекс Cloud", "Εθνική"] {
+      declare_for(cast.gus, name)
+      expect shown("/council", ".group h2").has(name)
+    }
+  })
+}
