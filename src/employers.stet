@@ -46,7 +46,7 @@ pub table Objection | to_declarer: Str              | to_proposer: Str          
   no_letters        | "Enter your employer's name." | "Enter the organization's name." | "Enter an employer's name."
   reordered         | reordering                    | reordering                       | reordering
   non_employer      | use_the_button                | no_organization                  | "That isn't an employer. Give its full name."
-  several_names | one_name | one_name | one_name
+  several_names     | one_name                      | one_name                         | one_name
 }
 
 // Returns why a name can't be an employer's or a payee's, or none if it can.

@@ -326,3 +326,30 @@ test "a name has one key, whichever alphabet each of its letters is from" (picks
 
   expect named(mixed)?.key == named(latin)?.key
 }
+
+// Each alphabet is given with a word in it. Its letters come from Unicode, and not from a list of
+// those that look alike, which could miss one.
+const alphabets: [(Str, Str)] = [("Latin", "Acme"), ("Greek", "Εθνική"), ("Cyrillic", "Яндекс")]
+
+test "any letter is refused in a word of another alphabet, and accepted as a word by itself" {
+  ((script, _), (other, word)) = (alphabets[each(0..3)], alphabets[each(0..3)])
+  for letter in characters_with(script).filter(unicode.is_letter) {
+    for name in [Text("{letter}{word}"), "{word}{letter}", "Lab {word}2{letter}{word}"] {
+      expect (named(name) is none) == (script != other)
+    }
+
+    expect named("{word} {letter}") is not none and named("{letter}-{word}") is not none
+  }
+}
+
+test "no mark or hidden character ends a word that mixes alphabets" {
+  for extra in characters_with(each("M", "Cc", "Cf", "Default_Ignorable_Code_Point")) {
+    expect extra.is_space() or named("A{extra}\u{3f2}{extra}me") is none
+  }
+}
+
+// These have a bold Greek nu, and then bold Latin letters. Unicode gives those no alphabet.
+expect named(each("N\u{1d6ce}idia", "\u{1d400}\u{3f2}\u{1d426}\u{1d41e}")) is none
+
+// NFKC would make Latin letters of the first two's signs.
+expect named(each("Яндекс™", "Школа№5", "Яндекс.Cloud", "東京Acme")) is not none
