@@ -50,7 +50,8 @@ The record:
 - Two names are one employer if they have the same letters and digits, ignoring case and accents, once a leading "The", any "and" after the first word, and any company endings are dropped. src/employers.stet lists the endings.
 - "The", "and" or an ending is only dropped if a space or punctuation sets it apart. So "Acme Co.Ltd." and "Acme S. A." are "Acme", but "AcmeInc" isn't, just as "Cisco" isn't "Cis". Single letters in a row are read as one word, so "U.S.A." has no ending, and nor does "AT&T S. A.", though "AT&T S.A." and "AT&T S.à r.l." do.
 - If the letters that are spelled out at a name's end could be either of two endings, the longer is dropped. So "Studio A S.A." is "Studio", since "ASA" is listed, while "Studio A, S.A." and "Studio A SA" are "Studio A".
-- A Cyrillic or Greek letter counts as the Latin one that it's drawn like. A name with a hidden character that sets the direction of text is refused.
+- A name is refused, with the reason, if one word mixes letters from two of the Latin, Greek and Cyrillic alphabets. A space or punctuation ends a word, but a digit, a mark or a hidden character doesn't. A bold or wide letter counts as its plain one, and the micro sign as Greek.
+- In the names that remain, the Cyrillic and Greek letters that src/employers.stet lists count as the Latin ones that they're drawn like. A name with a hidden character that sets the direction of text is refused.
 - A name with a line break inside it, or a space next to a slash, is refused, and the message asks for one name alone. So a linked group's heading can't be a name, though "Novo Nordisk A/S" can. Any kind of space or slash counts, even with a hidden character between them, but what's trimmed from the name's ends doesn't.
 - Only their spelling or a link settles that two names are one employer. Until it's linked, "IntelCorp", an abbreviation, a subsidiary or "lntel" with a small L each gets a cap of its own beside "Intel", so the form suggests the names in use. Nobody but that member can correct the declaration, and never on an open vote.
 - On the Council screen, an administrator can link two names as one employer. Each is suggested, refused and matched as an employer's is, and nobody needs to have declared it. Only the names that members now declare are suggested.

@@ -90,8 +90,8 @@ test "a name that's blank or has no letters is refused" with test_tabs {
 
 test "a third colleague whose employer looks the same on the screen shares the cap" with test_tabs {
   play(() => {
-    // One begins with a Cyrillic letter, and the other ends with a faint mark.
-    third = each("\u{410}cme", "Acme\u{1dc2}\u{1ab9}")
+    // One is all in Cyrillic capitals, and the other ends with a faint mark.
+    third = each("\u{410}\u{421}\u{41c}\u{415}", "Acme\u{1dc2}\u{1ab9}")
     members = [seated("ann", "Acme"), seated("bo", "Acme"), seated("cy", third)]
     all_voted(members, opened(members[0]), [:yes, :yes, :yes])
     expect totals(open_tab("/proposals/1")) == ["3", "0", "2", "0"]

@@ -40,6 +40,8 @@ const no_organization = "That isn't an organization. Give its full name, or no p
 
 const one_name = "Enter one name alone, with no line break and no space next to a slash."
 
+const one_alphabet = "A word in that name mixes Latin, Greek or Cyrillic letters, which can look alike. Type each word in one alphabet."
+
 // What's wrong with a name, as it's put to someone who declares it, names it as a payee or links
 // it.
 pub table Objection | to_declarer: Str              | to_proposer: Str                 | to_linker: Str {
@@ -47,6 +49,7 @@ pub table Objection | to_declarer: Str              | to_proposer: Str          
   reordered         | reordering                    | reordering                       | reordering
   non_employer      | use_the_button                | no_organization                  | "That isn't an employer. Give its full name."
   several_names     | one_name                      | one_name                         | one_name
+  mixed_word        | one_alphabet                  | one_alphabet                     | one_alphabet
 }
 
 // Returns why a name can't be an employer's or a payee's, or none if it can.
@@ -64,6 +67,13 @@ pub fn objection(typed: Str) -> Objection? {
 
   // A linked group is headed by its names with slashes between, which would be a new employer.
   if lists_several(unicode.trim(typed)) { return :several_names }
+
+  // No list of look-alikes is complete, and a letter that `latin_twin` misses would make a new key.
+  words = unicode.split_where(
+    typed,
+    letter => not (unicode.is_word_char(letter) or takes_no_room(letter)),
+  )
+  if words.any(mixes_alphabets) { return :mixed_word }
   none
 }
 
@@ -90,6 +100,17 @@ fn lists_several(name: Str) -> Bool {
   }
 
   false
+}
+
+fn mixes_alphabets(word: Str) -> Bool {
+  var scripts = List<unicode.Script>()
+
+  // A letter in a style of its own, such as a bold one, only has an alphabet after NFKC.
+  for letter in "{word}{unicode.nfkc(word)}".chars {
+    if not takes_no_room(letter) { scripts.push(unicode.script(letter)) }
+  }
+
+  [unicode.Script.latin, :greek, :cyrillic].count(alphabet => scripts.has(alphabet)) > 1
 }
 
 // A reader sees no gap where there's a hidden character, or a mark on the character before.

@@ -298,7 +298,9 @@ test "no mark or hidden character keeps a space from being beside a slash" {
 
 test "case doesn't matter in any alphabet" {
   for capital in characters_with("Lu") {
-    expect named("{capital}x")?.key == named("{unicode.lower_char(capital)}x")?.key
+    small = unicode.lower_char(capital)
+    expect key_of("{capital}x") == key_of("{small}x")
+    expect named("{capital}x")?.key == named("{small}x")?.key
   }
 }
 
@@ -324,7 +326,9 @@ test "a name has one key, whichever alphabet each of its letters is from" (picks
     mixed.push_char(choices[Int(alphabet) % choices.size])
   }
 
-  expect named(mixed)?.key == named(latin)?.key
+  // A name that was saved before mixed words were refused still needs its key.
+  expect key_of(mixed) == key_of(latin)
+  expect objection(mixed) == :mixed_word or named(mixed)?.key == named(latin)?.key
 }
 
 // Each alphabet is given with a word in it. Its letters come from Unicode, and not from a list of
