@@ -1,11 +1,12 @@
-import test_tabs { open_tab }
-import server/scenarios { TestClient, anonymous, checkpoint }
+import test_tabs { css, open_tab }
+import server/scenarios { TestClient, anonymous, checkpoint, kill, start, wait }
 import ./account { email_of, mailed_code, signed_in }
 import ./council
 import ./main { play }
 import ./people
 import ./reset
 import ./roles { Role }
+import ./seats { disable, entries }
 
 // Returns someone whom the admin has invited, and their account's id.
 pub fn invited(name: Str, role: Role = :member) -> (TestClient, Text) {
@@ -70,5 +71,64 @@ test "a seat follows an invitation that's sent again or withdrawn" with scenario
 
     admin.send(Server.people.withdraw(id_of(admin, "ann")))
     expect admin.send(Server.council.members()).undeclared.is_empty()
+  })
+}
+
+// ## Names
+
+const name_is_taken = "Another account has that name. Add something to tell them apart."
+
+fn names_listed(admin: TestClient) -> List<Text> {
+  admin.send(Server.people.list()).map(person => person.name).sorted()
+}
+
+test "an invitation is refused under the name of anyone who has joined, and sends no mail"
+    with scenarios, test_tabs {
+  play(() => {
+    (olga, _, _) = (invited("Olga", :admin).0, invited("Ana"), invited("Gus"))
+    disable(olga, "Gus")
+    (office, since) = (olga.open_tab("/people"), checkpoint())
+    office.type("Their name", each("Olga", " ana ", "Gus"))
+    office.type("Their email", "new@example.com")
+    office.click("Invite")
+    expect office.texts(css(".field-error")) == [name_is_taken]
+    wait(5m)
+    expect since.outgoing_calls("MAIL new@example.com").is_empty()
+    expect names_listed(olga) == ["Administrator", "Ana", "Gus", "Olga"]
+  })
+}
+
+test "an invitation holds its name until it's withdrawn, and can be sent again under it"
+    with scenarios {
+  play(() => {
+    (olga, _) = (invited("Olga", :admin).0, invited("Ana"))
+    for _ in 0..2 {
+      since = checkpoint()
+      olga.send(Server.people.invite("Ana Ruiz", email_of("Ana Ruiz"), :member))
+      _ = mailed_code("Ana Ruiz", since)
+    }
+
+    namesake = Server.people.invite("ana  ruiz", "other@example.com", :member)
+    expect olga.send(namesake) fails e and e.message == name_is_taken
+    olga.send(Server.people.withdraw(id_of(olga, "Ana Ruiz")))
+    olga.send(namesake)
+    expect names_listed(olga) == ["Administrator", "Ana", "Olga", "ana  ruiz"]
+  })
+}
+
+test "a second ADMIN_EMAIL adds an administrator whom the record tells from the first"
+    with scenarios, test_tabs {
+  play(() => {
+    _ = invited("Gus")
+    for _ in 0..2 {
+      kill()
+      start(["ADMIN_EMAIL=second@example.com"])
+      expect names_listed(signed_in("second")) == ["Administrator", "Administrator 2", "Gus"]
+    }
+
+    second = signed_in("second")
+    expect second.open_tab("/people").has_text(css("main .list"), "Administrator 2")
+    disable(second, "Gus")
+    expect entries("/council") == ["Administrator 2 took away Gus's seat"]
   })
 }
