@@ -5,11 +5,20 @@ import server/members
 import ./employers { Declaration }
 import ./proposal { Proposal }
 import ./roles { Role }
-import ./state { Income, LinkChange, SeatChange, State }
+import ./state { Income, is_same_name, LinkChange, Person, SeatChange, State }
 
 pub fn seats_follow(after: State, accounts: [members.Member]) -> Bool {
   accounts.all(account => {
     after.is_seated(account.id) == (account.role < Role.admin.rank() and not account.disabled)
+  })
+}
+
+// Only a new name is tested, since an earlier release let two people have the same one.
+pub fn takes_free_name(after: State, id: Str, was: Person?, now: Person?) -> Bool {
+  name = now?.name else return true
+  if was is some(earlier) and is_same_name(earlier.name, name) { return true }
+  after.people.all().keys().all(other_id => {
+    other_id == id or not (after.people.get(other_id) is some(other) and is_same_name(other.name, name))
   })
 }
 

@@ -1,5 +1,6 @@
 // What the server saves, and the rules that it follows. Rows are held in memory, and each change is
 // synced to a log on disk before the reply is sent.
+import unicode
 import server/members
 import server/private_rows { Private }
 import server/saved_state
@@ -16,6 +17,11 @@ import ./roles { Role }
 // A form shows the message that follows each `where`.
 pub type UserName = Text
   where not it.is_blank() and it.char_count() <= 100, "Enter a name of up to 100 characters."
+
+// Two people's names are the same if they differ only in case and extra spaces.
+pub fn is_same_name(one: Str, other: Str) -> Bool {
+  unicode.name_key(unicode.words(one).join(" ")) == unicode.name_key(unicode.words(other).join(" "))
+}
 
 // Someone has a seat on the council unless they're an administrator, or their account is disabled.
 pub data Person { name: UserName, is_seated: Bool }
@@ -222,6 +228,13 @@ pub State is saved_state.Stored {
     same_people = people.all_changes(before.people, (_, _, _) => false)
     kept_seats = tx.keeps_rule("only an administrator gives out seats", is_admin or same_people)
     proved require kept_seats
+
+    own_names = people.all_changes(
+      before.people,
+      (id, was, now) => changes.takes_free_name(after, id, was, now),
+    )
+    kept_names = tx.keeps_rule("no account is given a name that another has", own_names)
+    proved require kept_names
 
     // Accounts are Stet's, and a proof can't follow their edits, so this one is only checked.
     tx.guard_rule(

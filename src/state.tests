@@ -96,6 +96,28 @@ test "only an administrator gives out seats" {
   expect not is_allowed("ann", db => db.people.remove("bo"))
 }
 
+test "no account is given a name that another has" {
+  (id, name) = (each("zed", "cy"), each<UserName>("Olga", " ANN\t", "Ann B"))
+  expected: Text? = if name == "Ann B" {
+    none
+  } else {
+    "no account is given a name that another has"
+  }
+
+  expect broken_rule("admin", :admin, db => db.people.put(id, Person { name, is_seated: true }))
+    == expected
+  expect not is_allowed("admin", db => {
+    for new_id in ["yan", "zed"] {
+      db.people.put(new_id, Person { name: "Zed", is_seated: true })
+    }
+  })
+}
+
+test "people's names are compared without their case or extra spaces, but with all else" {
+  expect is_same_name("Zoë Strauß", each(" zoë  strauß ", "ZOË STRAUSS", "Zoe\u{308}\u{a0}Strauß"))
+  expect not is_same_name("Zoë Strauß", each("Zoe Strauß", "ZoëStrauß", "Zoë Strauß 2", "Zoë"))
+}
+
 test "each seat follows its account" {
   (role, is_disabled, is_seated) = (each(Role.member, :admin), each(true, false), each(true, false))
   var tx = saved_state.fake_tx("admin", Moment.epoch(), Role.admin.rank()), after = State {}
