@@ -26,6 +26,7 @@ The count:
 
 The record:
 
+- No account is given a name that another has.
 - Only a member can declare their own employer, and every declaration stays on the record.
 - Only an administrator makes or removes a link, and never without a public entry that stays for good.
 - No link changes or erases a declaration.
@@ -44,6 +45,8 @@ The record:
 ## Other rules
 
 - Nobody joins by themselves. An administrator invites each person. An invited member is on the public Council screen at once, before they've accepted.
+- An invitation is refused under a name that another account has, even an invited or disabled one, ignoring case and extra spaces. The message suggests adding something to tell them apart, and no mail goes out. An invitation can always be sent again under its own name, and withdrawing it frees the name.
+- An administrator who is added through ADMIN_EMAIL takes the first free name of "Administrator", "Administrator 2", and so on.
 - Each member declares one employer, or that they have none.
 - An employer's two votes are split among those who vote yes or no. If five people work for one employer and three of them vote, each carries 2/3. Someone who abstains or stays away takes no share.
 - Members who have no employer are never grouped with one another. They say so with a button, and the usual English ways of typing it, such as "None" or "Self-employed", are refused as names.

@@ -18,7 +18,8 @@ pub fn takes_free_name(after: State, id: Str, was: Person?, now: Person?) -> Boo
   name = now?.name else return true
   if was is some(earlier) and is_same_name(earlier.name, name) { return true }
   after.people.all().keys().all(other_id => {
-    other_id == id or not (after.people.get(other_id) is some(other) and is_same_name(other.name, name))
+    other_id == id
+      or not (after.people.get(other_id) is some(other) and is_same_name(other.name, name))
   })
 }
 

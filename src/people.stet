@@ -3,6 +3,7 @@
 //
 // Nothing here sets a password or an address, since whoever can do that can sign in as anyone, and
 // read what's private to them. People choose their own passwords, by a link that's mailed to them.
+import calls
 import server/backend { After, Staff, Tx }
 import server/members
 import server/password_reset
@@ -12,7 +13,7 @@ import ./account_mail
 import ./changes
 import ./roles
 import ./roles { Role }
-import ./state { database, SeatChange, State }
+import ./state { database, is_same_name, SeatChange, State }
 
 // If the role went to whoever joined first, a stranger could take over a new server. If no admin
 // can sign in, a new ADMIN_EMAIL adds another, who can then disable the old ones.
@@ -24,9 +25,25 @@ pub fn add_first_admin() {
     Role.admin.rank(),
     (draft, admin) => {
       if draft.tx.role < Role.admin.rank() { panic("this change is made as the new administrator") }
-      draft.state.people.insert(admin.id, state.Person { name: "Administrator", is_seated: false })
+      name = free_admin_name(draft.state)
+      draft.state.people.insert(admin.id, state.Person { name, is_seated: false })
     },
   )
+}
+
+fn free_admin_name(db: State) -> UserName {
+  var name: UserName = "Administrator", number = 1
+  while is_name_taken(db, name) {
+    number += 1
+    name = "Administrator {number}"
+  }
+
+  name
+}
+
+// Those who are only invited count, and so do those who are disabled.
+fn is_name_taken(db: State, name: Str) -> Bool {
+  db.people.all().values().any(person => is_same_name(person.name, name))
 }
 
 pub data Person {
@@ -66,6 +83,15 @@ Invitation is backend.Change {
     member = password_reset.invite(edit tx, @email, members.as_staff(staff), database)
     members.set_role(edit tx, member.id, @role.rank(), members.as_staff(staff), database)
     check_only_invited(db, tx, member.id)
+    is_own_name = db.people.get(member.id) is some(earlier) and is_same_name(earlier.name, @name)
+    if not is_own_name and is_name_taken(db, @name) {
+      // This undoes the invitation too, and its mail.
+      fail calls.invalid(
+        "Another account has that name. Add something to tell them apart.",
+        field: "name",
+      )
+    }
+
     db.people.put(member.id, state.Person { name: @name, is_seated: is_due_a_seat(tx, member.id) })
   }
 }

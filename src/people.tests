@@ -1,3 +1,4 @@
+import tasks
 import test_tabs { css, open_tab }
 import server/scenarios { TestClient, anonymous, checkpoint, kill, start, wait }
 import ./account { email_of, mailed_code, signed_in }
@@ -114,6 +115,46 @@ test "an invitation holds its name until it's withdrawn, and can be sent again u
     olga.send(namesake)
     expect names_listed(olga) == ["Administrator", "Ana", "Olga", "ana  ruiz"]
   })
+}
+
+test "an invitation that's refused another's name keeps its own, with its role and its link"
+    with scenarios {
+  play(() => {
+    (admin, _, since) = (signed_in("admin"), invited("Ana"), checkpoint())
+    admin.send(Server.people.invite("Bo", email_of("Bo"), :member))
+    code = mailed_code("Bo", since)
+    expect admin.send(Server.people.invite("Ana", email_of("Bo"), :admin)) fails e
+      and e.message == name_is_taken
+    anonymous().send(Server.reset.set_password(code, "a-password"))
+    expect signed_in("Bo").send(Server.account.me()) is some(me)
+      and me.name == "Bo"
+      and me.role is :member
+  })
+}
+
+test "when two administrators invite one name at the same moment, one is refused" with scenarios {
+  set_time_limit(2m)
+  play(() => {
+    admins = [signed_in("admin"), invited("Olga", :admin).0]
+    replies = simulate(only: [], () => tasks.map_index(2, i => {
+      admins[i].post_call(Server.people.invite("Ana", "ana{i}@example.com", :member))
+    }))
+
+    expect replies.count(reply => reply.contains(name_is_taken)) == 1
+    expect names_listed(admins[0]) == ["Administrator", "Ana", "Olga"]
+  })
+}
+
+test "ADMIN_EMAIL's administrator takes the first name that's free" {
+  (names, free) = each<(List<UserName>, Text)>(
+    (["Administrator 2"], "Administrator"),
+    (["administrator", "Administrator 3"], "Administrator 2"),
+    (["Administrator", " ADMINISTRATOR  2"], "Administrator 3"),
+  )
+
+  var db = State {}
+  for name in names { db.people.put(name, state.Person { name, is_seated: true }) }
+  expect free_admin_name(db) == free
 }
 
 test "a second ADMIN_EMAIL adds an administrator whom the record tells from the first"
