@@ -2,6 +2,7 @@ import test_tabs { css }
 import server/scenarios { TestClient, anonymous }
 import ./account { joined, signed_in }
 import ./main { play }
+import ./people { invited }
 
 with scenarios
 
@@ -70,5 +71,42 @@ test "an administrator can't write a draft" {
   play(() => {
     expect drafted(signed_in("admin"), Terms { title: "Fees", amount: 5 }) fails e
       and e.kind is :forbidden
+  })
+}
+
+test "a member who is made an administrator finds their drafts, to edit or delete" with test_tabs {
+  play(() => {
+    ((olga, _), (ben, ben_id)) = (invited("Olga", :admin), invited("Ben"))
+    sprint = drafted(ben, Terms { title: "Sprint", amount: 500 })
+    _ = drafted(ben, Terms { title: "Logo", amount: 30 })
+    olga.send(Server.people.set_role(ben_id, :admin))
+    office = olga.open_tab("/")
+    expect not office.is_visible("Drafts")
+    office.visit("/drafts/{sprint.id}")
+    expect office.has_text(css("h1"), "You have no such draft.")
+
+    tab = ben.open_tab("/")
+    tab.click("Drafts")
+    expect tab.texts(css("main a")) == ["Logo", "Sprint"]
+    tab.click("Sprint")
+    expect tab.texts(css("main a, main button")) == ["Edit", "Delete"]
+    tab.click("Edit")
+    tab.type("Amount in US dollars", "900")
+    tab.click("Save and review")
+    expect tab.texts(css(".amount")) == ["$900"]
+
+    tab.click("Drafts")
+    for title in ["Sprint", "Logo"] {
+      tab.click(title)
+      tab.click("Delete")
+      tab.click("Delete the draft")
+      expect tab.texts(css("h1")) == ["Your drafts"]
+    }
+
+    expect not tab.is_visible("Drafts")
+    tab.reload()
+    expect tab.texts(css(".empty")) == ["You have no drafts."] and tab.count(css("main a")) == 0
+    tab.visit("/propose")
+    expect tab.texts(css("h1")) == ["Only steering members can do that."]
   })
 }
