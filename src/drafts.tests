@@ -3,6 +3,7 @@ import server/scenarios { TestClient, anonymous }
 import ./account { joined, signed_in }
 import ./main { play }
 import ./people { invited }
+import ./roles { Role }
 
 with scenarios
 
@@ -108,5 +109,46 @@ test "a member who is made an administrator finds their drafts, to edit or delet
     expect tab.texts(css(".empty")) == ["You have no drafts."] and tab.count(css("main a")) == 0
     tab.visit("/propose")
     expect tab.texts(css("h1")) == ["Only steering members can do that."]
+  })
+}
+
+// Follows every link from the first screen, and returns what's shown at each address.
+fn screens_within_reach(person: TestClient) -> Map<Text, Text> {
+  var screens = Map<Text, Text>(), waiting: List<Text> = ["/"]
+  tab = person.open_tab("/")
+  while waiting.pop() is some(address) {
+    if screens.has(address) { continue }
+    tab.visit(address)
+    screens[address] = tab.screen()
+    for links in ["nav a", "main a"] {
+      for label in tab.texts(css(links)) {
+        waiting.push(tab.attribute(css(links, text: label), "href") else panic("it's a link"))
+      }
+    }
+  }
+
+  screens
+}
+
+test "whatever their role, links lead someone to all of their drafts, and never to a refusal"
+    with test_tabs {
+  set_time_limit(2m)
+  play(() => {
+    ((ben, ben_id), role) = (invited("Ben"), each(Role.member, :admin))
+    saved =
+      List.filled_by(each(0, 2), i => drafted(ben, Terms { title: "Sprint {i}", amount: 500 }))
+    signed_in("admin").send(Server.people.set_role(ben_id, role))
+
+    screens = screens_within_reach(ben)
+    for draft in saved {
+      expect screens.has("/drafts/{draft.id}/edit")
+      expect screens.get("/drafts/{draft.id}")?.contains("Open the vote") == (role is :member)
+    }
+
+    expect screens.has("/drafts") == (role is :member or not saved.is_empty())
+    expect screens.has("/propose") == (role is :member)
+
+    // Only the screen for a refusal has this link.
+    expect not screens.any((_, screen) => screen.contains("Go to the votes"))
   })
 }
