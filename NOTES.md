@@ -66,6 +66,7 @@ The record:
 - Names are matched as a proposal opens. If the matching is improved later, earlier proposals keep their groups. A saved name that would now be refused stands until its member changes it.
 - A member who hasn't declared when a proposal opens isn't on its roll, and nor is one who joins later.
 - A member who is disabled or made an administrator leaves the council and can't vote any more. The ballots that they've cast still count. One who is now an administrator can still withdraw a proposal that they opened, if nobody else has voted on it, and edit or delete an old draft, but can't open it.
+- An administrator has the Drafts link while they have drafts, and is offered no way to start or open one. Their list is never refused, so deleting the last leaves them on an empty one.
 - Administrators may change seats at any time. The Council screen and a proposal's page list the entries newest first, with the names as they were then. A change that leaves a seat as it was has no entry, and nor has an invitation, its withdrawal, or a change from before the record was kept.
 - An invitation that's sent again is an invitation, and adds no entry, even if it has another role.
 - A draft may name one payee, who gets the whole amount: an organization, or a council member who has declared. An organization's name is suggested, refused and matched as an employer's is. The payee is checked as the draft is saved, and again as it opens.

@@ -7,12 +7,16 @@ pub type UserName = state.UserName
 
 pub fn name_of(db: State, user_id: Str) -> Text { db.people.get(user_id)?.name else "" }
 
-pub data Me { name: Text, role: Role }
+pub data Me { name: Text, role: Role, has_drafts: Bool }
 
 // Returns none for a visitor.
 export query me(user: User?, db: State) -> Me? by anyone {
   caller = try user
-  Me { name: name_of(db, caller.id), role: roles.with_rank(caller.role) }
+  Me {
+    name: name_of(db, caller.id),
+    role: roles.with_rank(caller.role),
+    has_drafts: db.drafts.count_under(caller.id) > 0,
+  }
 }
 
 export query my_name(user: User, db: State) -> Text { name_of(db, user.id) }

@@ -13,11 +13,16 @@ import ./state { State }
 
 pub data OwnDraft { key id: Text, terms: Terms }
 
-// Gives the newest first.
+// Gives the newest first. An administrator may have some from when they were a member.
 export query mine(user: User, db: State) -> List<OwnDraft> {
-  access.check_member(db, user.id, user.role)
   keys = db.drafts.all().under(user.id).reversed().keys()
   keys.map(((_, id)) => OwnDraft { id, terms: access.own_draft(db, user, id) })
+}
+
+// Gives how many drafts they have, but only if they're someone who may start another.
+export query count_before_adding(user: User, db: State) -> Int {
+  access.check_member(db, user.id, user.role)
+  db.drafts.count_under(user.id)
 }
 
 export query one(user: User, db: State, id: Text) -> OwnDraft {

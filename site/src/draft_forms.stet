@@ -11,7 +11,7 @@ import ./layout { Field, Shell }
 
 view NewDraft() at "/propose" in Shell {
   // This turns away anyone who can't propose, before they've typed anything.
-  live earlier = await Server.drafts.mine()
+  live earlier = await Server.drafts.count_before_adding()
   var draft = Draft<Terms>.blank()
 
   <title>"Propose spending"</title>
@@ -20,8 +20,8 @@ view NewDraft() at "/propose" in Shell {
       <h1>"Propose spending"</h1>
       <p>"Only you can see a draft, until you open it for a vote."</p>
     </hgroup>
-    if not @earlier.is_empty() {
-      <a href="/drafts">"You have {@earlier.size.with_noun("other draft", "other drafts")}"</a>
+    if @earlier > 0 {
+      <a href="/drafts">"You have {@earlier.with_noun("other draft", "other drafts")}"</a>
     }
   </header>
   <form

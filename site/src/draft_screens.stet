@@ -1,8 +1,9 @@
-// A member's own drafts, and the screen where they review one.
+// Someone's own drafts, and the screen where they review one.
 import calls
 import locale
 import router
 import widgets/dialog
+import ../../src/account
 import ../../src/council
 import ../../src/drafts { Outlook }
 import ../../src/voting
@@ -11,15 +12,22 @@ import ./quorum_standing
 import ./wording { dollars }
 
 view DraftList() at "/drafts" in Shell {
+  live me = await Server.account.me()
   live mine = await Server.drafts.mine()
+  live is_member = @me?.role == :member
 
   <title>"Your drafts"</title>
   <header>
     <hgroup><h1>"Your drafts"</h1><p>"Nobody else can see these."</p></hgroup>
-    <a class="button primary" href="/propose">"Propose spending"</a>
+    if @is_member {
+      <a class="button primary" href="/propose">"Propose spending"</a>
+    }
   </header>
   if @mine.is_empty() {
-    <p class="empty">"You have no drafts. What should the project pay for next?"</p>
+    <p class="empty">
+      "You have no drafts."
+      if @is_member { " What should the project pay for next?" }
+    </p>
   }
   <ul class="list">
     for draft in @mine {
@@ -32,6 +40,7 @@ view DraftList() at "/drafts" in Shell {
 }
 
 view DraftReview(id: Text) at "/drafts/{id}" in Shell {
+  live me = await Server.account.me()
   live draft = await Server.drafts.one(id)
   live outlook = await Server.drafts.outlook(id)
   live members = await Server.council.members()
@@ -78,20 +87,26 @@ view DraftReview(id: Text) at "/drafts/{id}" in Shell {
       }
     </div>
     <aside>
-      <form class="card" on.submit={await open()}>
-        <h2>"Ready for a vote?"</h2>
-        <p>
-          "Opening makes this public. Its words, its amount, its payee, its voters, their employers and who is recused are then fixed for good."
-        </p>
-        <Prospects outlook={@outlook}/>
-        if not @members.undeclared.is_empty() {
-          <p class="alert warning">
-            "Yet to declare, and so unable to vote on this: {locale.list(@members.undeclared)}."
+      if @me?.role == :member {
+        <form class="card" on.submit={await open()}>
+          <h2>"Ready for a vote?"</h2>
+          <p>
+            "Opening makes this public. Its words, its amount, its payee, its voters, their employers and who is recused are then fixed for good."
           </p>
-        }
-        <a href="/council">"Check the declarations first"</a>
-        <button class="primary">"Open the vote"</button>
-      </form>
+          <Prospects outlook={@outlook}/>
+          if not @members.undeclared.is_empty() {
+            <p class="alert warning">
+              "Yet to declare, and so unable to vote on this: {locale.list(@members.undeclared)}."
+            </p>
+          }
+          <a href="/council">"Check the declarations first"</a>
+          <button class="primary">"Open the vote"</button>
+        </form>
+      } else {
+        <p class="card muted">
+          "As an administrator, you can still edit or delete this draft, but it can't go to a vote."
+        </p>
+      }
     </aside>
   </div>
 }

@@ -44,7 +44,7 @@ pub view Shell(children: view()) in Layout {
         </NavLink>
         <NavLink href="/funds" sections={["funds"]}><Icon name={icons.landmark}/>"Funds"</NavLink>
         <NavLink href="/rules" sections={["rules"]}><Icon name={icons.book_open}/>"Rules"</NavLink>
-        if @me?.role == :member {
+        if @me?.role == :member or @me?.has_drafts == true {
           <NavLink href="/drafts" sections={["drafts", "propose"]}>
             <Icon name={icons.pencil_line}/>"Drafts"
           </NavLink>
