@@ -63,7 +63,8 @@ The record:
 - A proposal uses the links that stand as it opens, for all of recusal's 365 days too. Making or removing one never alters a vote that's underway or finished.
 - The Council screen and the roll call show linked colleagues as one group, headed by each linked name that they declared, in one spelling each. Declarations stay in their members' own words.
 - The Council screen shows everyone the links that stand. It also lists each one that was made or removed, newest first, with both names, the administrator and the time.
-- Names are matched as a proposal opens. If the matching is improved later, earlier proposals keep their groups. A saved name that would now be refused stands until its member changes it.
+- Names are matched as a proposal opens. If the matching is improved later, earlier proposals keep their groups. Later ones use the new matching.
+- A saved declaration, link or person's name that would now be refused stands as it is, and still counts. But such a name can't be given in a new link, and a draft that has one as its payee has to be edited before it opens.
 - A member who hasn't declared when a proposal opens isn't on its roll, and nor is one who joins later.
 - A member who is disabled or made an administrator leaves the council and can't vote any more. The ballots that they've cast still count. One who is now an administrator can still withdraw a proposal that they opened, if nobody else has voted on it, and edit or delete an old draft, but can't open it.
 - An administrator has the Drafts link while they have drafts, and is offered no way to start or open one. Their list is never refused, so deleting the last leaves them on an empty one.
