@@ -2,7 +2,7 @@
 
 ## Open questions about the spec
 
-1. **Should a link that was removed in the last 365 days still recuse anyone?** Today it doesn't, so that removing a mistake undoes it. But an administrator could then remove a true link just before a proposal opens, and only the public entry would show it.
+1. **Is "Studio A S.A." the employer "Studio A", or "Studio"?** Today it's "Studio", since its last three letters spell the ending "ASA", which has to be dropped however periods and spaces part it. So it doesn't match "Studio A" until the two are linked. The same goes for any single letter that makes a longer ending, as in "Fund L L.P.".
 
 ## Rules that must always hold
 
@@ -52,7 +52,7 @@ The record:
 - Members who have no employer are never grouped with one another. They say so with a button, and the usual English ways of typing it, such as "None" or "Self-employed", are refused as names.
 - Two names are one employer if they have the same letters and digits, ignoring case and accents, once a leading "The", any "and" after the first word, and any company endings are dropped. src/employers.stet lists the endings.
 - "The", "and" or an ending is only dropped if a space or punctuation sets it apart. So "Acme Co.Ltd." and "Acme S. A." are "Acme", but "AcmeInc" isn't, just as "Cisco" isn't "Cis". Single letters in a row are read as one word, so "U.S.A." has no ending, and nor does "AT&T S. A.", though "AT&T S.A." and "AT&T S.à r.l." do.
-- If the letters that are spelled out at a name's end could be either of two endings, the longer is dropped. So "Studio A S.A." is "Studio", since "ASA" is listed, while "Studio A, S.A." and "Studio A SA" are "Studio A".
+- If the letters that are spelled out at a name's end could be either of two endings, the longer is dropped. "Studio A, S.A." and "Studio A SA" have just one, and are "Studio A".
 - A name is refused, with the reason, if one word mixes letters from two of the Latin, Greek and Cyrillic alphabets. A space or punctuation ends a word, but a digit, a mark or a hidden character doesn't. A bold or wide letter counts as its plain one, and the micro sign as Greek.
 - In the names that remain, the Cyrillic and Greek letters that src/employers.stet lists count as the Latin ones that they're drawn like. A name with a hidden character that sets the direction of text is refused.
 - A name with a line break inside it, or a space next to a slash, is refused, and the message asks for one name alone. So a linked group's heading can't be a name, though "Novo Nordisk A/S" can. Any kind of space or slash counts, even with a hidden character between them, but what's trimmed from the name's ends doesn't.
@@ -60,6 +60,7 @@ The record:
 - On the Council screen, an administrator can link two names as one employer. Each is suggested, refused and matched as an employer's is, and nobody needs to have declared it. Only the names that members now declare are suggested.
 - Linked names, in any spelling that matches, are one employer for the cap, the quorum and recusal. Links chain: if A is linked with B, and B with C, all three are one employer. A link between two names that already count as one is refused, with the reason.
 - An administrator can remove a link, and the others remain. Removing one that's already gone is refused, and adds no entry.
+- A link that has been removed recuses nobody on later proposals, even within 365 days, so that removing a mistake undoes it.
 - A proposal uses the links that stand as it opens, for all of recusal's 365 days too. Making or removing one never alters a vote that's underway or finished.
 - The Council screen and the roll call show linked colleagues as one group, headed by each linked name that they declared, in one spelling each. Declarations stay in their members' own words.
 - The Council screen shows everyone the links that stand. It also lists each one that was made or removed, newest first, with both names, the administrator and the time.

@@ -41,7 +41,7 @@ The record, for every mutation (src/state.stet). These are also checked before e
 - A proposal opens with each seated member's latest declaration. Its voters, employers, groups, words, amount, payee and recusals never change, and it's never removed.
 - Every proposal that opens needs a quorum, and a member that it pays is on its roll.
 - Someone on the roll is recused just if they are the named payee, or it was their declared employer at the opening or at any moment in the 365 days before. A linked name counts too.
-- Two voters who declared exactly the same name share one cap. But two groups can be shown under the same heading and have a cap each, which is a bug in REVIEWS.md.
+- Two voters who declared exactly the same name share one cap. Names that only look alike may not, as "What it takes on trust" says.
 - Only a seated member who is on a proposal's roll and isn't recused casts or changes a ballot, and only their own.
 - An administrator doesn't declare, start a draft, open a proposal or vote, even if they were left with a seat.
 - Only an administrator who isn't on its roll closes a vote, and the saved result is the one that its quorum and capped count give. Only its proposer withdraws one, and only while it has nobody else's ballot. After either, it never changes.
@@ -49,6 +49,7 @@ The record, for every mutation (src/state.stet). These are also checked before e
 - Only an administrator makes or removes a link, and never without a new entry that has its names, the administrator and the time. No entry is ever changed or removed.
 - Only its author changes a draft.
 - Only an administrator gives out seats or records income, and no income is erased.
+- No account is given a name that another has, even an invited or disabled one. Two that already had one name keep it. Which names are the same, ignoring case and extra spaces, is only tested.
 - Once someone has joined, their seat is never taken away or given without a new entry. An invitation needs none, so each one is checked at run time, below, to be for someone who hasn't joined.
 - Each such entry says truly whose seat it was, whether it was lost or given, by which administrator and when. It lists just the open votes that had that member on their roll. None is ever changed or removed.
 - No member goes over their allowance of drafts, or of declarations or openings in a day. That the day is the last 24 hours, and which declarations and openings count toward it, is only tested.
@@ -104,10 +105,14 @@ Where the proofs stop:
 - What the page draws, including the bars, the wording and the Council screen. Generated histories of five members are compared with a plain model, down to each weight, recusal, turnout, link and change of seat on a visitor's screen (src/model.tests).
 - The payee's name on the page and in the ledger, what a proposer is told before opening, and that no screen says a vote would pass while it has no quorum.
 - That no prompt or mail asks a recused member to vote.
-- Which spellings are one employer, and which are refused, on examples, on generated mixes of case, accents, alphabets, punctuation and endings, and on every mark and hidden character in Unicode.
+- Which spellings are one employer, and which are refused, on examples, on generated mixes of case, accents, alphabets, punctuation and endings, and on every mark and hidden character in Unicode. Each ending is tried with every mix of periods and spaces, and each Latin, Greek and Cyrillic letter in a word of each alphabet.
+- That copying a group's heading from the page never starts another group (src/spellings.tests).
+- That an invitation is accepted under a free name or its own, and which name ADMIN_EMAIL's administrator gets.
+- That links lead a member or an administrator to all of their own drafts, and that an administrator is offered no way to start or open one.
 - That no query holds every proposal's words in memory at once (src/size.tests).
 - That drafts and email addresses stay private. The compiler also checks that only one function can look inside a draft.
 - That a vote which an earlier release let someone withdraw late, or close from its roll, still loads and is shown as it was, and that earlier votes need no quorum while earlier drafts do (src/upgrade.tests).
+- That saved names which would now be refused still stand, and that earlier proposals keep their groups and recusals when the matching changes (src/saved_names.tests).
 - Dates, mail, people acting at once, lost replies and crashes.
 - 100 votes of a council of 30, with payees, absences and a chain of 300 links, on the built server, against Python's exact fractions (test/large_council.py).
 
@@ -118,6 +123,21 @@ The app can't know that a payee was left out or misnamed. A proposal that names 
 The app can't know whether a link is true, or that one is missing. A false link caps or recuses people who aren't colleagues, and a missing one lets colleagues escape both. So an administrator can sway a vote by making or removing a link before it opens, which is why each is on the public record for good. Mending a link only helps the proposals that open afterward.
 
 Nothing checks that a declaration is true, which is why they're public and permanent. Administrators can't alter a ballot or a saved result. But they choose who has a seat, even during a vote, and when it closes, which can decide it. That's why both are on the public record, though an invitation leaves no entry. Each administrator can demote or disable the others. Nothing checks that two accounts are two people, so an administrator on a roll could invite another address of their own to close that vote.
+
+Names can still mislead:
+
+- Some look-alikes can still get a cap of their own, and recuse nobody as a payee. Examples are "lntel" with a small L, a word that's wholly in Greek or Cyrillic, a letter from some other alphabet, and a linked group's heading with its spaces left out. An administrator who notices can link the names for later votes.
+- People's names that only look alike are still accepted, such as "Olga" and "0lga", or one with a hidden character. So the record can seem to name someone else.
+- A declaration that was saved before its name was refused keeps any cap of its own, and that name can't be given in a link. Its member can declare again.
+- Unrelated employers whose names match, such as "Merck KGaA" and "Merck & Co., Inc.", can't be parted. Their people share a cap, and a payment to one recuses both.
+- Some ways of saying "no employer", such as "Not affiliated" or "Sole trader", are taken as an employer, so those who type the same one share a cap.
+
+These can change a result too, and are allowed:
+
+- The cap uses the declarations as a proposal opens, and doesn't look back as recusal does. So colleagues can escape it by declaring something else just for an opening.
+- An administrator can take seats away, or make or remove a link, just for an opening. The Council screen lists that, but the proposal's page has no entry for it.
+- A no or an abstention can supply the quorum that passes a proposal, and a ballot can't be withdrawn from the turnout.
+- A vote can be closed as soon as it has a quorum, however long before its date. Its page then no longer shows that date.
 
 ## The code
 
@@ -133,5 +153,5 @@ For a hosting service, run `stet release --verify --target x86_64-linux-gnu` and
 - HOST=0.0.0.0 serves other machines, and PORT is 8080 by default. HOSTS lists the names that people call it by, separated by commas, such as notes.example.com or a router's nas.lan or nas.fritz.box. The server refuses any other, apart from an address or a local name such as localhost.
 - STET_BEHIND_PROXY=https says that a proxy in front of it handles TLS. With no proxy, as on a local network, set it to `none`. Passwords and cookies then travel unencrypted.
 - DATA is the folder that it saves in, which has to be on a disk that lasts. After the first start, set DATA_THERE=1, so that it won't start empty if that disk is missing. Back it up with `out/backup --from FOLDER --to NEW_FOLDER`, and never with cp.
-- ADMIN_EMAIL and ADMIN_PASSWORD add an admin. Use an address that's yours, since its mail can reset the password. If no admin can sign in, a new address adds another.
+- ADMIN_EMAIL and ADMIN_PASSWORD add an admin. Use an address that's yours, since its mail can reset the password. If no admin can sign in, a new address adds another, named "Administrator 2" and so on.
 - SMTP is the mail relay's HOST:PORT, and SMTP_LOGIN is user:password@HOST if it needs a login. MAIL_FROM is the sender's address, and SITE_URL is where a mail's links lead.
