@@ -49,7 +49,7 @@ The record, for every mutation (src/state.stet). These are also checked before e
 - Only an administrator makes or removes a link, and never without a new entry that has its names, the administrator and the time. No entry is ever changed or removed.
 - Only its author changes a draft.
 - Only an administrator gives out seats or records income, and no income is erased.
-- No account is given a name that another has, even an invited or disabled one. Two that already had one name keep it. Which names are the same, ignoring case and extra spaces, is only tested.
+- No account is given a name that another has, even an invited or disabled one. This says nothing of two that an earlier release gave one name. Which names are the same, ignoring case and extra spaces, is only tested.
 - Once someone has joined, their seat is never taken away or given without a new entry. An invitation needs none, so each one is checked at run time, below, to be for someone who hasn't joined.
 - Each such entry says truly whose seat it was, whether it was lost or given, by which administrator and when. It lists just the open votes that had that member on their roll. None is ever changed or removed.
 - No member goes over their allowance of drafts, or of declarations or openings in a day. That the day is the last 24 hours, and which declarations and openings count toward it, is only tested.
