@@ -130,6 +130,7 @@ Names can still mislead:
 - People's names that only look alike are still accepted, such as "Olga" and "0lga", or one with a hidden character. So the record can seem to name someone else.
 - A declaration that was saved before its name was refused keeps any cap of its own, and that name can't be given in a link. Its member can declare again.
 - Unrelated employers whose names match, such as "Merck KGaA" and "Merck & Co., Inc.", can't be parted. Their people share a cap, and a payment to one recuses both.
+- "Studio A S.A." is the employer "Studio", since its last three letters spell the company ending "ASA". So it doesn't match "Studio A" until the two are linked. The same goes for any single letter that makes a longer ending, as in "Fund L L.P.". "Studio A, S.A." and "Studio A SA" do match "Studio A".
 - Some ways of saying "no employer", such as "Not affiliated" or "Sole trader", are taken as an employer, so those who type the same one share a cap.
 
 These can change a result too, and are allowed:
@@ -138,6 +139,8 @@ These can change a result too, and are allowed:
 - An administrator can take seats away, or make or remove a link, just for an opening. The Council screen lists that, but the proposal's page has no entry for it.
 - A no or an abstention can supply the quorum that passes a proposal, and a ballot can't be withdrawn from the turnout.
 - A vote can be closed as soon as it has a quorum, however long before its date. Its page then no longer shows that date.
+
+The funds have two limits. Open votes that would only overspend together carry no warning, and the ledger doesn't say who struck out an income, or when.
 
 ## The code
 
