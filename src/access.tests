@@ -4,13 +4,13 @@ import server/access_test { Customer }
 import server/scenarios { TestClient, anonymous }
 import server/two_worlds
 import ../share/terms { Terms }
-import ./account { joined, signed_in }
 import ./council { declare_for, seated }
 import ./drafts { drafted }
 import ./links
-import ./main { play }
-import ./people { invited }
+import ./people
 import ./voting { opened, voted }
+import ./helpers/accounts { invited, joined, signed_in }
+import ./helpers/scenes { play }
 
 // This finds each export by itself, and fails if a member can see or change what's another's, or
 // use what's only for administrators. What's listed as shared is public on purpose.

@@ -1,10 +1,10 @@
 import test_tabs { css, open_tab }
 import server/scenarios { TestClient, wait }
-import ./account { joined, signed_in }
-import ./main { play }
-import ./people { invited }
+import ./people
 import ./proposals { all_voted, council_of_seven, totals }
 import ./voting { opened }
+import ./helpers/accounts { invited, joined, signed_in }
+import ./helpers/scenes { play }
 
 with scenarios
 

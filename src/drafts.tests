@@ -1,9 +1,9 @@
 import test_tabs { css }
 import server/scenarios { TestClient, anonymous }
-import ./account { joined, signed_in }
-import ./main { play }
-import ./people { invited }
+import ./people
 import ./roles { Role }
+import ./helpers/accounts { invited, joined, signed_in }
+import ./helpers/scenes { play }
 
 with scenarios
 

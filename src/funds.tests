@@ -1,9 +1,9 @@
 import test_tabs { css, open_tab }
 import server/scenarios { wait }
-import ./account { signed_in }
 import ./council { seated }
-import ./main { play }
 import ./voting { closed, opened, voted }
+import ./helpers/accounts { signed_in }
+import ./helpers/scenes { play }
 
 with scenarios, test_tabs
 

@@ -1,15 +1,16 @@
 // A proposal treats the names that were linked when it opened as one employer.
 import test_tabs { css, open_tab }
-import server/scenarios { TestClient, anonymous, kill, start }
+import server/scenarios { anonymous, kill, start }
 import ./council { declare_for }
 import ./drafts { drafted }
 import ./links { linked, long_name, short_name, split_colleagues }
-import ./main { play }
 import ./payees { opened_paying, paying }
-import ./people { id_of }
+import ./people
 import ./proposals { all_voted, totals }
 import ./turnout { Cast, all_say_yes, quorum_on }
 import ./voting { closed, opened, voted }
+import ./helpers/accounts { id_of }
+import ./helpers/scenes { play }
 
 with scenarios, test_tabs
 

@@ -2,12 +2,11 @@
 import tasks
 import test_tabs { css, open_tab }
 import server/scenarios { TestClient, anonymous, kill, start, wait }
-import ./account { signed_in }
 import ./council { seated }
-import ./main { play }
-import ./people { invited }
 import ./turnout { Cast, quorum_on }
 import ./voting { opened }
+import ./helpers/accounts { invited, signed_in }
+import ./helpers/scenes { play }
 
 with scenarios
 

@@ -1,4 +1,4 @@
-// Scenes run the real main on a simulated network, disk and clock.
+// What the server does through crashes, a bad network and people acting at the same moment.
 import calls { Edit, Seen }
 import tasks
 import test_tabs
@@ -6,28 +6,15 @@ import server/scenarios { anonymous, kill, start, wait }
 import ../share/ballot { Ballot }
 import ../share/tally { Bloc }
 import ../share/terms { Terms }
-import ./account { signed_in }
 import ./council { seated }
 import ./drafts { drafted }
 import ./funds
-import ./people { invited }
 import ./proposals { council_of_seven }
 import ./sample { sample_project }
-import ./voting { closed, opened, seen_by, voted }
 import ./seats
-
-// Starts the server and runs a scene.
-pub fn play(scene: fn()) {
-  settings: [Str] = [
-    "ADMIN_EMAIL=admin@example.com",
-    "ADMIN_PASSWORD=a-password",
-    "SMTP={scenarios.mail_relay_address("smtp")}",
-    "MAIL_FROM=app@example.com",
-    "SITE_URL=https://app.example",
-  ]
-
-  scenarios.run(main, settings: settings, scene)
-}
+import ./voting { closed, opened, seen_by, voted }
+import ./helpers/accounts { invited, signed_in }
+import ./helpers/scenes { play }
 
 test "the whole record survives a crash, and an open vote can then be closed" with scenarios {
   set_time_limit(2m)

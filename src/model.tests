@@ -4,16 +4,16 @@ import test_tabs { css, open_tab }
 import server/scenarios { TestClient, anonymous, kill, start }
 import ../share/ballot { Choice }
 import ../share/terms { Payee }
-import ./account { signed_in }
 import ./council { declare_for }
 import ./funds
 import ./links { linked }
-import ./main { play }
 import ./payees { opened_paying }
-import ./people { invited }
+import ./people
 import ./proposals { Status, totals }
 import ./seats { entries }
 import ./voting { closed, voted }
+import ./helpers/accounts { invited, signed_in }
+import ./helpers/scenes { play }
 
 type Member = ann | bo | cy | di | ed
 

@@ -2,14 +2,12 @@ import calls { Edit, Seen }
 import test_tabs { BrowserTab, css, open_tab }
 import server/scenarios { TestClient }
 import ../share/terms { Terms }
-import ./account { joined, signed_in }
 import ./council { seated }
 import ./drafts { drafted }
-import ./main { play }
-import ./people { id_of }
 import ./proposals { all_voted }
-import ./seats { disable, enable }
 import ./voting { closed, opened }
+import ./helpers/accounts { disable, enable, id_of, joined, signed_in }
+import ./helpers/scenes { play }
 
 with scenarios, test_tabs
 

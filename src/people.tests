@@ -1,26 +1,13 @@
 import tasks
 import test_tabs { css, open_tab }
 import server/scenarios { TestClient, anonymous, checkpoint, kill, start, wait }
-import ./account { email_of, mailed_code, signed_in }
 import ./council
-import ./main { play }
 import ./people
 import ./reset
 import ./roles { Role }
-import ./seats { disable, entries }
-
-// Returns someone whom the admin has invited, and their account's id.
-pub fn invited(name: Str, role: Role = :member) -> (TestClient, Text) {
-  (admin, since) = (signed_in("admin"), checkpoint())
-  admin.send(Server.people.invite(name, email_of(name), role))
-  anonymous().send(Server.reset.set_password(mailed_code(name, since), "a-password"))
-  (signed_in(name), id_of(admin, name))
-}
-
-pub fn id_of(staff: TestClient, name: Str) -> Text {
-  everyone = staff.send(Server.people.list())
-  copy (everyone.first_where(it => it.email == email_of(name)) else panic("not listed")).id
-}
+import ./seats { entries }
+import ./helpers/accounts { disable, email_of, id_of, invited, mailed_code, signed_in }
+import ./helpers/scenes { play }
 
 test "an admin invites another, demotes them, and disables them" with scenarios, test_tabs {
   play(() => {

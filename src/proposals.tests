@@ -1,10 +1,10 @@
 import test_tabs { BrowserTab, css, open_tab }
 import server/scenarios { TestClient, wait }
 import ../share/ballot { Choice }
-import ./account { joined, signed_in }
 import ./council { declare_for, seated }
-import ./main { play }
 import ./voting { closed, opened, voted }
+import ./helpers/accounts { joined, signed_in }
+import ./helpers/scenes { play }
 
 with scenarios, test_tabs
 

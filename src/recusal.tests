@@ -3,16 +3,16 @@ import test_tabs { BrowserTab, css, open_tab }
 import server/scenarios { TestClient, checkpoint, kill, start, wait }
 import ../share/ballot { Choice }
 import ../share/terms { Payee }
-import ./account { signed_in }
 import ./council { declare_for }
 import ./drafts { drafted }
-import ./main { play }
 import ./payees { member_named, opened_paying, paying }
-import ./people { id_of }
+import ./people
 import ./proposals { all_voted, prompts, totals }
-import ./seats { attendance, disable, entries }
+import ./seats { attendance, entries }
 import ./turnout { Cast, all_say_yes, four_groups, quorum_on }
 import ./voting { closed, voted }
+import ./helpers/accounts { disable, id_of, signed_in }
+import ./helpers/scenes { play }
 
 with scenarios, test_tabs
 

@@ -3,12 +3,12 @@ import calls { Seen }
 import time
 import server/scenarios { TestClient, wait }
 import ../share/terms { Terms }
-import ./account { joined, signed_in }
 import ./council { declare_for, seated }
 import ./drafts { drafted }
 import ./funds
 import ./proposals { all_voted }
 import ./voting { closed, opened, voted }
+import ./helpers/accounts { joined, signed_in }
 
 const runners_details = """
   Our CUDA backend is only tested by hand before a release, and two regressions reached users last year.

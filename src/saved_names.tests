@@ -1,6 +1,6 @@
 // This build starts on data from before names were checked as they are today, and before
 // "S.à r.l." was dropped.
-import test_tabs { css, open_tab }
+import test_tabs { open_tab }
 import server/members
 import server/password_reset
 import server/private_rows { Private }
@@ -10,17 +10,17 @@ import server/scenarios { TestClient, run_command, start }
 import server/store
 import ../share/ballot { Ballot }
 import ../share/terms { Terms }
-import ./account { email_of, signed_in }
 import ./chains { Link }
 import ./employers { Declaration, Employer }
 import ./linked_votes { shown }
 import ./main
 import ./payees { opened_paying, paying }
+import ./people
 import ./proposal { Ending, Opening, Proposal, Voter }
 import ./proposals { all_voted }
 import ./state { Person }
 import ./voting { closed, opened }
-import ./people
+import ./helpers/accounts { email_of, signed_in }
 
 with scenarios, test_tabs
 

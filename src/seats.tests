@@ -1,12 +1,12 @@
 // The public record of the seats that administrators take away and give.
 import test_tabs { css, open_tab }
 import server/scenarios { TestClient, kill, start, wait }
-import ./account { email_of }
 import ./council { seated }
-import ./main { play }
-import ./people { id_of, invited }
+import ./people
 import ./proposals { all_voted, prompts, totals }
 import ./voting { closed, opened, voted }
+import ./helpers/accounts { disable, email_of, enable, id_of, invited }
+import ./helpers/scenes { play }
 
 with scenarios, test_tabs
 
@@ -17,14 +17,6 @@ pub fn council_of_five() -> (TestClient, List<TestClient>) {
   members = ["Ana", "Ben", "Cy", "Di", "Eve"].map(name => seated(name, none))
   _ = opened(members[0])
   (olga, members)
-}
-
-pub fn disable(admin: TestClient, name: Str) {
-  admin.send(Server.people.set_disabled(id_of(admin, name), true))
-}
-
-pub fn enable(admin: TestClient, name: Str) {
-  admin.send(Server.people.set_disabled(id_of(admin, name), false))
 }
 
 // Returns what a visitor reads in that part of each entry on a screen.

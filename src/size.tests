@@ -5,15 +5,15 @@ import server/backend { fake_user }
 import server/scenarios { wait }
 import ../share/ballot { Ballot }
 import ../share/terms { Terms }
-import ./account { joined }
 import ./council { declare_for, seated }
 import ./drafts { drafted }
 import ./funds
-import ./main { play }
 import ./proposal { Ending, Opening, Proposal, Voter }
 import ./proposals
 import ./state { Person, State }
 import ./voting { opened, voted }
+import ./helpers/accounts { joined }
+import ./helpers/scenes { play }
 
 // Ann has voted on each of these, and every other one has passed. Their words take 8.8 MB.
 fn long_record() -> State {

@@ -6,12 +6,12 @@ import ./drafts { drafted }
 import ./employers { EmployerName }
 import ./linked_votes { both_names, shown, vote_four_to_three }
 import ./links { linked, long_name, short_name, split_colleagues }
-import ./main { play }
 import ./payees { opened_paying, paying }
-import ./people { invited }
 import ./proposals { all_voted, totals }
 import ./turnout { Cast, quorum_on }
 import ./voting { closed, opened, voted }
+import ./helpers/accounts { invited }
+import ./helpers/scenes { play }
 
 with scenarios, test_tabs
 

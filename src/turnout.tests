@@ -1,14 +1,12 @@
 // A vote only counts if enough of the council takes part.
 import test_tabs { css, open_tab }
 import server/scenarios { TestClient, wait }
-import ./account { signed_in }
 import ./council { seated }
 import ./funds
-import ./main { play }
-import ./people { invited }
 import ./proposals { prompts, totals }
-import ./seats { disable }
 import ./voting { closed, opened, seen_by, voted }
+import ./helpers/accounts { disable, invited, signed_in }
+import ./helpers/scenes { play }
 
 with scenarios, test_tabs
 

@@ -10,7 +10,6 @@ import server/scenarios { run_command, start }
 import server/store
 import ../share/ballot { Ballot, Choice }
 import ../share/terms { Amount, Details, Title }
-import ./account { signed_in }
 import ./employers { Declaration }
 import ./main
 import ./proposal { Ending, Outcome, Voter }
@@ -18,6 +17,7 @@ import ./proposals { prompts, totals }
 import ./seats { attendance, entries }
 import ./state { Person }
 import ./turnout { quorum_on }
+import ./helpers/accounts { signed_in }
 
 data Terms { title: Title, amount: Amount, details: Details = "", vote_by: time.Date? = none }
 data Opening { terms: Terms, proposer_id: Text, at: Moment, roll: Map<Text, Voter> }

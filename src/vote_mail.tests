@@ -1,8 +1,8 @@
 import server/scenarios { checkpoint, kill, last_as_reply, start, wait }
-import ./account { joined }
 import ./council { seated }
-import ./main { play }
 import ./voting { opened }
+import ./helpers/accounts { joined }
+import ./helpers/scenes { play }
 
 test "the other voters on the roll are mailed when a proposal opens, even after a crash"
     with scenarios {

@@ -4,13 +4,13 @@ import server/scenarios { TestClient, anonymous, wait }
 import ../share/ballot { Choice, Remark }
 import ../share/quorum
 import ../share/terms { Amount, Terms, Title }
-import ./account { joined, sign_in_by_form, signed_in }
 import ./council { declare_for, seated }
 import ./drafts { drafted }
-import ./main { play }
-import ./people { id_of, invited }
+import ./people
 import ./proposals { all_voted, council_of_seven, prompts, totals }
-import ./seats { council_of_five, disable }
+import ./seats { council_of_five }
+import ./helpers/accounts { disable, id_of, invited, joined, sign_in_by_form, signed_in }
+import ./helpers/scenes { play }
 
 with scenarios
 
