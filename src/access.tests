@@ -4,12 +4,12 @@ import server/access_test { Customer }
 import server/scenarios { TestClient, anonymous }
 import server/two_worlds
 import ../share/terms { Terms }
-import ./council { declare_for, seated }
-import ./drafts { drafted }
+import ./drafts
 import ./links
 import ./people
-import ./voting { opened, voted }
+import ./voting
 import ./helpers/accounts { invited, joined, signed_in }
+import ./helpers/actions { declare_for, drafted, opened, seated, voted }
 import ./helpers/scenes { play }
 
 // This finds each export by itself, and fails if a member can see or change what's another's, or

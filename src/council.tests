@@ -1,9 +1,9 @@
 import test_tabs { css, open_tab }
-import server/scenarios { TestClient, wait }
+import server/scenarios { wait }
 import ./people
-import ./proposals { all_voted, council_of_seven, totals }
-import ./voting { opened }
+import ./proposals { council_of_seven, totals }
 import ./helpers/accounts { invited, joined, signed_in }
+import ./helpers/actions { all_voted, declare_for, opened, seated }
 import ./helpers/scenes { play }
 
 with scenarios
@@ -20,18 +20,6 @@ test "the council is the members, without administrators or those who have left"
     admin.send(Server.people.set_role(cy_id, :member))
     expect open_tab("/council").texts(css(".member")) == ["ann", "bo", "cy"]
   })
-}
-
-// Declares an employer for a member, or none.
-pub fn declare_for(member: TestClient, name: EmployerName?) {
-  member.send(Server.council.declare(Seen.of(member.send(Server.council.my_declaration())), name))
-}
-
-// Returns a new member who has made their declaration.
-pub fn seated(name: Str, employer: EmployerName?) -> TestClient {
-  member = joined(name)
-  declare_for(member, employer)
-  member
 }
 
 test "members are grouped by employer, however they spell it, with the largest group first"

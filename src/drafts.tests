@@ -3,13 +3,10 @@ import server/scenarios { TestClient, anonymous }
 import ./people
 import ./roles { Role }
 import ./helpers/accounts { invited, joined, signed_in }
+import ./helpers/actions { drafted }
 import ./helpers/scenes { play }
 
 with scenarios
-
-pub fn drafted(author: TestClient, terms: Terms) -> OwnDraft {
-  OwnDraft { id: author.send(Server.drafts.add(terms)), terms }
-}
 
 test "a member writes a draft, edits it and deletes it" with test_tabs {
   play(() => {

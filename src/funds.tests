@@ -1,8 +1,8 @@
 import test_tabs { css, open_tab }
 import server/scenarios { wait }
-import ./council { seated }
-import ./voting { closed, opened, voted }
+import ./voting
 import ./helpers/accounts { signed_in }
+import ./helpers/actions { closed, opened, seated, voted }
 import ./helpers/scenes { play }
 
 with scenarios, test_tabs

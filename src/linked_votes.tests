@@ -1,15 +1,15 @@
 // A proposal treats the names that were linked when it opened as one employer.
 import test_tabs { css, open_tab }
 import server/scenarios { anonymous, kill, start }
-import ./council { declare_for }
-import ./drafts { drafted }
-import ./links { linked, long_name, short_name, split_colleagues }
-import ./payees { opened_paying, paying }
+import ./links { long_name, short_name, split_colleagues }
 import ./people
-import ./proposals { all_voted, totals }
-import ./turnout { Cast, all_say_yes, quorum_on }
-import ./voting { closed, opened, voted }
+import ./proposals { totals }
+import ./turnout { Cast, quorum_on }
 import ./helpers/accounts { id_of }
+import ./helpers/actions {
+  all_say_yes, all_voted, closed, declare_for, drafted, linked, opened, opened_paying, paying,
+  voted,
+}
 import ./helpers/scenes { play }
 
 with scenarios, test_tabs

@@ -1,11 +1,10 @@
 // Administrators make and remove links, on the public record.
 import tasks
 import test_tabs { css, open_tab }
-import server/scenarios { TestClient, anonymous, kill, start, wait }
-import ./council { seated }
+import server/scenarios { anonymous, kill, start, wait }
 import ./turnout { Cast, quorum_on }
-import ./voting { opened }
 import ./helpers/accounts { invited, signed_in }
+import ./helpers/actions { linked, opened, seated }
 import ./helpers/scenes { play }
 
 with scenarios
@@ -25,10 +24,6 @@ pub fn split_colleagues() -> Cast {
     fay: seated("Fay", none),
     gus: seated("Gus", none),
   }
-}
-
-pub fn linked(admin: TestClient, first: EmployerName, second: EmployerName) {
-  admin.send(Server.links.make(first, second))
 }
 
 fn record_size() -> Int { anonymous().send(Server.links.history()).size }

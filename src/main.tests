@@ -6,14 +6,14 @@ import server/scenarios { anonymous, kill, start, wait }
 import ../share/ballot { Ballot }
 import ../share/tally { Bloc }
 import ../share/terms { Terms }
-import ./council { seated }
-import ./drafts { drafted }
+import ./drafts
 import ./funds
 import ./proposals { council_of_seven }
 import ./sample { sample_project }
 import ./seats
-import ./voting { closed, opened, seen_by, voted }
+import ./voting
 import ./helpers/accounts { invited, signed_in }
+import ./helpers/actions { closed, drafted, opened, seated, seen_by, voted }
 import ./helpers/scenes { play }
 
 test "the whole record survives a crash, and an open vote can then be closed" with scenarios {

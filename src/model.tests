@@ -4,15 +4,14 @@ import test_tabs { css, open_tab }
 import server/scenarios { TestClient, anonymous, kill, start }
 import ../share/ballot { Choice }
 import ../share/terms { Payee }
-import ./council { declare_for }
 import ./funds
-import ./links { linked }
-import ./payees { opened_paying }
+import ./links
 import ./people
 import ./proposals { Status, totals }
 import ./seats { entries }
-import ./voting { closed, voted }
+import ./voting
 import ./helpers/accounts { invited, signed_in }
+import ./helpers/actions { closed, declare_for, linked, opened_paying, voted }
 import ./helpers/scenes { play }
 
 type Member = ann | bo | cy | di | ed

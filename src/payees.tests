@@ -1,23 +1,13 @@
 import calls { Edit, Seen }
 import test_tabs { BrowserTab, css, open_tab }
 import server/scenarios { TestClient }
-import ../share/terms { Terms }
-import ./council { seated }
-import ./drafts { drafted }
-import ./proposals { all_voted }
-import ./voting { closed, opened }
-import ./helpers/accounts { disable, enable, id_of, joined, signed_in }
+import ./drafts
+import ./voting
+import ./helpers/accounts { disable, enable, joined, signed_in }
+import ./helpers/actions { all_voted, closed, drafted, member_named, opened, paying, seated }
 import ./helpers/scenes { play }
 
 with scenarios, test_tabs
-
-pub fn paying(payee: Payee) -> Terms { Terms { title: "Sprint", amount: 500, payee } }
-
-pub fn opened_paying(proposer: TestClient, payee: Payee) -> Int {
-  proposer.send(Server.voting.open(Seen.of(drafted(proposer, paying(payee)))))
-}
-
-pub fn member_named(name: Str) -> Payee { :member(id_of(signed_in("admin"), name)) }
 
 fn begin_draft(author: TestClient, kind: Str) -> BrowserTab {
   tab = author.open_tab("/propose")

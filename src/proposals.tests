@@ -1,9 +1,8 @@
 import test_tabs { BrowserTab, css, open_tab }
 import server/scenarios { TestClient, wait }
-import ../share/ballot { Choice }
-import ./council { declare_for, seated }
-import ./voting { closed, opened, voted }
+import ./voting
 import ./helpers/accounts { joined, signed_in }
+import ./helpers/actions { all_voted, closed, declare_for, opened, seated, voted }
 import ./helpers/scenes { play }
 
 with scenarios, test_tabs
@@ -12,11 +11,6 @@ with scenarios, test_tabs
 pub fn council_of_seven() -> List<TestClient> {
   acme = ["ann", "bo", "cy", "di"].map(name => seated(name, "Acme"))
   acme + [seated("ed", "Birch"), seated("flo", none), seated("gus", none)]
-}
-
-// The first member makes the first choice, and so on.
-pub fn all_voted(members: [TestClient], number: Int, choices: [Choice]) {
-  for i, choice in choices { voted(members[i], number, choice) }
 }
 
 // Returns the head count's yes and no, and then the capped count's.

@@ -3,15 +3,15 @@ import test_tabs { BrowserTab, css, open_tab }
 import server/scenarios { TestClient, checkpoint, kill, start, wait }
 import ../share/ballot { Choice }
 import ../share/terms { Payee }
-import ./council { declare_for }
-import ./drafts { drafted }
-import ./payees { member_named, opened_paying, paying }
 import ./people
-import ./proposals { all_voted, prompts, totals }
+import ./proposals { prompts, totals }
 import ./seats { attendance, entries }
-import ./turnout { Cast, all_say_yes, four_groups, quorum_on }
-import ./voting { closed, voted }
+import ./turnout { Cast, four_groups, quorum_on }
 import ./helpers/accounts { disable, id_of, signed_in }
+import ./helpers/actions {
+  all_say_yes, all_voted, closed, declare_for, drafted, member_named, opened_paying, paying, seated,
+  voted,
+}
 import ./helpers/scenes { play }
 
 with scenarios, test_tabs
@@ -184,7 +184,7 @@ test "a draft's screen follows the council until it opens" {
 
 test "a proposal from which everyone is recused can be opened and closed" {
   play(() => {
-    (ana, admin) = (council.seated("Ana", "Acme"), signed_in("admin"))
+    (ana, admin) = (seated("Ana", "Acme"), signed_in("admin"))
     reviewing(ana, :organization("Acme")).click("Open the vote")
     expect quorum_on(1)
       == "Turnout: 0 of 0 votes in play. A quorum needs ballots from at least 2 groups. No quorum is possible, since fewer than two groups may vote."

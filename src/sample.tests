@@ -1,14 +1,11 @@
 // A project with some history, for the scenes that need one and for screenshots from `stet eval`.
-import calls { Seen }
 import time
 import server/scenarios { TestClient, wait }
 import ../share/terms { Terms }
-import ./council { declare_for, seated }
-import ./drafts { drafted }
 import ./funds
-import ./proposals { all_voted }
-import ./voting { closed, opened, voted }
+import ./voting
 import ./helpers/accounts { joined, signed_in }
+import ./helpers/actions { all_voted, closed, declare_for, opened, opened_with, seated, voted }
 
 const runners_details = """
   Our CUDA backend is only tested by hand before a release, and two regressions reached users last year.
@@ -47,7 +44,7 @@ pub fn sample_project() -> TestClient {
     vote_by: time.Date.parse("2027-03-15"),
   }
 
-  _ = members[1].send(Server.voting.open(Seen.of(drafted(members[1], runners))))
+  _ = opened_with(members[1], runners)
   all_voted(members, 4, [:yes, :yes, :yes, :yes, :yes, :no, :yes, :no, :no, :no])
   voted(
     members[8],

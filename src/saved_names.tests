@@ -14,13 +14,11 @@ import ./chains { Link }
 import ./employers { Declaration, Employer }
 import ./linked_votes { shown }
 import ./main
-import ./payees { opened_paying, paying }
 import ./people
 import ./proposal { Ending, Opening, Proposal, Voter }
-import ./proposals { all_voted }
 import ./state { Person }
-import ./voting { closed, opened }
 import ./helpers/accounts { email_of, signed_in }
+import ./helpers/actions { all_voted, closed, opened, opened_paying, paying }
 
 with scenarios, test_tabs
 

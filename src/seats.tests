@@ -1,11 +1,11 @@
 // The public record of the seats that administrators take away and give.
 import test_tabs { css, open_tab }
 import server/scenarios { TestClient, kill, start, wait }
-import ./council { seated }
+import ./council
 import ./people
-import ./proposals { all_voted, prompts, totals }
-import ./voting { closed, opened, voted }
+import ./proposals { prompts, totals }
 import ./helpers/accounts { disable, email_of, enable, id_of, invited }
+import ./helpers/actions { all_voted, closed, opened, seated, voted }
 import ./helpers/scenes { play }
 
 with scenarios, test_tabs

@@ -5,14 +5,14 @@ import server/backend { fake_user }
 import server/scenarios { wait }
 import ../share/ballot { Ballot }
 import ../share/terms { Terms }
-import ./council { declare_for, seated }
-import ./drafts { drafted }
+import ./drafts
 import ./funds
 import ./proposal { Ending, Opening, Proposal, Voter }
 import ./proposals
 import ./state { Person, State }
-import ./voting { opened, voted }
+import ./voting
 import ./helpers/accounts { joined }
+import ./helpers/actions { declare_for, drafted, opened, seated, voted }
 import ./helpers/scenes { play }
 
 // Ann has voted on each of these, and every other one has passed. Their words take 8.8 MB.

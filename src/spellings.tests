@@ -1,16 +1,15 @@
 // How a name is written doesn't get anyone past the cap or a recusal.
 import test_tabs { css, open_tab }
 import server/scenarios
-import ./council { declare_for, seated }
-import ./drafts { drafted }
 import ./employers { EmployerName }
 import ./linked_votes { both_names, shown, vote_four_to_three }
-import ./links { linked, long_name, short_name, split_colleagues }
-import ./payees { opened_paying, paying }
-import ./proposals { all_voted, totals }
+import ./links { long_name, short_name, split_colleagues }
+import ./proposals { totals }
 import ./turnout { Cast, quorum_on }
-import ./voting { closed, opened, voted }
 import ./helpers/accounts { invited }
+import ./helpers/actions {
+  all_voted, closed, declare_for, drafted, linked, opened, opened_paying, paying, seated, voted,
+}
 import ./helpers/scenes { play }
 
 with scenarios, test_tabs

@@ -1,11 +1,11 @@
 // A vote only counts if enough of the council takes part.
 import test_tabs { css, open_tab }
 import server/scenarios { TestClient, wait }
-import ./council { seated }
 import ./funds
 import ./proposals { prompts, totals }
-import ./voting { closed, opened, seen_by, voted }
+import ./voting
 import ./helpers/accounts { disable, invited, signed_in }
+import ./helpers/actions { all_say_yes, closed, opened, seated, seen_by, voted }
 import ./helpers/scenes { play }
 
 with scenarios, test_tabs
@@ -33,10 +33,6 @@ pub fn four_groups() -> Cast {
     fay: seated("Fay", "Cedar"),
     gus: seated("Gus", none),
   }
-}
-
-pub fn all_say_yes(voters: [TestClient], number: Int) {
-  for voter in voters { voted(voter, number, :yes) }
 }
 
 // Returns what a visitor reads about a vote's quorum.

@@ -1,7 +1,6 @@
 import server/scenarios { checkpoint, kill, last_as_reply, start, wait }
-import ./council { seated }
-import ./voting { opened }
 import ./helpers/accounts { joined }
+import ./helpers/actions { opened, seated }
 import ./helpers/scenes { play }
 
 test "the other voters on the roll are mailed when a proposal opens, even after a crash"

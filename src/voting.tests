@@ -1,37 +1,17 @@
 import test_tabs { css, open_tab }
 import time
-import server/scenarios { TestClient, anonymous, wait }
-import ../share/ballot { Choice, Remark }
-import ../share/quorum
-import ../share/terms { Amount, Terms, Title }
-import ./council { declare_for, seated }
-import ./drafts { drafted }
+import server/scenarios { anonymous, wait }
+import ../share/terms { Terms }
 import ./people
-import ./proposals { all_voted, council_of_seven, prompts, totals }
+import ./proposals { council_of_seven, prompts, totals }
 import ./seats { council_of_five }
 import ./helpers/accounts { disable, id_of, invited, joined, sign_in_by_form, signed_in }
+import ./helpers/actions {
+  all_voted, closed, declare_for, drafted, opened, opened_with, seated, voted,
+}
 import ./helpers/scenes { play }
 
 with scenarios
-
-pub fn opened(proposer: TestClient, title: Title = "GPU runners", amount: Amount = 1_200) -> Int {
-  proposer.send(Server.voting.open(Seen.of(drafted(proposer, Terms { title, amount }))))
-}
-
-pub fn voted(voter: TestClient, number: Int, choice: Choice, reason: Remark = "") {
-  earlier = voter.send(Server.proposals.my_part(number))?.ballot
-  _ = voter.send(Server.voting.vote(number, Edit.of(earlier, some(Ballot { choice, reason }))))
-}
-
-// Returns what the closing form would send if it were drawn now.
-pub fn seen_by(closer: TestClient, number: Int) -> Seen<Basis> {
-  summary = closer.send(Server.proposals.one(number)).summary
-  Seen.of(Basis { blocs: summary.blocs, lacks_quorum: quorum.is_lacking(summary.quorum) })
-}
-
-pub fn closed(closer: TestClient, number: Int) {
-  closer.send(Server.voting.close(number, seen_by(closer, number), ""))
-}
 
 // ## Opening
 
@@ -304,7 +284,7 @@ test "a vote stays open after its date, until it's closed" with test_tabs {
   play(() => {
     ann = seated("ann", none)
     terms = Terms { title: "Sprint", amount: 500, vote_by: time.Date.parse("2027-03-01") }
-    _ = ann.send(Server.voting.open(Seen.of(drafted(ann, terms))))
+    _ = opened_with(ann, terms)
     expect not ann.send(Server.proposals.one(1)).summary.is_overdue
     early = open_tab("/proposals/1")
     expect early.is_visible("0 of 1 voted · Vote by Mar 1, 2027")
