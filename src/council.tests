@@ -1,9 +1,10 @@
 import test_tabs { css, open_tab }
 import server/scenarios { wait }
 import ./people
-import ./proposals { council_of_seven, totals }
+import ./proposals { totals }
 import ./helpers/accounts { invited, joined, signed_in }
 import ./helpers/actions { all_voted, declare_for, opened, seated }
+import ./helpers/councils { council_of_seven }
 import ./helpers/scenes { play }
 
 with scenarios

@@ -1,20 +1,20 @@
 // A proposal treats the names that were linked when it opened as one employer.
 import test_tabs { css, open_tab }
 import server/scenarios { anonymous, kill, start }
-import ./links { long_name, short_name, split_colleagues }
+import ./links
 import ./people
 import ./proposals { totals }
-import ./turnout { Cast, quorum_on }
+import ./turnout { quorum_on }
 import ./helpers/accounts { id_of }
 import ./helpers/actions {
-  all_say_yes, all_voted, closed, declare_for, drafted, linked, opened, opened_paying, paying,
-  voted,
+  all_say_yes, closed, declare_for, drafted, linked, opened, opened_paying, paying, voted,
+}
+import ./helpers/councils {
+  Cast, both_names, long_name, short_name, split_colleagues, vote_four_to_three,
 }
 import ./helpers/scenes { play }
 
 with scenarios, test_tabs
-
-pub const both_names = "UC Berkeley / University of California, Berkeley"
 
 // Returns what a visitor reads in those parts of a screen.
 pub fn shown(address: Str, parts: Str) -> List<Text> {
@@ -22,13 +22,6 @@ pub fn shown(address: Str, parts: Str) -> List<Text> {
   texts = tab.texts(css(parts))
   tab.close()
   texts
-}
-
-// The four colleagues vote yes, and the other three no.
-pub fn vote_four_to_three(cast: Cast, number: Int) {
-  Cast { olga, ana, ben, cy, di, eve, fay, gus } = cast
-  all_voted([ana, ben, cy, di, eve, fay, gus], number, [:yes, :yes, :yes, :yes, :no, :no, :no])
-  closed(olga, number)
 }
 
 test "with no link, four colleagues under two names carry four votes" {

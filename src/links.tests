@@ -2,29 +2,13 @@
 import tasks
 import test_tabs { css, open_tab }
 import server/scenarios { anonymous, kill, start, wait }
-import ./turnout { Cast, quorum_on }
+import ./turnout { quorum_on }
 import ./helpers/accounts { invited, signed_in }
-import ./helpers/actions { linked, opened, seated }
+import ./helpers/actions { linked, opened }
+import ./helpers/councils { Cast, long_name, short_name, split_colleagues }
 import ./helpers/scenes { play }
 
 with scenarios
-
-pub const short_name = "UC Berkeley"
-pub const long_name = "University of California, Berkeley"
-
-// Olga is an administrator. Four colleagues have declared two names, and nothing is linked.
-pub fn split_colleagues() -> Cast {
-  Cast {
-    olga: invited("Olga", :admin).0,
-    ana: seated("Ana", short_name),
-    ben: seated("Ben", short_name),
-    cy: seated("Cy", long_name),
-    di: seated("Di", long_name),
-    eve: seated("Eve", "Cedar"),
-    fay: seated("Fay", none),
-    gus: seated("Gus", none),
-  }
-}
 
 fn record_size() -> Int { anonymous().send(Server.links.history()).size }
 

@@ -8,12 +8,13 @@ import ../share/tally { Bloc }
 import ../share/terms { Terms }
 import ./drafts
 import ./funds
-import ./proposals { council_of_seven }
-import ./sample { sample_project }
+import ./proposals
 import ./seats
 import ./voting
 import ./helpers/accounts { invited, signed_in }
 import ./helpers/actions { closed, drafted, opened, seated, seen_by, voted }
+import ./helpers/councils { Cast, council_of_seven }
+import ./helpers/sample { sample_project }
 import ./helpers/scenes { play }
 
 test "the whole record survives a crash, and an open vote can then be closed" with scenarios {

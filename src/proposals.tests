@@ -3,15 +3,10 @@ import server/scenarios { TestClient, wait }
 import ./voting
 import ./helpers/accounts { joined, signed_in }
 import ./helpers/actions { all_voted, closed, declare_for, opened, seated, voted }
+import ./helpers/councils { council_of_seven }
 import ./helpers/scenes { play }
 
 with scenarios, test_tabs
-
-// Ann, Bo, Cy and Di work for Acme, Ed works for Birch, and Flo and Gus have no employer.
-pub fn council_of_seven() -> List<TestClient> {
-  acme = ["ann", "bo", "cy", "di"].map(name => seated(name, "Acme"))
-  acme + [seated("ed", "Birch"), seated("flo", none), seated("gus", none)]
-}
 
 // Returns the head count's yes and no, and then the capped count's.
 pub fn totals(tab: BrowserTab) -> List<Text> { tab.texts(css(".count b")) }

@@ -6,12 +6,13 @@ import ../share/terms { Payee }
 import ./people
 import ./proposals { prompts, totals }
 import ./seats { attendance, entries }
-import ./turnout { Cast, four_groups, quorum_on }
+import ./turnout { quorum_on }
 import ./helpers/accounts { disable, id_of, signed_in }
 import ./helpers/actions {
   all_say_yes, all_voted, closed, declare_for, drafted, member_named, opened_paying, paying, seated,
   voted,
 }
+import ./helpers/councils { Cast, four_groups }
 import ./helpers/scenes { play }
 
 with scenarios, test_tabs

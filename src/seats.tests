@@ -5,19 +5,11 @@ import ./council
 import ./people
 import ./proposals { prompts, totals }
 import ./helpers/accounts { disable, email_of, enable, id_of, invited }
-import ./helpers/actions { all_voted, closed, opened, seated, voted }
+import ./helpers/actions { all_voted, closed, opened, voted }
+import ./helpers/councils { council_of_five }
 import ./helpers/scenes { play }
 
 with scenarios, test_tabs
-
-// Returns Olga, who is an administrator, and then Ana, Ben, Cy, Di and Eve, who have no employer.
-// Ana has opened proposal 1, with no date.
-pub fn council_of_five() -> (TestClient, List<TestClient>) {
-  olga = invited("Olga", :admin).0
-  members = ["Ana", "Ben", "Cy", "Di", "Eve"].map(name => seated(name, none))
-  _ = opened(members[0])
-  (olga, members)
-}
 
 // Returns what a visitor reads in that part of each entry on a screen.
 pub fn entries(address: Str, part: Str = "div") -> List<Text> {

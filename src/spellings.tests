@@ -2,31 +2,18 @@
 import test_tabs { css, open_tab }
 import server/scenarios
 import ./employers { EmployerName }
-import ./linked_votes { both_names, shown, vote_four_to_three }
-import ./links { long_name, short_name, split_colleagues }
+import ./linked_votes { shown }
 import ./proposals { totals }
-import ./turnout { Cast, quorum_on }
-import ./helpers/accounts { invited }
+import ./turnout { quorum_on }
 import ./helpers/actions {
-  all_voted, closed, declare_for, drafted, linked, opened, opened_paying, paying, seated, voted,
+  all_voted, closed, declare_for, drafted, linked, opened, opened_paying, paying, voted,
+}
+import ./helpers/councils {
+  Cast, both_names, four_colleagues_at, long_name, short_name, split_colleagues, vote_four_to_three,
 }
 import ./helpers/scenes { play }
 
 with scenarios, test_tabs
-
-// Olga is an administrator, Eve works for Cedar, and Fay and Gus have no employer.
-fn four_colleagues_at(employer: EmployerName) -> Cast {
-  Cast {
-    olga: invited("Olga", :admin).0,
-    ana: seated("Ana", employer),
-    ben: seated("Ben", employer),
-    cy: seated("Cy", employer),
-    di: seated("Di", employer),
-    eve: seated("Eve", "Cedar"),
-    fay: seated("Fay", none),
-    gus: seated("Gus", none),
-  }
-}
 
 test "those who declare a name with its ending spelled out are recused from paying it" {
   play(() => {

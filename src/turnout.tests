@@ -1,39 +1,15 @@
 // A vote only counts if enough of the council takes part.
 import test_tabs { css, open_tab }
-import server/scenarios { TestClient, wait }
+import server/scenarios { wait }
 import ./funds
 import ./proposals { prompts, totals }
 import ./voting
-import ./helpers/accounts { disable, invited, signed_in }
+import ./helpers/accounts { disable, signed_in }
 import ./helpers/actions { all_say_yes, closed, opened, seated, seen_by, voted }
+import ./helpers/councils { Cast, four_groups }
 import ./helpers/scenes { play }
 
 with scenarios, test_tabs
-
-pub data Cast {
-  olga: TestClient,
-  ana: TestClient,
-  ben: TestClient,
-  cy: TestClient,
-  di: TestClient,
-  eve: TestClient,
-  fay: TestClient,
-  gus: TestClient,
-}
-
-// Olga is an administrator, and the rest are four groups, with six votes in play.
-pub fn four_groups() -> Cast {
-  Cast {
-    olga: invited("Olga", :admin).0,
-    ana: seated("Ana", "Acme"),
-    ben: seated("Ben", "Acme"),
-    cy: seated("Cy", "Acme"),
-    di: seated("Di", "Birch Labs"),
-    eve: seated("Eve", "Birch Labs"),
-    fay: seated("Fay", "Cedar"),
-    gus: seated("Gus", none),
-  }
-}
 
 // Returns what a visitor reads about a vote's quorum.
 pub fn quorum_on(number: Int) -> Text {

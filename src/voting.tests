@@ -3,12 +3,12 @@ import time
 import server/scenarios { anonymous, wait }
 import ../share/terms { Terms }
 import ./people
-import ./proposals { council_of_seven, prompts, totals }
-import ./seats { council_of_five }
+import ./proposals { prompts, totals }
 import ./helpers/accounts { disable, id_of, invited, joined, sign_in_by_form, signed_in }
 import ./helpers/actions {
   all_voted, closed, declare_for, drafted, opened, opened_with, seated, voted,
 }
+import ./helpers/councils { Cast, council_of_five, council_of_seven }
 import ./helpers/scenes { play }
 
 with scenarios

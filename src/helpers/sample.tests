@@ -1,11 +1,11 @@
 // A project with some history, for the scenes that need one and for screenshots from `stet eval`.
 import time
 import server/scenarios { TestClient, wait }
-import ../share/terms { Terms }
-import ./funds
-import ./voting
-import ./helpers/accounts { joined, signed_in }
-import ./helpers/actions { all_voted, closed, declare_for, opened, opened_with, seated, voted }
+import ../../share/terms { Terms }
+import ../funds
+import ../voting
+import ./accounts { joined, signed_in }
+import ./actions { all_voted, closed, declare_for, opened, opened_with, seated, voted }
 
 const runners_details = """
   Our CUDA backend is only tested by hand before a release, and two regressions reached users last year.
