@@ -6,11 +6,11 @@ import server/two_worlds
 import ../share/terms { Terms }
 import ./drafts
 import ./links
+import ./main { play }
 import ./people
 import ./voting
 import ./helpers/accounts { invited, joined, signed_in }
 import ./helpers/actions { declare_for, drafted, opened, seated, voted }
-import ./helpers/scenes { play }
 
 // This finds each export by itself, and fails if a member can see or change what's another's, or
 // use what's only for administrators. What's listed as shared is public on purpose.

@@ -1,10 +1,10 @@
 import test_tabs { css }
 import server/scenarios { TestClient, anonymous }
+import ./main { play }
 import ./people
 import ./roles { Role }
 import ./helpers/accounts { invited, joined, signed_in }
 import ./helpers/actions { drafted }
-import ./helpers/scenes { play }
 
 with scenarios
 

@@ -1,9 +1,9 @@
 import test_tabs { css, open_tab }
 import server/scenarios { wait }
+import ./main { play }
 import ./voting
 import ./helpers/accounts { signed_in }
 import ./helpers/actions { closed, opened, seated, voted }
-import ./helpers/scenes { play }
 
 with scenarios, test_tabs
 

@@ -2,6 +2,7 @@
 import test_tabs { css, open_tab }
 import server/scenarios { anonymous, kill, start }
 import ./links
+import ./main { play }
 import ./people
 import ./proposals { totals }
 import ./turnout { quorum_on }
@@ -12,7 +13,6 @@ import ./helpers/actions {
 import ./helpers/councils {
   Cast, both_names, long_name, short_name, split_colleagues, vote_four_to_three,
 }
-import ./helpers/scenes { play }
 
 with scenarios, test_tabs
 

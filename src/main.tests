@@ -1,4 +1,4 @@
-// What the server does through crashes, a bad network and people acting at the same moment.
+// Scenes run the real main on a simulated network, disk and clock.
 import calls { Edit, Seen }
 import tasks
 import test_tabs
@@ -15,7 +15,20 @@ import ./helpers/accounts { invited, signed_in }
 import ./helpers/actions { closed, drafted, opened, seated, seen_by, voted }
 import ./helpers/councils { Cast, council_of_seven }
 import ./helpers/sample { sample_project }
-import ./helpers/scenes { play }
+
+// Starts the server and runs a scene. The other shared helpers are in src/helpers/, but this is
+// where `stet eval` looks for this one.
+pub fn play(scene: fn()) {
+  settings: [Str] = [
+    "ADMIN_EMAIL=admin@example.com",
+    "ADMIN_PASSWORD=a-password",
+    "SMTP={scenarios.mail_relay_address("smtp")}",
+    "MAIL_FROM=app@example.com",
+    "SITE_URL=https://app.example",
+  ]
+
+  scenarios.run(main, settings: settings, scene)
+}
 
 test "the whole record survives a crash, and an open vote can then be closed" with scenarios {
   set_time_limit(2m)

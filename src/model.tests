@@ -6,13 +6,13 @@ import ../share/ballot { Choice }
 import ../share/terms { Payee }
 import ./funds
 import ./links
+import ./main { play }
 import ./people
 import ./proposals { Status, totals }
 import ./seats { entries }
 import ./voting
 import ./helpers/accounts { invited, signed_in }
 import ./helpers/actions { closed, declare_for, linked, opened_paying, voted }
-import ./helpers/scenes { play }
 
 type Member = ann | bo | cy | di | ed
 

@@ -2,10 +2,10 @@ import calls { Edit, Seen }
 import test_tabs { BrowserTab, css, open_tab }
 import server/scenarios { TestClient }
 import ./drafts
+import ./main { play }
 import ./voting
 import ./helpers/accounts { disable, enable, joined, signed_in }
 import ./helpers/actions { all_voted, closed, drafted, member_named, opened, paying, seated }
-import ./helpers/scenes { play }
 
 with scenarios, test_tabs
 

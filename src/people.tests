@@ -2,12 +2,12 @@ import tasks
 import test_tabs { css, open_tab }
 import server/scenarios { TestClient, anonymous, checkpoint, kill, start, wait }
 import ./council
+import ./main { play }
 import ./people
 import ./reset
 import ./roles { Role }
 import ./seats { entries }
 import ./helpers/accounts { disable, email_of, id_of, invited, mailed_code, signed_in }
-import ./helpers/scenes { play }
 
 test "an admin invites another, demotes them, and disables them" with scenarios, test_tabs {
   play(() => {

@@ -1,10 +1,10 @@
 import test_tabs { BrowserTab, css, open_tab }
 import server/scenarios { TestClient, wait }
+import ./main { play }
 import ./voting
 import ./helpers/accounts { joined, signed_in }
 import ./helpers/actions { all_voted, closed, declare_for, opened, seated, voted }
 import ./helpers/councils { council_of_seven }
-import ./helpers/scenes { play }
 
 with scenarios, test_tabs
 

@@ -3,6 +3,7 @@ import test_tabs { BrowserTab, css, open_tab }
 import server/scenarios { TestClient, checkpoint, kill, start, wait }
 import ../share/ballot { Choice }
 import ../share/terms { Payee }
+import ./main { play }
 import ./people
 import ./proposals { prompts, totals }
 import ./seats { attendance, entries }
@@ -13,7 +14,6 @@ import ./helpers/actions {
   voted,
 }
 import ./helpers/councils { Cast, four_groups }
-import ./helpers/scenes { play }
 
 with scenarios, test_tabs
 

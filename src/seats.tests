@@ -2,12 +2,12 @@
 import test_tabs { css, open_tab }
 import server/scenarios { TestClient, kill, start, wait }
 import ./council
+import ./main { play }
 import ./people
 import ./proposals { prompts, totals }
 import ./helpers/accounts { disable, email_of, enable, id_of, invited }
 import ./helpers/actions { all_voted, closed, opened, voted }
 import ./helpers/councils { council_of_five }
-import ./helpers/scenes { play }
 
 with scenarios, test_tabs
 

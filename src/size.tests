@@ -7,13 +7,13 @@ import ../share/ballot { Ballot }
 import ../share/terms { Terms }
 import ./drafts
 import ./funds
+import ./main { play }
 import ./proposal { Ending, Opening, Proposal, Voter }
 import ./proposals
 import ./state { Person, State }
 import ./voting
 import ./helpers/accounts { joined }
 import ./helpers/actions { declare_for, drafted, opened, seated, voted }
-import ./helpers/scenes { play }
 
 // Ann has voted on each of these, and every other one has passed. Their words take 8.8 MB.
 fn long_record() -> State {

@@ -3,6 +3,7 @@ import test_tabs { css, open_tab }
 import server/scenarios
 import ./employers { EmployerName }
 import ./linked_votes { shown }
+import ./main { play }
 import ./proposals { totals }
 import ./turnout { quorum_on }
 import ./helpers/actions {
@@ -11,7 +12,6 @@ import ./helpers/actions {
 import ./helpers/councils {
   Cast, both_names, four_colleagues_at, long_name, short_name, split_colleagues, vote_four_to_three,
 }
-import ./helpers/scenes { play }
 
 with scenarios, test_tabs
 

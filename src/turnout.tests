@@ -2,12 +2,12 @@
 import test_tabs { css, open_tab }
 import server/scenarios { wait }
 import ./funds
+import ./main { play }
 import ./proposals { prompts, totals }
 import ./voting
 import ./helpers/accounts { disable, signed_in }
 import ./helpers/actions { all_say_yes, closed, opened, seated, seen_by, voted }
 import ./helpers/councils { Cast, four_groups }
-import ./helpers/scenes { play }
 
 with scenarios, test_tabs
 

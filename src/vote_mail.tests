@@ -1,7 +1,7 @@
 import server/scenarios { checkpoint, kill, last_as_reply, start, wait }
+import ./main { play }
 import ./helpers/accounts { joined }
 import ./helpers/actions { opened, seated }
-import ./helpers/scenes { play }
 
 test "the other voters on the roll are mailed when a proposal opens, even after a crash"
     with scenarios {

@@ -2,6 +2,7 @@ import test_tabs { css, open_tab }
 import time
 import server/scenarios { anonymous, wait }
 import ../share/terms { Terms }
+import ./main { play }
 import ./people
 import ./proposals { prompts, totals }
 import ./helpers/accounts { disable, id_of, invited, joined, sign_in_by_form, signed_in }
@@ -9,7 +10,6 @@ import ./helpers/actions {
   all_voted, closed, declare_for, drafted, opened, opened_with, seated, voted,
 }
 import ./helpers/councils { Cast, council_of_five, council_of_seven }
-import ./helpers/scenes { play }
 
 with scenarios
 

@@ -10,7 +10,7 @@ import ../roles { Role }
 
 pub fn email_of(name: Str) -> Text { "{name.lower_ascii().replace(" ", ".")}@example.com" }
 
-// The settings in `play` add an admin, who is `signed_in("admin")`.
+// The settings in src/main.tests add an admin, who is `signed_in("admin")`.
 pub fn signed_in(name: Str) -> TestClient {
   signing_in = Server.account.sign_in(email_of(name), "a-password")
   as_user(name).with_login(anonymous().post_call(signing_in))
