@@ -2,10 +2,10 @@ import test_tabs { css, open_tab }
 import server/scenarios { wait }
 import ./main { play }
 import ./people
-import ./proposals { totals }
 import ./helpers/accounts { invited, joined, signed_in }
 import ./helpers/actions { all_voted, declare_for, opened, seated }
 import ./helpers/councils { council_of_seven }
+import ./helpers/screens { totals }
 
 with scenarios
 

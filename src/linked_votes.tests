@@ -4,8 +4,7 @@ import server/scenarios { anonymous, kill, start }
 import ./links
 import ./main { play }
 import ./people
-import ./proposals { totals }
-import ./turnout { quorum_on }
+import ./proposals
 import ./helpers/accounts { id_of }
 import ./helpers/actions {
   all_say_yes, closed, declare_for, drafted, linked, opened, opened_paying, paying, voted,
@@ -13,16 +12,9 @@ import ./helpers/actions {
 import ./helpers/councils {
   Cast, both_names, long_name, short_name, split_colleagues, vote_four_to_three,
 }
+import ./helpers/screens { quorum_on, recusals_on, shown, totals }
 
 with scenarios, test_tabs
-
-// Returns what a visitor reads in those parts of a screen.
-pub fn shown(address: Str, parts: Str) -> List<Text> {
-  tab = open_tab(address, browser: "visitor")
-  texts = tab.texts(css(parts))
-  tab.close()
-  texts
-}
 
 test "with no link, four colleagues under two names carry four votes" {
   play(() => {
@@ -129,7 +121,7 @@ test "paying a name recuses everyone along its chain, including someone who has 
         == "You're recused, since the payee was linked with your employer when this opened."
     expect voted(di, 1, :yes) fails e and e.message.contains("that you had in the 365 days before")
     voted(eve, 1, :yes)
-    expect shown("/proposals/1", ".recusal") == [
+    expect recusals_on(1) == [
       "The payee is linked with {short_name}, which is Ana's employer.",
       "The payee is linked with {short_name}, which is Ben's employer.",
       "The payee is linked with {long_name}, which is Cy's employer.",
@@ -148,7 +140,7 @@ test "only the links that stand as a proposal opens recuse anyone from it" {
     olga.send(Server.links.remove(1))
     expect voted(cy, 2, :yes) fails e and e.kind is :forbidden
     voted(cy, opened_paying(ana, :organization(short_name)), :yes)
-    expect [1, 2, 3].map(number => shown("/proposals/{number}", ".recusal").size) == [2, 4, 2]
+    expect [1, 2, 3].map(number => recusals_on(number).size) == [2, 4, 2]
   })
 }
 

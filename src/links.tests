@@ -3,10 +3,10 @@ import tasks
 import test_tabs { css, open_tab }
 import server/scenarios { anonymous, kill, start, wait }
 import ./main { play }
-import ./turnout { quorum_on }
 import ./helpers/accounts { invited, signed_in }
 import ./helpers/actions { linked, opened }
 import ./helpers/councils { Cast, long_name, short_name, split_colleagues }
+import ./helpers/screens { quorum_on }
 
 with scenarios
 

@@ -8,11 +8,11 @@ import ./funds
 import ./links
 import ./main { play }
 import ./people
-import ./proposals { Status, totals }
-import ./seats { entries }
+import ./proposals { Status }
 import ./voting
 import ./helpers/accounts { invited, signed_in }
 import ./helpers/actions { closed, declare_for, linked, opened_paying, voted }
+import ./helpers/screens { seat_entries, totals }
 
 type Member = ann | bo | cy | di | ed
 
@@ -363,7 +363,7 @@ test "a visitor sees what a plain model of the council expects" (
     var model = Model {}
     for step in first_steps + steps { take_step(admin, edit members, edit model, step) }
     for i, vote in model.votes { check_screen(i + 1, vote) }
-    expect entries("/council") == model.seat_changes
+    expect seat_entries("/council") == model.seat_changes
     tab = open_tab("/council", browser: "visitor")
     expect tab.texts(css(".links li")) == model.links.map(quoted)
     expect tab.texts(css(".link-changes div")) == model.link_changes

@@ -6,8 +6,8 @@ import ./main { play }
 import ./people
 import ./reset
 import ./roles { Role }
-import ./seats { entries }
 import ./helpers/accounts { disable, email_of, id_of, invited, mailed_code, signed_in }
+import ./helpers/screens { seat_entries }
 
 test "an admin invites another, demotes them, and disables them" with scenarios, test_tabs {
   play(() => {
@@ -157,6 +157,6 @@ test "a second ADMIN_EMAIL adds an administrator whom the record tells from the 
     second = signed_in("second")
     expect second.open_tab("/people").has_text(css("main .list"), "Administrator 2")
     disable(second, "Gus")
-    expect entries("/council") == ["Administrator 2 took away Gus's seat"]
+    expect seat_entries("/council") == ["Administrator 2 took away Gus's seat"]
   })
 }

@@ -1,15 +1,13 @@
 import test_tabs { BrowserTab, css, open_tab }
-import server/scenarios { TestClient, wait }
+import server/scenarios { wait }
 import ./main { play }
 import ./voting
 import ./helpers/accounts { joined, signed_in }
 import ./helpers/actions { all_voted, closed, declare_for, opened, seated, voted }
 import ./helpers/councils { council_of_seven }
+import ./helpers/screens { prompts, totals }
 
 with scenarios, test_tabs
-
-// Returns the head count's yes and no, and then the capped count's.
-pub fn totals(tab: BrowserTab) -> List<Text> { tab.texts(css(".count b")) }
 
 fn widths(tab: BrowserTab, bar: Str) -> Text {
   blocks = List.filled_by(tab.count(css("{bar} i")), i => css("{bar} i:nth-of-type({i + 1})"))
@@ -103,8 +101,6 @@ test "the first screen has the open votes, and then the others with the last to 
     expect tab.has_text(css("main"), "as they were declared on Mar 1, 2027")
   })
 }
-
-pub fn prompts(person: TestClient) -> List<Text> { person.open_tab("/").texts(css(".prompt")) }
 
 test "each person is shown what's waiting for them" {
   play(() => {

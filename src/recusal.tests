@@ -5,26 +5,16 @@ import ../share/ballot { Choice }
 import ../share/terms { Payee }
 import ./main { play }
 import ./people
-import ./proposals { prompts, totals }
-import ./seats { attendance, entries }
-import ./turnout { quorum_on }
+import ./proposals
 import ./helpers/accounts { disable, id_of, signed_in }
 import ./helpers/actions {
   all_say_yes, all_voted, closed, declare_for, drafted, member_named, opened_paying, paying, seated,
   voted,
 }
 import ./helpers/councils { Cast, four_groups }
+import ./helpers/screens { attendance, prompts, quorum_on, recusals_on, seat_entries, totals }
 
 with scenarios, test_tabs
-
-// Returns the reasons that a visitor reads in the roll call.
-fn recusals_on(number: Int) -> List<Text> {
-  tab = open_tab("/proposals/{number}", browser: "visitor")
-  reasons = tab.texts(css(".recusal"))
-  expect tab.count(css(".choice", text: "Recused")) == reasons.size
-  tab.close()
-  reasons
-}
 
 fn reviewing(author: TestClient, payee: Payee) -> BrowserTab {
   author.open_tab("/drafts/{drafted(author, paying(payee)).id}")
@@ -77,7 +67,7 @@ test "an employer's people are recused from paying it, and the rest decide" {
     expect visitor.texts(css(".turnout")) == ["4 of 4 voted, including 1 who abstained"]
     expect recusals_on(1) == acme_three and not visitor.is_visible("Not voted")
     expect quorum_on(1).starts_with("Turnout: 4 of 4")
-    expect entries("/proposals/1") == ["Olga took away Ben's seat"]
+    expect seat_entries("/proposals/1") == ["Olga took away Ben's seat"]
     expect open_tab("/funds").texts(css(".payee")) == ["Payee: ACME, Inc."]
   })
 }

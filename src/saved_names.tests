@@ -12,13 +12,13 @@ import ../share/ballot { Ballot }
 import ../share/terms { Terms }
 import ./chains { Link }
 import ./employers { Declaration, Employer }
-import ./linked_votes { shown }
 import ./main
 import ./people
 import ./proposal { Ending, Opening, Proposal, Voter }
 import ./state { Person }
 import ./helpers/accounts { email_of, signed_in }
 import ./helpers/actions { all_voted, closed, opened, opened_paying, paying }
+import ./helpers/screens { recusals_on, shown }
 
 with scenarios, test_tabs
 
@@ -161,7 +161,7 @@ test "an earlier proposal keeps its recusals, and a later one with the same paye
   after_upgrade(voters => {
     later = opened_paying(voters[0], :organization(amazon_sarl.name))
     all_voted(voters, 2, [:yes, :yes])
-    expect [2, later].map(number => shown("/proposals/{number}", ".recusal").size) == [2, 4]
+    expect [2, later].map(number => recusals_on(number).size) == [2, 4]
   })
 }
 
@@ -171,7 +171,7 @@ test "a declaration and a link that would now be refused still stand, but a draf
     expect shown("/council", ".group h2, .member")[5..]
       == ["Cedar", "Eve", "Cedar / Oak", "Gus", "No employer", "Fay", "Yet to declare", "Ana"]
     expect shown("/council", ".links li") == ["“Cedar / Oak” and “\u{41e}ak”"]
-    expect shown("/proposals/{opened_paying(voters[0], :organization("Oak"))}", ".recusal")
+    expect recusals_on(opened_paying(voters[0], :organization("Oak")))
       == ["The payee is linked with Cedar / Oak, which is Gus's employer."]
 
     draft = voters[0].open_tab("/drafts/1")

@@ -1,23 +1,15 @@
 // The public record of the seats that administrators take away and give.
-import test_tabs { css, open_tab }
-import server/scenarios { TestClient, kill, start, wait }
+import test_tabs { open_tab }
+import server/scenarios { kill, start, wait }
 import ./council
 import ./main { play }
 import ./people
-import ./proposals { prompts, totals }
 import ./helpers/accounts { disable, email_of, enable, id_of, invited }
 import ./helpers/actions { all_voted, closed, opened, voted }
 import ./helpers/councils { council_of_five }
+import ./helpers/screens { attendance, prompts, seat_entries, totals }
 
 with scenarios, test_tabs
-
-// Returns what a visitor reads in that part of each entry on a screen.
-pub fn entries(address: Str, part: Str = "div") -> List<Text> {
-  tab = open_tab(address, browser: "visitor")
-  texts = tab.texts(css(".seat-changes {part}"))
-  tab.close()
-  texts
-}
 
 test "a visitor sees that a vote's opponents were shut out until it had closed" {
   play(() => {
@@ -36,9 +28,10 @@ test "a visitor sees that a vote's opponents were shut out until it had closed" 
     tab = open_tab("/proposals/1")
     expect tab.is_visible("No quorum") and totals(tab) == ["2", "0", "2", "0"]
     lost = ["Eve", "Di", "Cy"].map(name => Text("Olga took away {name}'s seat"))
-    expect entries("/proposals/1") == lost
-    expect entries("/proposals/1", "time") == List.filled(3, Text("Mar 1, 2027, 9:10 AM"))
-    expect entries("/council")
+    expect seat_entries("/proposals/1") == lost
+    expect screens.shown("/proposals/1", ".seat-changes time")
+      == List.filled(3, Text("Mar 1, 2027, 9:10 AM"))
+    expect seat_entries("/council")
       == ["Eve", "Di", "Cy"].map(name => Text("Olga gave {name} a seat")) + lost
   })
 }
@@ -50,12 +43,13 @@ test "a proposal shows the changes to someone who had voted, and none after it h
     disable(olga, "Ben")
     enable(olga, "Ben")
     (lost, given) = (Text("Olga took away Ben's seat"), Text("Olga gave Ben a seat"))
-    expect entries("/proposals/1") == [given, lost]
+    expect seat_entries("/proposals/1") == [given, lost]
     expect totals(open_tab("/proposals/1")) == ["0", "1", "0", "1"]
 
     closed(olga, 1)
     disable(olga, "Ben")
-    expect entries("/proposals/1") == [given, lost] and entries("/council") == [lost, given, lost]
+    expect seat_entries("/proposals/1") == [given, lost]
+      and seat_entries("/council") == [lost, given, lost]
   })
 }
 
@@ -67,15 +61,15 @@ test "an invitation, or a change that leaves a seat as it was, adds nothing" {
     olga.send(Server.people.set_role(id_of(olga, "Eve"), :admin))
     olga.send(Server.people.invite("Fay", email_of("Fay"), :member))
     lost: List<Text> = ["Olga took away Eve's seat"]
-    expect entries("/council") == lost
-    expect entries("/proposals/1") == lost and entries("/proposals/2").is_empty()
+    expect seat_entries("/council") == lost
+    expect seat_entries("/proposals/1") == lost and seat_entries("/proposals/2").is_empty()
 
     enable(olga, "Eve")
     enable(olga, "Ben")
     olga.send(Server.people.invite("Fay", email_of("Fay"), :admin))
     olga.send(Server.people.invite("Fay", email_of("Fay"), :member))
     olga.send(Server.people.withdraw(id_of(olga, "Fay")))
-    expect entries("/council") == lost
+    expect seat_entries("/council") == lost
   })
 }
 
@@ -86,8 +80,8 @@ test "a change of role is shown by just the open votes that have that member on 
     _ = opened(members[0])
     olga.send(Server.people.set_role(id_of(olga, "Ben"), :member))
     _ = opened(members[0])
-    expect entries("/proposals/1") == ["Olga gave Ben a seat", "Olga took away Ben's seat"]
-    expect entries("/proposals/2").is_empty() and entries("/proposals/3").is_empty()
+    expect seat_entries("/proposals/1") == ["Olga gave Ben a seat", "Olga took away Ben's seat"]
+    expect seat_entries("/proposals/2").is_empty() and seat_entries("/proposals/3").is_empty()
   })
 }
 
@@ -97,9 +91,9 @@ test "an entry keeps its name after that person's invitation is sent again or wi
     olga.send(Server.people.invite("Fay", email_of("Fay"), :member))
     olga.send(Server.people.set_role(id_of(olga, "Fay"), :admin))
     olga.send(Server.people.invite("Someone else", email_of("Fay"), :admin))
-    expect entries("/council") == ["Olga took away Fay's seat"]
+    expect seat_entries("/council") == ["Olga took away Fay's seat"]
     olga.send(Server.people.withdraw(id_of(olga, "Fay")))
-    expect entries("/council") == ["Olga took away Fay's seat"]
+    expect seat_entries("/council") == ["Olga took away Fay's seat"]
   })
 }
 
@@ -114,17 +108,6 @@ test "an invitation can't be used to unseat someone who has joined" {
 }
 
 // ## Waiting for voters
-
-// Returns what the closing form says of those who haven't voted, once its confirmation has agreed.
-pub fn attendance(closer: TestClient, number: Int) -> Text {
-  tab = closer.open_tab("/proposals/{number}")
-  words = copy tab.texts(css("form hgroup p"))[0]
-  said = (tab.texts(css("form .alert")) + [words]).join(" ")
-  tab.click("Close the vote")
-  expect tab.is_visible("{said} A closed vote can't be reopened.")
-  tab.close()
-  words
-}
 
 test "a vote doesn't wait for someone who has lost their seat" {
   play(() => {

@@ -2,16 +2,14 @@
 import test_tabs { css, open_tab }
 import server/scenarios
 import ./employers { EmployerName }
-import ./linked_votes { shown }
 import ./main { play }
-import ./proposals { totals }
-import ./turnout { quorum_on }
 import ./helpers/actions {
   all_voted, closed, declare_for, drafted, linked, opened, opened_paying, paying, voted,
 }
 import ./helpers/councils {
   Cast, both_names, four_colleagues_at, long_name, short_name, split_colleagues, vote_four_to_three,
 }
+import ./helpers/screens { quorum_on, recusals_on, shown, totals }
 
 with scenarios, test_tabs
 
@@ -20,7 +18,7 @@ test "those who declare a name with its ending spelled out are recused from payi
     Cast { olga, ana, ben, cy, di, eve, .. } = four_colleagues_at("Amazon EU S.à r.l.")
     expect quorum_on(opened_paying(ana, :organization("Amazon EU")))
       .contains("A quorum needs 2 of 3,")
-    expect shown("/proposals/1", ".recusal").size == 4
+    expect recusals_on(1).size == 4
     for member in [ana, ben, cy, di] {
       expect voted(member, 1, :yes) fails e and e.message.starts_with("You're recused")
     }

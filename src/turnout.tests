@@ -3,21 +3,13 @@ import test_tabs { css, open_tab }
 import server/scenarios { wait }
 import ./funds
 import ./main { play }
-import ./proposals { prompts, totals }
 import ./voting
 import ./helpers/accounts { disable, signed_in }
 import ./helpers/actions { all_say_yes, closed, opened, seated, seen_by, voted }
 import ./helpers/councils { Cast, four_groups }
+import ./helpers/screens { prompts, quorum_on, totals }
 
 with scenarios, test_tabs
-
-// Returns what a visitor reads about a vote's quorum.
-pub fn quorum_on(number: Int) -> Text {
-  tab = open_tab("/proposals/{number}", browser: "visitor")
-  words = tab.texts(css(".quorum p")).join(" ")
-  tab.close()
-  words
-}
 
 const warning = "There's no quorum, so closing it now spends nothing, whatever the count."
 

@@ -13,11 +13,9 @@ import ../share/terms { Amount, Details, Title }
 import ./employers { Declaration }
 import ./main
 import ./proposal { Ending, Outcome, Voter }
-import ./proposals { prompts, totals }
-import ./seats { attendance, entries }
 import ./state { Person }
-import ./turnout { quorum_on }
 import ./helpers/accounts { signed_in }
+import ./helpers/screens { attendance, prompts, quorum_on, seat_entries, totals }
 
 data Terms { title: Title, amount: Amount, details: Details = "", vote_by: time.Date? = none }
 data Opening { terms: Terms, proposer_id: Text, at: Moment, roll: Map<Text, Voter> }
@@ -145,7 +143,7 @@ test "votes that ended in ways that are now refused are shown as they were"
 
     // Eve has no entry, but the open vote still knows not to wait for her.
     admin = signed_in("admin")
-    expect entries("/council").is_empty() and entries("/proposals/4").is_empty()
+    expect seat_entries("/council").is_empty() and seat_entries("/proposals/4").is_empty()
     expect open_tab("/council").is_visible("No names are linked.")
     expect prompts(admin) == ["Ready to close"]
     expect attendance(admin, 4) == "Lost their seat without voting: Eve."

@@ -4,12 +4,13 @@ import server/scenarios { anonymous, wait }
 import ../share/terms { Terms }
 import ./main { play }
 import ./people
-import ./proposals { prompts, totals }
+import ./proposals
 import ./helpers/accounts { disable, id_of, invited, joined, sign_in_by_form, signed_in }
 import ./helpers/actions {
   all_voted, closed, declare_for, drafted, opened, opened_with, seated, voted,
 }
 import ./helpers/councils { Cast, council_of_five, council_of_seven }
+import ./helpers/screens { prompts, totals }
 
 with scenarios
 
