@@ -6,18 +6,18 @@ import server/password_reset
 import server/private_rows { Private }
 import server/rules
 import server/saved_state
-import server/scenarios { TestClient, run_command, start }
+import server/scenarios { TestClient }
 import server/store
 import ../share/ballot { Ballot }
 import ../share/terms { Terms }
 import ./chains { Link }
 import ./employers { Declaration, Employer }
-import ./main
 import ./people
 import ./proposal { Ending, Opening, Proposal, Voter }
 import ./state { Person }
-import ./helpers/accounts { email_of, signed_in }
+import ./helpers/accounts { signed_in }
 import ./helpers/actions { all_voted, closed, opened, opened_paying, paying }
+import ./helpers/earlier_builds { add_earlier_account, after_upgrade }
 import ./helpers/screens { recusals_on, shown }
 
 with scenarios, test_tabs
@@ -56,18 +56,6 @@ const council: List<(Text, Employer?)> = [
   ("Gus", Employer { name: "Cedar / Oak", key: "cedaroak" }),
 ]
 
-fn add_person(
-  edit db: EarlierState,
-  edit tx: saved_state.Tx,
-  name: state.UserName,
-  password: members.PasswordHash,
-) -> Text {
-  id = copy members.add_account(edit tx, email_of(name), password, earlier_database).id
-  members.confirm_address(edit tx, id, email_of(name), members.allowed_by_app(), earlier_database)
-  db.people.put(id, Person { name, is_seated: true })
-  id
-}
-
 // A second Ana is invited. Proposal 1 is open, and so is 2, which pays "Amazon EU S.à r.l." and
 // recuses just Cy and Di. Proposal 3 has passed, 4 to 3. Ana has a draft that pays "Cedar / Oak".
 fn save_earlier_record() {
@@ -76,7 +64,8 @@ fn save_earlier_record() {
     earlier_database.change(rules.no_caller(), (db, tx) => {
       var roll = Map<Text, Voter>()
       for (name, employer) in council {
-        id = add_person(edit db, edit tx, name, password)
+        id = add_earlier_account(edit tx, earlier_database, name, password)
+        db.people.put(id, Person { name, is_seated: true })
         db.declarations.put(id, [Declaration { employer, at: tx.now }])
         roll[id] = Voter { name, employer }
       }
@@ -120,29 +109,16 @@ fn save_earlier_record() {
   }
 }
 
-fn either_build() -> u8 {
-  if Env.get("BUILD") != "earlier" { return main.main() }
-  save_earlier_record() catch e { panic("the earlier record wasn't saved: {e}") }
-  0
-}
-
-// Runs a scene on this build, and gives it the members who have declared.
-fn after_upgrade(scene: fn([TestClient])) {
-  settings: [Str] = [
-    "BUILD=earlier", "DATA=data", "ADMIN_EMAIL=admin@example.com", "ADMIN_PASSWORD=a-password",
-    "SMTP=log",
-  ]
-
-  scenarios.run(either_build, autostart: false, settings: settings, () => {
-    expect run_command("").exit_code == 0
-    start(["BUILD=this"])
+// Gives the scene the members who have declared.
+fn on_earlier_record(scene: fn([TestClient])) {
+  after_upgrade(save_earlier_record, settings: ["SMTP=log"], () => {
     scene(council.map(((name, _)) => signed_in(name)))
   })
 }
 
 test "earlier proposals keep their groups and results, and later ones use the mended matching" {
   set_time_limit(2m)
-  after_upgrade(voters => {
+  on_earlier_record(voters => {
     for number in [1, opened(voters[0])] {
       all_voted(voters, number, [:yes, :yes, :yes, :yes, :no, :no, :no])
       closed(signed_in("admin"), number)
@@ -158,7 +134,7 @@ test "earlier proposals keep their groups and results, and later ones use the me
 }
 
 test "an earlier proposal keeps its recusals, and a later one with the same payee has more" {
-  after_upgrade(voters => {
+  on_earlier_record(voters => {
     later = opened_paying(voters[0], :organization(amazon_sarl.name))
     all_voted(voters, 2, [:yes, :yes])
     expect [2, later].map(number => recusals_on(number).size) == [2, 4]
@@ -166,7 +142,7 @@ test "an earlier proposal keeps its recusals, and a later one with the same paye
 }
 
 test "a declaration and a link that would now be refused still stand, but a draft has to be edited" {
-  after_upgrade(voters => {
+  on_earlier_record(voters => {
     // Amazon's four come first, under whichever spelling has the lowest account id.
     expect shown("/council", ".group h2, .member")[5..]
       == ["Cedar", "Eve", "Cedar / Oak", "Gus", "No employer", "Fay", "Yet to declare", "Ana"]
@@ -181,7 +157,7 @@ test "a declaration and a link that would now be refused still stand, but a draf
 }
 
 test "two people who already have one name keep it, whatever is done to their accounts" {
-  after_upgrade(_ => {
+  on_earlier_record(_ => {
     admin = signed_in("admin")
     admin.send(Server.people.invite("Ana", "namesake@example.com", :member))
     both = admin.send(Server.people.list()).filter(person => person.name == "Ana")

@@ -6,15 +6,15 @@ import server/members
 import server/private_rows { Private }
 import server/rules
 import server/saved_state
-import server/scenarios { run_command, start }
+import server/scenarios
 import server/store
 import ../share/ballot { Ballot, Choice }
 import ../share/terms { Amount, Details, Title }
 import ./employers { Declaration }
-import ./main
 import ./proposal { Ending, Outcome, Voter }
 import ./state { Person }
 import ./helpers/accounts { signed_in }
+import ./helpers/earlier_builds { add_earlier_account, after_upgrade }
 import ./helpers/screens { attendance, prompts, quorum_on, seat_entries, totals }
 
 data Terms { title: Title, amount: Amount, details: Details = "", vote_by: time.Date? = none }
@@ -83,14 +83,7 @@ fn save_thin_votes() {
   with saved_state.Store = earlier_database.open(state.store_options) {
     password = members.hash_password("a-password", earlier_database)
     earlier_database.change(rules.no_caller(), (db, tx) => {
-      ana_id = copy members.add_account(edit tx, "ana@example.com", password, earlier_database).id
-      members.confirm_address(
-        edit tx,
-        ana_id,
-        "ana@example.com",
-        members.allowed_by_app(),
-        earlier_database,
-      )
+      ana_id = add_earlier_account(edit tx, earlier_database, "Ana", password)
       council: [(Str, Str?)] = [
         ("Ana", "Acme"), ("Ben", "Acme"), ("Cy", "Acme"), ("Di", "Birch Labs"),
         ("Eve", "Birch Labs"), ("Fay", "Cedar"), ("Gus", none),
@@ -110,25 +103,9 @@ fn save_thin_votes() {
   }
 }
 
-fn either_build() -> u8 {
-  if Env.get("BUILD") != "earlier" { return main.main() }
-  (if Env.get("RECORD") == "thin" { save_thin_votes() } else { save_earlier_record() }) catch e {
-    panic("the earlier record wasn't saved: {e}")
-  }
-
-  0
-}
-
-const settings: [Str] = [
-  "BUILD=earlier", "DATA=data", "ADMIN_EMAIL=admin@example.com", "ADMIN_PASSWORD=a-password",
-]
-
 test "votes that ended in ways that are now refused are shown as they were"
     with scenarios, test_tabs {
-  scenarios.run(either_build, autostart: false, settings: settings, () => {
-    expect run_command("").exit_code == 0
-    start(["BUILD=this"])
-
+  after_upgrade(save_earlier_record, () => {
     tab = open_tab("/")
     expect tab.texts(css("tbody td")).chunks(6).map(row => row.join(" | ")) == [
       "Cloud | Mar 1, 2027 | $300 | 3 yes, 1 no | 2 yes, 1 no | Passed",
@@ -152,10 +129,7 @@ test "votes that ended in ways that are now refused are shown as they were"
 
 test "earlier votes need no quorum, but an earlier draft opens under the new rules"
     with scenarios, test_tabs {
-  scenarios.run(either_build, autostart: false, settings: settings + ["RECORD=thin"], () => {
-    expect run_command("").exit_code == 0
-    start(["BUILD=this"])
-
+  after_upgrade(save_thin_votes, () => {
     tab = signed_in("admin").open_tab("/proposals/2")
     expect tab.is_visible("It would pass if it closed now.") and tab.count(css("form .alert")) == 0
     tab.click("Close the vote")
