@@ -1,19 +1,19 @@
 // Scenes run the real main on a simulated network, disk and clock.
-import calls { Edit, Seen }
+import calls { Edit, ExportCall, Seen }
 import tasks
 import test_tabs
-import server/scenarios { anonymous, kill, start, wait }
-import ../share/ballot { Ballot }
+import server/scenarios { TestClient, anonymous, kill, start, wait }
+import ../share/ballot { Ballot, Choice }
 import ../share/tally { Bloc }
 import ../share/terms { Terms }
 import ./drafts
 import ./funds
-import ./proposals
+import ./proposals { Status }
 import ./seats
 import ./voting
 import ./helpers/accounts { invited, signed_in }
 import ./helpers/actions { closed, drafted, opened, seated, seen_by, voted }
-import ./helpers/councils { Cast, council_of_seven }
+import ./helpers/councils { council_of_seven }
 import ./helpers/sample { sample_project }
 
 // Starts the server and runs a scene. The other shared helpers are in src/helpers/, but this is
@@ -54,6 +54,35 @@ test "ballots that are cast at the same moment all count" with scenarios {
   })
 }
 
+// If the ending wins, the vote has that `status` and just its `earlier_ballots`. If the ballot
+// wins, it's counted, and the ending gets that `refusal`.
+data Expected { status: Status, earlier_ballots: Int, refusal: Text }
+
+// Sends a call that ends proposal 1 at the same moment as the voter's first ballot.
+fn race_with_ballot(
+  sender: TestClient,
+  ending: ExportCall<()>,
+  voter: TestClient,
+  choice: Choice,
+  expected: Expected,
+) {
+  voting = Server.voting.vote(1, Edit.of(none, some(Ballot { choice })))
+  replies = simulate(only: [], () => tasks.map_index(2, i => {
+    if i == 0 { sender.post_call(ending) } else { voter.post_call(voting) }
+  }))
+
+  summary = voter.send(Server.proposals.one(1)).summary
+  if replies[0].status() == 200 {
+    expect replies[1].contains("already ended")
+      and summary.status == expected.status
+      and summary.ballots == expected.earlier_ballots
+  } else {
+    expect replies[0].contains(expected.refusal)
+      and summary.status is :open
+      and summary.ballots == expected.earlier_ballots + 1
+  }
+}
+
 test "when a deciding ballot races the close, one of them is refused" with scenarios {
   set_time_limit(2m)
   play(() => {
@@ -61,21 +90,8 @@ test "when a deciding ballot races the close, one of them is refused" with scena
     voted(seated("cy", none), opened(ann), :abstain)
     voted(ann, 1, :yes)
     closing = Server.voting.close(1, seen_by(admin, 1), "")
-    objecting = Server.voting.vote(1, Edit.of(none, some(Ballot { choice: :no })))
-    replies = simulate(only: [], () => tasks.map_index(2, i => {
-      if i == 0 { admin.post_call(closing) } else { bo.post_call(objecting) }
-    }))
-
-    summary = ann.send(Server.proposals.one(1)).summary
-    if replies[0].status() == 200 {
-      expect replies[1].contains("already ended")
-        and summary.status is :passed
-        and summary.ballots == 2
-    } else {
-      expect replies[0].contains("changed_elsewhere")
-        and summary.status is :open
-        and summary.ballots == 3
-    }
+    expected = Expected { status: :passed, earlier_ballots: 2, refusal: "changed_elsewhere" }
+    race_with_ballot(admin, closing, bo, :no, expected)
   })
 }
 
@@ -86,21 +102,8 @@ test "when the abstention that makes a quorum races the close, one of them is re
     (ann, bo, admin) = (seated("ann", none), seated("bo", none), signed_in("admin"))
     voted(ann, opened(ann), :yes)
     closing = Server.voting.close(1, seen_by(admin, 1), "")
-    abstaining = Server.voting.vote(1, Edit.of(none, some(Ballot { choice: :abstain })))
-    replies = simulate(only: [], () => tasks.map_index(2, i => {
-      if i == 0 { admin.post_call(closing) } else { bo.post_call(abstaining) }
-    }))
-
-    summary = ann.send(Server.proposals.one(1)).summary
-    if replies[0].status() == 200 {
-      expect replies[1].contains("already ended")
-        and summary.status is :no_quorum
-        and summary.ballots == 1
-    } else {
-      expect replies[0].contains("changed_elsewhere")
-        and summary.status is :open
-        and summary.ballots == 2
-    }
+    expected = Expected { status: :no_quorum, earlier_ballots: 1, refusal: "changed_elsewhere" }
+    race_with_ballot(admin, closing, bo, :abstain, expected)
   })
 }
 
@@ -109,21 +112,8 @@ test "when a first ballot races a withdrawal, one of them is refused" with scena
   play(() => {
     (ann, bo) = (seated("ann", none), seated("bo", none))
     withdrawing = Server.voting.withdraw(opened(ann), "")
-    objecting = Server.voting.vote(1, Edit.of(none, some(Ballot { choice: :no })))
-    replies = simulate(only: [], () => tasks.map_index(2, i => {
-      if i == 0 { ann.post_call(withdrawing) } else { bo.post_call(objecting) }
-    }))
-
-    summary = ann.send(Server.proposals.one(1)).summary
-    if replies[0].status() == 200 {
-      expect replies[1].contains("already ended")
-        and summary.status is :withdrawn
-        and summary.ballots == 0
-    } else {
-      expect replies[0].contains("someone else has cast")
-        and summary.status is :open
-        and summary.ballots == 1
-    }
+    expected = Expected { status: :withdrawn, earlier_ballots: 0, refusal: "someone else has cast" }
+    race_with_ballot(ann, withdrawing, bo, :no, expected)
   })
 }
 

@@ -9,7 +9,7 @@ import ./helpers/accounts { disable, id_of, invited, joined, sign_in_by_form, si
 import ./helpers/actions {
   all_voted, closed, declare_for, drafted, opened, opened_with, seated, voted,
 }
-import ./helpers/councils { Cast, council_of_five, council_of_seven }
+import ./helpers/councils { council_of_five, council_of_seven }
 import ./helpers/screens { prompts, totals }
 
 with scenarios
