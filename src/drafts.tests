@@ -4,7 +4,7 @@ import ./main { play }
 import ./people
 import ./roles { Role }
 import ./helpers/accounts { invited, joined, signed_in }
-import ./helpers/actions { drafted }
+import ./helpers/actions { drafted, seated }
 
 with scenarios
 
@@ -30,6 +30,29 @@ test "a member writes a draft, edits it and deletes it" with test_tabs {
     tab.click("Delete")
     tab.click("Delete the draft")
     expect tab.has_text(css(".empty"), "You have no drafts.")
+  })
+}
+
+test "a title and an amount are saved up to their limits, and refused beyond them" with test_tabs {
+  play(() => {
+    tab = seated("Ana", "Acme").open_tab("/")
+    attempts: List<(Text, Text, List<Text>)> = [
+      ("a".repeat(120), "1000000000", []),
+      ("Stamp", "0.01", []),
+      ("a".repeat(121), "500", ["Enter a title of up to 120 characters."]),
+      ("Moon", "1000000000.01", ["Enter an amount from $0.01 to $1,000,000,000."]),
+    ]
+
+    for (title, amount, refusals) in attempts {
+      tab.visit("/propose")
+      tab.type("Title", title)
+      tab.type("Amount in US dollars", amount)
+      tab.click("Save and review")
+      expect tab.texts(css(".field-error")) == refusals
+    }
+
+    tab.visit("/propose")
+    expect tab.is_visible("You have 2 other drafts")
   })
 }
 

@@ -2,8 +2,9 @@ import test_tabs { css, open_tab }
 import server/scenarios { wait }
 import ./main { play }
 import ./voting
-import ./helpers/accounts { signed_in }
+import ./helpers/accounts { invited, signed_in }
 import ./helpers/actions { closed, opened, seated, voted }
+import ./helpers/screens { shown }
 
 with scenarios, test_tabs
 
@@ -65,5 +66,19 @@ test "a member can't record income or strike it out" {
     expect ann.send(Server.funds.record("Gift", 5)) fails e and e.kind is :forbidden
     striking = Server.funds.strike_out(ann.send(Server.funds.ledger())[0].id)
     expect ann.send(striking) fails e and e.kind is :forbidden
+  })
+}
+
+test "striking out an entry twice is accepted, and takes it off once" {
+  play(() => {
+    olga = invited("Olga", :admin).0
+    olga.send(Server.funds.record("Grant", 500))
+    wait(1m)
+    olga.send(Server.funds.record("Typo", 200))
+    striking = Server.funds.strike_out(olga.send(Server.funds.ledger())[0].id)
+    for _ in 0..2 { olga.send(striking) }
+    expect shown("/funds", ".stats dd") == ["$500", "$0", "$500", "$0"]
+    expect shown("/funds", "tbody td").chunks(4).map(row => row.join(" | "))
+      == ["Typo | Struck out | Mar 1, 2027 | $200", "Grant | Income | Mar 1, 2027 | $500"]
   })
 }

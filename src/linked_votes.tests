@@ -10,7 +10,7 @@ import ./helpers/actions {
   all_say_yes, closed, declare_for, drafted, linked, opened, opened_paying, paying, voted,
 }
 import ./helpers/councils {
-  Cast, both_names, long_name, short_name, split_colleagues, vote_four_to_three,
+  Cast, both_names, four_colleagues_at, long_name, short_name, split_colleagues, vote_four_to_three,
 }
 import ./helpers/screens { quorum_on, recusals_on, shown, totals }
 
@@ -151,5 +151,19 @@ test "an administrator who isn't on the roll may close a vote that pays their em
     olga.send(Server.people.set_role(id_of(olga, "Cy"), :admin))
     closed(cy, opened_paying(ana, :organization(each(short_name, long_name))))
     expect open_tab("/proposals/1").has_text(css(".record"), "Closed by Cy")
+  })
+}
+
+test "someone who has left the payee for a linked name is recused for the one that they have now" {
+  play(() => {
+    Cast { olga, ana, di, .. } = four_colleagues_at("Acme")
+    declare_for(di, "Elm")
+    linked(olga, "Elm", "Acme")
+    expect recusals_on(opened_paying(ana, :organization("Acme"))) == [
+      "The payee, Acme, is Ana's employer.",
+      "The payee, Acme, is Ben's employer.",
+      "The payee, Acme, is Cy's employer.",
+      "The payee is linked with Elm, which is Di's employer.",
+    ]
   })
 }

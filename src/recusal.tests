@@ -11,7 +11,7 @@ import ./helpers/actions {
   all_say_yes, all_voted, closed, declare_for, drafted, member_named, opened_paying, paying, seated,
   voted,
 }
-import ./helpers/councils { Cast, four_groups }
+import ./helpers/councils { Cast, four_colleagues_at, four_groups }
 import ./helpers/screens { attendance, prompts, quorum_on, recusals_on, seat_entries, totals }
 
 with scenarios, test_tabs
@@ -182,5 +182,18 @@ test "a proposal from which everyone is recused can be opened and closed" {
     expect prompts(admin) == ["Ready to close"]
     closed(admin, 1)
     expect open_tab("/proposals/1").texts(css(".status-badge")) == ["No quorum"]
+  })
+}
+
+test "a recused proposer is told both why they can't vote and why they can't withdraw" {
+  play(() => {
+    Cast { ana, eve, .. } = four_colleagues_at("Acme")
+    voted(eve, opened_paying(ana, :organization("Acme")), :abstain)
+    tab = ana.open_tab("/proposals/1")
+    expect tab.count(css("aside form, aside button")) == 0
+    expect tab.texts(css("aside .alert")) == [
+      "You're recused, since the payee was your employer when this opened.",
+      "You can't withdraw it, since someone else has cast a ballot. It's the council's decision.",
+    ]
   })
 }

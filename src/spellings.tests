@@ -104,3 +104,30 @@ test "a word that mixes alphabets is refused, but a name may have a word in each
     }
   })
 }
+
+test "initials that spell a longer ending part colleagues, until their names are linked" {
+  set_time_limit(2m)
+  play(() => {
+    cast = four_colleagues_at("Studio A")
+    for member in [copy cast.cy, copy cast.di] { declare_for(member, "Studio A S.A.") }
+    expect shown("/council", ".group h2, .member")[..6]
+      == ["Studio A", "Ana", "Ben", "Studio A S.A.", "Cy", "Di"]
+    vote_four_to_three(cast, opened(cast.ana))
+    linked(cast.olga, "Studio A", "Studio A S.A.")
+    vote_four_to_three(cast, opened(cast.ana))
+    expect shown("/proposals/1", ".count b, .status-badge") == ["4", "3", "4", "3", "Passed"]
+    expect shown("/proposals/2", ".count b, .status-badge") == ["4", "3", "2", "3", "Failed"]
+  })
+}
+
+test "a name with two faults gets one message" {
+  play(() => {
+    Cast { olga, di, .. } = four_colleagues_at("Acme")
+    expect declare_for(di, "N / A") fails e
+      and e.message
+        == "If nobody employs you, press “I have no employer”. Otherwise, give its full name."
+    expect declare_for(di, "A\u{3f2}me / Cedar") fails e
+      and e.message == "Enter one name alone, with no line break and no space next to a slash."
+    expect linked(olga, "???", "Cal") fails e and e.message == "Enter an employer's name."
+  })
+}

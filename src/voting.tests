@@ -9,7 +9,7 @@ import ./helpers/accounts { disable, id_of, invited, joined, sign_in_by_form, si
 import ./helpers/actions {
   all_voted, closed, declare_for, drafted, opened, opened_with, seated, voted,
 }
-import ./helpers/councils { council_of_five, council_of_seven }
+import ./helpers/councils { Cast, council_of_five, council_of_seven, four_colleagues_at }
 import ./helpers/screens { prompts, totals }
 
 with scenarios
@@ -234,6 +234,21 @@ test "an administrator on a proposal's roll has to leave its closing to another"
     closed(ben, opened(ana))
     expect ana.send(Server.proposals.list()).map(summary => (summary.status, summary.ended?.by))
       == [(:no_quorum, "Ben"), (:passed, "Olga")]
+  })
+}
+
+test "a proposer who is made an administrator can't close their vote, but can withdraw it"
+    with test_tabs {
+  play(() => {
+    Cast { olga, ana, .. } = four_colleagues_at("Acme")
+    _ = opened(ana)
+    olga.send(Server.people.set_role(id_of(olga, "Ana"), :admin))
+    tab = ana.open_tab("/proposals/1")
+    expect tab.texts(css("aside .alert"))
+      == ["You're on this proposal's roll, so another administrator has to close it."]
+    tab.click("Withdraw your proposal")
+    tab.click("Withdraw")
+    expect tab.texts(css(".status-badge")) == ["Withdrawn"]
   })
 }
 
