@@ -1,13 +1,15 @@
-// The tests that `State.rules` makes of each row that has changed. `was` is none for a row that's
-// new, and `now` for one that's gone. The mutations don't call these, so they can't share a
-// mistake.
+// The tests that src/rules.stet makes of each row that has changed, under the same subjects. `was`
+// is none for a row that's new, and `now` for one that's gone. The mutations don't call these, so
+// they can't share a mistake.
 import server/members
 import ./employers { Declaration }
 import ./proposal { Proposal }
 import ./roles { Role }
 import ./state { Income, is_same_name, LinkChange, Person, SeatChange, State }
 
-pub fn seats_follow(after: State, accounts: [members.Member]) -> Bool {
+// ## People and seats
+
+pub fn seats_follow_accounts(after: State, accounts: [members.Member]) -> Bool {
   accounts.all(account => {
     after.is_seated(account.id) == (account.role < Role.admin.rank() and not account.disabled)
   })
@@ -35,11 +37,11 @@ pub fn is_invitation(before: State, account: members.Member?, id: Str) -> Bool {
   account?.invited != false and not before.declarations.has(id)
 }
 
-pub fn tells_truly(
+pub fn is_true_seat_entry(
   before: State,
   after: State,
   user_id: Str,
-  now: Moment,
+  time: Moment,
   entry: SeatChange,
 ) -> Bool {
   id = entry.member_id
@@ -48,9 +50,19 @@ pub fn tells_truly(
     and entry.member_name == after.people.get(id)?.name
     and entry.by_id == user_id
     and entry.by_name == (after.people.get(user_id)?.name else "")
-    and entry.at == now
+    and entry.at == time
     and entry.open_votes == before.open_votes_of(id)
 }
+
+// ## Declarations
+
+pub fn only_appends(was: List<Declaration>?, now: List<Declaration>?) -> Bool {
+  earlier = was else return true
+  later = now else return false
+  earlier.size <= later.size and later[..earlier.size] == earlier
+}
+
+// ## Links
 
 // A new entry is about that link.
 pub fn records_link(before: State, after: State, id: Int) -> Bool {
@@ -58,7 +70,7 @@ pub fn records_link(before: State, after: State, id: Int) -> Bool {
 }
 
 // No entry fits a link that was edited, so that can't be done.
-pub fn tells_of_link(
+pub fn is_true_link_entry(
   before: State,
   after: State,
   user_id: Str,
@@ -78,11 +90,7 @@ pub fn tells_of_link(
     and entry.at == time
 }
 
-pub fn only_appends(was: List<Declaration>?, now: List<Declaration>?) -> Bool {
-  earlier = was else return true
-  later = now else return false
-  earlier.size <= later.size and later[..earlier.size] == earlier
-}
+// ## Opening a proposal
 
 pub fn opens_fairly(before: State, user_id: Str, was: Proposal?, now: Proposal?) -> Bool {
   if was is not none { return true }
@@ -151,6 +159,8 @@ pub fn keeps_opening(was: Proposal?, now: Proposal?) -> Bool {
   was is none or now?.opening == was?.opening
 }
 
+// ## Ballots and the count
+
 pub fn votes_fairly(before: State, user_id: Str, was: Proposal?, now: Proposal?) -> Bool {
   later = now else return true
   earlier = was else return later.ballots.is_empty()
@@ -162,6 +172,18 @@ pub fn votes_fairly(before: State, user_id: Str, was: Proposal?, now: Proposal?)
       (id, cast) => earlier.ballots.get(id) == cast or (id == user_id and may_vote)
     )
 }
+
+// A proof starts from any rows at all. `State.invariants` rules out one that was wrong before.
+pub fn still_adds_up(was: Proposal?, now: Proposal?) -> Bool {
+  later = now else return true
+  later.adds_up() or (was is some(earlier) and not earlier.adds_up())
+}
+
+pub fn all_add_up(before: State, after: State) -> Bool {
+  after.proposals.all_changes(before.proposals, (_, _, now) => now?.adds_up() != false)
+}
+
+// ## Ending a vote
 
 pub fn ends_fairly(user_id: Str, is_admin: Bool, was: Proposal?, now: Proposal?) -> Bool {
   ending = now?.ending else return true
@@ -181,17 +203,9 @@ pub fn is_withdrawn_in_time(now: Proposal?) -> Bool {
     or later.ballots.all((id, _) => id == later.opening.proposer_id)
 }
 
-// A proof starts from any rows at all. `State.invariants` rules out one that was wrong before.
-pub fn still_adds_up(was: Proposal?, now: Proposal?) -> Bool {
-  later = now else return true
-  later.adds_up() or (was is some(earlier) and not earlier.adds_up())
-}
+// ## Funds
 
 pub fn adds_or_strikes(was: Income?, now: Income?) -> Bool {
   earlier = was else return true
   now == Income { ..earlier, is_struck: true }
-}
-
-pub fn all_add_up(before: State, after: State) -> Bool {
-  after.proposals.all_changes(before.proposals, (_, _, now) => now?.adds_up() != false)
 }

@@ -13,6 +13,7 @@ import ./conflicts { Recusal }
 import ./employers { Declaration }
 import ./proposal { Opening, Proposal, Voter }
 import ./roles { Role }
+import ./rules
 
 // A form shows the message that follows each `where`.
 pub type UserName = Text
@@ -218,197 +219,33 @@ pub State is saved_state.Stored {
   keeps_jobs = true
   staff_role = Role.admin.rank()
 
-  // This runs after every change, whichever mutation made it. If a rule is broken, nothing is
-  // saved, and each `proved require` has the prover show that no mutation can break it.
+  // This runs after every change, whichever mutation made it.
   fn rules(before: State, after: State, edit tx: saved_state.Tx) {
-    State { people, declarations, drafts, proposals, income, seat_changes, links, link_changes } =
-      after
-    is_admin = tx.role >= Role.admin.rank()
+    // A new table won't compile until it's listed here, so that its rules aren't forgotten.
+    State {
+      people: _,
+      declarations: _,
+      drafts: _,
+      proposals: _,
+      income: _,
+      seat_changes: _,
+      links: _,
+      link_changes: _,
+    } = after
 
-    same_people = people.all_changes(before.people, (_, _, _) => false)
-    kept_seats = tx.keeps_rule("only an administrator gives out seats", is_admin or same_people)
-    proved require kept_seats
+    // A function only hands the `proved require` lines of those that it calls on to its own callers
+    // if it has one itself. So this is what has each mutation prove the rules below.
+    proved require true
 
-    own_names = people.all_changes(
-      before.people,
-      (id, was, now) => changes.takes_free_name(after, id, was, now),
-    )
-    kept_names = tx.keeps_rule("no account is given a name that another has", own_names)
-    proved require kept_names
-
-    // Accounts are Stet's, and a proof can't follow their edits, so this one is only checked.
-    tx.guard_rule(
-      "each seat follows its account",
-      changes.seats_follow(after, tx.members.list().items),
-    )
-
-    on_record = people.all_changes(before.people, (id, _, _) => {
-      changes.records_seat(before, after, id)
-        or changes.is_invitation(before, tx.members.get(id), id)
-    })
-
-    kept_record = tx.keeps_rule("a seat that's lost or given goes on the record", on_record)
-    proved require kept_record
-
-    true_entries = seat_changes.all_changes(before.seat_changes, (_, was, now) => {
-      was is none
-        and now is some(entry)
-        and changes.tells_truly(before, after, tx.user_id, tx.now, entry)
-    })
-
-    kept_entries = tx.keeps_rule("an entry about a seat is true, and never changes", true_entries)
-    proved require kept_entries
-
-    same_links = links.all_changes(before.links, (_, _, _) => false)
-    kept_links =
-      tx.keeps_rule("only an administrator makes or removes a link", is_admin or same_links)
-    proved require kept_links
-
-    links_on_record =
-      links.all_changes(before.links, (id, _, _) => changes.records_link(before, after, id))
-    kept_link_record =
-      tx.keeps_rule("a link that's made or removed goes on the record", links_on_record)
-    proved require kept_link_record
-
-    true_link_entries = link_changes.all_changes(before.link_changes, (_, was, now) => {
-      was is none
-        and now is some(entry)
-        and changes.tells_of_link(before, after, tx.user_id, tx.now, entry)
-    })
-
-    kept_link_entries =
-      tx.keeps_rule("an entry about a link is true, and never changes", true_link_entries)
-    proved require kept_link_entries
-
-    took_no_part = declarations.all_changes(before.declarations, (_, _, _) => false)
-      and drafts.all_changes(before.drafts, (_, was, _) => was is not none)
-      and proposals.all_changes(before.proposals, (_, was, now) => now?.ballots == was?.ballots)
-    kept_apart = tx.keeps_rule(
-      "an administrator doesn't declare, propose or vote",
-      not is_admin or took_no_part,
-    )
-    proved require kept_apart
-
-    own_declarations = declarations.all_changes(before.declarations, (id, _, _) => {
-      id == tx.user_id and before.is_seated(id)
-    })
-
-    kept_declarers = tx.keeps_rule("only a member declares their own employer", own_declarations)
-    proved require kept_declarers
-
-    only_added =
-      declarations.all_changes(before.declarations, (_, was, now) => changes.only_appends(was, now))
-    kept_declarations = tx.keeps_rule("every declaration stays on the record", only_added)
-    proved require kept_declarations
-
-    own_drafts = drafts.all_changes(before.drafts, (key, _, _) => key.0 == tx.user_id)
-    kept_drafts = tx.keeps_rule("only its author changes a draft", own_drafts)
-    proved require kept_drafts
-
-    opened_fairly = proposals.all_changes(
-      before.proposals,
-      (_, was, now) => changes.opens_fairly(before, tx.user_id, was, now),
-    )
-    kept_rolls =
-      tx.keeps_rule("a member opens a proposal, with the current declarations", opened_fairly)
-    proved require kept_rolls
-
-    recused_fairly = proposals.all_changes(
-      before.proposals,
-      (_, was, now) => changes.recuses_fairly(before, tx.now, was, now),
-    )
-    kept_recusals = tx.keeps_rule("a proposal recuses just those who stand to gain", recused_fairly)
-    proved require kept_recusals
-
-    need_quorums =
-      proposals.all_changes(before.proposals, (_, was, now) => changes.asks_for_quorum(was, now))
-    kept_quorums = tx.keeps_rule("a proposal that opens needs a quorum", need_quorums)
-    proved require kept_quorums
-
-    keyed_by_name =
-      proposals.all_changes(before.proposals, (_, was, now) => changes.keys_fit_names(was, now))
-    kept_keys =
-      tx.keeps_rule("a proposal groups its voters by the names that are shown", keyed_by_name)
-    proved require kept_keys
-
-    linked_fairly = proposals.all_changes(
-      before.proposals,
-      (_, was, now) => changes.follows_links(before, was, now),
-    )
-    kept_chains = tx.keeps_rule("a proposal opens with the links that stand", linked_fairly)
-    proved require kept_chains
-
-    still_as_opened =
-      proposals.all_changes(before.proposals, (_, was, now) => changes.keeps_opening(was, now))
-    kept_openings =
-      tx.keeps_rule("a proposal keeps its terms, voters, employers and recusals", still_as_opened)
-    proved require kept_openings
-
-    own_ballots = proposals.all_changes(
-      before.proposals,
-      (_, was, now) => changes.votes_fairly(before, tx.user_id, was, now),
-    )
-    kept_ballots =
-      tx.keeps_rule("only a voter on the roll casts or changes their ballot", own_ballots)
-    proved require kept_ballots
-
-    ended_fairly = proposals.all_changes(
-      before.proposals,
-      (_, was, now) => changes.ends_fairly(tx.user_id, is_admin, was, now),
-    )
-    kept_endings = tx.keeps_rule(
-      "an administrator closes a vote by its quorum and capped count, or its proposer withdraws it",
-      ended_fairly,
-    )
-    proved require kept_endings
-
-    closed_by_outsider = proposals.all_changes(
-      before.proposals,
-      (_, _, now) => changes.is_closed_by_outsider(tx.user_id, now),
-    )
-    kept_closers = tx.keeps_rule("nobody closes a vote whose roll they're on", closed_by_outsider)
-    proved require kept_closers
-
-    withdrawn_in_time =
-      proposals.all_changes(before.proposals, (_, _, now) => changes.is_withdrawn_in_time(now))
-    kept_withdrawals =
-      tx.keeps_rule("once another member has voted, only a closing ends a vote", withdrawn_in_time)
-    proved require kept_withdrawals
-
-    add_up =
-      proposals.all_changes(before.proposals, (_, was, now) => changes.still_adds_up(was, now))
-    kept_counts = tx.keeps_rule("a proposal's ballots and result go on adding up", add_up)
-    proved require kept_counts
-
-    were_open = proposals.all_old_rows(before.proposals, earlier => earlier.ending is none)
-    kept_final = tx.keeps_rule("a vote that has ended never changes", were_open)
-    proved require kept_final
-
-    few_drafts = drafts.all_changes(before.drafts, (key, was, _) => {
-      was is not none or drafts.count_under(key.0) <= allowances.most_drafts
-    })
-
-    few_declarations = declarations.all_changes(before.declarations, (id, _, _) => {
-      after.declarations_in_day(id, tx.now) <= allowances.daily_declarations
-    })
-
-    few_openings = proposals.all_changes(before.proposals, (_, was, _) => {
-      was is not none or after.openings_in_day(tx.user_id, tx.now) <= allowances.daily_openings
-    })
-
-    kept_allowances = tx.keeps_rule(
-      "nobody adds more than their allowance",
-      few_drafts and few_declarations and few_openings,
-    )
-    proved require kept_allowances
-
-    added_or_struck = income.all_changes(
-      before.income,
-      (_, was, now) => is_admin and changes.adds_or_strikes(was, now),
-    )
-    kept_income =
-      tx.keeps_rule("only an administrator records income, and none is erased", added_or_struck)
-    proved require kept_income
+    rules.on_roles(before, after, edit tx)
+    rules.on_people_and_seats(before, after, edit tx)
+    rules.on_declarations(before, after, edit tx)
+    rules.on_links(before, after, edit tx)
+    rules.on_opening(before, after, edit tx)
+    rules.on_ballots_and_count(before, after, edit tx)
+    rules.on_ending(before, after, edit tx)
+    rules.on_allowances(before, after, edit tx)
+    rules.on_funds(before, after, edit tx)
   }
 
   // A new build also runs this on all the rows before it starts. So a change to the way of counting
