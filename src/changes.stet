@@ -3,7 +3,7 @@
 // they can't share a mistake.
 import server/members
 import ./employers { Declaration }
-import ./proposal { Proposal }
+import ./proposal { Opening, Proposal }
 import ./roles { Role }
 import ./state { Income, is_same_name, LinkChange, Person, SeatChange, State }
 
@@ -92,51 +92,36 @@ pub fn is_true_link_entry(
 
 // ## Opening a proposal
 
-pub fn opens_fairly(before: State, user_id: Str, was: Proposal?, now: Proposal?) -> Bool {
-  if was is not none { return true }
-  opening = now?.opening else return true
+// Only new proposals are tested. An earlier one keeps the roll, keys and links that it opened with,
+// and may need no quorum.
+pub fn all_new_openings(before: State, after: State, passes: fn(Opening) -> Bool) -> Bool {
+  after.proposals.all_changes(before.proposals, (_, was, now) => {
+    added = now else return true
+    was is not none or passes(added.opening)
+  })
+}
+
+pub fn opens_fairly(before: State, user_id: Str, opening: Opening) -> Bool {
   opening.proposer_id == user_id
     and before.is_seated(user_id)
     and opening.roll == before.current_roll()
 }
 
 // A member who is paid has to be on the roll, or they might later close the vote.
-pub fn recuses_fairly(before: State, time: Moment, was: Proposal?, now: Proposal?) -> Bool {
-  if was is not none { return true }
-  opening = now?.opening else return true
+pub fn recuses_fairly(before: State, time: Moment, opening: Opening) -> Bool {
   if opening.terms.payee is :member(id) and not opening.roll.has(id) { return false }
   opening.at == time
     and opening.recusals == before.recusals(opening.roll, opening.terms.payee, time)
 }
 
-// Only a new proposal is tested, since an earlier one may have opened with no need of a quorum.
-pub fn asks_for_quorum(was: Proposal?, now: Proposal?) -> Bool {
-  was is not none or now?.opening.needs_quorum != false
-}
-
-// Only a new proposal is tested, since an earlier one keeps the keys that it opened with.
-pub fn keys_fit_names(was: Proposal?, now: Proposal?) -> Bool {
-  if was is not none { return true }
-  opening = now?.opening else return true
+pub fn keys_fit_names(opening: Opening) -> Bool {
   opening.roll.all((_, voter) => {
     employer = voter.employer else return true
     employer.key == employers.key_of(employer.name)
   })
 }
 
-// Two voters who are shown under the same name never get a cap each.
-pub proof fn one_name_is_one_group(opened: Proposal, one: Text, other: Text) {
-  require keys_fit_names(none, opened)
-  require opened.opening.roll.get(one)?.employer is some(first)
-    and opened.opening.roll.get(other)?.employer?.name == first.name
-
-  claim opened.opening.allegiance(one) == opened.opening.allegiance(other)
-}
-
-// Only a new proposal is tested, since an earlier one keeps the links that it opened with.
-pub fn follows_links(before: State, was: Proposal?, now: Proposal?) -> Bool {
-  if was is not none { return true }
-  opening = now?.opening else return true
+pub fn follows_links(before: State, opening: Opening) -> Bool {
   current = before.current_chains()
   opening.roll.all((_, voter) => {
     employer = voter.employer else return true
@@ -144,13 +129,14 @@ pub fn follows_links(before: State, was: Proposal?, now: Proposal?) -> Bool {
   })
 }
 
-// Two voters share a cap just if the spelling or the links make their employers one.
-pub proof fn linked_names_are_one_group(before: State, opened: Proposal, one: Text, other: Text) {
-  require keys_fit_names(none, opened) and follows_links(before, none, opened)
+// Two voters share a cap just if the spelling or the links make their employers one. So two who are
+// shown under the same name never get a cap each.
+pub proof fn linked_names_are_one_group(before: State, opening: Opening, one: Text, other: Text) {
+  require keys_fit_names(opening) and follows_links(before, opening)
 
-  claim if opened.opening.roll.get(one)?.employer is some(first)
-      and opened.opening.roll.get(other)?.employer is some(second) {
-    (opened.opening.allegiance(one) == opened.opening.allegiance(other))
+  claim if opening.roll.get(one)?.employer is some(first)
+      and opening.roll.get(other)?.employer is some(second) {
+    (opening.allegiance(one) == opening.allegiance(other))
       == before.current_chains().are_one(first.name, second.name)
   }
 }

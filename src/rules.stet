@@ -3,7 +3,7 @@
 // `proved require` has the prover show that no mutation can break it.
 import server/saved_state { Tx }
 import ./allowances { daily_declarations, daily_openings, most_drafts }
-import ./changes
+import ./changes { all_new_openings }
 import ./roles { Role }
 import ./state { State }
 
@@ -101,39 +101,29 @@ pub fn on_links(before: State, after: State, edit tx: Tx) {
 }
 
 pub fn on_opening(before: State, after: State, edit tx: Tx) {
-  current_roll = after.proposals.all_changes(
-    before.proposals,
-    (_, was, now) => changes.opens_fairly(before, tx.user_id, was, now),
-  )
+  current_roll =
+    all_new_openings(before, after, opening => changes.opens_fairly(before, tx.user_id, opening))
   kept_current_roll =
     tx.keeps_rule("a member opens a proposal, with the current declarations", current_roll)
   proved require kept_current_roll
 
-  fair_recusals = after.proposals.all_changes(
-    before.proposals,
-    (_, was, now) => changes.recuses_fairly(before, tx.now, was, now),
-  )
+  fair_recusals =
+    all_new_openings(before, after, opening => changes.recuses_fairly(before, tx.now, opening))
   kept_fair_recusals =
     tx.keeps_rule("a proposal recuses just those who stand to gain", fair_recusals)
   proved require kept_fair_recusals
 
-  need_for_quorum = after.proposals.all_changes(
-    before.proposals,
-    (_, was, now) => changes.asks_for_quorum(was, now),
-  )
+  need_for_quorum = all_new_openings(before, after, opening => opening.needs_quorum)
   kept_need_for_quorum = tx.keeps_rule("a proposal that opens needs a quorum", need_for_quorum)
   proved require kept_need_for_quorum
 
-  groups_by_name =
-    after.proposals.all_changes(before.proposals, (_, was, now) => changes.keys_fit_names(was, now))
+  groups_by_name = all_new_openings(before, after, changes.keys_fit_names)
   kept_groups_by_name =
     tx.keeps_rule("a proposal groups its voters by the names that are shown", groups_by_name)
   proved require kept_groups_by_name
 
-  groups_by_link = after.proposals.all_changes(
-    before.proposals,
-    (_, was, now) => changes.follows_links(before, was, now),
-  )
+  groups_by_link =
+    all_new_openings(before, after, opening => changes.follows_links(before, opening))
   kept_groups_by_link = tx.keeps_rule("a proposal opens with the links that stand", groups_by_link)
   proved require kept_groups_by_link
 
@@ -198,8 +188,8 @@ pub fn on_allowances(before: State, after: State, edit tx: Tx) {
     after.declarations_in_day(id, tx.now) <= daily_declarations
   })
 
-  few_openings = after.proposals.all_changes(before.proposals, (_, was, _) => {
-    was is not none or after.openings_in_day(tx.user_id, tx.now) <= daily_openings
+  few_openings = all_new_openings(before, after, _ => {
+    after.openings_in_day(tx.user_id, tx.now) <= daily_openings
   })
 
   kept_allowances = tx.keeps_rule(

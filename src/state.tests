@@ -318,12 +318,17 @@ test "a proposal that opens needs a quorum" {
 test "a proposal groups its voters by the names that are shown" {
   var parted = proposed_by("bo")
   parted.opening.roll["bo"] = Voter { name: "bo", employer: stale_acme() }
-  expect changes.keys_fit_names(none, proposed_by("bo"))
-  expect not changes.keys_fit_names(none, parted)
+  expect changes.keys_fit_names(proposed_by("bo").opening)
+  expect not changes.keys_fit_names(parted.opening)
   expect not is_allowed("bo", db => db.proposals.put(2, parted))
 
   // A proposal from a release that made other keys can still be voted on.
-  expect changes.keys_fit_names(parted, parted)
+  var before = sample_state(), tx = saved_state.fake_tx("bo", Moment.epoch(), Role.member.rank())
+  before.proposals.put(2, parted)
+  var after = copy before
+  _ = after.proposals.update(2, saved => { saved.ballots["bo"] = Ballot { choice: :yes } })
+  saved_state.run_rules(before, after, edit tx)
+  expect tx.broken_rule is none
 }
 
 fn stale_acme() -> employers.Employer { employers.Employer { name: "Acme", key: "an older key" } }
