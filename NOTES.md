@@ -71,7 +71,7 @@ There are none.
 ### Employers' names
 
 - A member declares one employer, or presses a button to say that they have none. Only they can correct that.
-- Two spellings match if they have the same letters and digits, ignoring case and accents, once a leading "The", any "and" after the first word, and any company endings are dropped. The Cyrillic and Greek letters that are drawn like Latin ones count as those. src/employers.stet lists the endings and the letters.
+- Two spellings match if they have the same letters and digits, ignoring case and accents, once a leading "The", any "and" after the first word, and any company endings are dropped. The Cyrillic and Greek letters that are drawn like Latin ones count as those. src/matching.stet lists the endings and the letters.
 - "The", "and" or an ending is only dropped if a space or punctuation sets it apart, so "Acme Co.Ltd." is "Acme", but "AcmeInc" isn't. Single letters in a row are one word, so "U.S.A." and "AT&T S. A." have no ending, though "AT&T S.A." and "AT&T S.à r.l." do. Of two endings that are spelled out, the longer is dropped.
 - A name in a declaration, a payee or a link is refused for the first of these faults that it has:
   1. It has no letter or digit.

@@ -1,6 +1,6 @@
 // Which names are one employer because of links, whether directly or through other names.
 import json { Json }
-import ./employers { key_of }
+import ./matching { key_of }
 
 // Two names that an administrator has linked. Their keys aren't saved, but are made afresh, so that
 // a link goes on matching the declarations if the way of making keys changes.

@@ -6,6 +6,7 @@ import ./employers { Declaration }
 import ./proposal { Opening, Proposal }
 import ./roles { Role }
 import ./state { Income, is_same_name, LinkChange, Person, SeatChange, State }
+import ./matching
 
 // ## People and seats
 
@@ -117,7 +118,7 @@ pub fn recuses_fairly(before: State, time: Moment, opening: Opening) -> Bool {
 pub fn keys_fit_names(opening: Opening) -> Bool {
   opening.roll.all((_, voter) => {
     employer = voter.employer else return true
-    employer.key == employers.key_of(employer.name)
+    employer.key == matching.key_of(employer.name)
   })
 }
 

@@ -1,7 +1,8 @@
 // Who has something to gain from a proposal, and so is recused from it.
 import ../share/terms { Payee }
 import ./chains { Chains }
-import ./employers { Declaration, key_of }
+import ./employers { Declaration }
+import ./matching { key_of }
 
 const cooling_off = 8_760h  // 365 days
 

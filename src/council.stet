@@ -6,6 +6,7 @@ import ./access
 import ./account
 import ./allowances { daily_declarations }
 import ./employers { Declaration, Employer, EmployerName }
+import ./objections
 import ./state { State }
 
 // The members who share an employer. `employer_names` has several if they're linked.
@@ -84,7 +85,7 @@ export mutation declare(edit db: State, edit tx: Tx, seen: Seen<Declared?>, name
   claim succeeds
     == (access.acts_as_member(old db, tx)
       and seen.value == previous.map(shown)
-      and not (name is some(typed) and employers.objection(typed) is not none)
+      and not (name is some(typed) and objections.against(typed) is not none)
       and (old db).declarations_in_day(tx.user_id, tx.now) < 20)
   claim if succeeds {
     db.declarations.row(tx.user_id)?.last() is some(latest)
@@ -108,7 +109,7 @@ export mutation declare(edit db: State, edit tx: Tx, seen: Seen<Declared?>, name
   }
 
   employer = if name is some(typed) {
-    if employers.objection(typed) is some(objection) {
+    if objections.against(typed) is some(objection) {
       fail calls.invalid(objection.to_declarer, field: "name")
     }
 

@@ -4,7 +4,9 @@ import unicode
 import server/backend { Staff, Tx }
 import ./account
 import ./chains { Link }
-import ./employers { EmployerName, key_of }
+import ./employers { EmployerName }
+import ./matching { key_of }
+import ./objections
 import ./state { LinkChange, State }
 
 pub data Standing { key id: Int, link: Link }
@@ -47,8 +49,8 @@ export mutation make(
 ) {
   spec sent = Link { first: unicode.trim(first), second: unicode.trim(second) }
   claim succeeds
-    == (employers.objection(first) is none
-      and employers.objection(second) is none
+    == (objections.against(first) is none
+      and objections.against(second) is none
       and not (old db).current_chains().are_one(sent.first, sent.second))
   claim if succeeds {
     any id: Int {
@@ -58,11 +60,11 @@ export mutation make(
     }
   }
 
-  if employers.objection(first) is some(objection) {
+  if objections.against(first) is some(objection) {
     fail calls.invalid(objection.to_linker, field: "first")
   }
 
-  if employers.objection(second) is some(objection) {
+  if objections.against(second) is some(objection) {
     fail calls.invalid(objection.to_linker, field: "second")
   }
 

@@ -2,14 +2,14 @@
 import calls
 import server/backend { User }
 import ../share/terms { Payee }
-import ./employers
+import ./objections
 import ./state { State }
 
 // The mutations' claims use this, which shares no code with `refusal` but the test of a name.
 pub spec fn may_be_named(db: State, payee: Payee) -> Bool {
   match payee {
     :unnamed => true
-    :organization(name) => employers.objection(name) is none
+    :organization(name) => objections.against(name) is none
     :member(id) =>
       db.people.row(id)?.is_seated == true and db.declarations.row(id)?.last() is not none
   }
@@ -20,7 +20,7 @@ pub fn refusal(db: State, payee: Payee) -> Str? {
   claim (result is none) == may_be_named(db, payee)
 
   match payee {
-    :organization(name) => employers.objection(name)?.to_proposer
+    :organization(name) => objections.against(name)?.to_proposer
     :member(id) if not db.is_seated(id) or db.declaration_of(id) is none =>
       "That payee isn't a council member who has declared. Choose another, or none."
     else => none

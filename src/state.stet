@@ -14,6 +14,7 @@ import ./employers { Declaration }
 import ./proposal { Opening, Proposal, Voter }
 import ./roles { Role }
 import ./rules
+import ./matching
 
 // A form shows the message that follows each `where`.
 pub type UserName = Text
@@ -111,7 +112,7 @@ pub fn State.current_roll(self) -> Map<Text, Voter> {
   }
 
   claim every _, voter in result {
-    if voter.employer is some(employer) { employer.key == employers.key_of(employer.name) }
+    if voter.employer is some(employer) { employer.key == matching.key_of(employer.name) }
   }
 
   var roll = Map<Text, Voter>()
