@@ -108,14 +108,8 @@ export mutation declare(edit db: State, edit tx: Tx, seen: Seen<Declared?>, name
     )
   }
 
-  employer = if name is some(typed) {
-    if objections.against(typed) is some(objection) {
-      fail calls.invalid(objection.to_declarer, field: "name")
-    }
-
-    some(employers.named(typed) else panic("there was no objection"))
-  } else {
-    none
+  employer = name.map(typed => employers.named(typed)) catch objection {
+    fail calls.invalid(objection.to_declarer, field: "name")
   }
 
   if current is some(declared) and declared.employer == employer { return }

@@ -3,7 +3,7 @@
 import unicode
 import ../share/terms { OrganizationName }
 import ./matching { key_of }
-import ./objections
+import ./objections { Objection }
 
 pub type EmployerName = OrganizationName
 
@@ -14,6 +14,19 @@ pub data Employer { name: Text, key: Text }
 // A declaration may be older than the way that keys are made, here or in Stet's Unicode tables. Its
 // saved key would then part its member from a colleague who declares the very same name today.
 pub fn Employer.with_fresh_key(self) -> Employer { Employer { name: @name, key: key_of(@name) } }
+
+pub fn named(typed: Str) -> Employer fails Objection {
+  claim fails == (objections.against(typed) is not none)
+  claim if succeeds {
+    result.name == unicode.trim(typed)
+      and result.key == key_of(result.name)
+      and not result.key.is_empty()
+  }
+
+  if objections.against(typed) is some(objection) { fail objection }
+  name = unicode.trim(typed)
+  Employer { name, key: key_of(name) }
+}
 
 // Keeps the first spelling of each name.
 pub fn distinct(declared: [Employer]) -> List<Employer> {
@@ -31,14 +44,3 @@ pub fn distinct(declared: [Employer]) -> List<Employer> {
 
 // `employer` is none for someone who has declared that they have none.
 pub data Declaration { employer: Employer?, at: Moment }
-
-pub fn named(typed: Str) -> Employer? {
-  claim (result is none) == (objections.against(typed) is not none)
-  claim if result is some(made) {
-    made.name == unicode.trim(typed) and made.key == key_of(made.name) and not made.key.is_empty()
-  }
-
-  if objections.against(typed) is not none { return none }
-  name = unicode.trim(typed)
-  Employer { name, key: key_of(name) }
-}

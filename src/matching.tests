@@ -1,6 +1,5 @@
-import ./employers { named }
 import ./objections
-import ./helpers/lettering { Gap, Style, characters_with, line_breaks, styled }
+import ./helpers/lettering { Gap, Style, accepted, characters_with, line_breaks, styled }
 
 test "other spellings of a name are the same employer" {
   spelling = each(
@@ -17,7 +16,7 @@ test "other spellings of a name are the same employer" {
     "Ac\u{200b}me Labs I\u{200d}nc",
     "Ａcme Labs",
   )
-  expect named(spelling)?.key == "acmelabs"
+  expect accepted(spelling)?.key == "acmelabs"
 }
 
 test "different names are different employers" {
@@ -25,7 +24,7 @@ test "different names are different employers" {
     "Acme", "Acme Labs", "Acme 2", "Cisco", "Cis", "The", "Inc", "AND Digital", "Digital",
     "東京大学", "京都大学", "МГУ", "МГТУ", "ΕΜΠ", "ΕΚΠΑ", "काल", "कुल",
   ]
-  expect Set.of(names.filter_map(name => named(name)?.key)).size == names.size
+  expect Set.of(names.filter_map(name => accepted(name)?.key)).size == names.size
 }
 
 test "a period separates an ending or a leading The, as other punctuation does" {
@@ -42,7 +41,7 @@ test "a period separates an ending or a leading The, as other punctuation does" 
     "Acme LL.C.",
     "Acme™",
   )
-  expect named(spelling)?.key == "acme"
+  expect accepted(spelling)?.key == "acme"
 }
 
 test "initials aren't mistaken for an ending, or run into one" {
@@ -64,7 +63,7 @@ test "initials aren't mistaken for an ending, or run into one" {
     ("Studio A and S.A.", "studioa"),
     ("Acme Co R.P.", "acmecorp"),
   )
-  expect named(spelling)?.key == key
+  expect accepted(spelling)?.key == key
 }
 
 test "an employer's legal name is the same employer as its everyday one" {
@@ -80,7 +79,7 @@ test "an employer's legal name is the same employer as its everyday one" {
     ("Texas A&M", "Texas A and M"),
     ("Acme℠", "Acme"),
   )
-  expect named(legal)?.key == named(everyday)?.key
+  expect accepted(legal)?.key == accepted(everyday)?.key
 }
 
 // ## Generated spellings
@@ -147,7 +146,7 @@ test "a name's key is its own words, however it's written" (
   }
 
   for (gap, ending, style) in endings { spelling += "{gap.text}{styled(ending.name, style)}" }
-  expect named("{spelling}{last_gap?.text else ""}")?.key == key
+  expect accepted("{spelling}{last_gap?.text else ""}")?.key == key
 }
 
 test "every ending is dropped after every gap, whether or not it's written as initials" {
@@ -155,8 +154,8 @@ test "every ending is dropped after every gap, whether or not it's written as in
     var initials = ""
     for letter in ending.name.chars { initials += "{letter}." }
     for gap in Gap.all {
-      expect named("Acme{gap.text}{ending.name}")?.key == "acme"
-      expect named("Acme Co{gap.text}{initials}")?.key == "acme"
+      expect accepted("Acme{gap.text}{ending.name}")?.key == "acme"
+      expect accepted("Acme Co{gap.text}{initials}")?.key == "acme"
     }
   }
 }
@@ -174,7 +173,9 @@ fn spelled_out(ending: Ending) -> List<Text> {
 test "every ending is dropped, wherever periods and spaces fall between its letters" {
   (before, after) = each(("Acme ", ""), ("Acme.", "."), ("Acme S.A., ", ". & Co. K.G."))
   for ending in Ending.all {
-    for spelling in spelled_out(ending) { expect named("{before}{spelling}{after}")?.key == "acme" }
+    for spelling in spelled_out(ending) {
+      expect accepted("{before}{spelling}{after}")?.key == "acme"
+    }
   }
 }
 
@@ -191,7 +192,7 @@ test "an ending that's spelled out is dropped, with any mix of periods and space
     spelling += "{styled(ending.name[i..i + 1], style)}{partings[Int(pick) % partings.size]}"
   }
 
-  expect named(spelling)?.key == word.name
+  expect accepted(spelling)?.key == word.name
 }
 
 // ## Names that look the same
@@ -199,8 +200,8 @@ test "an ending that's spelled out is dropped, with any mix of periods and space
 test "no mark, space, punctuation or hidden character parts colleagues, or is a name by itself" {
   reordering = characters_with("Bidi_Control")
   for extra in characters_with(each("M", "Z", "P", "Cc", "Cf", "Default_Ignorable_Code_Point")) {
-    expect named("{extra}") is none
-    key = named("{extra}Ac{extra}me{extra}")?.key
+    expect accepted("{extra}") is none
+    key = accepted("{extra}Ac{extra}me{extra}")?.key
     is_refused = reordering.has(extra) or line_breaks.contains("{extra}")
     expect if is_refused { key is none } else { key == "acme" }
     expect key_of("{extra}Ac{extra}me{extra}") == "acme"
@@ -211,7 +212,7 @@ test "case doesn't matter in any alphabet" {
   for capital in characters_with("Lu") {
     small = unicode.lower_char(capital)
     expect key_of("{capital}x") == key_of("{small}x")
-    expect named("{capital}x")?.key == named("{small}x")?.key
+    expect accepted("{capital}x")?.key == accepted("{small}x")?.key
   }
 }
 
@@ -239,5 +240,5 @@ test "a name has one key, whichever alphabet each of its letters is from" (picks
 
   // A name that was saved before mixed words were refused still needs its key.
   expect key_of(mixed) == key_of(latin)
-  expect objections.against(mixed) == :mixed_word or named(mixed)?.key == named(latin)?.key
+  expect objections.against(mixed) == :mixed_word or accepted(mixed)?.key == accepted(latin)?.key
 }

@@ -1,7 +1,6 @@
-import ./employers { named }
-import ./helpers/lettering { Gap, Style, characters_with, line_breaks, styled }
+import ./helpers/lettering { Gap, Style, accepted, characters_with, line_breaks, styled }
 
-expect named(each("", "---", "\u{200b}")) is none
+expect accepted(each("", "---", "\u{200b}")) is none
 
 // ## Saying that one has no employer
 
@@ -20,27 +19,28 @@ test "saying that one has no employer never makes one, however it's written" (
 ) {
   for answer in answers_without_an_employer {
     spelling = styled(answer, style).replace(" ", gap?.text else "")
-    expect named("{spelling}{last_gap?.text else ""}") is none
+    expect accepted("{spelling}{last_gap?.text else ""}") is none
   }
 }
 
 // These are real employers, whose people mustn't be told that they have none.
-expect named(each("The Independent", "Freelancer Ltd", "Self Financial")) is not none
+expect accepted(each("The Independent", "Freelancer Ltd", "Self Financial")) is not none
 
 // ## Several names
 
 test "any space beside a slash, or any line break, makes more than one name" {
   slash = each("/", "\u{ff0f}", "\u{2044}", "\u{2215}")
   for space in characters_with("White_Space") {
-    expect named("Acme{space}{slash}Cedar") is none and named("Acme{slash}{space}Cedar") is none
-    expect (named("Acme{space}Cedar") is none) == line_breaks.contains("{space}")
-    expect named("{space}{slash}Acme{slash}Cedar{slash}{space}")?.key == "acmecedar"
+    expect accepted("Acme{space}{slash}Cedar") is none
+      and accepted("Acme{slash}{space}Cedar") is none
+    expect (accepted("Acme{space}Cedar") is none) == line_breaks.contains("{space}")
+    expect accepted("{space}{slash}Acme{slash}Cedar{slash}{space}")?.key == "acmecedar"
   }
 }
 
 test "no mark or hidden character keeps a space from being beside a slash" {
   for extra in characters_with(each("M", "Cc", "Cf", "Default_Ignorable_Code_Point")) {
-    expect named("Acme {extra}/Cedar") is none and named("Acme/{extra} Cedar") is none
+    expect accepted("Acme {extra}/Cedar") is none and accepted("Acme/{extra} Cedar") is none
   }
 }
 
@@ -54,21 +54,21 @@ test "any letter is refused in a word of another alphabet, and accepted as a wor
   ((script, _), (other, word)) = (alphabets[each(0..3)], alphabets[each(0..3)])
   for letter in characters_with(script).filter(unicode.is_letter) {
     for name in [Text("{letter}{word}"), "{word}{letter}", "Lab {word}2{letter}{word}"] {
-      expect (named(name) is none) == (script != other)
+      expect (accepted(name) is none) == (script != other)
     }
 
-    expect named("{word} {letter}") is not none and named("{letter}-{word}") is not none
+    expect accepted("{word} {letter}") is not none and accepted("{letter}-{word}") is not none
   }
 }
 
 test "no mark or hidden character ends a word that mixes alphabets" {
   for extra in characters_with(each("M", "Cc", "Cf", "Default_Ignorable_Code_Point")) {
-    expect extra.is_space() or named("A{extra}\u{3f2}{extra}me") is none
+    expect extra.is_space() or accepted("A{extra}\u{3f2}{extra}me") is none
   }
 }
 
 // These have a bold Greek nu, and then bold Latin letters. Unicode gives those no alphabet.
-expect named(each("N\u{1d6ce}idia", "\u{1d400}\u{3f2}\u{1d426}\u{1d41e}")) is none
+expect accepted(each("N\u{1d6ce}idia", "\u{1d400}\u{3f2}\u{1d426}\u{1d41e}")) is none
 
 // NFKC would make Latin letters of the first two's signs.
-expect named(each("Яндекс™", "Школа№5", "Яндекс.Cloud", "東京Acme")) is not none
+expect accepted(each("Яндекс™", "Школа№5", "Яндекс.Cloud", "東京Acme")) is not none

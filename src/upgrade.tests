@@ -92,7 +92,7 @@ fn save_thin_votes() {
         id: Text = if name == "Ana" { ana_id } else { name }
         db.people.put(id, Person { name, is_seated: true })
         db.declarations.put(id, [
-          Declaration { employer: employers.named(typed else ""), at: tx.now },
+          Declaration { employer: typed.map(firm => employers.named(firm)), at: tx.now },
         ])
       }
 

@@ -1,5 +1,11 @@
 // The ways that a name can be written, for the tests of matching and of objections.
 import unicode
+import ../employers { Employer }
+
+// Returns none if the name is refused.
+pub fn accepted(typed: Str) -> Employer? {
+  employers.named(typed) catch _ { return none }
+}
 
 pub table Gap      | text: Str {
   space            | " "
