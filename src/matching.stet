@@ -1,108 +1,56 @@
-// Which spellings of a name are one employer.
+// Which spellings of a name are one employer. Colleagues mustn't escape the cap because one wrote
+// "Acme, Inc." and another "ACME", so names are compared by a key, which is made in these steps:
+//
+//     The name            The Ácme-Labs S.à r.l.
+//     plain_phrases       the acme | labs s.a r.l.
+//     pieces_of           the | acme | labs | sa | r | l
+//     without_the         acme | labs | sa | r | l
+//     without_endings     acme | labs
+//     joined              acmelabs
 import text_search
 import unicode
 
-const company_endings: List<Text> = [
-  "ab", "ag", "aps", "as", "asa", "bv", "co", "company", "corp", "corporation", "ev", "ggmbh",
-  "gmbh", "inc", "incorporated", "kg", "kgaa", "kk", "limited", "llc", "llp", "lp", "ltd", "ltda",
-  "nv", "oy", "oyj", "pbc", "plc", "private", "pte", "pty", "pvt", "sa", "sarl", "sas", "se", "sl",
-  "spa", "srl",
-]
-
-// Colleagues mustn't escape the cap because one wrote "Acme, Inc." and another "ACME".
 pub fn key_of(name: Str) -> Text {
-  var words = words_of(name)
-  if words.size > 1 and words[0].letters == "the" { _ = words.remove(0) }
-  while start_of_ending(words) is some(start) { words.truncate(start) }
-  joined(words)
+  pieces = pieces_of(plain_phrases(name))
+  joined(without_endings(without_the(pieces)))
 }
 
 // Returns what its key would be if no "The" or ending were dropped.
-pub fn letters_of(name: Str) -> Text { joined(words_of(name)) }
+pub fn letters_of(name: Str) -> Text { joined(pieces_of(plain_phrases(name))) }
 
-// A word `spells_on` if both it and the one before are written letter by letter, with only periods
-// and spaces between them.
-data NameWord { letters: Text, spells_on: Bool }
+// ## Plain letters
 
-fn joined(words: [NameWord]) -> Text { words.map(word => word.letters).join("") }
-
-// An ending that's spelled out may be read as several words, as "S.à r.l." is, since "S.à" is an
-// ending by itself. So this finds the longest that leaves a word before it.
-fn start_of_ending(words: [NameWord]) -> Int? {
-  var start: Int? = none, letters = ""
-  for i in reverse 1..words.size {
-    letters = words[i].letters + letters
-    if company_endings.has(letters) { start = i }
-    if not words[i].spells_on { break }
-  }
-
-  start
-}
-
-// Any space or punctuation ends a word, so "Co.Ltd." is two. Single letters in a row are initials,
-// and make one word, so "U.S.A." doesn't end in "S.A."
-fn words_of(name: Str) -> List<NameWord> {
-  var words = List<NameWord>(), follows_initial = false
-  for phrase in plain(name).split(',') {
-    var follows_spelled = false
-    for part in parts_of(phrase) {
-      is_spelled = part.split('.').list().all(piece => piece.size <= 1)
-      spells_on = is_spelled and follows_spelled
-      follows_spelled = is_spelled
-      if part == "and" and not words.is_empty() { continue }  // So that it matches "&".
-
-      is_initial = part.size == 1 and part[0] is 'a'..='z'
-      if is_initial and follows_initial {
-        words[words.size - 1].letters += part
-      } else {
-        words.push(NameWord { letters: part.replace(".", ""), spells_on })
-      }
-
-      follows_initial = is_initial
-    }
-  }
-
-  words
-}
-
-// An ending that's written with periods stays whole, or the one in "S.A.P. S.A." would run into the
-// initials before it.
-fn parts_of(phrase: Str) -> List<Text> {
-  var parts = List<Text>()
-  for dotted in phrase.words() {
-    is_ending = company_endings.has(dotted.replace(".", ""))
-    spaced: Text = if is_ending { dotted } else { dotted.replace(".", " ") }
-    for part in spaced.words() { parts.push(part) }
-  }
-
-  parts
-}
-
-// Leaves only small letters without their accents, digits, periods and spaces, with a comma for any
-// other punctuation.
-fn plain(name: Str) -> Text {
+// Splits a name at any punctuation but a period. Each phrase has only small letters without their
+// accents, digits, periods and spaces.
+fn plain_phrases(name: Str) -> List<Text> {
   unmarked = name.replace("™", " ").replace("℠", " ")  // NFKC would make letters of these.
   small = unicode.lower(unicode.nfkc(unmarked))  // `fold` only knows the case of common letters.
-  var kept = ""
+  var phrases = List<Text>(), phrase = ""
   for letter in text_search.fold(small).chars {
     if unicode.is_default_ignorable(letter) { continue }
 
     // In some scripts a mark is a vowel, but after an ASCII character it's only an accent.
-    follows_ascii = kept.is_empty() or kept[kept.size - 1] < 128
+    follows_ascii = phrase.is_empty() or phrase[phrase.size - 1] < 128
     if follows_ascii and unicode.mark_category(letter) is not none { continue }
 
     if letter == '.' or unicode.is_word_char(letter) {
-      kept.push_char(latin_twin(letter) else letter)
+      phrase.push_char(latin_twin(letter) else letter)
+    } else if letter.is_space() {
+      phrase.push(' ')
     } else {
-      kept.push(if letter.is_space() { ' ' } else { ',' })
+      phrases.push(replace(edit phrase, ""))
     }
   }
 
-  kept
+  phrases.push(phrase)
+  phrases
 }
 
 // Takes a small Cyrillic or Greek letter, and returns the Latin one that it or its capital is drawn
 // like. Where those two differ, as with nu, the capital decides.
+//
+// Refusing a word that mixes alphabets doesn't make this needless. "АСМЕ" is all Cyrillic, so it's
+// accepted, and has to match "ACME". A mixed name that was saved earlier still needs its key too.
 fn latin_twin(letter: Char) -> Char? {
   match letter {
     'а' | 'α' => 'a'
@@ -128,4 +76,111 @@ fn latin_twin(letter: Char) -> Char? {
     'ζ' => 'z'
     else => none
   }
+}
+
+// ## Pieces and words
+
+// A piece is a word, or one of the initials that make up a word. Two pieces have the same `phrase`
+// if only periods and spaces part them.
+data Piece { letters: Text, form: Form, phrase: Int }
+
+type Form =
+  | initial      // "s"
+  | spelled_out  // "s.a."
+  | unbroken     // "acme" or "co."
+
+fn form_of(text: Str) -> Form {
+  if text.size == 1 and text[0] is 'a'..='z' { return :initial }
+  for letters in text.split('.') {
+    if letters.size > 1 { return :unbroken }
+  }
+
+  :spelled_out
+}
+
+fn joined(pieces: [Piece]) -> Text {
+  var letters = ""
+  for piece in pieces { letters += piece.letters }
+  letters
+}
+
+// Single letters in a row make one word, so "U.S.A." doesn't end in "S.A."
+fn starts_word(pieces: [Piece], i: Int) -> Bool {
+  not (pieces[i - 1].form is :initial and pieces[i].form is :initial)
+}
+
+fn pieces_of(phrases: [Text]) -> List<Piece> {
+  var pieces = List<Piece>(), phrase = 0
+  for words in phrases {
+    phrase += 1
+    for dotted in words.words() {
+      for text in split_at_periods(dotted) {
+        // After the first word, "and" only ends a phrase, as "&" does.
+        if text == "and" and not pieces.is_empty() {
+          phrase += 1
+        } else {
+          letters: Text = if text.has('.') { text.replace(".", "") } else { text }
+          pieces.push(Piece { letters, form: form_of(text), phrase })
+        }
+      }
+    }
+  }
+
+  pieces
+}
+
+// "Co.Ltd." is two pieces. But an ending stays whole, or the one in "S.A.P. S.A." would run into
+// the initials before it.
+fn split_at_periods(dotted: Str) -> List<Str> {
+  if not dotted.has('.') or company_endings.has(dotted.replace(".", "")) { return [dotted] }
+  var texts = dotted.split('.').list()
+  texts.retain(text => not text.is_empty())
+  texts
+}
+
+// ## What's dropped
+
+const company_endings: List<Text> = [
+  "ab", "ag", "aps", "as", "asa", "bv", "co", "company", "corp", "corporation", "ev", "ggmbh",
+  "gmbh", "inc", "incorporated", "kg", "kgaa", "kk", "limited", "llc", "llp", "lp", "ltd", "ltda",
+  "nv", "oy", "oyj", "pbc", "plc", "private", "pte", "pty", "pvt", "sa", "sarl", "sas", "se", "sl",
+  "spa", "srl",
+]
+
+const longest_ending = company_endings.map(ending => ending.size).max() else 0
+
+// This and `without_endings` always leave a word, so "The" and "Inc" are names.
+fn without_the(pieces: [Piece]) -> [Piece] {
+  for i in 1..pieces.size {
+    if not starts_word(pieces, i) { continue }
+    return if joined(pieces[..i]) == "the" { pieces[i..] } else { pieces }
+  }
+
+  pieces
+}
+
+fn without_endings(pieces: [Piece]) -> [Piece] {
+  var end = pieces.size
+  while start_of_ending(pieces[..end]) is some(start) { end = start }
+  pieces[..end]
+}
+
+// An ending is the last word, or else the last few if they're spelled out together, as "S.à" and
+// "r.l." are. This finds the longest.
+fn start_of_ending(pieces: [Piece]) -> Int? {
+  var start: Int? = none, letters = ""
+  for i in reverse 1..pieces.size {
+    letters = pieces[i].letters + letters
+    if letters.size > longest_ending { break }
+    if not starts_word(pieces, i) { continue }
+    if company_endings.has(letters) { start = i }
+    if not are_spelled_out_together(pieces[i - 1], pieces[i]) { break }
+  }
+
+  start
+}
+
+// Both are written letter by letter, with only periods and spaces between them.
+fn are_spelled_out_together(one: Piece, next: Piece) -> Bool {
+  one.phrase == next.phrase and one.form is not :unbroken and next.form is not :unbroken
 }

@@ -62,6 +62,9 @@ test "initials aren't mistaken for an ending, or run into one" {
     ("Studio A, S.A.", "studioa"),
     ("Studio A and S.A.", "studioa"),
     ("Acme Co R.P.", "acmecorp"),
+    ("Acme S.à, r.l.", "acmesarl"),
+    ("T.H.E. Acme", "acme"),
+    ("T.H.E.O. Acme", "theoacme"),
   )
   expect accepted(spelling)?.key == key
 }
