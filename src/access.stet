@@ -80,17 +80,17 @@ pub fn refusal(db: State, user_id: Str, rank: Int, saved: Proposal, action: Acti
     :vote if not is_member(db, user_id, rank) => "Only steering members can vote."
     :vote if not saved.opening.roll.has(user_id) =>
       "You can't vote on this proposal, since it opened before you had a seat and a declaration."
+    :vote if saved.opening.recusals.get(user_id) is some(reason) => why_recused(reason)
     :close if roles.with_rank(rank) is not :admin => "Only an administrator can close a vote."
     :withdraw if saved.opening.proposer_id != user_id => "Only its proposer can withdraw it."
-    else => recusal(user_id, rank, saved, action)
+    else => obstacle(user_id, rank, saved, action)
   }
 }
 
-// Returns why someone who would usually vote on this, or end it, has to leave that to others. The
-// page shows it in place of their button.
-pub fn recusal(user_id: Str, rank: Int, saved: Proposal, action: Action) -> Str? {
+// Returns why an administrator can't close this vote, or its proposer can't withdraw it. The page
+// shows that in place of their button.
+pub fn obstacle(user_id: Str, rank: Int, saved: Proposal, action: Action) -> Str? {
   match action {
-    :vote if saved.opening.recusals.get(user_id) is some(reason) => why_recused(reason)
     :close if roles.with_rank(rank) is :admin and saved.opening.roll.has(user_id) =>
       "You're on this proposal's roll, so another administrator has to close it."
     :withdraw if saved.opening.proposer_id == user_id and others_have_voted(saved) =>

@@ -17,14 +17,14 @@ pub type Status = open | passed | failed | no_quorum | withdrawn
 pub data Ended { by: Text, at: Moment, note: Text }
 
 // `is_shut_out` means that the vote is open, but they've lost their seat on the council.
-pub data Seat { name: Text, ballot: Ballot?, is_shut_out: Bool, recusal: Recusal? }
+pub data RollCallRow { name: Text, ballot: Ballot?, is_shut_out: Bool, recusal: Recusal? }
 
 // The voters who shared an employer when the proposal opened, or one voter who had none.
 // `employer_names` has several if they were linked.
-pub data Delegation { employer_names: List<Text>, bloc: Bloc, seats: List<Seat> }
+pub data Delegation { employer_names: List<Text>, bloc: Bloc, rows: List<RollCallRow> }
 
-// `seats` is how many on its roll aren't recused, and `ballots` includes abstentions. `quorum` is
-// none if it opened before one was required.
+// `eligible` is how many on its roll aren't recused, and `ballots` includes abstentions. `quorum`
+// is none if it opened before one was required.
 pub data Summary {
   key number: Int,
   title: Text,
@@ -36,7 +36,7 @@ pub data Summary {
   status: Status,
   ended: Ended?,
   blocs: List<Bloc>,
-  seats: Int,
+  eligible: Int,
   ballots: Int,
   quorum: Quorum?,
 }
@@ -55,7 +55,8 @@ spec fn is_summary_of(summary: Summary, number: Int, saved: Proposal) -> Bool {
     and summary.title == saved.opening.terms.title
     and summary.amount == saved.opening.terms.amount
     and summary.blocs == saved.blocs()
-    and summary.seats == saved.opening.roll.keys().count(id => not saved.opening.recusals.has(id))
+    and summary.eligible
+      == saved.opening.roll.keys().count(id => not saved.opening.recusals.has(id))
     and summary.ballots == saved.ballots.size
     and summary.quorum == saved.quorum()
     and (summary.ended is none) == (saved.ending is none)
@@ -166,7 +167,7 @@ export query one(db: State, now: Now, number: Int) -> Detail by anyone {
     payee: saved.opening.payee(),
     details: saved.opening.terms.details,
     delegations: delegations.sorted_by(
-      group => (-group.seats.size, group.employer_names.is_empty())
+      group => (-group.rows.size, group.employer_names.is_empty())
     ),
   }
 }
@@ -176,9 +177,9 @@ pub data Part {
   ballot: Ballot?,
   vote_refusal: Text?,
   may_close: Bool,
-  close_recusal: Text?,
+  close_obstacle: Text?,
   may_withdraw: Bool,
-  withdraw_recusal: Text?,
+  withdraw_obstacle: Text?,
 }
 
 // Returns none for a visitor.
@@ -191,9 +192,9 @@ fn part_of(db: State, caller: User, saved: Proposal) -> Part {
     ballot: saved.ballots.get(caller.id),
     vote_refusal: access.refusal(db, caller.id, caller.role, saved, :vote),
     may_close: access.refusal(db, caller.id, caller.role, saved, :close) is none,
-    close_recusal: access.recusal(caller.id, caller.role, saved, :close),
+    close_obstacle: access.obstacle(caller.id, caller.role, saved, :close),
     may_withdraw: access.refusal(db, caller.id, caller.role, saved, :withdraw) is none,
-    withdraw_recusal: access.recusal(caller.id, caller.role, saved, :withdraw),
+    withdraw_obstacle: access.obstacle(caller.id, caller.role, saved, :withdraw),
   }
 }
 
@@ -217,7 +218,7 @@ fn summarize(db: State, now: Moment, number: Int, saved: Proposal) -> Summary {
       note: ending.note,
     }),
     blocs: saved.blocs(),
-    seats: opening.roll.keys().count(id => not opening.recusals.has(id)),
+    eligible: opening.roll.keys().count(id => not opening.recusals.has(id)),
     ballots: saved.ballots.size,
     quorum: saved.quorum(),
   }
@@ -235,26 +236,26 @@ fn delegation(db: State, saved: Proposal, ids: [Text]) -> Delegation {
   claim result.employer_names
     == employers.distinct(ids.filter_map(id => saved.opening.roll.get(id)?.employer))
       .map(employer => employer.name)
-  claim result.seats.size == ids.size and every i, seat in result.seats {
-    seat.name == saved.opening.roll.get(ids[i])?.name and seat.ballot == saved.ballots.get(ids[i])
+  claim result.rows.size == ids.size and every i, row in result.rows {
+    row.name == saved.opening.roll.get(ids[i])?.name and row.ballot == saved.ballots.get(ids[i])
   }
 
-  claim every i, seat in result.seats {
-    seat.is_shut_out == (saved.ending is none and not db.is_seated(ids[i]))
+  claim every i, row in result.rows {
+    row.is_shut_out == (saved.ending is none and not db.is_seated(ids[i]))
   }
 
-  claim every i, seat in result.seats { seat.recusal == saved.opening.recusals.get(ids[i]) }
+  claim every i, row in result.rows { row.recusal == saved.opening.recusals.get(ids[i]) }
 
   // Each voter's weight comes from `bloc`, which counts just the ballots that are shown beside it.
-  claim result.bloc.yes == result.seats.count(seat => seat.ballot?.choice == :yes)
-  claim result.bloc.no == result.seats.count(seat => seat.ballot?.choice == :no)
+  claim result.bloc.yes == result.rows.count(row => row.ballot?.choice == :yes)
+  claim result.bloc.no == result.rows.count(row => row.ballot?.choice == :no)
 
   roll = saved.opening.roll
   declared = ids.filter_map(id => roll.get(id)?.employer)
   Delegation {
     employer_names: employers.distinct(declared).map(employer => employer.name),
     bloc: saved.bloc_of(ids),
-    seats: ids.map(id => Seat {
+    rows: ids.map(id => RollCallRow {
       name: roll.get(id)?.name else panic("the groups are made from the roll"),
       ballot: saved.ballots.get(id),
       is_shut_out: saved.ending is none and not db.is_seated(id),

@@ -131,7 +131,7 @@ test "a member who becomes an administrator keeps their ballot, but can't vote a
     voted(bo, opened(bo), :yes)
     signed_in("admin").send(Server.people.set_role(bo_id, :admin))
     expect voted(bo, 1, :no) fails e and e.message == "Only steering members can vote."
-    expect bo.send(Server.proposals.one(1)).delegations[0].seats[0].ballot?.choice == :yes
+    expect bo.send(Server.proposals.one(1)).delegations[0].rows[0].ballot?.choice == :yes
   })
 }
 

@@ -5,12 +5,12 @@ import ../../share/tally { Bloc }
 
 data Block { weight: F64, is_capped: Bool }
 
-// `seats` is how many could vote, and sets the scale.
-pub view TwoCounts(blocs: [Bloc], seats: Int, lacks_quorum: Bool) {
+// `eligible` is how many could vote, and sets the scale.
+pub view TwoCounts(blocs: [Bloc], eligible: Int, lacks_quorum: Bool) {
   live counts = figures.counts(blocs)
   live largest_first = blocs.sorted_by(bloc => -bloc.voters())
   live scale =
-    max(F64(seats / 2 + 1), max(@counts.heads.yes.approximate, @counts.heads.no.approximate))
+    max(F64(eligible / 2 + 1), max(@counts.heads.yes.approximate, @counts.heads.no.approximate))
 
   <div class="counts">
     <CountPanel

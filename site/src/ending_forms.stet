@@ -5,7 +5,7 @@ import widgets/dialog
 import ../../share/ballot { Remark }
 import ../../share/quorum
 import ../../share/tally
-import ../../src/proposals { Detail, Seat }
+import ../../src/proposals { Detail, RollCallRow }
 import ../../src/voting { Basis }
 
 const no_quorum_warning = "There's no quorum, so closing it now spends nothing, whatever the count."
@@ -16,7 +16,7 @@ pub view CloseForm(detail: Detail) {
   live lacks_quorum = quorum.is_lacking(detail.summary.quorum)
   live decision =
     calls.deciding_on(Basis { blocs: detail.summary.blocs, lacks_quorum: @lacks_quorum })
-  live attendance = describe_attendance(detail.delegations.flat_map(group => group.seats))
+  live attendance = describe_attendance(detail.delegations.flat_map(group => group.rows))
 
   fn close(note: Remark) {
     by_count = if tally.count(detail.summary.blocs).passes() { "passed" } else { "failed" }
@@ -44,10 +44,10 @@ pub view CloseForm(detail: Detail) {
   </form>
 }
 
-fn describe_attendance(seats: [Seat]) -> Text {
-  absent = seats.filter(seat => seat.ballot is none and seat.recusal is none)
+fn describe_attendance(rows: [RollCallRow]) -> Text {
+  absent = rows.filter(row => row.ballot is none and row.recusal is none)
   if absent.is_empty() {
-    has_recusals = seats.any(seat => seat.recusal is not none)
+    has_recusals = rows.any(row => row.recusal is not none)
     return if has_recusals {
       "Everyone who isn't recused has voted."
     } else {
@@ -55,8 +55,8 @@ fn describe_attendance(seats: [Seat]) -> Text {
     }
   }
 
-  awaited = absent.filter(seat => not seat.is_shut_out).map(seat => seat.name)
-  shut_out = absent.filter(seat => seat.is_shut_out).map(seat => seat.name)
+  awaited = absent.filter(row => not row.is_shut_out).map(row => row.name)
+  shut_out = absent.filter(row => row.is_shut_out).map(row => row.name)
   var sentences = List<Text>()
   if not awaited.is_empty() { sentences.push("Yet to vote: {locale.list(awaited)}.") }
   if not shut_out.is_empty() {

@@ -66,7 +66,7 @@ view Standing(summary: Summary) {
 
   <section>
     <hgroup><h2>"The count"</h2><p class="turnout">{wording.turnout(summary)}</p></hgroup>
-    <TwoCounts blocs={summary.blocs} seats={summary.seats} lacks_quorum={@lacks_quorum}/>
+    <TwoCounts blocs={summary.blocs} eligible={summary.eligible} lacks_quorum={@lacks_quorum}/>
     if summary.blocs.any(bloc => bloc.is_capped()) { <Legend/> }
     <Verdict status={summary.status} blocs={summary.blocs} lacks_quorum={@lacks_quorum}/>
   </section>
@@ -75,7 +75,7 @@ view Standing(summary: Summary) {
 view Actions(detail: Detail, part: Part) {
   if part.may_close {
     <CloseForm detail={detail}/>
-  } else if part.close_recusal is some(reason) {
+  } else if part.close_obstacle is some(reason) {
     <p class="alert">{reason}</p>
   } else if part.vote_refusal is some(reason) {
     <p class="alert">{reason}</p>
@@ -84,7 +84,7 @@ view Actions(detail: Detail, part: Part) {
   }
   if part.may_withdraw {
     <WithdrawButton number={detail.summary.number}/>
-  } else if part.withdraw_recusal is some(reason) {
+  } else if part.withdraw_obstacle is some(reason) {
     <p class="alert">{reason}</p>
   }
 }

@@ -3,7 +3,7 @@ import avatar { Avatar }
 import locale
 import ../../share/figures
 import ../../share/tally { cap }
-import ../../src/proposals { Delegation, Seat }
+import ../../src/proposals { Delegation, RollCallRow }
 import ./counts { YesAndNo }
 import ./wording
 
@@ -36,24 +36,24 @@ view DelegationRow(delegation: Delegation) {
       }
     </div>
     <ul>
-      for i, seat in delegation.seats key i { <SeatRow seat={seat} weight={@weights.each.text}/> }
+      for i, row in delegation.rows key i { <VoterRow row={row} weight={@weights.each.text}/> }
     </ul>
   </div>
 }
 
-view SeatRow(seat: Seat, weight: Str) {
-  live choice = seat.ballot?.choice
+view VoterRow(row: RollCallRow, weight: Str) {
+  live choice = row.ballot?.choice
 
   <li>
-    <Avatar name={seat.name}/>
-    <span class="voter">{seat.name}</span>
+    <Avatar name={row.name}/>
+    <span class="voter">{row.name}</span>
     if @choice is some(:yes | :no) { <span class="weight muted">"{weight} vote"</span> }
     <span class="badge choice" class.success={@choice == :yes} class.danger={@choice == :no}>
-      if seat.recusal is none { {@choice?.label else "Not voted"} } else { "Recused" }
+      if row.recusal is none { {@choice?.label else "Not voted"} } else { "Recused" }
     </span>
-    if seat.recusal is some(reason) {
-      <small class="recusal">{wording.why_recused(seat.name, reason)}</small>
+    if row.recusal is some(reason) {
+      <small class="recusal">{wording.why_recused(row.name, reason)}</small>
     }
-    if seat.ballot is some(cast) and not cast.reason.is_blank() { <q>{cast.reason}</q> }
+    if row.ballot is some(cast) and not cast.reason.is_blank() { <q>{cast.reason}</q> }
   </li>
 }

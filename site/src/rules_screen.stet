@@ -72,7 +72,7 @@ view Example() {
         for i, name in example_employers key i { <Sliders name={name} bloc={edit @blocs[i]}/> }
       </div>
       <div class="stack">
-        <TwoCounts blocs={@blocs} seats={2 * most_voters} lacks_quorum={@lacks_quorum}/>
+        <TwoCounts blocs={@blocs} eligible={2 * most_voters} lacks_quorum={@lacks_quorum}/>
         <Legend/>
         <p class="muted example-quorum">
           "Turnout: {@counted.turnout}. {quorum_standing.requirement(@counted)}"

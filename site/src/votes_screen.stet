@@ -66,7 +66,7 @@ view OpenVote(summary: Summary, prompt: Str?) {
       </hgroup>
       <span class="amount">{dollars(summary.amount)}</span>
     </div>
-    <TwoCounts blocs={summary.blocs} seats={summary.seats} lacks_quorum={@lacks_quorum}/>
+    <TwoCounts blocs={summary.blocs} eligible={summary.eligible} lacks_quorum={@lacks_quorum}/>
     <Verdict status={summary.status} blocs={summary.blocs} lacks_quorum={@lacks_quorum}/>
     <div class="row bottom">
       <small class="muted turnout">{wording.turnout(summary)}</small>

@@ -40,7 +40,7 @@ pub fn byline(summary: Summary) -> Text {
 }
 
 pub fn turnout(summary: Summary) -> Text {
-  var words = "{summary.ballots} of {summary.seats} voted"
+  var words = "{summary.ballots} of {summary.eligible} voted"
   abstained = summary.ballots - summary.blocs.sum(bloc => bloc.voters())
   if abstained > 0 { words += ", including {abstained} who abstained" }
   if summary.status is :open and summary.vote_by is some(day) {
