@@ -9,6 +9,7 @@ import ../../src/council { Change, Council }
 import ../../src/links
 import ../../src/seats
 import ./declaration_form { DeclarationForm }
+import ./employer_field { names_in_use }
 import ./layout { Shell }
 import ./linked_names { LinkChanges, LinkForm, StandingLinks }
 import ./seat_changes { SeatChanges }
@@ -22,7 +23,7 @@ view CouncilScreen() at "/council" in Shell {
   live standing = await Server.links.standing()
   live link_changes = await Server.links.history()
   live mine = await Server.council.my_declaration()
-  live known = @members.groups.flat_map(group => group.employer_names)
+  live known = names_in_use(@members)
 
   <title>"The steering council"</title>
   <header>

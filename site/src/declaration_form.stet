@@ -31,8 +31,9 @@ pub view DeclarationForm(current: Declared?, known: [Text]) {
     <EmployerField
       label={if current is none { "Who employs you?" } else { "Who employs you now?" }}
       name="name"
-      typed={edit @typed}
+      typed={@typed}
       known={known}
+      on.enter={@typed = value}
     />
     <footer>
       <button class="primary">"Declare"</button>

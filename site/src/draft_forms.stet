@@ -1,12 +1,11 @@
 // The screens where a member writes a draft, or edits one.
 import editing { Draft }
 import router
-import text_search
-import widgets/combobox
 import ../../share/terms { Payee, Terms }
 import ../../src/council
 import ../../src/drafts
 import ../../src/payees
+import ./employer_field { EmployerField, names_in_use }
 import ./layout { Field, Shell }
 
 view NewDraft() at "/propose" in Shell {
@@ -90,26 +89,17 @@ view PayeeFields(edit payee: Draft<Payee>) {
   </div>
 }
 
-// The employers in use are suggested, since only a name that matches recuses their people.
 view OrganizationField(edit name: Draft<terms.OrganizationName>) {
   live members = Server.council.members()
-  live known = (@members?.groups else []).flat_map(group => group.employer_names)
+  live known = @members.map(names_in_use) else []
 
-  <div>
-    <label>
-      "Which organization?"
-      <combobox.Combobox
-        form-part={edit @name}
-        text={@name.text()}
-        options={@known.filter(employer => text_search.contains(employer, @name.text()))}
-        no_options=""
-        on.input={editing.enter(edit @name, value)}
-        on.pick={editing.enter(edit @name, value)}
-      >
-        view row(employer) { {employer} }
-      </combobox.Combobox>
-    </label>
-  </div>
+  <EmployerField
+    label="Which organization?"
+    form-part={edit @name}
+    typed={@name.text()}
+    known={@known}
+    on.enter={editing.enter(edit @name, value)}
+  />
 }
 
 view MemberField(edit id: Draft<Text>) {

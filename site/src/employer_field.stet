@@ -1,22 +1,28 @@
-// A field for an employer's name.
+// A field for the name of an employer, or of a payee that may be one.
 import text_search
-import widgets/combobox
+import widgets/combobox { Combobox }
+import ../../src/council { Council }
 
-// `known` has the employers that are in use, which are suggested so that people agree on a name.
-pub view EmployerField(label: Str, name: HtmlName, edit typed: Text, known: [Text]) {
+// These are suggested so that people agree on a name, since only one that matches caps or recuses.
+pub fn names_in_use(members: Council) -> List<Text> {
+  members.groups.flat_map(group => group.employer_names)
+}
+
+// `on.enter` hears what's typed, or picked from `known`.
+pub view EmployerField(label: Str, typed: Str, known: [Text], on.enter: Text, ...Combobox) {
   <div>
     <label>
       {label}
-      <combobox.Combobox
-        name={name}
-        text={@typed}
-        options={known.filter(employer => text_search.contains(employer, @typed))}
+      <Combobox
+        text={typed}
+        options={known.filter(employer => text_search.contains(employer, typed))}
         no_options=""
-        on.input={@typed = value}
-        on.pick={@typed = value}
+        on.input={on.enter(value)}
+        on.pick={on.enter(value)}
+        ...
       >
         view row(employer) { {employer} }
-      </combobox.Combobox>
+      </Combobox>
     </label>
   </div>
 }

@@ -21,8 +21,20 @@ pub view LinkForm(known: [Text]) {
     }
   >
     <h2>"Link two names"</h2>
-    <EmployerField label="One name" name="first" typed={edit @first} known={known}/>
-    <EmployerField label="Another name for it" name="second" typed={edit @second} known={known}/>
+    <EmployerField
+      label="One name"
+      name="first"
+      typed={@first}
+      known={known}
+      on.enter={@first = value}
+    />
+    <EmployerField
+      label="Another name for it"
+      name="second"
+      typed={@second}
+      known={known}
+      on.enter={@second = value}
+    />
     <button class="primary">"Link them as one employer"</button>
     <small class="muted">
       "Links are public. Making or removing one never alters a vote that's underway or finished."
