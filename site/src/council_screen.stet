@@ -8,6 +8,7 @@ import ../../src/account
 import ../../src/council { Change, Council }
 import ../../src/links
 import ../../src/seats
+import ./dated_list { DatedList, Line }
 import ./declaration_form { DeclarationForm }
 import ./employer_field { names_in_use }
 import ./layout { Shell }
@@ -47,7 +48,7 @@ view CouncilScreen() at "/council" in Shell {
       <StandingLinks links={@standing} may_remove={@me?.role == :admin}/>
       <LinkChanges entries={@link_changes}/>
       <SeatChanges title="Seats lost and given" entries={@seat_changes}/>
-      if not @history.is_empty() { <History changes={@history}/> }
+      <History changes={@history}/>
     </div>
   </div>
 }
@@ -92,17 +93,12 @@ view GroupCard(title: Str, names: [Text], voice: Str) {
 }
 
 view History(changes: [Change]) {
-  <section>
-    <h2>"Declarations on the record"</h2>
-    <ul class="list history">
-      for i, change in changes key i {
-        <li>
-          <div>{describe(change)}</div>
-          <time class="muted">{locale.moment_date(change.declared.at)}</time>
-        </li>
-      }
-    </ul>
-  </section>
+  live lines = changes.map(change => Line {
+    words: describe(change),
+    date: locale.moment_date(change.declared.at),
+  })
+
+  <DatedList title="Declarations on the record" class="history" lines={@lines}/>
 }
 
 fn describe(change: Change) -> Text {

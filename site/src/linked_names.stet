@@ -4,6 +4,7 @@ import widgets/dialog
 import widgets/toasts
 import ../../src/chains { Link }
 import ../../src/links { Entry, Standing }
+import ./dated_list { DatedList, Line }
 import ./employer_field { EmployerField }
 
 pub view LinkForm(known: [Text]) {
@@ -81,21 +82,15 @@ view RemoveButton(standing: Standing) {
 }
 
 pub view LinkChanges(entries: [Entry]) {
-  if entries.is_empty() { return }
+  live lines =
+    entries.map(entry => Line { words: describe(entry), date: locale.date_time(entry.at) })
 
-  <section>
-    <h2>"Links made and removed"</h2>
-    <ul class="list link-changes">
-      for i, entry in entries key i {
-        <li>
-          <div>
-            "{entry.by} {if entry.is_made { "linked" } else { "removed the link between" }} {both_names(entry.link)}"
-          </div>
-          <time class="muted">{locale.date_time(entry.at)}</time>
-        </li>
-      }
-    </ul>
-  </section>
+  <DatedList title="Links made and removed" class="link-changes" lines={@lines}/>
+}
+
+fn describe(entry: Entry) -> Text {
+  verb = if entry.is_made { "linked" } else { "removed the link between" }
+  "{entry.by} {verb} {both_names(entry.link)}"
 }
 
 fn both_names(link: Link) -> Text { "“{link.first}” and “{link.second}”" }

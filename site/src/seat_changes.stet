@@ -1,21 +1,13 @@
 // The seats that administrators took away or gave. It draws nothing if there are none.
 import locale
 import ../../src/seats { Entry }
+import ./dated_list { DatedList, Line }
 
 pub view SeatChanges(title: Str, entries: [Entry]) {
-  if entries.is_empty() { return }
+  live lines =
+    entries.map(entry => Line { words: describe(entry), date: locale.date_time(entry.at) })
 
-  <section>
-    <h2>{title}</h2>
-    <ul class="list seat-changes">
-      for i, entry in entries key i {
-        <li>
-          <div>{describe(entry)}</div>
-          <time class="muted">{locale.date_time(entry.at)}</time>
-        </li>
-      }
-    </ul>
-  </section>
+  <DatedList title={title} class="seat-changes" lines={@lines}/>
 }
 
 fn describe(entry: Entry) -> Text {
