@@ -9,7 +9,7 @@ There are none.
 ### Roles
 
 - A **visitor** sees every opened proposal, ballot and count, the council's declarations, links and changes of seat, and the funds. They change nothing.
-- A **steering member** also declares an employer, writes drafts, opens them and votes. An **administrator** does none of those, and only administrators see email addresses.
+- A **steering member** also declares an employer, starts drafts, opens them and votes. An **administrator** does none of those, and only administrators see email addresses.
 - Only its author can read or change a draft.
 
 ### People and seats
@@ -65,7 +65,7 @@ There are none.
 
 - Nobody joins without an invitation, and an invited member is on the public Council screen at once. An invitation adds no entry, even if it's withdrawn, or sent again with another role.
 - An invitation under a name that's taken is refused with no mail, and the message suggests adding something to tell them apart. One can always be sent again under its own name, and withdrawing it frees the name.
-- Seats may be changed at any time, and the ballots that were cast still count. The entries about seats and links are listed newest first, with the names as they were then. There are none from before the record was kept.
+- Seats may be changed at any time, and the ballots that were cast still count. The entries about seats and links are listed newest first, with the names as they were then. There are none for a change that leaves a seat as it was, or from before the record was kept.
 - A member who is made an administrator can still withdraw their proposal as a member could, and edit or delete their drafts. They have the Drafts link while they have any, and their list is never refused.
 
 ### Employers' names
@@ -80,7 +80,9 @@ There are none.
   4. It has a line break inside it, or any kind of space next to any kind of slash, even with a hidden character between. What's trimmed from its ends doesn't count.
   5. One word mixes two of the Latin, Greek and Cyrillic alphabets. A space or punctuation ends a word, but a digit, a mark or a hidden character doesn't. A bold or wide letter counts as its plain one, and the micro sign as Greek.
 - A saved name that would now be refused stands as it is, and still counts. A draft that has one as its payee has to be edited before it opens.
-- Each field for such a name suggests just the names that members now declare. A payee's or a link's needn't be one of them.
+- If the matching is improved, it applies to every declaration and link, but only for proposals that open afterward.
+- The Council screen heads a group as the roll call does, and shows each declaration in its member's own words. Removing a link that's already gone is refused, and adds no entry.
+- Each field for an employer, a payee or a link suggests just the names that members now declare. A payee's or a link's needn't be one of them.
 
 ### Proposals
 
@@ -96,7 +98,7 @@ There are none.
 ### Voting and ending
 
 - Ballots are public, by name, even while the vote is open. A voter can change theirs until it ends, and takes one back by abstaining.
-- A proposal's page shows what a quorum still lacks. Nothing says that a vote would pass while it has no quorum, even the example on the Rules screen.
+- A proposal's page shows the turnout, the votes in play and what a quorum still lacks. Nothing says that a vote would pass while it has no quorum, even the example on the Rules screen.
 - The closing form and its confirmation warn when there's no quorum. They name those who are yet to vote, apart from those who lost their seat without voting.
 - An administrator who is on the roll, or a proposer whom another's ballot stops from withdrawing, is told of that **obstacle** in place of their button. An employer that an administrator once declared is no obstacle.
 - A withdrawn proposal keeps its ballots, and has no result. "No quorum" is shown apart from "Failed".
