@@ -80,8 +80,8 @@ fn latin_twin(letter: Char) -> Char? {
 
 // ## Pieces and words
 
-// A piece is a word, or one of the initials that make up a word. Two pieces have the same `phrase`
-// if only periods and spaces part them.
+// A piece is a word, or one of the initials that make up a word. `phrase` is the position of its
+// phrase's first piece, so two have the same one if only periods and spaces part them.
 data Piece { letters: Text, form: Form, phrase: Int }
 
 type Form =
@@ -105,19 +105,17 @@ fn joined(pieces: [Piece]) -> Text {
 }
 
 // Single letters in a row make one word, so "U.S.A." doesn't end in "S.A."
-fn starts_word(pieces: [Piece], i: Int) -> Bool {
-  not (pieces[i - 1].form is :initial and pieces[i].form is :initial)
-}
+fn are_one_word(one: Piece, next: Piece) -> Bool { one.form is :initial and next.form is :initial }
 
 fn pieces_of(phrases: [Text]) -> List<Piece> {
-  var pieces = List<Piece>(), phrase = 0
+  var pieces = List<Piece>()
   for words in phrases {
-    phrase += 1
+    var phrase = pieces.size
     for dotted in words.words() {
       for text in split_at_periods(dotted) {
         // After the first word, "and" only ends a phrase, as "&" does.
         if text == "and" and not pieces.is_empty() {
-          phrase += 1
+          phrase = pieces.size
         } else {
           letters: Text = if text.has('.') { text.replace(".", "") } else { text }
           pieces.push(Piece { letters, form: form_of(text), phrase })
@@ -152,7 +150,7 @@ const longest_ending = company_endings.map(ending => ending.size).max() else 0
 // This and `without_endings` always leave a word, so "The" and "Inc" are names.
 fn without_the(pieces: [Piece]) -> [Piece] {
   for i in 1..pieces.size {
-    if not starts_word(pieces, i) { continue }
+    if are_one_word(pieces[i - 1], pieces[i]) { continue }
     return if joined(pieces[..i]) == "the" { pieces[i..] } else { pieces }
   }
 
@@ -160,9 +158,9 @@ fn without_the(pieces: [Piece]) -> [Piece] {
 }
 
 fn without_endings(pieces: [Piece]) -> [Piece] {
-  var end = pieces.size
-  while start_of_ending(pieces[..end]) is some(start) { end = start }
-  pieces[..end]
+  var kept = pieces
+  while start_of_ending(kept) is some(start) { kept = kept[..start] }
+  kept
 }
 
 // An ending is the last word, or else the last few if they're spelled out together, as "S.à" and
@@ -172,7 +170,7 @@ fn start_of_ending(pieces: [Piece]) -> Int? {
   for i in reverse 1..pieces.size {
     letters = pieces[i].letters + letters
     if letters.size > longest_ending { break }
-    if not starts_word(pieces, i) { continue }
+    if are_one_word(pieces[i - 1], pieces[i]) { continue }
     if company_endings.has(letters) { start = i }
     if not are_spelled_out_together(pieces[i - 1], pieces[i]) { break }
   }
