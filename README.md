@@ -47,7 +47,7 @@ Press Ctrl-C to stop the server. To start the example again, delete tmp/example.
 Three more things can affect a vote. The app's Rules screen explains them, and NOTES.md has the fine points.
 
 - A proposal can name who gets the money. A member is **recused**, and can't vote, if it pays them, or pays anyone who was their declared employer in the 365 days before it opened.
-- A vote needs a **quorum**. More than half of those who may vote have to cast a ballot, counting two at most from any employer, and the ballots can't all come from one employer or one member.
+- A vote needs a **quorum**. More than half of those who could vote when it opened have to cast a ballot, counting two at most from any employer, and the ballots can't all come from one employer or one member.
 - An administrator can **link** two names, such as "Cal" and "UC Berkeley", so that they count as one employer.
 
 ## What's proved and what's only tested
@@ -55,7 +55,7 @@ Three more things can affect a vote. The app's Rules screen explains them, and N
 Stet proves these for every input:
 
 - No employer carries more than two votes, and a vote's result follows exactly from its capped count and its quorum.
-- The named payee, and those who had it as their declared employer in those 365 days, are recused. Every other voter can cast only their own ballot.
+- Nobody votes on a proposal whose named payee is themselves, or was their declared employer in the 365 days before it opened. Nobody can cast or change another's ballot.
 - A proposal's voters and their employers never change once it has opened, and nothing about it changes once it has ended.
 - The figures that the server gives for a vote come from its ballots, and the funds add up.
 
